@@ -1,0 +1,38 @@
+// Who may do what. The server belongs to one press, so anyone who is signed in may read everything.
+import error
+import server/auth
+import server/config
+import server/http { SignedIn }
+import server/verbs
+
+// Neither role includes the other.
+pub const editor_role = 1
+pub const printer_role = 2
+
+pub type Tokens { editors: config.Tokens, printers: config.Tokens }
+
+pub fn tokens_from_env() -> Tokens {
+  Tokens {
+    editors: config.tokens_from_env("EDITOR_TOKENS"),
+    printers: config.tokens_from_env("PRINTER_TOKENS"),
+  }
+}
+
+pub fn sign_in(tokens: Tokens, request: http.SignInRequest) -> auth.SignIn<Text> {
+  if auth.verify_token(request.bearer(), tokens.editors) is some(proof) {
+    return auth.by_proof(proof, editor_role)
+  }
+
+  auth.by_proof(auth.verify_token(request.bearer(), tokens.printers), printer_role)
+}
+
+pub check Printer { pub readonly caller: SignedIn<Text> }
+
+pub Printer is verbs.Caller<Text> {
+  checks = ["printer"]
+
+  fn admit(take by: SignedIn<Text>, _given: (), edit _tx: verbs.NoDatabase) -> Printer {
+    if by.role != printer_role { fail error.forbidden("Only the printer may do this.") }
+    Printer { caller: by }
+  }
+}

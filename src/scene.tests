@@ -1,0 +1,21 @@
+// Helpers for tests that run the real server on a simulated network, disk and clock.
+import server/scenarios { TestClient, as_user }
+import ./main
+
+pub fn with_server(scene: fn()) {
+  settings: List<Text> = [
+    "EDITOR_TOKENS=mona:mona-0123456789abcdef,omar:omar-0123456789abcdef",
+    "PRINTER_TOKENS=bulaq:bulaq-0123456789abcdef",
+  ]
+  scenarios.run(main.main, settings: settings, scene)
+}
+
+fn signed_in(name: Str) -> TestClient {
+  as_user(name).with_header("authorization", "Bearer {name}-0123456789abcdef")
+}
+
+pub fn editor() -> TestClient { signed_in("mona") }
+
+pub fn printer() -> TestClient { signed_in("bulaq") }
+
+pub const folio = `{"front":[[{"page":4},{"page":1}]],"back":[[{"page":2},{"page":3}]]}`
