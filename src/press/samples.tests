@@ -1,5 +1,7 @@
 // Sample values that several modules' tests use.
 import ./folding { Cell, Folding }
+import ./manuscript { Manuscript, Page }
+import ./name { Name }
 
 // A negative number is a page that's upside down.
 pub fn table_of(front: [List<Int>], back: [List<Int>]) -> Folding {
@@ -13,3 +15,29 @@ fn cells(rows: [List<Int>]) -> List<List<Cell>> {
 pub fn folio() -> Folding { table_of([[4, 1]], [[2, 3]]) }
 
 pub fn quarto() -> Folding { table_of([[-5, -4], [8, 1]], [[-3, -6], [2, 7]]) }
+
+// "e3" is an English page and "a3" an Arabic one. "e3!" opens on a recto, and "e3?" on either side.
+pub fn page_of(word: Str) -> Page {
+  name = Name.of(word.trim_suffix("!").trim_suffix("?")) else panic("{word} isn't a page")
+  Page {
+    name,
+    section: if word.starts_with("a") { :arabic } else { :english },
+    sha256: "file of {name}",
+    start: if word.ends_with("!") {
+      :recto
+    } else if word.ends_with("?") {
+      :any_side
+    } else {
+      :run_on
+    },
+  }
+}
+
+pub fn manuscript_of(words: Str) -> Manuscript {
+  var draft = Manuscript()
+  for word in words.words() {
+    draft.add(page_of(word), before: none) catch _ { panic("{word} can't be added") }
+  }
+
+  draft
+}

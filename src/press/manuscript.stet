@@ -1,0 +1,89 @@
+// A book's pages as the editors see them: two sections, each in its reading order.
+import json { Json }
+import server/store
+import ./name { Name }
+
+pub const max_pages = 2_000
+
+pub type Section = english | arabic
+pub Section is Json
+
+// How a page follows the one before it. Blanks may only come before an opening.
+pub type Start =
+  | run_on    // directly after it
+  | any_side  // an opening that may fall on either side of a leaf
+  | recto     // an opening on the side of a leaf that the section's reader sees first
+
+pub Start is Json
+
+// A file is known by the hash of its bytes, so uploading the same bytes again changes nothing.
+pub data Page { name: Name, section: Section, sha256: Text, start: Start = :run_on }
+pub Page is Json
+
+// Only the order within each section matters.
+pub type Manuscript { pub readonly pages: List<Page> = [] }
+  claim @pages.size <= max_pages
+  // No two pages have the same name.
+  // allow(slow-guard): the claim above limits the size.
+  claim every i in 0..@pages.size {
+    every j in 0..i { @pages[i].name != @pages[j].name }
+  }
+
+pub Manuscript is store.Row
+pub Manuscript is Equal
+
+pub type Refusal =
+  | no_such_page
+  | name_taken
+  | no_such_neighbor  // `before` doesn't name another page of the same section.
+  | too_many_pages
+
+pub fn Manuscript.new() -> Manuscript { Manuscript {} }
+
+pub fn Manuscript.section(self, section: Section) -> List<Page> {
+  @pages.filter(page => page.section == section)
+}
+
+// The pages from the English cover to the Arabic one, which passes the Arabic section backward.
+pub fn Manuscript.binding_order(self) -> List<Page> {
+  @section(:english) + @section(:arabic).reversed()
+}
+
+// Adds a page before the one with that name, or else at the end of its section.
+pub fn Manuscript.add(edit self, take page: Page, before: Str?) {
+  if @pages.any(other => other.name == page.name) { fail Refusal.name_taken }
+  if @pages.size >= max_pages { fail Refusal.too_many_pages }
+
+  at = @insertion_point(page.section, before)
+  @pages.insert(at, page)
+}
+
+pub fn Manuscript.remove(edit self, name: Str) { _ = @pages.remove(@index_of(name)) }
+
+pub fn Manuscript.correct(edit self, name: Str, sha256: Str) {
+  @pages[@index_of(name)].sha256 = sha256
+}
+
+pub fn Manuscript.set_start(edit self, name: Str, start: Start) {
+  @pages[@index_of(name)].start = start
+}
+
+// Moves a page to just before the one with that name, or else to the end of its section.
+pub fn Manuscript.move(edit self, name: Str, before: Str?) {
+  from = @index_of(name)
+  to = @insertion_point(@pages[from].section, before)
+  if to == from { fail Refusal.no_such_neighbor }
+
+  page = @pages.remove(from)
+  @pages.insert(if to > from { to - 1 } else { to }, page)
+}
+
+fn Manuscript.index_of(self, name: Str) -> Size {
+  @pages.find_where(page => page.name == name) else fail Refusal.no_such_page
+}
+
+fn Manuscript.insertion_point(self, section: Section, before: Str?) -> Size {
+  name = before else return @pages.size
+  @pages.find_where(page => page.name == name and page.section == section)
+    else fail Refusal.no_such_neighbor
+}
