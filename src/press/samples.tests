@@ -2,6 +2,7 @@
 import ./folding { Cell, Folding }
 import ./manuscript { Manuscript, Page }
 import ./name { Name }
+import ./sheet { Sheet }
 
 // A negative number is a page that's upside down.
 pub fn table_of(front: [List<Int>], back: [List<Int>]) -> Folding {
@@ -40,4 +41,9 @@ pub fn manuscript_of(words: Str) -> Manuscript {
   }
 
   draft
+}
+
+// Shows the pages in binding order, with a dot for a blank and a bar between sheets.
+pub fn picture(sheets: [Sheet]) -> Text {
+  sheets.map(sheet => sheet.slots.map(slot => "{slot?.name else "."}").join(" ")).join(" | ")
 }
