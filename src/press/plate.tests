@@ -1,0 +1,37 @@
+import ./book { Book }
+import ./folding { Folding }
+import ./samples { folio, manuscript_of, quarto, table_of }
+
+fn sheet_of(words: Str, folding: Folding) -> Sheet {
+  Book(folding).revised(manuscript_of(words), folding).sheets[0]
+}
+
+fn print_of(name: Str, rotation: Rotation) -> Print? {
+  Print { sha256: "file of {name}", rotation }
+}
+
+test "a plate has each file where the folding table puts it" {
+  sheet = sheet_of("e1 e2 e3 e4 a1 a2", quarto())
+  front: List<Print?> = [none, print_of("e4", 180), print_of("a1", 0), print_of("e1", 0)]
+  back: List<Print?> = [print_of("e3", 180), none, print_of("e2", 0), print_of("a2", 0)]
+  expect plate_for(sheet, :front) == Plate { columns: 2, prints: front }
+  expect plate_for(sheet, :back) == Plate { columns: 2, prints: back }
+}
+
+test "a different file, position, rotation or grid gives a different fingerprint" {
+  sheets = [
+    sheet_of("e1", folio()),
+    sheet_of("e2", folio()),
+    sheet_of("a1", folio()),
+    sheet_of("e1", table_of([[1, 4]], [[3, 2]])),
+    sheet_of("e1", table_of([[4, -1]], [[2, 3]])),
+    sheet_of("e1", table_of([[4], [1]], [[2], [3]])),
+  ]
+
+  expect Set.of(sheets.map(sheet => plate_for(sheet, :front).fingerprint())).size == sheets.size
+}
+
+test "fingerprints don't change between releases" {
+  expect plate_for(sheet_of("e1", folio()), :front).fingerprint()
+    == "0c6f094324ace5ee81fe17908c9f3b38"
+}
