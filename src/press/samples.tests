@@ -1,7 +1,9 @@
 // Sample values that several modules' tests use.
+import ./book { Book }
 import ./folding { Cell, Folding }
 import ./manuscript { Manuscript, Page }
 import ./name { Name }
+import ./rack { Held, survey }
 import ./sheet { Sheet }
 
 // A negative number is a page that's upside down.
@@ -46,4 +48,15 @@ pub fn manuscript_of(words: Str) -> Manuscript {
 // Shows the pages in binding order, with a dot for a blank and a bar between sheets.
 pub fn picture(sheets: [Sheet]) -> Text {
   sheets.map(sheet => sheet.slots.map(slot => "{slot?.name else "."}").join(" ")).join(" | ")
+}
+
+// The rack of a printer who has made every plate of this revision.
+pub fn plates_of(book: Book) -> List<Held> {
+  survey(book, []).needed.map(need => Held { id: need.id, forme: need.forme })
+}
+
+// Shows the sides that have no plate, as in "1-front 3-back".
+pub fn to_remake(book: Book, rack: [Held]) -> Text {
+  missing = survey(book, rack).needed.filter(need => not need.is_made)
+  missing.map(need => "{need.forme.sheet}-{need.forme.side.name}").join(" ")
 }
