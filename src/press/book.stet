@@ -3,12 +3,18 @@ import server/store
 import ./folding { Folding }
 import ./manuscript { Manuscript }
 import ./planner
+import ./plate { Plate }
 import ./sheet { Sheet, bind, is_well_spaced, pages_in }
+
+pub const max_foldings = 4
+
+// The tables that a book's sheets may use, such as one for 16 pages and one for 8.
+pub type Foldings = List<Folding> where 1 <= it.size <= max_foldings
 
 pub type Book {
   pub readonly revision: Int,
   pub readonly manuscript: Manuscript,
-  pub readonly folding: Folding,
+  pub readonly foldings: Foldings,
   pub readonly sheets: List<Sheet>,
 }
   // The sheets have the manuscript's pages and no others, in order from each cover.
@@ -20,21 +26,22 @@ pub type Book {
 pub Book is store.Row
 pub Book is Equal
 
-pub fn Book.new(folding: Folding) -> Book { laid_out(1, Manuscript(), folding) }
+pub fn Book.new(foldings: Foldings) -> Book { laid_out(1, Manuscript(), foldings, made: []) }
 
-// Returns the next revision, or this one if nothing has changed.
-pub fn Book.revised(self, draft: Manuscript, folding: Folding) -> Book {
-  claim result.manuscript == draft and result.folding == folding
+// Returns the next revision, or this one if nothing has changed. The layout keeps as many of the
+// plates in `made` as it can.
+pub fn Book.revised(self, draft: Manuscript, foldings: Foldings, made: [Plate]) -> Book {
+  claim result.manuscript == draft and result.foldings == foldings
 
-  if draft == @manuscript and folding == @folding { return self }
-  laid_out(@revision + 1, draft, folding)
+  if draft == @manuscript and foldings == @foldings { return self }
+  laid_out(@revision + 1, draft, foldings, made)
 }
 
-fn laid_out(revision: Int, draft: Manuscript, folding: Folding) -> Book {
-  sheets = bind(draft.binding_order(), planner.plan(draft, folding))
+fn laid_out(revision: Int, draft: Manuscript, foldings: Foldings, made: [Plate]) -> Book {
+  sheets = bind(draft.binding_order(), planner.plan(draft, foldings, made))
   if not is_well_spaced(sheets) {
     panic("the plan puts a blank or an opening in the wrong place")
   }
 
-  Book { revision, manuscript: draft, folding, sheets }
+  Book { revision, manuscript: draft, foldings, sheets }
 }

@@ -1,8 +1,6 @@
-import ./samples { folio, manuscript_of, picture }
+import ./samples { book_of, folio, manuscript_of, picture }
 
-fn layout_of(words: Str) -> Text {
-  picture(Book(folio()).revised(manuscript_of(words), folio()).sheets)
-}
+fn layout_of(words: Str) -> Text { picture(book_of(manuscript_of(words), [folio()]).sheets) }
 
 test layout_of {
   ""                  => ""
@@ -14,8 +12,8 @@ test layout_of {
 }
 
 test "only a change makes a new revision" {
-  first = Book(folio())
-  second = first.revised(manuscript_of("e1"), folio())
+  first = Book([folio()])
+  second = first.revised(manuscript_of("e1"), [folio()], made: [])
   expect first.revision == 1 and second.revision == 2
-  expect second.revised(manuscript_of("e1"), folio()) == second
+  expect second.revised(manuscript_of("e1"), [folio()], made: []) == second
 }

@@ -1,19 +1,109 @@
-// Chooses a book's sheets, and where its blanks go.
-import ./folding { Folding }
+// Chooses a book's sheets, and where its blanks go, so that the printer makes the fewest plates.
+//
+// It's a shortest-path search from the English cover to the Arabic one. Each slot gets the next
+// page or a blank, and of two drafts that would go on alike, the cheaper is kept. No page can stray
+// more than a sheet from where tight packing puts it, so few drafts are alive at a time.
+import ./folding { Folding, Side }
 import ./manuscript { Manuscript, Page }
+import ./plate { Plate }
+import ./plate_index { FileNumber, Matches, PlateIndex, blank, no_matches }
 import ./sheet { SheetPlan }
 
-// Packs each section toward its cover, and leaves the spare slots blank between the two.
-pub fn plan(draft: Manuscript, folding: Folding) -> List<SheetPlan> {
-  english = packed(draft.section(:english))
-  arabic = packed(draft.section(:arabic))
-  needed = english.size + arabic.size
-  spare = List.filled(needed.round_up(folding.size()) - needed, false)
-  slots = english + spare + arabic.reversed()
-  slots.chunks(folding.size()).map(is_filled => SheetPlan { folding, is_filled: copy is_filled })
+// Of the layouts that have less than one largest sheet to spare, this prefers the one with the
+// fewest plates to make, then the least paper, then the fewest sheets, and then the one whose pages
+// are nearest to their covers.
+pub fn plan(manuscript: Manuscript, foldings: [Folding], made: [Plate]) -> List<SheetPlan> {
+  require not foldings.is_empty()
+
+  var index = PlateIndex(manuscript.pages)
+  tables = foldings.map(folding => Table(folding, made, edit index))
+  largest = foldings.map(folding => folding.size()).max() else panic("there's no table")
+  packed = packed_positions(manuscript)
+  search = Search {
+    queue: queue_of(manuscript, index),
+    latest: packed.map(at => at + largest),
+    index,
+  }
+
+  max_slots = packed[packed.size - 1] + largest - 1
+
+  // `ending_at[n]` has the best drafts whose sheets have n slots in all.
+  var ending_at = List.filled(max_slots + 1, List<Draft>())
+  ending_at[0].push(Draft {})
+  for start in 0..max_slots {
+    if ending_at[start].is_empty() { continue }
+    for number, table in tables {
+      end = start + table.sides.size
+      if end > max_slots { continue }
+      for draft in search.add_sheet(ending_at[start], start, table) {
+        offer(edit ending_at[end], Draft { ..draft, table: number })
+      }
+    }
+  }
+
+  trace_back(ending_at, foldings, manuscript.pages.size)
 }
 
-// Which slots a section fills, counting from its cover, if it has no more blanks than it needs.
+// `drift` adds up how far the pages are from their own covers, less a constant.
+data Cost { plates: Int = 0, sheets: Int = 0, drift: Int = 0 }
+Cost is Ordered
+
+// A layout of the first `placed` pages. The fields after `cost` are about its last sheet.
+data Draft {
+  placed: Int = 0,
+  cost: Cost = Cost {},
+  table: Int = 0,
+  filled: u64 = 0,  // a bit for each slot that has a page
+  front: Matches = no_matches,
+  back: Matches = no_matches,
+}
+
+// A folding table, with the side of each slot, and the plates that fit each side.
+data Table { sides: List<Side>, front: Matches, back: Matches }
+
+fn Table.new(folding: Folding, made: [Plate], edit index: PlateIndex) -> Table {
+  var sides = List.filled(folding.size(), Side.front)
+  for cell in folding.back { sides[cell.page - 1] = :back }
+  front = index.add_side(folding, :front, made)
+  Table { sides, front, back: index.add_side(folding, :back, made) }
+}
+
+// The pages in binding order. `allows_blank` has one more item, for after the last page.
+data Queue { pages: List<Queued>, allows_blank: List<Bool> }
+data Queued { file: FileNumber, is_english: Bool, needs_recto: Bool }
+
+fn queue_of(manuscript: Manuscript, index: PlateIndex) -> Queue {
+  pages = manuscript.binding_order().map(page => Queued {
+    file: index.file_of(page),
+    is_english: page.section is :english,
+    needs_recto: page.start is :recto,
+  })
+
+  between_sections: List<Bool> = [true]
+  allows_blank = openings(manuscript.section(:english))
+    + between_sections
+    + openings(manuscript.section(:arabic)).reversed()
+  Queue { pages, allows_blank }
+}
+
+// Whether a blank may come before each page, in reading order. None may come before the first.
+fn openings(section: [Page]) -> List<Bool> {
+  List.filled_by(section.size, at => at > 0 and section[at].start is not :run_on)
+}
+
+// Each page's slot if the book had no more blanks than it needs, and then that book's size.
+fn packed_positions(manuscript: Manuscript) -> List<Int> {
+  slots = packed(manuscript.section(:english)) + packed(manuscript.section(:arabic)).reversed()
+  var positions = List<Int>()
+  for at, is_filled in slots {
+    if is_filled { positions.push(at) }
+  }
+
+  positions.push(slots.size)
+  positions
+}
+
+// Which slots a tightly packed section fills, counting from its cover.
 fn packed(section: [Page]) -> List<Bool> {
   var is_filled = List<Bool>()
   for page in section {
@@ -22,4 +112,92 @@ fn packed(section: [Page]) -> List<Bool> {
   }
 
   is_filled
+}
+
+// `latest[n]` is the last slot at which a draft that has placed n pages could still be finished.
+data Search { queue: Queue, latest: List<Int>, index: PlateIndex }
+
+// Extends the drafts that end at the slot `start` by one sheet, in each way that's worth keeping.
+fn Search.add_sheet(self, ended: [Draft], start: Int, table: Table) -> List<Draft> {
+  var drafts =
+    ended.map(draft => Draft { ..draft, filled: 0, front: table.front, back: table.back })
+  var next = List<Draft>()
+  for slot, side in table.sides {
+    position = start + slot
+    for draft in drafts {
+      if @queue.allows_blank[draft.placed] and position < @latest[draft.placed] {
+        offer(edit next, @printed(draft, side, blank))
+      }
+
+      page = @queue.pages.get(draft.placed) else continue
+
+      // Every sheet has an even number of slots, so the Arabic section's rectos are the odd ones.
+      if page.needs_recto and (position % 2 == 0) != page.is_english { continue }
+
+      var longer = @printed(draft, side, page.file)
+      longer.placed += 1
+      longer.filled |= u64(1) << slot
+      longer.cost.drift += if page.is_english { position } else { -position }
+      offer(edit next, longer)
+    }
+
+    swap(edit drafts, edit next)
+    next.clear()
+  }
+
+  for edit draft in drafts {
+    draft.cost.plates += Int(draft.front == no_matches) + Int(draft.back == no_matches)
+    draft.cost.sheets += 1
+    draft.front = no_matches
+    draft.back = no_matches
+  }
+
+  drafts
+}
+
+fn Search.printed(self, draft: Draft, side: Side, file: FileNumber) -> Draft {
+  match side {
+    :front => Draft { ..draft, front: @index.narrowed(draft.front, file) }
+    :back => Draft { ..draft, back: @index.narrowed(draft.back, file) }
+  }
+}
+
+// Adds a draft, unless one that's alike is as cheap. The list stays sorted by `placed`, and drafts
+// arrive nearly in that order, so this only looks at the last few.
+fn offer(edit drafts: List<Draft>, new: Draft) {
+  var at = drafts.size
+  while at > 0 and drafts[at - 1].placed >= new.placed {
+    at -= 1
+    other = drafts[at]
+    if other.placed == new.placed and other.front == new.front and other.back == new.back {
+      if new.cost < other.cost { drafts[at] = new }
+      return
+    }
+  }
+
+  drafts.insert(at, new)
+}
+
+// Picks the best finished draft, and follows its sheets back to the English cover.
+fn trace_back(ending_at: [List<Draft>], foldings: [Folding], page_count: Int) -> List<SheetPlan> {
+  var finished = List<(Int, Int)>()
+  for end, drafts in ending_at {
+    if drafts.last() is some(draft) and draft.placed == page_count {
+      finished.push((draft.cost.plates, end))
+    }
+  }
+
+  best = finished.min() else panic("the tightly packed layout always fits")
+  var sheets = List<SheetPlan>(), end = best.1, placed = page_count
+  while end > 0 {
+    draft = ending_at[end].first_where(other => other.placed == placed)
+      else panic("each draft extends an earlier one")
+    folding = foldings[draft.table]
+    is_filled = List.filled_by(folding.size(), slot => ((draft.filled >> slot) & 1) == 1)
+    end -= is_filled.size
+    placed -= is_filled.count(it => it)
+    sheets.push(SheetPlan { folding, is_filled })
+  }
+
+  sheets.reversed()
 }

@@ -1,9 +1,8 @@
-import ./book { Book }
 import ./folding { Folding }
-import ./samples { folio, manuscript_of, quarto, table_of }
+import ./samples { book_of, folio, manuscript_of, quarto, table_of }
 
 fn sheet_of(words: Str, folding: Folding) -> Sheet {
-  Book(folding).revised(manuscript_of(words), folding).sheets[0]
+  book_of(manuscript_of(words), [folding]).sheets[0]
 }
 
 fn print_of(name: Str, rotation: Rotation) -> Print? {

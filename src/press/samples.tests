@@ -1,5 +1,5 @@
 // Sample values that several modules' tests use.
-import ./book { Book }
+import ./book { Book, Foldings }
 import ./folding { Cell, Folding }
 import ./manuscript { Manuscript, Page }
 import ./name { Name }
@@ -43,6 +43,10 @@ pub fn manuscript_of(words: Str) -> Manuscript {
   }
 
   draft
+}
+
+pub fn book_of(draft: Manuscript, foldings: Foldings) -> Book {
+  Book(foldings).revised(draft, foldings, made: [])
 }
 
 // Shows the pages in binding order, with a dot for a blank and a bar between sheets.

@@ -1,0 +1,43 @@
+import ./book { Foldings }
+import ./samples { book_of, folio, manuscript_of, picture, plates_of, quarto, to_remake }
+
+// The printer makes every plate of `before`, and then the book becomes `after`. Returns the new
+// layout, and the sides to remake.
+fn revise(foldings: Foldings, before: Str, after: Str) -> (Text, Text) {
+  book = book_of(manuscript_of(before), foldings)
+  rack = plates_of(book)
+  revised = book.revised(manuscript_of(after), foldings, rack.map(held => held.forme.plate))
+  (picture(revised.sheets), to_remake(revised, rack))
+}
+
+test "an added page takes the blank before the next chapter" {
+  expect revise([folio()], "e1 e2 e3 e4! e5 a1 a2", "e1 e2 e9 e3 e4! e5 a1 a2")
+    == ("e1 e2 e9 e3 | e4 e5 a2 a1", "1-front 1-back")
+}
+
+test "an added page takes a blank from between the sections" {
+  expect revise([folio()], "e1 e2 e3 e4 a1 a2 a3", "e1 e2 e3 e4 a1 a2 a3 a4")
+    == ("e1 e2 e3 e4 | a4 a3 a2 a1", "2-front")
+}
+
+test "a removed page leaves a blank at the end of its chapter, so later chapters stay put" {
+  expect revise([folio()], "e1 e2 e3 e4 e5? e6 e7 e8", "e1 e2 e3 e5? e6 e7 e8")
+    == ("e1 e2 e3 . | e5 e6 e7 e8", "1-front")
+  expect revise([folio()], "a1 a2 a3 a4 a5! a6 a7 a8", "a1 a2 a5! a6 a7 a8")
+    == ("a8 a7 a6 a5 | . . a2 a1", "2-front 2-back")
+}
+
+test "a full book gets a new sheet where it disturbs the least" {
+  expect revise([folio()], "e1 e2 e3 e4 e5! e6 e7 e8", "e1 e2 e3 e4 e9 e5! e6 e7 e8")
+    == ("e1 e2 e3 e4 | e9 . . . | e5 e6 e7 e8", "2-front 2-back")
+}
+
+test "a smaller sheet is added when it will do" {
+  expect revise([quarto(), folio()], "e1 e2 e3 e4 e5 e6 e7 e8", "e1 e2 e3 e4 e5 e6 e7 e8 a1")
+    == ("e1 e2 e3 e4 e5 e6 e7 e8 | . . . a1", "2-front 2-back")
+}
+
+test "a whole sheet of blanks isn't kept to save plates" {
+  expect revise([folio()], "e1 e2 e3 e4 a1 a2 a3 a4", "e1 e2 a1 a2")
+    == ("e1 e2 a2 a1", "1-front 1-back")
+}
