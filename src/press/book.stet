@@ -4,7 +4,7 @@ import ./folding { Folding }
 import ./manuscript { Manuscript }
 import ./planner
 import ./plate { Plate }
-import ./sheet { Sheet, bind, is_well_spaced, pages_in }
+import ./sheet { Sheet, SheetPlan, bind, is_well_spaced, pages_in }
 
 pub const max_foldings = 4
 
@@ -26,19 +26,26 @@ pub type Book {
 pub Book is store.Row
 pub Book is Equal
 
-pub fn Book.new(foldings: Foldings) -> Book { laid_out(1, Manuscript(), foldings, made: []) }
+pub fn Book.new(foldings: Foldings) -> Book { laid_out(1, Manuscript(), foldings, plan: []) }
 
-// Returns the next revision, or this one if nothing has changed. The layout keeps as many of the
-// plates in `made` as it can.
+// Returns the next revision, or this one if nothing has changed. A correction leaves every page
+// where it is. After any other change, the layout keeps as many of the plates in `made` as it can.
 pub fn Book.revised(self, draft: Manuscript, foldings: Foldings, made: [Plate]) -> Book {
   claim result.manuscript == draft and result.foldings == foldings
 
   if draft == @manuscript and foldings == @foldings { return self }
-  laid_out(@revision + 1, draft, foldings, made)
+
+  plan = if foldings == @foldings and draft.differs_only_in_files(@manuscript) {
+    @sheets.map(sheet => sheet.plan())
+  } else {
+    planner.plan(draft, foldings, made)
+  }
+
+  laid_out(@revision + 1, draft, foldings, plan)
 }
 
-fn laid_out(revision: Int, draft: Manuscript, foldings: Foldings, made: [Plate]) -> Book {
-  sheets = bind(draft.binding_order(), planner.plan(draft, foldings, made))
+fn laid_out(revision: Int, draft: Manuscript, foldings: Foldings, plan: [SheetPlan]) -> Book {
+  sheets = bind(draft.binding_order(), plan)
   if not is_well_spaced(sheets) {
     panic("the plan puts a blank or an opening in the wrong place")
   }

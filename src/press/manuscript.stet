@@ -49,6 +49,11 @@ pub fn Manuscript.binding_order(self) -> List<Page> {
   @section(:english) + @section(:arabic).reversed()
 }
 
+pub fn Manuscript.differs_only_in_files(self, other: Manuscript) -> Bool {
+  @pages.map(page => Page { ..page, sha256: "" })
+    == other.pages.map(page => Page { ..page, sha256: "" })
+}
+
 // Adds a page before the one with that name, or else at the end of its section.
 pub fn Manuscript.add(edit self, take page: Page, before: Str?) {
   if @pages.any(other => other.name == page.name) { fail Refusal.name_taken }

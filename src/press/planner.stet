@@ -12,6 +12,9 @@ import ./sheet { SheetPlan }
 // Of the layouts that have less than one largest sheet to spare, this prefers the one with the
 // fewest plates to make, then the least paper, then the fewest sheets, and then the one whose pages
 // are nearest to their covers.
+//
+// It doesn't track how often it uses one plate, though sides that are alike each need their own.
+// Those are nearly always blank sides, so among equals it relies on as few blank plates as it can.
 pub fn plan(manuscript: Manuscript, foldings: [Folding], made: [Plate]) -> List<SheetPlan> {
   require not foldings.is_empty()
 
@@ -33,7 +36,7 @@ pub fn plan(manuscript: Manuscript, foldings: [Folding], made: [Plate]) -> List<
   for start in 0..max_slots {
     if ending_at[start].is_empty() { continue }
     for number, table in tables {
-      end = start + table.sides.size
+      end = start + table.size
       if end > max_slots { continue }
       for draft in search.add_sheet(ending_at[start], start, table) {
         offer(edit ending_at[end], Draft { ..draft, table: number })
@@ -45,8 +48,12 @@ pub fn plan(manuscript: Manuscript, foldings: [Folding], made: [Plate]) -> List<
 }
 
 // `drift` adds up how far the pages are from their own covers, less a constant.
-data Cost { plates: Int = 0, sheets: Int = 0, drift: Int = 0 }
+data Cost { plates: Int = 0, blank_plates_reused: Int = 0, sheets: Int = 0, drift: Int = 0 }
 Cost is Ordered
+
+fn Cost.add_side(edit self, matches: Matches, is_blank: Bool) {
+  if matches == no_matches { @plates += 1 } else if is_blank { @blank_plates_reused += 1 }
+}
 
 // A layout of the first `placed` pages. The fields after `cost` are about its last sheet.
 data Draft {
@@ -58,14 +65,14 @@ data Draft {
   back: Matches = no_matches,
 }
 
-// A folding table, with the side of each slot, and the plates that fit each side.
-data Table { sides: List<Side>, front: Matches, back: Matches }
+// A folding table, with a bit for each slot that's on the back, and the plates that fit each side.
+data Table { size: Int, back_slots: u64, front: Matches, back: Matches }
 
 fn Table.new(folding: Folding, made: [Plate], edit index: PlateIndex) -> Table {
-  var sides = List.filled(folding.size(), Side.front)
-  for cell in folding.back { sides[cell.page - 1] = :back }
+  var back_slots: u64 = 0
+  for cell in folding.back { back_slots |= u64(1) << (cell.page - 1) }
   front = index.add_side(folding, :front, made)
-  Table { sides, front, back: index.add_side(folding, :back, made) }
+  Table { size: folding.size(), back_slots, front, back: index.add_side(folding, :back, made) }
 }
 
 // The pages in binding order. `allows_blank` has one more item, for after the last page.
@@ -122,7 +129,8 @@ fn Search.add_sheet(self, ended: [Draft], start: Int, table: Table) -> List<Draf
   var drafts =
     ended.map(draft => Draft { ..draft, filled: 0, front: table.front, back: table.back })
   var next = List<Draft>()
-  for slot, side in table.sides {
+  for slot in 0..table.size {
+    side: Side = if has_slot(table.back_slots, slot) { :back } else { :front }
     position = start + slot
     for draft in drafts {
       if @queue.allows_blank[draft.placed] and position < @latest[draft.placed] {
@@ -146,7 +154,8 @@ fn Search.add_sheet(self, ended: [Draft], start: Int, table: Table) -> List<Draf
   }
 
   for edit draft in drafts {
-    draft.cost.plates += Int(draft.front == no_matches) + Int(draft.back == no_matches)
+    draft.cost.add_side(draft.front, is_blank: (draft.filled & ~table.back_slots) == 0)
+    draft.cost.add_side(draft.back, is_blank: (draft.filled & table.back_slots) == 0)
     draft.cost.sheets += 1
     draft.front = no_matches
     draft.back = no_matches
@@ -154,6 +163,8 @@ fn Search.add_sheet(self, ended: [Draft], start: Int, table: Table) -> List<Draf
 
   drafts
 }
+
+fn has_slot(slots: u64, slot: Int) -> Bool { ((slots >> slot) & 1) == 1 }
 
 fn Search.printed(self, draft: Draft, side: Side, file: FileNumber) -> Draft {
   match side {
@@ -180,20 +191,20 @@ fn offer(edit drafts: List<Draft>, new: Draft) {
 
 // Picks the best finished draft, and follows its sheets back to the English cover.
 fn trace_back(ending_at: [List<Draft>], foldings: [Folding], page_count: Int) -> List<SheetPlan> {
-  var finished = List<(Int, Int)>()
+  var finished = List<(Int, Int, Int)>()
   for end, drafts in ending_at {
     if drafts.last() is some(draft) and draft.placed == page_count {
-      finished.push((draft.cost.plates, end))
+      finished.push((draft.cost.plates, draft.cost.blank_plates_reused, end))
     }
   }
 
   best = finished.min() else panic("the tightly packed layout always fits")
-  var sheets = List<SheetPlan>(), end = best.1, placed = page_count
+  var sheets = List<SheetPlan>(), end = best.2, placed = page_count
   while end > 0 {
     draft = ending_at[end].first_where(other => other.placed == placed)
       else panic("each draft extends an earlier one")
     folding = foldings[draft.table]
-    is_filled = List.filled_by(folding.size(), slot => ((draft.filled >> slot) & 1) == 1)
+    is_filled = List.filled_by(folding.size(), slot => has_slot(draft.filled, slot))
     end -= is_filled.size
     placed -= is_filled.count(it => it)
     sheets.push(SheetPlan { folding, is_filled })

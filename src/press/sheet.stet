@@ -9,6 +9,10 @@ pub data Sheet { folding: Folding, slots: List<Page?> } where slots.size == fold
 pub data SheetPlan { folding: Folding, is_filled: List<Bool> }
   where is_filled.size == folding.size()
 
+pub fn Sheet.plan(self) -> SheetPlan {
+  SheetPlan { folding: @folding, is_filled: @slots.map(slot => slot is not none) }
+}
+
 // Deals the pages, in order, into the slots that the plan fills.
 pub fn bind(pages: [Page], plan: [SheetPlan]) -> List<Sheet> {
   claim pages_in(result) == pages

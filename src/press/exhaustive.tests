@@ -1,0 +1,144 @@
+// Compares the planner with a slow search that tries every layout of a small book.
+import ./book { Book, Foldings }
+import ./folding { Folding, Side }
+import ./manuscript { Manuscript, Page, Section, Start }
+import ./planner
+import ./plate { Plate, plate_for }
+import ./rack { survey }
+import ./samples { book_of, folio, manuscript_of, page_of, plates_of, table_of, to_remake }
+import ./sheet { Sheet, bind, is_well_spaced }
+
+type Stock = folios | sextos | folios_and_leaves | sextos_and_folios
+
+fn leaf() -> Folding { table_of([[1]], [[2]]) }
+
+fn tables(stock: Stock) -> Foldings {
+  sexto = table_of([[5, -4, 1]], [[2, -3, 6]])
+  match stock {
+    :folios => [folio()]
+    :sextos => [sexto]
+    :folios_and_leaves => [folio(), leaf()]
+    :sextos_and_folios => [sexto, folio()]
+  }
+}
+
+// A page of the first revision, of the second, or of both.
+type Fate = kept | corrected | added | removed
+data Change { section: Section, start: Start, fate: Fate }
+type Changes = List<Change> where it.size <= 7
+
+fn before_and_after(changes: Changes) -> (Manuscript, Manuscript) {
+  var before = Manuscript(), after = Manuscript()
+  for at, change in changes {
+    page = Page { ..page_of("p{at}"), section: change.section, start: change.start }
+    if change.fate is not :added { before.add(page, none) }
+    if change.fate is not :removed { after.add(page, none) }
+    if change.fate is :corrected { after.correct(page.name, "corrected {at}") }
+  }
+
+  (before, after)
+}
+
+// Every way to mix that many blanks with the pages.
+fn spacings(pages: [Page], blanks: Int) -> List<List<Page?>> {
+  if pages.is_empty() and blanks == 0 { return [[]] }
+
+  var found = List<List<Page?>>()
+  if pages.last() is some(page) {
+    found += spacings(pages[..pages.size - 1], blanks).map(slots => slots + [some(page)])
+  }
+
+  if blanks > 0 {
+    found += spacings(pages, blanks - 1).map(slots => slots + [none])
+  }
+
+  found
+}
+
+// Every way to cut the slots into sheets.
+fn cuttings(slots: [Page?], foldings: [Folding]) -> List<List<Sheet>> {
+  if slots.is_empty() { return [[]] }
+
+  foldings.filter(folding => folding.size() <= slots.size).flat_map(folding => {
+    first: List<Sheet> = [Sheet { folding, slots: copy slots[..folding.size()] }]
+    cuttings(slots[folding.size()..], foldings).map(rest => first + rest)
+  })
+}
+
+fn slots_needed(section: [Page]) -> Int {
+  var count = 0
+  for page in section {
+    count += if page.start is :recto { 1 + count % 2 } else { 1 }
+  }
+
+  count
+}
+
+// The plates to make, the blank plates that are reused, the paper, and the sheets.
+fn cost_of(sheets: [Sheet], made: [Plate]) -> (Int, Int, Int, Int) {
+  plates = sheets.flat_map(sheet => Side.all.map(side => plate_for(sheet, side)))
+  reused_blanks =
+    plates.count(plate => made.has(plate) and plate.prints.all(print => print is none))
+  paper = sheets.sum(sheet => sheet.slots.size)
+  (plates.count(plate => not made.has(plate)), reused_blanks, paper, sheets.size)
+}
+
+fn lowest_cost(draft: Manuscript, foldings: Foldings, made: [Plate]) -> (Int, Int, Int, Int)? {
+  needed = Section.all.sum(section => slots_needed(draft.section(section)))
+  largest = try foldings.map(folding => folding.size()).max()
+  var costs = List<(Int, Int, Int, Int)>()
+  for size in needed.round_up(2)..needed + largest by 2 {
+    for slots in spacings(draft.binding_order(), size - draft.pages.size) {
+      if not is_well_spaced(cuttings(slots, [leaf()])[0]) { continue }
+      costs += cuttings(slots, foldings).map(sheets => cost_of(sheets, made))
+    }
+  }
+
+  costs.min()
+}
+
+test "no layout is cheaper than the planner's" (stock: Stock, changes: Changes, unmade: u8) {
+  (before, after) = before_and_after(changes)
+  book = book_of(before, tables(stock))
+  var made = plates_of(book).map(held => held.forme.plate)
+  if unmade < made.size { _ = made.remove(unmade) }
+
+  sheets = bind(after.binding_order(), planner.plan(after, tables(stock), made))
+  expect is_well_spaced(sheets)
+  expect some(cost_of(sheets, made)) == lowest_cost(after, tables(stock), made)
+}
+
+test "undoing an edit leaves nothing to remake" (stock: Stock, changes: Changes) {
+  (before, after) = before_and_after(changes)
+  book = book_of(before, tables(stock))
+  rack = plates_of(book)
+  made = rack.map(held => held.forme.plate)
+  undone = book.revised(after, book.foldings, made).revised(before, book.foldings, made)
+  expect to_remake(undone, rack) == ""
+}
+
+fn after_remaking(book: Book, draft: Manuscript) -> Book {
+  book.revised(draft, book.foldings, plates_of(book).map(held => held.forme.plate))
+}
+
+fn check_each_correction(book: Book) {
+  for page in book.manuscript.pages {
+    var draft = copy book.manuscript
+    draft.correct(page.name, "late")
+    found = survey(after_remaking(book, draft), plates_of(book))
+    expect found.needed.count(need => not need.is_made) == 1 and found.obsolete.size == 1
+  }
+}
+
+test "a correction costs one plate, whatever came before" (stock: Stock, changes: Changes) {
+  (before, after) = before_and_after(changes)
+  check_each_correction(after_remaking(book_of(before, tables(stock)), after))
+}
+
+test "a correction doesn't move pages to use one blank plate twice" {
+  first = book_of(manuscript_of("a3? a6!"), [folio()])
+  check_each_correction(after_remaking(first, manuscript_of("a1! a2! a3? a4? a5! a6!")))
+
+  second = book_of(manuscript_of("e1 e2! e3 e4 e5! e6!"), tables(:folios_and_leaves))
+  check_each_correction(after_remaking(second, manuscript_of("e1 e2! e3 e4 e6!")))
+}
