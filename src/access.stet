@@ -26,6 +26,17 @@ pub fn sign_in(tokens: Tokens, request: http.SignInRequest) -> auth.SignIn<Text>
   auth.by_proof(auth.verify_token(request.bearer(), tokens.printers), printer_role)
 }
 
+pub check Editor { pub readonly caller: SignedIn<Text> }
+
+pub Editor is verbs.Caller<Text> {
+  checks = ["editor"]
+
+  fn admit(take by: SignedIn<Text>, _given: (), edit _tx: verbs.NoDatabase) -> Editor {
+    if by.role != editor_role { fail error.forbidden("Only an editor may do this.") }
+    Editor { caller: by }
+  }
+}
+
 pub check Printer { pub readonly caller: SignedIn<Text> }
 
 pub Printer is verbs.Caller<Text> {

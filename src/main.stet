@@ -8,11 +8,13 @@ import server/config
 import server/http
 import server/saved_state
 import ./access
+import ./api/books
 import ./api/foldings
 import ./state { database }
 
 fn add_routes(edit router: http.Router<Text>) {
   foldings.add_routes(edit router)
+  books.add_routes(edit router)
   router.health("/healthz", () => true)
 }
 
@@ -21,7 +23,7 @@ fn main() {
   host = settings.host("HOST") else "127.0.0.1"
   port = settings.port("PORT") else 8080
   tokens = access.tokens_from_env()
-  http_config = http.Config { max_body: 65_536 }
+  http_config = http.Config { max_body: 65_536, logged_params: ["id", "name"] }
 
   // Check the settings first, since opening the data may upgrade it, and that can't be undone.
   http_config.validate(host)

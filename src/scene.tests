@@ -19,3 +19,9 @@ pub fn editor() -> TestClient { signed_in("mona") }
 pub fn printer() -> TestClient { signed_in("bulaq") }
 
 pub const folio = `{"front":[[{"page":4},{"page":1}]],"back":[[{"page":2},{"page":3}]]}`
+
+// Creates an empty book on four-page sheets, and returns its path.
+pub fn new_book() -> Text {
+  _ = printer().put("/foldings/folio", folio)
+  "/books/{editor().post("/books", `{"title":"Papyri","foldings":["folio"]}`).text_at("id")}"
+}

@@ -1,11 +1,19 @@
 // The stored data, and the rules that every change to it has to follow.
 import server/saved_state { Tx }
 import server/store
-import ./access { printer_role }
+import ./access { editor_role, printer_role }
+import ./press/book { Book }
 import ./press/folding { Folding }
+import ./press/name { Name }
+
+pub type Title = Text where 1 <= it.char_count() <= 500
+
+// `folding_names` are the names of the book's folding tables, of which it has its own copies.
+pub data Edition { title: Title, folding_names: List<Name>, book: Book }
 
 pub type State {
   pub foldings: store.Table<Text, Folding> = store.Table(),  // by name
+  pub editions: store.Table<Text, Edition> = store.Table(),  // by the book's id
 }
 
 pub State is store.Tables
@@ -15,10 +23,29 @@ pub const database = saved_state.Database<State>.new()
 pub State is saved_state.Stored {
   fn rules(before: State, after: State, edit tx: Tx) {
     // A new table won't compile until it's listed here.
-    State { foldings } = after
+    State { foldings, editions } = after
+    is_editor = tx.role == editor_role
     is_printer = tx.role == printer_role
 
     only_added = foldings.all_changes(before.foldings, (_, was, _) => is_printer and was is none)
     tx.guard_rule("only the printer adds a folding table, and it never changes", only_added)
+
+    by_right_role = editions.all_changes(before.editions, (_, was, now) => match (was, now) {
+      (some(earlier), some(later)) => (is_editor
+          or earlier.book.manuscript == later.book.manuscript)
+        and (is_printer or earlier.book.foldings == later.book.foldings)
+      (none, _) => is_editor
+      (_, none) => false
+    })
+
+    tx.guard_rule("editors change a book's pages, and the printer its tables", by_right_role)
+
+    numbered = editions.all_changes(before.editions, (_, was, now) => match (was, now) {
+      (some(earlier), some(later)) =>
+        later.book == earlier.book or later.book.revision > earlier.book.revision
+      else => true
+    })
+
+    tx.guard_rule("each change to a book is a new revision", numbered)
   }
 }

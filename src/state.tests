@@ -1,11 +1,21 @@
 // These tests break each rule in `State.rules` on purpose, which the routes never do.
-import ./access { editor_role }
 import ./press/samples
 
 fn stocked() -> State {
   var state = State {}
   state.foldings.put("folio", samples.folio())
+  state.editions.put("b", edition_of(samples.book_of(samples.manuscript_of("e1"), [
+    samples.folio(),
+  ])))
   state
+}
+
+fn edition_of(book: Book) -> Edition { Edition { title: "Papyri", folding_names: ["folio"], book } }
+
+fn revise(edit state: State, words: Str, folding: Folding) {
+  _ = state.editions.update("b", edition => {
+    edition.book = edition.book.revised(samples.manuscript_of(words), [folding], made: [])
+  })
 }
 
 fn is_allowed(role: Int, make_edit: fn(edit State)) -> Bool {
@@ -21,4 +31,20 @@ test "only the printer adds a folding table, and it never changes" {
   expect not is_allowed(editor_role, state => state.foldings.put("new", samples.quarto()))
   expect not is_allowed(printer_role, state => state.foldings.put("folio", samples.quarto()))
   expect not is_allowed(printer_role, state => state.foldings.remove("folio"))
+}
+
+test "editors change a book's pages, and the printer its tables" {
+  expect is_allowed(editor_role, state => revise(edit state, "", samples.folio()))
+  expect not is_allowed(printer_role, state => revise(edit state, "", samples.folio()))
+  expect is_allowed(printer_role, state => revise(edit state, "e1", samples.quarto()))
+  expect not is_allowed(editor_role, state => revise(edit state, "e1", samples.quarto()))
+
+  empty = edition_of(Book([samples.folio()]))
+  expect not is_allowed(printer_role, state => state.editions.put("new", empty))
+  expect not is_allowed(editor_role, state => state.editions.remove("b"))
+}
+
+test "each change to a book is a new revision" {
+  empty = edition_of(Book([samples.folio()]))
+  expect not is_allowed(editor_role, state => state.editions.put("b", empty))
 }

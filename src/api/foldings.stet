@@ -1,16 +1,38 @@
 // The routes for the printer's folding tables.
 import error
 import json { Json }
-import server/http { Request, Response }
+import server/http { Request, Response, SignedIn }
 import server/verbs { Verbs }
 import ../access { Printer }
 import ../press/folding { BadTable, Cell, Folding, max_sheet_pages }
 import ../press/name { Name }
 import ../state { database }
+import ./paging { Wanted }
 
-pub fn add_routes(edit router: http.Router<Text>) { router.write("PUT /foldings/:name", supply) }
+pub fn add_routes(edit router: http.Router<Text>) {
+  router.read("GET /foldings", list)
+  router.read("GET /foldings/:name", show)
+  router.write("PUT /foldings/:name", supply)
+}
+
+data Summary is Json { name: Text, pages: Int }
+data Summaries is Json { foldings: List<Summary>, next: Text? }
+
+fn list(_: SignedIn<Text>, request: Request, wanted: Wanted) -> Summaries {
+  database.read(request, state => {
+    page = state.foldings.all()
+      .page(wanted.from, wanted.limit, (name, found) => { Summary { name, pages: found.size() } })
+
+    Summaries { foldings: page.items, next: page.next }
+  })
+}
 
 data Table is Json { front: List<List<Cell>>, back: List<List<Cell>> }
+
+fn show(_: SignedIn<Text>, name: Name) -> Table {
+  found = error.found(database.state().foldings.get(name))
+  Table { front: found.rows(:front), back: found.rows(:back) }
+}
 
 fn supply(printer: Printer, request: Request, name: Name, given: Table) -> Response {
   supplied = Folding(given.front, given.back) catch problem { fail refusal(problem) }

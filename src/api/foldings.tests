@@ -15,6 +15,20 @@ test "a table is saved once, and can't be changed" {
   })
 }
 
+test "an editor can list and read the tables" {
+  with_server(() => {
+    for name in ["a", "b"] {
+      expect printer().put("/foldings/{name}", folio).status() == 201
+    }
+
+    first = editor().get("/foldings?limit=1")
+    expect first.json_at("foldings") == `[{"name":"a","pages":4}]`
+    expect editor().get("/foldings?from={first.text_at("next")}").text_at("foldings.0.name") == "b"
+    expect editor().get("/foldings/a").json_at("back.0.1") == `{"page":3,"rotation":0}`
+    expect editor().get("/foldings/c").status() == 404
+  })
+}
+
 test "only the printer supplies tables" {
   with_server(() => {
     expect editor().put("/foldings/folio", folio).status() == 403

@@ -30,7 +30,7 @@ pub fn Book.new(foldings: Foldings) -> Book { laid_out(1, Manuscript(), foldings
 
 // Returns the next revision, or this one if nothing has changed. A correction leaves every page
 // where it is. After any other change, the layout keeps as many of the plates in `made` as it can.
-pub fn Book.revised(self, draft: Manuscript, foldings: Foldings, made: [Plate]) -> Book {
+pub fn Book.revised(self, take draft: Manuscript, foldings: Foldings, made: [Plate]) -> Book {
   claim result.manuscript == draft and result.foldings == foldings
 
   if draft == @manuscript and foldings == @foldings { return self }
@@ -44,7 +44,7 @@ pub fn Book.revised(self, draft: Manuscript, foldings: Foldings, made: [Plate]) 
   laid_out(@revision + 1, draft, foldings, plan)
 }
 
-fn laid_out(revision: Int, draft: Manuscript, foldings: Foldings, plan: [SheetPlan]) -> Book {
+fn laid_out(revision: Int, take draft: Manuscript, foldings: Foldings, plan: [SheetPlan]) -> Book {
   sheets = bind(draft.binding_order(), plan)
   if not is_well_spaced(sheets) {
     panic("the plan puts a blank or an opening in the wrong place")

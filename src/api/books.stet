@@ -1,0 +1,102 @@
+// The routes for books as a whole.
+import error
+import json { Json }
+import server/http { Request, Response, SignedIn }
+import server/verbs { Verbs }
+import ../access { Editor, Printer }
+import ../press/book { Book, Foldings, max_foldings }
+import ../press/manuscript { Page }
+import ../press/name { Name }
+import ../state { Edition, State, Title, database }
+import ./paging { Wanted }
+
+pub fn add_routes(edit router: http.Router<Text>) {
+  router.read("GET /books", list)
+  router.write("POST /books", create)
+  router.read("GET /books/:id", show)
+  router.write("PUT /books/:id/foldings", refold)
+}
+
+data Summary is Json { id: Text, title: Text, revision: Int, pages: Int }
+data Summaries is Json { books: List<Summary>, next: Text? }
+
+fn list(_: SignedIn<Text>, request: Request, wanted: Wanted) -> Summaries {
+  database.read(request, state => {
+    page =
+      state.editions.all().page(wanted.from, wanted.limit, (id, edition) => summary(id, edition))
+    Summaries { books: page.items, next: page.next }
+  })
+}
+
+fn summary(id: Str, edition: Edition) -> Summary {
+  pages = edition.book.manuscript.pages.size
+  Summary { id, title: edition.title, revision: edition.book.revision, pages }
+}
+
+data NewBook is Json { title: Title, foldings: List<Name> }
+
+fn create(editor: Editor, request: Request, new: NewBook) -> Response {
+  database.write(request, editor.caller, (state, tx) => {
+    id = tx.new_id()
+    book = Book(find_foldings(state, new.foldings))
+    edition = Edition { title: new.title, folding_names: new.foldings, book }
+    state.editions.insert(id, edition)
+    http.json_of(201, summary(id, edition))
+  })
+}
+
+// Each of `sheets` has its pages' names in binding order, with null for a blank.
+data BookView is Json {
+  id: Text,
+  title: Text,
+  revision: Int,
+  foldings: List<Name>,
+  english: List<Page>,
+  arabic: List<Page>,
+  sheets: List<SheetView>,
+}
+
+data SheetView { sheet: Int, folding: Name, pages: List<Name?> }
+
+fn show(_: SignedIn<Text>, request: Request, id: Str) -> BookView {
+  database.read(request, state => {
+    Edition { title, folding_names, book } = error.found(state.editions.get(id))
+    sheets = List.filled_by(book.sheets.size, at => {
+      sheet = book.sheets[at]
+      used = book.foldings.find(sheet.folding) else panic("a sheet uses one of its book's tables")
+      pages = sheet.slots.map(slot => slot?.name)
+      SheetView { sheet: at + 1, folding: folding_names[used], pages }
+    })
+
+    BookView {
+      id,
+      title,
+      revision: book.revision,
+      foldings: folding_names,
+      english: book.manuscript.section(:english),
+      arabic: book.manuscript.section(:arabic),
+      sheets,
+    }
+  })
+}
+
+data NewFoldings is Json { foldings: List<Name> }
+
+fn refold(printer: Printer, request: Request, id: Str, new: NewFoldings) -> Response {
+  database.write(request, printer.caller, (state, _) => {
+    var edition = error.found(state.editions.get(id))
+    foldings = find_foldings(state, new.foldings)
+    edition.book = edition.book.revised(edition.book.manuscript, foldings, made: [])
+    edition.folding_names = new.foldings
+    state.editions.put(id, edition)
+    http.json_of(200, summary(id, edition))
+  })
+}
+
+fn find_foldings(state: State, names: [Name]) -> Foldings {
+  found = names.map(name => {
+    error.check_field("foldings", state.foldings.get(name), "has a table that doesn't exist")
+  })
+
+  Foldings.of(found) else fail error.bad_request("A book needs 1 to {max_foldings} folding tables.")
+}
