@@ -4,17 +4,23 @@
 import cores
 import settings
 import system
+import server/attachments
 import server/config
 import server/http
 import server/saved_state
 import ./access
 import ./api/books
 import ./api/foldings
+import ./api/pages
 import ./state { database }
+
+// Each book's files count against a quota of its own.
+const book_quota = attachments.Options { max_bytes_per_owner: 1 << 40 }
 
 fn add_routes(edit router: http.Router<Text>) {
   foldings.add_routes(edit router)
   books.add_routes(edit router)
+  pages.add_routes(edit router)
   router.health("/healthz", () => true)
 }
 
@@ -27,7 +33,7 @@ fn main() {
 
   // Check the settings first, since opening the data may upgrade it, and that can't be undone.
   http_config.validate(host)
-  with saved_state.Store = database.open() {
+  with saved_state.Store = database.open(saved_state.Options { files: book_quota }) {
     cores.each(config.core_count(port), _ => {
       http.serve(
         host,

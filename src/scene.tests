@@ -1,5 +1,5 @@
 // Helpers for tests that run the real server on a simulated network, disk and clock.
-import server/scenarios { TestClient, as_user }
+import server/scenarios { Reply, TestClient, as_user }
 import ./main
 
 pub fn with_server(scene: fn()) {
@@ -24,4 +24,20 @@ pub const folio = `{"front":[[{"page":4},{"page":1}]],"back":[[{"page":2},{"page
 pub fn new_book() -> Text {
   _ = printer().put("/foldings/folio", folio)
   "/books/{editor().post("/books", `{"title":"Papyri","foldings":["folio"]}`).text_at("id")}"
+}
+
+// A page whose name begins with "a" is Arabic. Its file is its name and " v1".
+pub fn add_page(book: Str, name: Str, options: Str = "") -> Reply {
+  section = if name.starts_with("a") { "arabic" } else { "english" }
+  editor().post("{book}/pages?name={name}&section={section}{options}", "{name} v1", :text)
+}
+
+pub fn correct_page(book: Str, name: Str, version: Int) -> Reply {
+  editor().put("{book}/pages/{name}", "{name} v{version}", :text)
+}
+
+pub fn book_with(names: Str) -> Text {
+  book = new_book()
+  for name in names.words() { expect add_page(book, name).status() == 201 }
+  book
 }

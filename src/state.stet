@@ -1,4 +1,5 @@
 // The stored data, and the rules that every change to it has to follow.
+import server/attachments { File }
 import server/saved_state { Tx }
 import server/store
 import ./access { editor_role, printer_role }
@@ -12,8 +13,9 @@ pub type Title = Text where 1 <= it.char_count() <= 500
 pub data Edition { title: Title, folding_names: List<Name>, book: Book }
 
 pub type State {
-  pub foldings: store.Table<Text, Folding> = store.Table(),  // by name
-  pub editions: store.Table<Text, Edition> = store.Table(),  // by the book's id
+  pub foldings: store.Table<Text, Folding> = store.Table(),    // by name
+  pub editions: store.Table<Text, Edition> = store.Table(),    // by the book's id
+  pub files: store.Table<(Text, Text), File> = store.Table(),  // by book and SHA-256
 }
 
 pub State is store.Tables
@@ -21,9 +23,11 @@ pub State is store.Tables
 pub const database = saved_state.Database<State>.new()
 
 pub State is saved_state.Stored {
+  keeps_files = true
+
   fn rules(before: State, after: State, edit tx: Tx) {
     // A new table won't compile until it's listed here.
-    State { foldings, editions } = after
+    State { foldings, editions, files } = after
     is_editor = tx.role == editor_role
     is_printer = tx.role == printer_role
 
@@ -47,5 +51,19 @@ pub State is saved_state.Stored {
     })
 
     tx.guard_rule("each change to a book is a new revision", numbered)
+
+    // These two keep a download whole, even if the book is corrected halfway through it.
+    files_stay = files.all_changes(before.files, ((_, sha256), was, now) => {
+      was is none and now?.sha256 == sha256
+    })
+
+    tx.guard_rule("a file is kept under its hash, and is never changed or removed", files_stay)
+
+    files_exist = editions.all_changes(before.editions, (id, _, now) => {
+      edition = now else return true
+      edition.book.manuscript.pages.all(page => files.has((id, page.sha256)))
+    })
+
+    tx.guard_rule("each page's file is stored", files_exist)
   }
 }

@@ -7,6 +7,7 @@ fn stocked() -> State {
   state.editions.put("b", edition_of(samples.book_of(samples.manuscript_of("e1"), [
     samples.folio(),
   ])))
+  state.files.put(("b", "file of e1"), attachments.fake_file("e1"))
   state
 }
 
@@ -47,4 +48,16 @@ test "editors change a book's pages, and the printer its tables" {
 test "each change to a book is a new revision" {
   empty = edition_of(Book([samples.folio()]))
   expect not is_allowed(editor_role, state => state.editions.put("b", empty))
+}
+
+test "a file is kept under its hash, and is never changed or removed" {
+  file = attachments.fake_file("new")
+  expect is_allowed(editor_role, state => state.files.put(("b", file.sha256), file))
+  expect not is_allowed(editor_role, state => state.files.put(("b", "another hash"), file))
+  expect not is_allowed(editor_role, state => state.files.put(("b", "file of e1"), file))
+  expect not is_allowed(editor_role, state => state.files.remove(("b", "file of e1")))
+}
+
+test "each page's file is stored" {
+  expect not is_allowed(editor_role, state => revise(edit state, "e1 e2", samples.folio()))
 }

@@ -50,5 +50,5 @@ fn laid_out(revision: Int, take draft: Manuscript, foldings: Foldings, plan: [Sh
     panic("the plan puts a blank or an opening in the wrong place")
   }
 
-  Book { revision, manuscript: draft, foldings, sheets }
+  Book { revision, manuscript: draft, foldings: copy foldings, sheets }
 }

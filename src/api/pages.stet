@@ -1,0 +1,127 @@
+// The routes for a book's pages and their files. Each edit makes the book's next revision.
+import error
+import json { Json }
+import server/attachments { File }
+import server/http { Request, Response, SignedIn, Stream }
+import server/rules
+import server/verbs { Verbs }
+import ../access { Editor }
+import ../press/manuscript { Manuscript, Page, Refusal, Section, Start, max_pages }
+import ../press/name { Name }
+import ../state { State, database }
+
+const max_file_bytes = 256 << 20
+
+pub fn add_routes(edit router: http.Router<Text>) {
+  uploads = http.Options { max_body: max_file_bytes, stream_body: true, time_limit: 1h }
+  router.with(uploads, group => {
+    group.write_stream("POST /books/:id/pages", add)
+    group.write_stream("PUT /books/:id/pages/:name", correct)
+  })
+
+  router.write("PATCH /books/:id/pages/:name", rearrange)
+  router.write("DELETE /books/:id/pages/:name", remove)
+  router.stream("GET /books/:id/files/:sha256", download)
+}
+
+data NewPage { name: Name, section: Section, before: Name?, start: Start = :run_on }
+NewPage is http.Query { null_is_none = false }
+
+fn add(editor: Editor, edit out: Stream, request: Request, id: Str, new: NewPage) {
+  upload(editor, edit out, request, id, 201, (draft, sha256) => {
+    draft.add(Page { name: new.name, section: new.section, sha256, start: new.start }, new.before)
+  })
+}
+
+fn correct(editor: Editor, edit out: Stream, request: Request, id: Str, name: Name) {
+  upload(editor, edit out, request, id, 200, (draft, sha256) => draft.correct(name, sha256))
+}
+
+// A field that's left out stays as it is. A null `before` is the end of the section.
+data Rearrangement is Json { before: Name??, start: Start? }
+
+fn rearrange(
+  editor: Editor,
+  request: Request,
+  id: Str,
+  name: Name,
+  change: Rearrangement,
+) -> Response {
+  if change.before is none and change.start is none {
+    fail error.bad_request("Give `before`, `start` or both.")
+  }
+
+  database.write(request, editor.caller, (state, _) => {
+    http.json_of(200, revise(edit state, id, draft => {
+      if change.before is some(before) { draft.move(name, before) }
+      if change.start is some(start) { draft.set_start(name, start) }
+    }))
+  })
+}
+
+fn remove(editor: Editor, request: Request, id: Str, name: Name) -> Response {
+  database.write(request, editor.caller, (state, _) => {
+    http.json_of(200, revise(edit state, id, draft => draft.remove(name)))
+  })
+}
+
+fn download(_: SignedIn<Text>, edit out: Stream, request: Request, id: Str, sha256: Str) {
+  file = error.found(database.state().files.get((id, sha256)))
+  folder = database.upload_folder()
+  attachments.send(request, folder, file, "application/octet-stream", sha256, edit out)
+}
+
+// Stores the request's body, and saves the revision that uses it in the same change.
+fn upload(
+  editor: Editor,
+  edit out: Stream,
+  request: Request,
+  id: Str,
+  status: u16,
+  use_file: pure fn(edit Manuscript, Str) fails Refusal,
+) {
+  attachments.receive(
+    request,
+    rules.caller(editor.caller),
+    database.upload_folder(),
+    max_file_bytes,
+    edit out,
+    database,
+    (state, _) => if state.editions.has(id) { copy id } else { fail error.not_found() },
+    (state, _, file) => {
+      keep_file(edit state, id, file)
+      http.json_of(status, revise(edit state, id, draft => use_file(edit draft, file.sha256)))
+    },
+  )
+}
+
+fn keep_file(edit state: State, id: Str, file: File) {
+  if file.blob.size == 0 {
+    fail error.bad_request("The file is empty.", code: "empty_file")
+  }
+
+  if not state.files.has((id, file.sha256)) { state.files.insert((id, file.sha256), file) }
+}
+
+data Revised is Json { revision: Int }
+
+fn revise(edit state: State, id: Str, change: fn(edit Manuscript) fails Refusal) -> Revised {
+  var edition = error.found(state.editions.get(id))
+  var draft = copy edition.book.manuscript
+  change(edit draft) catch refusal { fail explained(refusal) }
+
+  edition.book = edition.book.revised(draft, edition.book.foldings, made: [])
+  revision = edition.book.revision
+  state.editions.put(id, edition)
+  Revised { revision }
+}
+
+fn explained(refusal: Refusal) -> error.Error {
+  match refusal {
+    :no_such_page => error.new(404, "The book has no such page.", code: "{refusal}")
+    :name_taken => error.conflict("The book already has a page with that name.", code: "{refusal}")
+    :no_such_neighbor =>
+      error.conflict("`before` isn't another page of this section.", code: "{refusal}")
+    :too_many_pages => error.conflict("A book has at most {max_pages} pages.", code: "{refusal}")
+  }
+}
