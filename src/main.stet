@@ -12,6 +12,7 @@ import ./access
 import ./api/books
 import ./api/foldings
 import ./api/pages
+import ./api/plates
 import ./state { database }
 
 // Each book's files count against a quota of its own.
@@ -21,6 +22,7 @@ fn add_routes(edit router: http.Router<Text>) {
   foldings.add_routes(edit router)
   books.add_routes(edit router)
   pages.add_routes(edit router)
+  plates.add_routes(edit router)
   router.health("/healthz", () => true)
 }
 
@@ -29,7 +31,7 @@ fn main() {
   host = settings.host("HOST") else "127.0.0.1"
   port = settings.port("PORT") else 8080
   tokens = access.tokens_from_env()
-  http_config = http.Config { max_body: 65_536, logged_params: ["id", "name"] }
+  http_config = http.Config { max_body: 65_536, logged_params: ["id", "name", "plate"] }
 
   // Check the settings first, since opening the data may upgrade it, and that can't be undone.
   http_config.validate(host)

@@ -41,3 +41,17 @@ pub fn book_with(names: Str) -> Text {
   for name in names.words() { expect add_page(book, name).status() == 201 }
   book
 }
+
+// `list` is "to_make", "made" or "obsolete".
+pub fn plate_ids(book: Str, list: Str) -> List<Text> {
+  plates = printer().get("{book}/plates")
+  List.filled_by(plates.int_at("{list}.size"), at => plates.text_at("{list}.{at}.id"))
+}
+
+pub fn report_made(book: Str, plate: Str) -> Reply {
+  printer().put("{book}/plates/{plate}/acknowledgement", "")
+}
+
+pub fn make_plates(book: Str) {
+  for plate in plate_ids(book, "to_make") { expect report_made(book, plate).status() == 200 }
+}

@@ -6,6 +6,8 @@ import ./access { editor_role, printer_role }
 import ./press/book { Book }
 import ./press/folding { Folding }
 import ./press/name { Name }
+import ./press/plate { Plate }
+import ./press/rack { Forme, Held }
 
 pub type Title = Text where 1 <= it.char_count() <= 500
 
@@ -16,9 +18,19 @@ pub type State {
   pub foldings: store.Table<Text, Folding> = store.Table(),    // by name
   pub editions: store.Table<Text, Edition> = store.Table(),    // by the book's id
   pub files: store.Table<(Text, Text), File> = store.Table(),  // by book and SHA-256
+  pub rack: store.Table<(Text, Text), Forme> = store.Table(),  // by book and plate
 }
 
 pub State is store.Tables
+
+// The book's plates that the printer has acknowledged.
+pub fn State.rack_of(self, id: Str) -> List<Held> {
+  @rack.all().under(id).to_list().map((((_, plate), forme)) => Held { id: plate, forme })
+}
+
+pub fn State.plates_made(self, id: Str) -> List<Plate> {
+  @rack_of(id).map(held => held.forme.plate)
+}
 
 pub const database = saved_state.Database<State>.new()
 
@@ -27,7 +39,7 @@ pub State is saved_state.Stored {
 
   fn rules(before: State, after: State, edit tx: Tx) {
     // A new table won't compile until it's listed here.
-    State { foldings, editions, files } = after
+    State { foldings, editions, files, rack } = after
     is_editor = tx.role == editor_role
     is_printer = tx.role == printer_role
 
@@ -65,5 +77,8 @@ pub State is saved_state.Stored {
     })
 
     tx.guard_rule("each page's file is stored", files_exist)
+
+    by_printer = rack.all_changes(before.rack, (_, _, _) => is_printer)
+    tx.guard_rule("only the printer says which plates exist", by_printer)
   }
 }

@@ -61,3 +61,9 @@ test "a file is kept under its hash, and is never changed or removed" {
 test "each page's file is stored" {
   expect not is_allowed(editor_role, state => revise(edit state, "e1 e2", samples.folio()))
 }
+
+test "only the printer says which plates exist" {
+  held = samples.plates_of(samples.book_of(samples.manuscript_of("e1"), [samples.folio()]))[0]
+  expect is_allowed(printer_role, state => state.rack.put(("b", held.id), held.forme))
+  expect not is_allowed(editor_role, state => state.rack.put(("b", held.id), held.forme))
+}

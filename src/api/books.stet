@@ -86,7 +86,8 @@ fn refold(printer: Printer, request: Request, id: Str, new: NewFoldings) -> Resp
   database.write(request, printer.caller, (state, _) => {
     var edition = error.found(state.editions.get(id))
     foldings = find_foldings(state, new.foldings)
-    edition.book = edition.book.revised(copy edition.book.manuscript, foldings, made: [])
+    edition.book =
+      edition.book.revised(copy edition.book.manuscript, foldings, state.plates_made(id))
     edition.folding_names = new.foldings
     state.editions.put(id, edition)
     http.json_of(200, summary(id, edition))
