@@ -17,11 +17,12 @@ fn set_up_press(name: Str) -> Customer {
   book = "/books/{id}"
   for page in ["e1", "e2", "a1"] { _ = add_page(book, page) }
   _ = add_page(book, "e3", "&before=e2&start=any_side")
+  for start in ["run_on", "recto"] { _ = add_page(book, "a-{start}", "&start={start}") }
   _ = editor().patch("{book}/pages/e2", `{"before":"e3","start":"recto"}`)
   _ = editor().delete("{book}/pages/e3")
   _ = printer().put("{book}/foldings", `{"foldings":["` + name + `"]}`)
   plate = plate_ids(book, "to_make")[0]
-  _ = printer().get(printer().get("{book}/plates/{plate}").text_at("rows.0.0.url"))
+  _ = printer().get(printer().get("{book}/plates/{plate}").text_at("rows.0.1.url"))
   _ = report_made(book, plate)
   _ = printer().delete("{book}/plates/{plate}/acknowledgement")
   make_plates(book)
