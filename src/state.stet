@@ -47,9 +47,11 @@ pub State is saved_state.Stored {
     tx.guard_rule("only the printer adds a folding table, and it never changes", only_added)
 
     by_right_role = editions.all_changes(before.editions, (_, was, now) => match (was, now) {
-      (some(earlier), some(later)) => (is_editor
-          or earlier.book.manuscript == later.book.manuscript)
-        and (is_printer or earlier.book.foldings == later.book.foldings)
+      (some(earlier), some(later)) => {
+        same_pages = earlier.book.manuscript == later.book.manuscript
+        same_tables = earlier.book.foldings == later.book.foldings
+        (is_editor or same_pages) and (is_printer or same_tables)
+      }
       (none, _) => is_editor
       (_, none) => false
     })
@@ -69,7 +71,9 @@ pub State is saved_state.Stored {
       was is none and now?.sha256 == sha256
     })
 
-    tx.guard_rule("a file is kept under its hash, and is never changed or removed", files_stay)
+    kept_files_stay =
+      tx.keeps_rule("a file is kept under its hash, and is never changed or removed", files_stay)
+    proved require kept_files_stay
 
     files_exist = editions.all_changes(before.editions, (id, _, now) => {
       edition = now else return true

@@ -32,6 +32,7 @@ pub fn Book.new(foldings: Foldings) -> Book { laid_out(1, Manuscript(), foldings
 // where it is. After any other change, the layout keeps as many of the plates in `made` as it can.
 pub fn Book.revised(self, take draft: Manuscript, foldings: Foldings, made: [Plate]) -> Book {
   claim result.manuscript == draft and result.foldings == foldings
+  claim result == self or result.revision == @revision + 1
 
   if draft == @manuscript and foldings == @foldings { return self }
 

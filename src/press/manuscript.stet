@@ -56,6 +56,11 @@ pub fn Manuscript.differs_only_in_files(self, other: Manuscript) -> Bool {
 
 // Adds a page before the one with that name, or else at the end of its section.
 pub fn Manuscript.add(edit self, take page: Page, before: Str?) {
+  claim if fails { @pages == old @pages }
+  claim if succeeds {
+    @pages.has(old page) and without(@pages, (old page).name) == old @pages
+  }
+
   if @pages.any(other => other.name == page.name) { fail Refusal.name_taken }
   if @pages.size >= max_pages { fail Refusal.too_many_pages }
 
@@ -63,9 +68,16 @@ pub fn Manuscript.add(edit self, take page: Page, before: Str?) {
   @pages.insert(at, page)
 }
 
-pub fn Manuscript.remove(edit self, name: Str) { _ = @pages.remove(@index_of(name)) }
+pub fn Manuscript.remove(edit self, name: Str) {
+  claim @pages == without(old @pages, name)
+
+  _ = @pages.remove(@index_of(name))
+}
 
 pub fn Manuscript.correct(edit self, name: Str, sha256: Str) {
+  claim @pages
+    == (old @pages).map(page => if page.name == name { Page { ..page, sha256 } } else { page })
+
   @pages[@index_of(name)].sha256 = sha256
 }
 
@@ -82,6 +94,8 @@ pub fn Manuscript.move(edit self, name: Str, before: Str?) {
   page = @pages.remove(from)
   @pages.insert(if to > from { to - 1 } else { to }, page)
 }
+
+spec fn without(pages: [Page], name: Str) -> [Page] { pages.filter(page => page.name != name) }
 
 fn Manuscript.index_of(self, name: Str) -> Size {
   @pages.find_where(page => page.name == name) else fail Refusal.no_such_page
