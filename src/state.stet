@@ -6,8 +6,8 @@ import ./access { editor_role, printer_role }
 import ./press/book { Book }
 import ./press/folding { Folding }
 import ./press/name { Name }
-import ./press/plate { Plate }
-import ./press/rack { Forme, Held }
+import ./press/plate { Forme }
+import ./press/rack { Held }
 
 pub type Title = Text where 1 <= it.char_count() <= 500
 
@@ -28,9 +28,7 @@ pub fn State.rack_of(self, id: Str) -> List<Held> {
   @rack.all().under(id).to_list().map((((_, plate), forme)) => Held { id: plate, forme })
 }
 
-pub fn State.plates_made(self, id: Str) -> List<Plate> {
-  @rack_of(id).map(held => held.forme.plate)
-}
+pub fn State.plates_made(self, id: Str) -> List<Forme> { @rack_of(id).map(held => held.forme) }
 
 pub const database = saved_state.Database<State>.new()
 

@@ -10,11 +10,15 @@ import ../press/name { Name }
 import ../state { Edition, State, Title, database }
 import ./paging { Wanted }
 
+// For the routes that lay a book out again. That usually takes a few milliseconds, but the longest
+// book on the largest sheets can need more than the default limit.
+pub const planning = http.Options { cpu: 10s }
+
 pub fn add_routes(edit router: http.Router<Text>) {
   router.read("GET /books", list)
   router.write("POST /books", create)
   router.read("GET /books/:id", show)
-  router.write("PUT /books/:id/foldings", refold)
+  router.with(planning, group => group.write("PUT /books/:id/foldings", refold))
 }
 
 data Summary is Json { id: Text, title: Text, revision: Int, pages: Int }

@@ -9,18 +9,22 @@ import ../access { Editor }
 import ../press/manuscript { Manuscript, Page, Refusal, Section, Start, max_pages }
 import ../press/name { Name }
 import ../state { State, database }
+import ./books { planning }
 
 const max_file_bytes = 256 << 20
 
 pub fn add_routes(edit router: http.Router<Text>) {
-  uploads = http.Options { max_body: max_file_bytes, stream_body: true, time_limit: 1h }
+  uploads = http.Options { ..planning, max_body: max_file_bytes, stream_body: true, time_limit: 1h }
   router.with(uploads, group => {
     group.write_stream("POST /books/:id/pages", add)
     group.write_stream("PUT /books/:id/pages/:name", correct)
   })
 
-  router.write("PATCH /books/:id/pages/:name", rearrange)
-  router.write("DELETE /books/:id/pages/:name", remove)
+  router.with(planning, group => {
+    group.write("PATCH /books/:id/pages/:name", rearrange)
+    group.write("DELETE /books/:id/pages/:name", remove)
+  })
+
   router.stream("GET /books/:id/files/:sha256", download)
 }
 

@@ -6,7 +6,8 @@ import server/verbs { Verbs }
 import ../access { Printer }
 import ../press/folding { Rotation, Side }
 import ../press/name { Name }
-import ../press/rack { Forme, Survey, survey }
+import ../press/plate { Forme }
+import ../press/rack { Survey, survey }
 import ../state { State, database }
 
 pub fn add_routes(edit router: http.Router<Text>) {
@@ -68,7 +69,7 @@ fn download(_: SignedIn<Text>, request: Request, id: Str, plate: Str) -> Ticket 
 fn rows_of(forme: Forme, book_id: Str) -> List<List<Position?>> {
   positions = List.filled_by(forme.pages.size, at => {
     forme.plate.prints[at].map(print => Position {
-      page: forme.pages[at] else panic("each print is of a page"),
+      page: forme.name_at(at),
       rotation: print.rotation,
       sha256: print.sha256,
       url: "/books/{book_id}/files/{print.sha256}",

@@ -3,7 +3,7 @@ import server/store
 import ./folding { Folding }
 import ./manuscript { Manuscript }
 import ./planner
-import ./plate { Plate }
+import ./plate { Forme }
 import ./sheet { Sheet, SheetPlan, bind, is_well_spaced, pages_in }
 
 pub const max_foldings = 4
@@ -30,7 +30,7 @@ pub fn Book.new(foldings: Foldings) -> Book { laid_out(1, Manuscript(), foldings
 
 // Returns the next revision, or this one if nothing has changed. A correction leaves every page
 // where it is. After any other change, the layout keeps as many of the plates in `made` as it can.
-pub fn Book.revised(self, take draft: Manuscript, foldings: Foldings, made: [Plate]) -> Book {
+pub fn Book.revised(self, take draft: Manuscript, foldings: Foldings, made: [Forme]) -> Book {
   claim result.manuscript == draft and result.foldings == foldings
   claim result == self or result.revision == @revision + 1
 

@@ -100,25 +100,26 @@ fn lowest_cost(draft: Manuscript, foldings: Foldings, made: [Plate]) -> (Int, In
 test "no layout is cheaper than the planner's" (stock: Stock, changes: Changes, unmade: u8) {
   (before, after) = before_and_after(changes)
   book = book_of(before, tables(stock))
-  var made = plates_of(book).map(held => held.forme.plate)
+  var made = plates_of(book).map(held => held.forme)
   if unmade < made.size { _ = made.remove(unmade) }
 
   sheets = bind(after.binding_order(), planner.plan(after, tables(stock), made))
   expect is_well_spaced(sheets)
-  expect some(cost_of(sheets, made)) == lowest_cost(after, tables(stock), made)
+  plates = made.map(forme => forme.plate)
+  expect some(cost_of(sheets, plates)) == lowest_cost(after, tables(stock), plates)
 }
 
 test "undoing an edit leaves nothing to remake" (stock: Stock, changes: Changes) {
   (before, after) = before_and_after(changes)
   book = book_of(before, tables(stock))
   rack = plates_of(book)
-  made = rack.map(held => held.forme.plate)
+  made = rack.map(held => held.forme)
   undone = book.revised(after, book.foldings, made).revised(before, book.foldings, made)
   expect to_remake(undone, rack) == ""
 }
 
 fn after_remaking(book: Book, draft: Manuscript) -> Book {
-  book.revised(draft, book.foldings, plates_of(book).map(held => held.forme.plate))
+  book.revised(draft, book.foldings, plates_of(book).map(held => held.forme))
 }
 
 fn check_each_correction(book: Book) {

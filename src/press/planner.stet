@@ -5,28 +5,24 @@
 // more than a sheet from where tight packing puts it, so few drafts are alive at a time.
 import ./folding { Folding, Side }
 import ./manuscript { Manuscript, Page }
-import ./plate { Plate }
-import ./plate_index { FileNumber, Matches, PlateIndex, blank, no_matches }
+import ./plate { Forme }
+import ./plate_index { Matches, PageNumber, PlateIndex, blank, no_matches }
 import ./sheet { SheetPlan }
 
 // Of the layouts that have less than one largest sheet to spare, this prefers the one with the
 // fewest plates to make, then the least paper, then the fewest sheets, and then the one whose pages
 // are nearest to their covers.
 //
-// It doesn't track how often it uses one plate, though sides that are alike each need their own.
-// Those are nearly always blank sides, so among equals it relies on as few blank plates as it can.
-pub fn plan(manuscript: Manuscript, foldings: [Folding], made: [Plate]) -> List<SheetPlan> {
+// It doesn't track how often it uses one blank plate, though each blank side needs its own. So
+// among layouts with as many plates to make, it relies on as few blank plates as it can.
+pub fn plan(manuscript: Manuscript, foldings: [Folding], made: [Forme]) -> List<SheetPlan> {
   require not foldings.is_empty()
 
-  var index = PlateIndex(manuscript.pages)
+  var index = PlateIndex(manuscript.binding_order())
   tables = foldings.map(folding => Table(folding, made, edit index))
   largest = foldings.map(folding => folding.size()).max() else panic("there's no table")
   packed = packed_positions(manuscript)
-  search = Search {
-    queue: queue_of(manuscript, index),
-    latest: packed.map(at => at + largest),
-    index,
-  }
+  search = Search { queue: queue_of(manuscript), latest: packed.map(at => at + largest), index }
 
   max_slots = packed[packed.size - 1] + largest - 1
 
@@ -68,7 +64,7 @@ data Draft {
 // A folding table, with a bit for each slot that's on the back, and the plates that fit each side.
 data Table { size: Int, back_slots: u64, front: Matches, back: Matches }
 
-fn Table.new(folding: Folding, made: [Plate], edit index: PlateIndex) -> Table {
+fn Table.new(folding: Folding, made: [Forme], edit index: PlateIndex) -> Table {
   var back_slots: u64 = 0
   for cell in folding.back { back_slots |= u64(1) << (cell.page - 1) }
   front = index.add_side(folding, :front, made)
@@ -77,14 +73,11 @@ fn Table.new(folding: Folding, made: [Plate], edit index: PlateIndex) -> Table {
 
 // The pages in binding order. `allows_blank` has one more item, for after the last page.
 data Queue { pages: List<Queued>, allows_blank: List<Bool> }
-data Queued { file: FileNumber, is_english: Bool, needs_recto: Bool }
+data Queued { is_english: Bool, needs_recto: Bool }
 
-fn queue_of(manuscript: Manuscript, index: PlateIndex) -> Queue {
-  pages = manuscript.binding_order().map(page => Queued {
-    file: index.file_of(page),
-    is_english: page.section is :english,
-    needs_recto: page.start is :recto,
-  })
+fn queue_of(manuscript: Manuscript) -> Queue {
+  pages = manuscript.binding_order()
+    .map(page => Queued { is_english: page.section is :english, needs_recto: page.start is :recto })
 
   between_sections: List<Bool> = [true]
   allows_blank = openings(manuscript.section(:english))
@@ -142,7 +135,7 @@ fn Search.add_sheet(self, ended: [Draft], start: Int, table: Table) -> List<Draf
       // Every sheet has an even number of slots, so the Arabic section's rectos are the odd ones.
       if page.needs_recto and (position % 2 == 0) != page.is_english { continue }
 
-      var longer = @printed(draft, side, page.file)
+      var longer = @printed(draft, side, draft.placed)
       longer.placed += 1
       longer.filled |= u64(1) << slot
       longer.cost.drift += if page.is_english { position } else { -position }
@@ -166,10 +159,10 @@ fn Search.add_sheet(self, ended: [Draft], start: Int, table: Table) -> List<Draf
 
 fn has_slot(slots: u64, slot: Int) -> Bool { ((slots >> slot) & 1) == 1 }
 
-fn Search.printed(self, draft: Draft, side: Side, file: FileNumber) -> Draft {
+fn Search.printed(self, draft: Draft, side: Side, page: PageNumber) -> Draft {
   match side {
-    :front => Draft { ..draft, front: @index.narrowed(draft.front, file) }
-    :back => Draft { ..draft, back: @index.narrowed(draft.back, file) }
+    :front => Draft { ..draft, front: @index.narrowed(draft.front, page) }
+    :back => Draft { ..draft, back: @index.narrowed(draft.back, page) }
   }
 }
 

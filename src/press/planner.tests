@@ -1,12 +1,13 @@
 import ./book { Foldings }
-import ./samples { book_of, folio, manuscript_of, picture, plates_of, quarto, to_remake }
+import ./rack { survey }
+import ./samples { book_of, table_of, folio, manuscript_of, picture, plates_of, quarto, to_remake }
 
 // The printer makes every plate of `before`, and then the book becomes `after`. Returns the new
 // layout, and the sides to remake.
 fn revise(foldings: Foldings, before: Str, after: Str) -> (Text, Text) {
   book = book_of(manuscript_of(before), foldings)
   rack = plates_of(book)
-  revised = book.revised(manuscript_of(after), foldings, rack.map(held => held.forme.plate))
+  revised = book.revised(manuscript_of(after), foldings, rack.map(held => held.forme))
   (picture(revised.sheets), to_remake(revised, rack))
 }
 
@@ -40,4 +41,24 @@ test "a smaller sheet is added when it will do" {
 test "a whole sheet of blanks isn't kept to save plates" {
   expect revise([folio()], "e1 e2 e3 e4 a1 a2 a3 a4", "e1 e2 a1 a2")
     == ("e1 e2 a2 a1", "1-front 1-back")
+}
+
+test "a renamed page keeps its plate" {
+  book = book_of(manuscript_of("e1 e2 e3 e4 e5? e6"), [folio()])
+  var draft = manuscript_of("e1 e2 e3 e7? e6")
+  draft.correct("e7", "file of e5")
+  revised = book.revised(draft, book.foldings, plates_of(book).map(held => held.forme))
+  expect to_remake(revised, plates_of(book)) == "1-front"
+}
+
+test "a book in which every page has the same file is planned quickly" {
+  words = List.filled_by(300, i => if i % 7 == 0 or i % 11 == 0 { "e{i}!" } else { "e{i}?" })
+  var draft = manuscript_of(words.join(" "))
+  for page in copy draft.pages { draft.correct(page.name, "placeholder") }
+
+  strip = table_of([List.filled_by(32, i => 2 * i + 1)], [List.filled_by(32, i => 2 * i + 2)])
+  book = book_of(draft, [strip])
+  draft.remove("e5")
+  revised = book.revised(draft, book.foldings, plates_of(book).map(held => held.forme))
+  expect survey(revised, plates_of(book)).needed.count(need => not need.is_made) == 1
 }

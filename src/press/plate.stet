@@ -3,6 +3,7 @@ import codec
 import sha256
 import ./folding { Cell, Rotation, Side }
 import ./manuscript { Page }
+import ./name { Name }
 import ./sheet { Sheet }
 
 pub data Print { sha256: Text, rotation: Rotation }
@@ -10,6 +11,14 @@ pub data Print { sha256: Text, rotation: Rotation }
 // Files and their positions, a row at a time, and nothing else. So two plates are equal exactly
 // when one could be used for the other, whichever sheet, table or revision each was made for.
 pub data Plate { columns: Int, prints: List<Print?> }
+
+// A plate, and the side of a revision that it's for. Sheets count from 1 at the English cover.
+pub data Forme { plate: Plate, revision: Int, sheet: Int, side: Side, pages: List<Name?> }
+
+// The name of the page at a position that isn't blank.
+pub fn Forme.name_at(self, position: Int) -> Name {
+  @pages[position] else panic("each print is of a page")
+}
 
 // The page in each of the side's cells.
 pub fn pages_on(sheet: Sheet, side: Side) -> List<Page?> {

@@ -1,71 +1,81 @@
 // Tells the planner, as it fills a sheet slot by slot, whether each side can still come out as a
-// plate that the printer has. It's a trie of each plate's files, in the order of their slots.
+// plate that the printer has. It's a trie of each plate's pages, in the order of their slots.
+//
+// It's keyed by pages and not by files. If many pages shared a file, such as a placeholder, their
+// plates would otherwise fit almost anywhere, and the planner would have far too much to try.
 import ./folding { Folding, Side }
 import ./manuscript { Page }
-import ./plate { Plate }
+import ./plate { Forme }
 
-// A number for each of the book's files, since those are quicker to look up than hashes.
-pub type FileNumber = Int
-pub const blank: FileNumber = 0
+// A page's place in binding order, counting from 0 and leaving out blanks.
+pub type PageNumber = Int
+pub const blank: PageNumber = -1
 
 // The plates that agree with the slots that have been filled so far.
 pub type Matches = Int
 pub const no_matches: Matches = 0
 
 pub type PlateIndex {
-  files: Map<Text, FileNumber>,
-  children: Map<(Matches, FileNumber), Matches> = Map(),
+  by_name_and_file: Map<(Text, Text), PageNumber> = Map(),
+  by_file: Map<Text, PageNumber> = Map(),
+  children: Map<(Matches, PageNumber), Matches> = Map(),
   node_count: Int = 0,
 }
 
-pub fn PlateIndex.new(pages: [Page]) -> PlateIndex {
-  var files = Map<Text, FileNumber>()
-  for at, page in pages { files[page.sha256] = at + 1 }
-  PlateIndex { files }
-}
+pub fn PlateIndex.new(binding_order: [Page]) -> PlateIndex {
+  var index = PlateIndex {}
+  for number, page in binding_order {
+    index.by_name_and_file[(page.name, page.sha256)] = number
+    index.by_file[page.sha256] = number
+  }
 
-pub fn PlateIndex.file_of(self, page: Page) -> FileNumber {
-  @files.get(page.sha256) else panic("the page isn't one of the book's")
+  index
 }
 
 // Adds the plates that could print this side, and returns them as the matches for an empty sheet.
-pub fn PlateIndex.add_side(edit self, folding: Folding, side: Side, plates: [Plate]) -> Matches {
+pub fn PlateIndex.add_side(edit self, folding: Folding, side: Side, made: [Forme]) -> Matches {
   @node_count += 1
   root = @node_count
-  for plate in plates {
+  for forme in made {
+    pages = @pages_by_slot(forme, folding, side) else continue
     var node = root
-    for file in @files_by_slot(plate, folding, side) else continue {
-      if not @children.has((node, file)) {
+    for page in pages {
+      if not @children.has((node, page)) {
         @node_count += 1
-        @children[(node, file)] = @node_count
+        @children[(node, page)] = @node_count
       }
 
-      node = @narrowed(node, file)
+      node = @narrowed(node, page)
     }
   }
 
   root
 }
 
-// The matches that are left once the side's next slot has this file.
-pub fn PlateIndex.narrowed(self, matches: Matches, file: FileNumber) -> Matches {
-  if matches == no_matches { no_matches } else { @children.get((matches, file)) else no_matches }
+// The matches that are left once the side's next slot has this page.
+pub fn PlateIndex.narrowed(self, matches: Matches, page: PageNumber) -> Matches {
+  if matches == no_matches { no_matches } else { @children.get((matches, page)) else no_matches }
 }
 
 // Returns none if the plate doesn't fit this side, or has a file that's no longer in the book.
-fn PlateIndex.files_by_slot(self, plate: Plate, folding: Folding, side: Side) -> List<FileNumber>? {
+fn PlateIndex.pages_by_slot(self, forme: Forme, folding: Folding, side: Side) -> List<PageNumber>? {
   cells = folding.cells(side)
-  if plate.columns != folding.columns or plate.prints.size != cells.size { return none }
+  if forme.plate.columns != folding.columns or forme.plate.prints.size != cells.size { return none }
 
-  var numbered = List<(Int, FileNumber)>()
+  var numbered = List<(Int, PageNumber)>()
   for at, cell in cells {
-    if plate.prints[at] is some(print) {
+    if forme.plate.prints[at] is some(print) {
       if print.rotation != cell.rotation { return none }
-      numbered.push((cell.page, try @files.get(print.sha256)))
+      numbered.push((cell.page, try @page_with(print.sha256, forme.name_at(at))))
     } else {
       numbered.push((cell.page, blank))
     }
   }
 
-  numbered.sorted().map(((_, file)) => file)
+  numbered.sorted().map(((_, page)) => page)
+}
+
+// The page that a file was printed for, or else another that has the file now.
+fn PlateIndex.page_with(self, sha256: Str, name: Str) -> PageNumber? {
+  @by_name_and_file.get((name, sha256)) else @by_file.get(sha256)
 }

@@ -1,11 +1,7 @@
 // Compares the plates that a book needs with the rack: those that the printer has acknowledged.
 import ./book { Book }
 import ./folding { Side }
-import ./name { Name }
-import ./plate { Plate, pages_on, plate_for }
-
-// A plate, and the side of a revision that it's for. Sheets count from 1 at the English cover.
-pub data Forme { plate: Plate, revision: Int, sheet: Int, side: Side, pages: List<Name?> }
+import ./plate { Forme, Plate, pages_on, plate_for }
 
 // `forme` is as it was when the printer acknowledged the plate.
 pub data Held { id: Text, forme: Forme }
