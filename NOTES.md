@@ -20,3 +20,25 @@
 6. An upload or an acknowledgement that was confirmed is never lost.
 7. Only editors change a book's pages, and only the printer says how sheets fold and which plates
    exist.
+
+## Other rules
+- A layout has fewer spare slots than the book's largest sheet has pages, even if more blanks would
+  save plates. Within that, it has the fewest plates to make, then reuses the fewest blank plates,
+  then takes the least paper and the fewest sheets, and then keeps pages nearest their covers.
+- The exception is a book with sides that are alike, because they're blank or repeat the same files.
+  Its layout may then need more plates than the best one. The lists of plates are still exact.
+- A correction never moves a page. Nor does an acknowledgement.
+- An edit that changes nothing, such as an upload of the same bytes, isn't a new revision.
+- Sheets are gathered one after another, not nested, and are numbered from the English cover. A
+  plate keeps its id when a new sheet changes its sheet's number.
+- Every side needs its own plate, even a blank one.
+- Only a plate of the current revision can be downloaded or acknowledged. Others get `not_current`.
+- An obsolete plate counts again if the edit is undone. It's forgotten once the printer withdraws
+  it, or acknowledges a plate that has any of its pages.
+- A folding table can't change. Its sides are grids of the same shape, and the two pages of a leaf
+  are on opposite sides. Whether a real fold gives that order is up to the printer.
+- A page's name is unique in its book. If two editors correct the same page, the later one wins.
+- A file may be of any type, but not empty. Books and files are never deleted.
+- A book has at most 2,000 pages, 4 folding tables, and 100,000 files or 1 TiB of them. A sheet has
+  at most 64 pages, and a file 256 MiB. A name has 1 to 64 ASCII letters, digits, dots, hyphens or
+  underscores, and a title 1 to 500 characters.

@@ -1,3 +1,95 @@
 # Corrected Pages and Printing Plates
 
-An HTTP service that lays a bilingual book out on folded printing sheets. SPEC.md describes it.
+An HTTP service for a press that prints bilingual books, with English starting at one cover and
+Arabic at the other. Editors upload page files, and the printer supplies folding tables. The service
+lays both sections out on sheets, inserts blanks, serves each plate's files, and after each edit
+lists the plates to remake. It uses the blanks it has to keep that list short.
+
+## Running it
+
+    stet build
+    EDITOR_TOKENS=mona:[REDACTED] PRINTER_TOKENS=bulaq:[REDACTED] tmp/main
+
+Each list of tokens is `name:token` pairs with commas between them. The server listens on `HOST` and
+`PORT` (127.0.0.1:8080), and keeps its data in the folder `DATA` (data).
+
+## A first book
+
+```sh
+editor() { curl -sS -H 'Authorization: Bearer [REDACTED]' "127.0.0.1:8080$@"; }
+printer() { curl -sS -H 'Authorization: Bearer [REDACTED]' "127.0.0.1:8080$@"; }
+
+# The printer says where the pages of a folded sheet lie on each side, row by row.
+printer /foldings/quarto -X PUT --json '{
+  "front": [[{"page": 5, "rotation": 180}, {"page": 4, "rotation": 180}], [{"page": 8}, {"page": 1}]],
+  "back":  [[{"page": 3, "rotation": 180}, {"page": 6, "rotation": 180}], [{"page": 2}, {"page": 7}]]}'
+
+# An editor starts a book and uploads its pages. For a real file, write --data-binary @page.pdf.
+book=/books/$(editor /books --json '{"title": "Papyri", "foldings": ["quarto"]}' | cut -d'"' -f4)
+editor "$book/pages?section=english&name=en-1" --data-binary 'Title'
+editor "$book/pages?section=english&name=en-2&start=recto" --data-binary 'Chapter 1'
+editor "$book/pages?section=arabic&name=ar-1" --data-binary 'العنوان'
+
+# The printer downloads each plate, makes it, and acknowledges it.
+for plate in $(printer $book/plates | grep -o '"id":"[^"]*' | cut -d'"' -f4); do
+  for file in $(printer $book/plates/$plate | grep -o '/books/[^"]*'); do printer $file; done
+  printer $book/plates/$plate/acknowledgement -X PUT
+done
+
+# After a correction, only the back of sheet 1 is in `to_make`, and its old plate is `obsolete`.
+editor $book/pages/en-2 -X PUT --data-binary 'Chapter One'
+printer $book/plates
+```
+
+## Routes
+
+Both roles may use every GET. An error is `{"error": code, "message": text}`.
+
+| Route | Who | What it does |
+|-|-|-|
+| `PUT /foldings/:name` | printer | Saves a folding table. Its pages count from the English cover's side |
+| `GET /foldings`, `GET /books` | | Lists them. Pass a reply's `next` as `?from=` for more |
+| `GET /foldings/:name` | | Shows a table |
+| `POST /books` | editor | Starts a book, with a `title` and the names of the `foldings` it may use |
+| `PUT /books/:id/foldings` | printer | Changes those `foldings` |
+| `GET /books/:id` | | Shows both sections, and each sheet's pages and blanks |
+| `POST /books/:id/pages?section=&name=` | editor | Adds the body as a page, at its section's end or `&before=` a page. It also takes `&start=` |
+| `PUT /books/:id/pages/:name` | editor | Corrects a page, with the body as its new file |
+| `PATCH /books/:id/pages/:name` | editor | Sets its `start`, or moves it `before` a page (null for the end) |
+| `DELETE /books/:id/pages/:name` | editor | Removes a page |
+| `GET /books/:id/plates` | | Lists the plates that are `to_make`, `made` and `obsolete` |
+| `GET /books/:id/plates/:plate` | | Gives a plate's ticket: its rows of positions, with each file's `url` |
+| `GET /books/:id/files/:sha256` | | Downloads a file |
+| `PUT /books/:id/plates/:plate/acknowledgement` | printer | Says that the plate has been made |
+| `DELETE /books/:id/plates/:plate/acknowledgement` | printer | Says that it was damaged or scrapped |
+
+A page's `start` says whether blanks may come before it. With `run_on`, the default, they may not.
+Mark each chapter's first page `any_side`, or `recto` if it has to be on the front of a leaf. The
+blank before a chapter can then take an added page, and a removed page can leave one there, so that
+later chapters stay where they are.
+
+## What's checked
+
+**Proved**
+- A book's sheets have each of its pages exactly once, in reading order from that section's cover.
+  That the planner left room for exactly those pages is checked on every edit.
+- A sheet's two plates have each of its pages exactly once, where the folding table puts it.
+- A side counts as made only if it has an acknowledged plate of its own with the same files in the
+  same positions, and no side is to be remade while such a plate goes unused. Reading the
+  acknowledged plates from the store, and writing the lists as JSON, are only tested.
+- Adding, correcting or removing a page leaves the other pages' files and reading order alone.
+- No route changes or removes a stored file, so a ticket's links keep giving the same files.
+
+**Checked on every edit, which saves nothing if a check fails**
+- No blank interrupts running text or covers a section, and each `recto` page is on a recto.
+- Each page's file is stored, each change to a book is a new revision, and each role changes only
+  what belongs to it.
+
+**Only tested**
+- The layout leaves the fewest plates to make, apart from the exception in NOTES.md. It's compared
+  with an exhaustive search on small books.
+- A correction costs one plate, and undoing an edit costs none.
+- A plate's ticket is all from one revision, even while corrections arrive.
+- A book that's printed and folded from the downloads reads as the editors left it.
+- Confirmed uploads and acknowledgements survive crashes, power failures and a full disk.
+- The built server takes a book of 2,000 pages and a file of 256 MiB.
