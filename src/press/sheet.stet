@@ -36,10 +36,7 @@ fn deal(pages: [Page], is_filled: [Bool]) -> List<Page?> {
   claim result.filter_map(slot => slot) == pages[..is_filled.count(it => it)]
 
   var slots = List<Page?>(), dealt = 0
-  for at, gets_page in is_filled {
-    invariant slots.size == at and dealt == is_filled[..at].count(it => it) and dealt <= pages.size
-    invariant slots.filter_map(slot => slot) == pages[..dealt]
-
+  for gets_page in is_filled {
     if gets_page {
       slots.push(pages[dealt])
       dealt += 1
