@@ -98,6 +98,7 @@ fn lowest_cost(draft: Manuscript, foldings: Foldings, made: [Plate]) -> (Int, In
 }
 
 test "no layout is cheaper than the planner's" (stock: Stock, changes: Changes, unmade: u8) {
+  set_time_limit(120s)
   (before, after) = before_and_after(changes)
   book = book_of(before, tables(stock))
   var made = plates_of(book).map(held => held.forme)
