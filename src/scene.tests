@@ -52,6 +52,10 @@ pub fn report_made(book: Str, plate: Str) -> Reply {
   printer().put("{book}/plates/{plate}/acknowledgement", "")
 }
 
+pub fn report_scrapped(book: Str, plate: Str) -> Reply {
+  printer().delete("{book}/plates/{plate}/acknowledgement")
+}
+
 pub fn make_plates(book: Str) {
   for plate in plate_ids(book, "to_make") { expect report_made(book, plate).status() == 200 }
 }

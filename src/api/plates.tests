@@ -1,7 +1,7 @@
 import server/scenarios { power_loss, start }
 import ../scene {
   report_made, add_page, book_with, correct_page, editor, make_plates, plate_ids, printer,
-  with_server,
+  report_scrapped, with_server,
 }
 
 with scenarios
@@ -105,5 +105,86 @@ test "one book's plates don't count for another" {
     (first, second) = (book_with("e1"), book_with("e1"))
     make_plates(first)
     expect sides(second, "to_make") == "1-front 1-back"
+  })
+}
+
+// Its sheets are [e1 e2 e3 e4] and [e5 . . a1], and the printer has all four plates.
+fn small_book() -> Text {
+  book = book_with("e1 e2 e3 e4 e5 a1")
+  make_plates(book)
+  book
+}
+
+test "an added page that's taken out again needs no plates, though one was made for it" {
+  with_server(() => {
+    book = small_book()
+    first_four = plate_ids(book, "made")
+    _ = add_page(book, "x", "&before=e2")
+    front = plate_ids(book, "to_make")[0]
+    expect report_made(book, front).status() == 200
+    _ = editor().delete("{book}/pages/x")
+    expect sides(book, "to_make") == ""
+    expect plate_ids(book, "made") == first_four and plate_ids(book, "obsolete") == [front]
+    expect printer().get("{book}/plates").json_at("obsolete.0.pages") == `["e3","e1"]`
+
+    expect report_scrapped(book, front).status() == 204
+    expect sides(book, "obsolete") == ""
+    _ = add_page(book, "x", "&before=e2")
+    expect sides(book, "to_make") == "1-front 1-back 2-front 2-back"
+    expect plate_ids(book, "obsolete").sorted() == first_four.sorted()
+  })
+}
+
+// Corrects the small book's e2, and makes its plate. Returns the old back of sheet 1, and the new.
+fn replace_first_back(book: Str) -> (Text, Text) {
+  old_back = plate_ids(book, "made")[1]
+  _ = correct_page(book, "e2", 2)
+  new_back = plate_ids(book, "to_make")[0]
+  expect report_made(book, new_back).json_at("replaced") == "[\"{old_back}\"]"
+  expect report_made(book, new_back).json_at("replaced") == "[]"
+  expect plate_ids(book, "obsolete") == [old_back]
+  (old_back, new_back)
+}
+
+test "a replaced plate counts again under its old id, even after a restart" {
+  with_server(() => {
+    book = small_book()
+    (old_back, new_back) = replace_first_back(book)
+    power_loss()
+    start([])
+    _ = correct_page(book, "e2", 1)
+    expect sides(book, "to_make") == ""
+    expect plate_ids(book, "made")[1] == old_back and plate_ids(book, "obsolete") == [new_back]
+  })
+}
+
+test "a replaced plate that's withdrawn has to be made again" {
+  with_server(() => {
+    book = small_book()
+    (old_back, new_back) = replace_first_back(book)
+    expect report_scrapped(book, old_back).status() == 204
+    _ = correct_page(book, "e2", 1)
+    expect sides(book, "to_make") == "1-back" and plate_ids(book, "obsolete") == [new_back]
+  })
+}
+
+test "a new layout uses plates that were replaced" {
+  with_server(() => {
+    book = book_with("e1 e2 e3 e4 e5 e6 e7 e8")
+    make_plates(book)
+    first_four = plate_ids(book, "made")
+    _ = add_page(book, "x1", "&before=e1")
+    next_six = plate_ids(book, "to_make")
+    expect next_six.size == 6
+    make_plates(book)
+
+    _ = add_page(book, "x2", "&before=e1")
+    _ = printer().put("/foldings/leaf", `{"front":[[{"page":1}]],"back":[[{"page":2}]]}`)
+    _ = printer().put("{book}/foldings", `{"foldings":["folio","leaf"]}`)
+    shown = editor().get(book)
+    expect List.filled_by(shown.int_at("sheets.size"), at => shown.json_at("sheets.{at}.pages"))
+      == [`["x1","x2"]`, `["e1","e2","e3","e4"]`, `["e5","e6","e7","e8"]`]
+    expect sides(book, "to_make") == "1-front 1-back" and plate_ids(book, "made") == first_four
+    expect plate_ids(book, "obsolete").sorted() == next_six.sorted()
   })
 }
