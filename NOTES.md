@@ -11,8 +11,8 @@
 
 ## Rules that must always hold
 1. Every page is printed exactly once, and each section reads in order from its own cover.
-2. A plate is never remade if the printer has acknowledged one with the same files in the same
-   positions.
+2. The printer is never asked for a plate while one with the same files in the same positions,
+   acknowledged and not withdrawn, goes unused.
 3. A side is never reported as made unless it has an acknowledged plate of its own, with exactly its
    files in exactly their positions.
 4. A plate's download never mixes two revisions of the book.
@@ -20,6 +20,7 @@
 6. An upload or an acknowledgement that was confirmed is never lost.
 7. Only editors change a book's pages, and only the printer says how sheets fold and which plates
    exist.
+8. Only the printer's withdrawal makes the service forget a plate.
 
 ## Other rules
 - A layout has fewer spare slots than the book's largest sheet has pages, even if more blanks would

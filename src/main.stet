@@ -13,7 +13,10 @@ import ./api/books
 import ./api/foldings
 import ./api/pages
 import ./api/plates
-import ./state { database }
+import ./state { State, database }
+
+// Only the printer's withdrawal makes the service forget a plate.
+claim never uses State.withdraw_plate except [plates.withdraw]
 
 // Each book's files count against a quota of its own.
 const book_quota = attachments.Options { max_bytes_per_owner: 1 << 40 }

@@ -1,7 +1,7 @@
 // Plays random editors against a printer who makes plates from the downloads alone. At the end the
 // printer prints and folds the sheets, and the book has to read as the editors left it.
 import server/scenarios { kill, start }
-import ./scene { editor, plate_ids, printer, report_made, with_server }
+import ./scene { editor, plate_ids, printer, report_made, report_scrapped, with_server }
 
 with scenarios
 
@@ -23,11 +23,13 @@ type Action =
   | remove(Language, u8)
   | make_plate(u8)
   | make_all
+  | scrap_plate(u8)
   | crash
 
 type Actions = List<Action> where it.size <= 12
 
-// Each section has its pages' names and files. A plate has a file at each position, or "".
+// Each section has its pages' names and files. `plates` has all that the printer has made and not
+// scrapped, with a file at each position, or "".
 type Shop {
   book: Text,
   sections: List<List<(Text, Text)>> = [[], []],
@@ -71,6 +73,12 @@ fn Shop.act(edit self, action: Action) {
       if not ids.is_empty() { @make(ids[Int(choice) % ids.size]) }
     }
     :make_all => for id in plate_ids(@book, "to_make") { @make(id) }
+    :scrap_plate(choice) => {
+      if @plates.is_empty() { return }
+      id = copy @plates.key_at(Int(choice) % @plates.size)
+      expect report_scrapped(@book, id).status() == 204
+      _ = @plates.swap_remove(id)
+    }
     :crash => {
       kill()
       start([])
@@ -95,10 +103,7 @@ fn Shop.download(self, id: Str) -> (Int, List<Text>) {
 
 fn Shop.make(edit self, id: Str) {
   @plates[id] = @download(id).1
-  reply = report_made(@book, id)
-  for at in 0..reply.int_at("replaced.size") {
-    _ = @plates.swap_remove(reply.text_at("replaced.{at}"))
-  }
+  expect report_made(@book, id).status() == 200
 }
 
 fn Shop.check_lists(self) {

@@ -18,7 +18,7 @@ pub type State {
   pub foldings: store.Table<Text, Folding> = store.Table(),    // by name
   pub editions: store.Table<Text, Edition> = store.Table(),    // by the book's id
   pub files: store.Table<(Text, Text), File> = store.Table(),  // by book and SHA-256
-  pub rack: store.Table<(Text, Text), Forme> = store.Table(),  // by book and plate
+  pub readonly rack: store.Table<(Text, Text), Forme> = store.Table(),  // by book and plate
 }
 
 pub State is store.Tables
@@ -29,6 +29,21 @@ pub fn State.rack_of(self, id: Str) -> List<Held> {
 }
 
 pub fn State.plates_made(self, id: Str) -> List<Forme> { @rack_of(id).map(held => held.forme) }
+
+// This and `withdraw_plate` are the only ways to change the rack.
+pub fn State.add_plate(edit self, id: Str, plate: Str, forme: Forme) {
+  claim (old @rack).row((id, plate)) is none and @rack.row((id, plate)) == forme
+  claim @rack.differs_only_at(old @rack, (id, plate))
+
+  @rack.insert((id, plate), forme)
+}
+
+// A claim in main.stet limits who calls this.
+pub fn State.withdraw_plate(edit self, id: Str, plate: Str) {
+  claim @rack.differs_only_at(old @rack, (id, plate))
+
+  @rack.remove((id, plate))
+}
 
 pub const database = saved_state.Database<State>.new()
 

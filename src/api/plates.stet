@@ -90,8 +90,8 @@ fn acknowledge(printer: Printer, request: Request, id: Str, plate: Str) -> Respo
     found = survey_of(state, id)
     need = found.needed.first_where(need => need.id == plate) else fail not_current(409)
     replaced = found.replaced_by(need.forme).map(held => held.id)
-    for obsolete in replaced { state.rack.remove((id, obsolete)) }
-    state.rack.insert((id, plate), need.forme)
+    for obsolete in replaced { state.withdraw_plate(id, obsolete) }
+    state.add_plate(id, plate, need.forme)
     http.json_of(200, Acknowledged { replaced })
   })
 }
@@ -101,7 +101,7 @@ fn withdraw(printer: Printer, request: Request, id: Str, plate: Str) -> Response
   database.write(request, printer.caller, (state, _) => {
     if not state.rack.has((id, plate)) { fail error.not_found() }
 
-    state.rack.remove((id, plate))
+    state.withdraw_plate(id, plate)
     http.empty(204)
   })
 }
