@@ -1,13 +1,7 @@
 # Notes
 
 ## Open questions
-- **Where may a blank go?** The spec doesn't say. A blank in the middle of running text looks like a
-  misprint, so blanks go only between the two sections, and before a page that an editor has marked
-  as an opening. A book with no marked openings therefore has only the blanks in the middle to use.
-- **Who renumbers the pages?** The service never looks inside a file. If page numbers are printed in
-  the files, editors have to upload new files for the pages that moved.
-- **Should a plate's download be one archive?** Here it's a ticket that lists the plate's positions,
-  with a link for each file. A link always gives the same bytes.
+None.
 
 ## Rules that must always hold
 1. Every page is printed exactly once, and each section reads in order from its own cover.
@@ -23,6 +17,11 @@
 8. Only the printer's withdrawal makes the service forget a plate.
 
 ## Other rules
+- Blanks go only between the two sections, and before a page that an editor has marked as an
+  opening.
+- The service never looks inside a file. If page numbers are printed in the files, editors have to
+  upload new files for the pages that moved.
+- A plate's download is a ticket with links, and not one archive.
 - A layout has fewer spare slots than the book's largest sheet has pages, even if more blanks would
   save plates. Within that, it has the fewest plates to make, then reuses the fewest blank plates,
   then takes the least paper and the fewest sheets, and then keeps pages nearest their covers.
@@ -33,9 +32,8 @@
 - Sheets are gathered one after another, not nested, and are numbered from the English cover. A
   plate keeps its id when a new sheet changes its sheet's number.
 - Every side needs its own plate, even a blank one.
-- Only a plate of the current revision can be downloaded or acknowledged. Others get `not_current`.
-- An obsolete plate counts again if the edit is undone. It's forgotten once the printer withdraws
-  it, or acknowledges a plate that has any of its pages.
+- Only a plate of the current revision can be downloaded, or acknowledged for the first time. Others
+  get `not_current`. Repeating an acknowledgement changes nothing, and its `replaced` is empty.
 - A folding table can't change. Its sides are grids of the same shape, and the two pages of a leaf
   are on opposite sides. Whether a real fold gives that order is up to the printer.
 - A page's name is unique in its book. If two editors correct the same page, the later one wins.

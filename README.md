@@ -60,13 +60,18 @@ Both roles may use every GET. An error is `{"error": code, "message": text}`.
 | `GET /books/:id/plates` | | Lists the plates that are `to_make`, `made` and `obsolete` |
 | `GET /books/:id/plates/:plate` | | Gives a plate's ticket: its rows of positions, with each file's `url` |
 | `GET /books/:id/files/:sha256` | | Downloads a file |
-| `PUT /books/:id/plates/:plate/acknowledgement` | printer | Says that the plate has been made |
-| `DELETE /books/:id/plates/:plate/acknowledgement` | printer | Says that it was damaged or scrapped |
+| `PUT /books/:id/plates/:plate/acknowledgement` | printer | Says that the plate has been made. `replaced` names the obsolete plates with any of its pages |
+| `DELETE /books/:id/plates/:plate/acknowledgement` | printer | Withdraws a plate that was damaged or scrapped |
 
 A page's `start` says whether blanks may come before it. With `run_on`, the default, they may not.
 Mark each chapter's first page `any_side`, or `recto` if it has to be on the front of a leaf. The
 blank before a chapter can then take an added page, and a removed page can leave one there, so that
 later chapters stay where they are.
+
+**Printers: withdraw each plate that you scrap.** An acknowledged plate counts until you withdraw
+it, whatever you acknowledge afterwards, and `replaced` is only information. While no side uses the
+plate, it's listed as `obsolete`. New layouts still count on it, and once a side has its files and
+positions again, it's `made` under the same id, so you won't be asked for it.
 
 ## What's checked
 
@@ -77,6 +82,8 @@ later chapters stay where they are.
 - A side counts as made only if it has an acknowledged plate of its own with the same files in the
   same positions, and no side is to be remade while such a plate goes unused. Reading the
   acknowledged plates from the store, and writing the lists as JSON, are only tested.
+- An acknowledgement adds its own plate to those stored, and changes no other. Only the printer's
+  withdrawal route can remove a plate. That it removes the one that was asked for is only tested.
 - Adding, correcting or removing a page leaves the other pages' files and reading order alone.
 - No route changes or removes a stored file, so a ticket's links keep giving the same files.
 

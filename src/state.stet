@@ -15,9 +15,9 @@ pub type Title = Text where 1 <= it.char_count() <= 500
 pub data Edition { title: Title, folding_names: List<Name>, book: Book }
 
 pub type State {
-  pub foldings: store.Table<Text, Folding> = store.Table(),    // by name
-  pub editions: store.Table<Text, Edition> = store.Table(),    // by the book's id
-  pub files: store.Table<(Text, Text), File> = store.Table(),  // by book and SHA-256
+  pub foldings: store.Table<Text, Folding> = store.Table(),             // by name
+  pub editions: store.Table<Text, Edition> = store.Table(),             // by the book's id
+  pub files: store.Table<(Text, Text), File> = store.Table(),           // by book and SHA-256
   pub readonly rack: store.Table<(Text, Text), Forme> = store.Table(),  // by book and plate
 }
 

@@ -79,6 +79,7 @@ fn rows_of(forme: Forme, book_id: Str) -> List<List<Position?>> {
   positions.chunks(forme.plate.columns).map(row => copy row)
 }
 
+// `replaced` is only for the printer's information. Those plates count until they're withdrawn.
 data Acknowledged is Json { replaced: List<Text> }
 
 // The id stands for the plate's files and positions, so a printer who made it before a correction
@@ -90,7 +91,6 @@ fn acknowledge(printer: Printer, request: Request, id: Str, plate: Str) -> Respo
     found = survey_of(state, id)
     need = found.needed.first_where(need => need.id == plate) else fail not_current(409)
     replaced = found.replaced_by(need.forme).map(held => held.id)
-    for obsolete in replaced { state.withdraw_plate(id, obsolete) }
     state.add_plate(id, plate, need.forme)
     http.json_of(200, Acknowledged { replaced })
   })

@@ -16,7 +16,7 @@ fn sides(book: Str, list: Str) -> Text {
     .join(" ")
 }
 
-test "a correction makes one plate obsolete, until the printer replaces it" {
+test "a correction makes one plate obsolete, and its replacement names it" {
   with_server(() => {
     book = book_with("e1 e2 e3 a1 a2 a3")
     expect sides(book, "to_make") == "1-front 1-back 2-front 2-back"
@@ -29,11 +29,12 @@ test "a correction makes one plate obsolete, until the printer replaces it" {
     expect sides(book, "to_make") == "2-back" and sides(book, "obsolete") == "2-back"
     obsolete = plate_ids(book, "obsolete")[0]
     expect report_made(book, plate_ids(book, "to_make")[0]).text_at("replaced.0") == obsolete
-    expect sides(book, "made") == "1-front 1-back 2-front 2-back" and sides(book, "obsolete") == ""
+    expect sides(book, "made") == "1-front 1-back 2-front 2-back"
+    expect plate_ids(book, "obsolete") == [obsolete]
   })
 }
 
-test "a correction that's undone needs a plate only if the old one was replaced" {
+test "a correction that's undone needs no plate, even if the old one was replaced" {
   with_server(() => {
     book = book_with("e1")
     make_plates(book)
@@ -43,7 +44,7 @@ test "a correction that's undone needs a plate only if the old one was replaced"
     _ = correct_page(book, "e1", 2)
     make_plates(book)
     _ = correct_page(book, "e1", 1)
-    expect sides(book, "to_make") == "1-front"
+    expect sides(book, "to_make") == ""
   })
 }
 
@@ -165,6 +166,20 @@ test "a replaced plate that's withdrawn has to be made again" {
     expect report_scrapped(book, old_back).status() == 204
     _ = correct_page(book, "e2", 1)
     expect sides(book, "to_make") == "1-back" and plate_ids(book, "obsolete") == [new_back]
+  })
+}
+
+test "an acknowledgement names every obsolete plate with its pages, and a repeat names none" {
+  with_server(() => {
+    book = small_book()
+    (first, second) = replace_first_back(book)
+    _ = correct_page(book, "e2", 3)
+    reply = report_made(book, plate_ids(book, "to_make")[0])
+    replaced = List.filled_by(reply.int_at("replaced.size"), at => reply.text_at("replaced.{at}"))
+    expect replaced.sorted() == [first, second].sorted()
+
+    expect report_made(book, first).json_at("replaced") == "[]"
+    expect plate_ids(book, "obsolete").sorted() == replaced.sorted()
   })
 }
 
