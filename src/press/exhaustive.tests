@@ -3,7 +3,7 @@ import ./book { Book, Foldings }
 import ./folding { Folding, Side }
 import ./manuscript { Manuscript, Page, Section, Start }
 import ./planner
-import ./plate { Plate, plate_for }
+import ./plate { Forme, Plate, plate_for }
 import ./rack { survey }
 import ./samples { book_of, folio, manuscript_of, page_of, plates_of, table_of, to_remake }
 import ./sheet { Sheet, bind, is_well_spaced }
@@ -117,6 +117,37 @@ test "undoing an edit leaves nothing to remake" (stock: Stock, changes: Changes)
   made = rack.map(held => held.forme)
   undone = book.revised(after, book.foldings, made).revised(before, book.foldings, made)
   expect to_remake(undone, rack) == ""
+}
+
+// One revision's version of a page: left out, or with how it starts and which of two files it has.
+type Version = absent | present(Start, Bool)
+data Story { section: Section, versions: [Version; 4] }
+type Stories = List<Story> where it.size <= 6
+
+fn draft_at(stories: Stories, revision: Int) -> Manuscript {
+  var draft = Manuscript()
+  for at, story in stories {
+    :present(start, is_corrected) = story.versions[revision] else continue
+    page = Page { ..page_of("p{at}"), section: story.section, start }
+    draft.add(page, none)
+    if is_corrected { draft.correct(page.name, "corrected {at}") }
+  }
+
+  draft
+}
+
+test "a layout counts the plates of every earlier revision" (stock: Stock, stories: Stories) {
+  set_time_limit(120s)
+  var made = List<Forme>()
+  for revision in 0..3 {
+    made += plates_of(book_of(draft_at(stories, revision), tables(stock))).map(held => held.forme)
+  }
+
+  draft = draft_at(stories, 3)
+  sheets = bind(draft.binding_order(), planner.plan(draft, tables(stock), made))
+  expect is_well_spaced(sheets)
+  plates = made.map(forme => forme.plate)
+  expect some(cost_of(sheets, plates)) == lowest_cost(draft, tables(stock), plates)
 }
 
 fn after_remaking(book: Book, draft: Manuscript) -> Book {
