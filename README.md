@@ -100,3 +100,8 @@ positions again, it's `made` under the same id, so you won't be asked for it.
 - A book that's printed and folded from the downloads reads as the editors left it.
 - Confirmed uploads and acknowledgements survive crashes, power failures and a full disk.
 - The built server takes a book of 2,000 pages and a file of 256 MiB.
+- With 2,000 obsolete plates, such a book still takes edits and acknowledgements, and lists and
+  serves its plates. That script takes a few minutes, so run it by hand, after `stet build`:
+
+      PROGRAM=$PWD/tmp/main DATA=$(mktemp -d) PORT=8090 URL=http://127.0.0.1:8090 \
+        stet run slow/obsolete_plates.stet

@@ -1,5 +1,6 @@
-import ./book { Foldings }
-import ./rack { survey }
+import random
+import ./book { Book, Foldings }
+import ./rack { Held, survey }
 import ./samples { book_of, table_of, folio, manuscript_of, picture, plates_of, quarto, to_remake }
 
 // The printer makes every plate of `before`, and then the book becomes `after`. Returns the new
@@ -51,14 +52,33 @@ test "a renamed page keeps its plate" {
   expect to_remake(revised, plates_of(book)) == "1-front"
 }
 
+// A table with the odd pages in a row on the front, and the even ones on the back.
+fn strip(pages: Int) -> Folding {
+  fronts = List.filled_by(pages / 2, i => 2 * i + 1)
+  table_of([fronts], [fronts.map(page => page + 1)])
+}
+
 test "a book in which every page has the same file is planned quickly" {
   words = List.filled_by(300, i => if i % 7 == 0 or i % 11 == 0 { "e{i}!" } else { "e{i}?" })
   var draft = manuscript_of(words.join(" "))
   for page in copy draft.pages { draft.correct(page.name, "placeholder") }
 
-  strip = table_of([List.filled_by(32, i => 2 * i + 1)], [List.filled_by(32, i => 2 * i + 2)])
-  book = book_of(draft, [strip])
+  book = book_of(draft, [strip(64)])
   draft.remove("e5")
   revised = book.revised(draft, book.foldings, plates_of(book).map(held => held.forme))
   expect survey(revised, plates_of(book)).needed.count(need => not need.is_made) == 1
+}
+
+test "a book with 2,000 plates that differ only in their blanks is planned quickly" {
+  var rng = random.new(1), rack = List<Held>()
+  while rack.size < 2_000 {
+    words = List.filled_by(40, i => if rng.below(2) == 0 { "e{i}!" } else { "e{i}" })
+    rack += plates_of(book_of(manuscript_of(words.join(" ")), [strip(64)]))
+  }
+
+  // With 40 more pages in front, those plates fit wherever a leaf could end.
+  draft = manuscript_of(List.filled_by(80, i => "e{(i + 40) % 80}?").join(" "))
+  foldings: Foldings = [strip(64), strip(62), strip(60), strip(2)]
+  book = Book(foldings).revised(draft, foldings, rack.map(held => held.forme))
+  expect to_remake(book, rack) == "1-front 1-back"
 }

@@ -1,0 +1,79 @@
+// Runs the built server on the longest book with 2,000 obsolete plates. They're all for the same
+// pages and differ only in their blanks, which makes the planner work hardest. README.md says how
+// to run it.
+import exec
+import json
+import random
+import web
+import ../test/built_server {
+  add_page, client, editor_token, most_pages, plate_ids, printer_token, put_json, start, strip,
+}
+
+const obsolete_plates = 2_000
+const varied_pages = 40
+
+fn set_start(editor: web.Client, id: Str, page: Int, opening: Str) {
+  body = "\{\"start\":\"{opening}\"}"
+  request = web.Request { method: "PATCH", body: :bytes("application/json", body) }
+  _ = editor.request("/books/{id}/pages/p{page}", request)
+}
+
+// Returns how many there were to make.
+fn make_plates(printer: web.Client, id: Str) -> Int {
+  plates = plate_ids(printer, id, "to_make")
+  for plate in plates {
+    _ = printer.get("/books/{id}/plates/{plate}")
+    put_json(printer, "/books/{id}/plates/{plate}/acknowledgement", "")
+  }
+
+  plates.size
+}
+
+fn main() {
+  var server = start()
+  (editor, printer) = (client(editor_token), client(printer_token))
+  for pages in [2, 60, 62, 64] { put_json(printer, "/foldings/f{pages}", strip(pages)) }
+
+  created =
+    editor.post("/books", :bytes("application/json", `{"title":"Papyri","foldings":["f64"]}`))
+  id = json.parse(created.body).at("id").text()
+  for page in 0..varied_pages {
+    add_page(editor, id, "p{page}", "english", "page {page}")
+    set_start(editor, id, page, "run_on")
+  }
+
+  var rng = random.new(1), is_recto = List.filled(varied_pages, false), made = 0
+  while made < obsolete_plates + 2 {
+    page = rng.below(varied_pages)
+    is_recto[page] = not is_recto[page]
+    set_start(editor, id, page, if is_recto[page] { "recto" } else { "run_on" })
+    made += make_plates(printer, id)
+  }
+
+  // The book grows in front of those pages, so that their plates fit in many places. They don't fit
+  // this table, which makes the uploads quicker.
+  put_json(printer, "/books/{id}/foldings", `{"foldings":["f60"]}`)
+  for page in 0..varied_pages { set_start(editor, id, page, "any_side") }
+  for page in varied_pages..most_pages {
+    path: Url = "/books/{id}/pages?name=p{page}&section=english&start=any_side&before=p0"
+    _ = editor.post(path, :bytes("application/pdf", "page {page}"))
+  }
+
+  put_json(printer, "/books/{id}/foldings", `{"foldings":["f64","f62","f60","f2"]}`)
+  made += make_plates(printer, id)
+  in_use = plate_ids(printer, id, "made")
+  obsolete = plate_ids(printer, id, "obsolete")
+  if obsolete.size < obsolete_plates or in_use.size + obsolete.size != made {
+    panic("a plate was forgotten")
+  }
+
+  _ = exec.stop(server, :kill, 0s)
+  server = start()
+  _ = editor.request("/books/{id}/pages/p39", web.Request { method: "DELETE" })
+  if make_plates(printer, id) == 0 { panic("removing a page should need a plate") }
+
+  add_page(editor, id, "p39", "english", "page 39")
+  if make_plates(printer, id) != 0 { panic("putting the page back should need no plate") }
+
+  if exec.stop(server, :term, 10s) is not :exited(0) { panic("the server didn't stop cleanly") }
+}
