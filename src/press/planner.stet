@@ -29,18 +29,35 @@ pub fn plan(manuscript: Manuscript, foldings: [Folding], made: [Forme]) -> List<
   // `ending_at[n]` has the best drafts whose sheets have n slots in all.
   var ending_at = List.filled(max_slots + 1, List<Draft>())
   ending_at[0].push(Draft {})
+  var fewest = Map<Int, (Int, Int)>()
   for start in 0..max_slots {
-    if ending_at[start].is_empty() { continue }
+    ended = worth_extending(ending_at[start], edit fewest)
+    if ended.is_empty() { continue }
     for number, table in tables {
       end = start + table.size
       if end > max_slots { continue }
-      for draft in search.add_sheet(ending_at[start], start, table) {
+      for draft in search.add_sheet(ended, start, table) {
         offer(edit ending_at[end], Draft { ..draft, table: number })
       }
     }
   }
 
   trace_back(ending_at, foldings, manuscript.pages.size)
+}
+
+// Whatever can follow a draft can also follow a shorter one with the same pages, on less paper. So
+// the longer one is only worth extending if it saves plates. `fewest` has what the shorter drafts
+// cost in plates, by how many pages they've placed.
+fn worth_extending(drafts: [Draft], edit fewest: Map<Int, (Int, Int)>) -> List<Draft> {
+  var kept = List<Draft>()
+  for draft in drafts {
+    plates = (draft.cost.plates, draft.cost.blank_plates_reused)
+    if fewest.get(draft.placed) is some(shorter) and shorter <= plates { continue }
+    fewest[draft.placed] = plates
+    kept.push(draft)
+  }
+
+  kept
 }
 
 // `drift` adds up how far the pages are from their own covers, less a constant.
