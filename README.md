@@ -82,8 +82,9 @@ positions again, it's `made` under the same id, so you won't be asked for it.
 - A side counts as made only if it has an acknowledged plate of its own with the same files in the
   same positions, and no side is to be remade while such a plate goes unused. Reading the
   acknowledged plates from the store, and writing the lists as JSON, are only tested.
-- An acknowledgement adds its own plate to those stored, and changes no other. Only the printer's
-  withdrawal route can remove a plate. That it removes the one that was asked for is only tested.
+- Storing or withdrawing one plate leaves the others alone, and only the printer's withdrawal route
+  can withdraw one. Code outside src/state.stet has no other way to edit the stored plates. That the
+  two routes act on the plate that was asked for is only tested.
 - Adding, correcting or removing a page leaves the other pages' files and reading order alone.
 - No route changes or removes a stored file, so a ticket's links keep giving the same files.
 
@@ -95,7 +96,8 @@ positions again, it's `made` under the same id, so you won't be asked for it.
 **Only tested**
 - The layout leaves the fewest plates to make, apart from the exception in NOTES.md. It's compared
   with an exhaustive search on small books.
-- A correction costs one plate, and undoing an edit costs none.
+- A correction costs at most one plate, and undoing an edit costs none, even if plates were made for
+  that edit. The `made` and `obsolete` lists have every plate that hasn't been withdrawn.
 - A plate's ticket is all from one revision, even while corrections arrive.
 - A book that's printed and folded from the downloads reads as the editors left it.
 - Confirmed uploads and acknowledgements survive crashes, power failures and a full disk.

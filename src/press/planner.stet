@@ -2,7 +2,8 @@
 //
 // It's a shortest-path search from the English cover to the Arabic one. Each slot gets the next
 // page or a blank, and of two drafts that would go on alike, the cheaper is kept. No page can stray
-// more than a sheet from where tight packing puts it, so few drafts are alive at a time.
+// more than a sheet from where tight packing puts it, so few drafts are alive at a time, apart from
+// those that still match one of the printer's plates.
 import ./folding { Folding, Side }
 import ./manuscript { Manuscript, Page }
 import ./plate { Forme }
