@@ -18,6 +18,11 @@ fn set_start(editor: web.Client, id: Str, page: Int, opening: Str) {
   _ = editor.request("/books/{id}/pages/p{page}", request)
 }
 
+fn insert_page(editor: web.Client, id: Str, page: Int, before: Int) {
+  path: Url = "/books/{id}/pages?name=p{page}&section=english&start=any_side&before=p{before}"
+  _ = editor.post(path, :bytes("application/pdf", "page {page}"))
+}
+
 // Returns how many there were to make.
 fn make_plates(printer: web.Client, id: Str) -> Int {
   plates = plate_ids(printer, id, "to_make")
@@ -54,10 +59,7 @@ fn main() {
   // this table, which makes the uploads quicker.
   put_json(printer, "/books/{id}/foldings", `{"foldings":["f60"]}`)
   for page in 0..varied_pages { set_start(editor, id, page, "any_side") }
-  for page in varied_pages..most_pages {
-    path: Url = "/books/{id}/pages?name=p{page}&section=english&start=any_side&before=p0"
-    _ = editor.post(path, :bytes("application/pdf", "page {page}"))
-  }
+  for page in varied_pages..most_pages { insert_page(editor, id, page, before: 0) }
 
   put_json(printer, "/books/{id}/foldings", `{"foldings":["f64","f62","f60","f2"]}`)
   made += make_plates(printer, id)
@@ -69,10 +71,10 @@ fn main() {
 
   _ = exec.stop(server, :kill, 0s)
   server = start()
-  _ = editor.request("/books/{id}/pages/p39", web.Request { method: "DELETE" })
+  _ = editor.request("/books/{id}/pages/p1000", web.Request { method: "DELETE" })
   if make_plates(printer, id) == 0 { panic("removing a page should need a plate") }
 
-  add_page(editor, id, "p39", "english", "page 39")
+  insert_page(editor, id, 1000, before: 1001)
   if make_plates(printer, id) != 0 { panic("putting the page back should need no plate") }
 
   if exec.stop(server, :term, 10s) is not :exited(0) { panic("the server didn't stop cleanly") }
