@@ -64,3 +64,13 @@ test "a bad edit is refused, and makes no revision" {
     expect editor().get(book).int_at("revision") == 3
   })
 }
+
+test "moving a page to where it already is isn't a revision" {
+  with_server(() => {
+    book = book_with("e1 a1 e2 a2")
+    for (name, before) in [("e1", `"e2"`), ("e2", "null"), ("a1", `"a2"`)] {
+      moved = editor().patch("{book}/pages/{name}", `{"before":` + before + "}")
+      expect moved.int_at("revision") == 5
+    }
+  })
+}

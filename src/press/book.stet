@@ -31,10 +31,13 @@ pub fn Book.new(foldings: Foldings) -> Book { laid_out(1, Manuscript(), foldings
 // Returns the next revision, or this one if nothing has changed. A correction leaves every page
 // where it is. After any other change, the layout keeps as many of the plates in `made` as it can.
 pub fn Book.revised(self, take draft: Manuscript, foldings: Foldings, made: [Forme]) -> Book {
-  claim result.manuscript == draft and result.foldings == foldings
-  claim result == self or result.revision == @revision + 1
+  claim if draft.reads_the_same_as(@manuscript) and foldings == @foldings {
+    result == self
+  } else {
+    result.manuscript == draft and result.foldings == foldings and result.revision == @revision + 1
+  }
 
-  if draft == @manuscript and foldings == @foldings { return self }
+  if foldings == @foldings and draft.reads_the_same_as(@manuscript) { return self }
 
   plan = if foldings == @foldings and draft.differs_only_in_files(@manuscript) {
     @sheets.map(sheet => sheet.plan())

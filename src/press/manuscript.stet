@@ -49,6 +49,11 @@ pub fn Manuscript.binding_order(self) -> List<Page> {
   @section(:english) + @section(:arabic).reversed()
 }
 
+// Unlike `==`, this ignores how the two sections are interleaved in `pages`.
+pub fn Manuscript.reads_the_same_as(self, other: Manuscript) -> Bool {
+  @section(:english) == other.section(:english) and @section(:arabic) == other.section(:arabic)
+}
+
 pub fn Manuscript.differs_only_in_files(self, other: Manuscript) -> Bool {
   @pages.map(page => Page { ..page, sha256: "" })
     == other.pages.map(page => Page { ..page, sha256: "" })
