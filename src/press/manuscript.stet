@@ -61,10 +61,16 @@ pub fn Manuscript.differs_only_in_files(self, other: Manuscript) -> Bool {
 
 // Adds a page before the one with that name, or else at the end of its section.
 pub fn Manuscript.add(edit self, take page: Page, before: Str?) {
+  claim succeeds
+    == (not has_page(old @pages, (old page).name)
+      and old @pages.size < max_pages
+      and has_place(old @pages, (old page).section, before))
   claim if fails { @pages == old @pages }
   claim if succeeds {
     @pages.has(old page) and without(@pages, (old page).name) == old @pages
   }
+
+  claim if succeeds { is_placed(@pages, old page, before) }
 
   if @pages.any(other => other.name == page.name) { fail Refusal.name_taken }
   if @pages.size >= max_pages { fail Refusal.too_many_pages }
@@ -74,12 +80,14 @@ pub fn Manuscript.add(edit self, take page: Page, before: Str?) {
 }
 
 pub fn Manuscript.remove(edit self, name: Str) {
+  claim succeeds == has_page(old @pages, name)
   claim @pages == without(old @pages, name)
 
   _ = @pages.remove(@index_of(name))
 }
 
 pub fn Manuscript.correct(edit self, name: Str, sha256: Str) {
+  claim succeeds == has_page(old @pages, name)
   claim @pages
     == (old @pages).map(page => if page.name == name { Page { ..page, sha256 } } else { page })
 
@@ -87,20 +95,55 @@ pub fn Manuscript.correct(edit self, name: Str, sha256: Str) {
 }
 
 pub fn Manuscript.set_start(edit self, name: Str, start: Start) {
+  claim succeeds == has_page(old @pages, name)
+  claim @pages
+    == (old @pages).map(page => if page.name == name { Page { ..page, start } } else { page })
+
   @pages[@index_of(name)].start = start
 }
 
 // Moves a page to just before the one with that name, or else to the end of its section.
 pub fn Manuscript.move(edit self, name: Str, before: Str?) {
+  claim succeeds == any page in old @pages {
+    page.name == name and before != name and has_place(old @pages, page.section, before)
+  }
+
+  claim if fails { @pages == old @pages }
+  claim without(@pages, name) == without(old @pages, name)
+  claim every page in old @pages {
+    if succeeds and page.name == name { is_placed(@pages, page, before) }
+  }
+
   from = @index_of(name)
   to = @insertion_point(@pages[from].section, before)
   if to == from { fail Refusal.no_such_neighbor }
 
   page = @pages.remove(from)
+  prove without(@pages, name) == without(old @pages, name)
+  spec others = @pages
   @pages.insert(if to > from { to - 1 } else { to }, page)
+  prove without(@pages, name) == without(others, name)
+}
+
+spec fn has_page(pages: [Page], name: Str) -> Bool {
+  any page in pages { page.name == name }
 }
 
 spec fn without(pages: [Page], name: Str) -> [Page] { pages.filter(page => page.name != name) }
+
+// Whether `before` names a page of the section, or stands for its end.
+spec fn has_place(pages: [Page], section: Section, before: Str?) -> Bool {
+  before is none or any page in pages { page.name == before and page.section == section }
+}
+
+// Whether the next page that a reader of its section meets after this one is the one named
+// `before`, or else there's none.
+spec fn is_placed(pages: [Page], page: Page, before: Str?) -> Bool {
+  any at in 0..pages.size {
+    pages[at] == page
+      and pages[at + 1..].first_where(next => next.section == page.section)?.name == before
+  }
+}
 
 fn Manuscript.index_of(self, name: Str) -> Size {
   @pages.find_where(page => page.name == name) else fail Refusal.no_such_page
