@@ -1,15 +1,32 @@
-// Plays random editors against a printer who makes plates from the downloads alone. At the end the
-// printer prints and folds the sheets, and the book has to read as the editors left it.
-import server/scenarios { kill, start }
+// Plays random editors against a printer who makes plates from the downloads alone. After each step
+// the server has to agree with what they know. At the end the printer prints and folds the sheets,
+// and the book has to read as the editors left it. None of this uses the server's types or code.
+import json { Json }
+import server/scenarios { Reply, kill, start }
 import ./scene { editor, plate_ids, printer, report_made, report_scrapped, with_server }
 
 with scenarios
 
-const quarto = `{"front":[[{"page":5},{"page":4}],[{"page":8},{"page":1}]],`
-  + `"back":[[{"page":3},{"page":6}],[{"page":2},{"page":7}]]}`
+data Cell { page: Int, rotation: Int = 0 }
+data Table is Json { front: List<List<Cell>>, back: List<List<Cell>> }
 
-// Where pages 1 to 8 of the folded sheet are, if the back's four positions follow the front's.
-const fold: List<Int> = [3, 6, 4, 1, 0, 5, 7, 2]
+// `turned` differs from `quarto` only in one rotation, and `oblong` only in where its rows end.
+type Stock = quarto | turned | oblong | leaf
+
+fn Stock.table(self) -> Table {
+  front: List<Cell> = [cell(5, 180), cell(4, 180), cell(8, 0), cell(1, 0)]
+  back: List<Cell> = [cell(3, 180), cell(6, 180), cell(2, 0), cell(7, 0)]
+  match self {
+    :quarto => Table { front: in_pairs(front), back: in_pairs(back) }
+    :turned => Table { front: in_pairs(front), back: in_pairs(back[..3] + [cell(7, 90)]) }
+    :oblong => Table { front: [front], back: [back] }
+    :leaf => Table { front: [[cell(1, 90)]], back: [[cell(2, 270)]] }
+  }
+}
+
+fn cell(page: Int, rotation: Int) -> Cell { Cell { page, rotation } }
+
+fn in_pairs(cells: [Cell]) -> List<List<Cell>> { cells.chunks(2).map(row => copy row) }
 
 type Language = english | arabic
 type Opening = run_on | any_side | recto
@@ -17,10 +34,14 @@ type Opening = run_on | any_side | recto
 // A file is one of only a few texts, so that plates are sometimes alike.
 type Wording = Int where 0 <= it < 4
 
+// Each u8 chooses a page, a place or a plate.
 type Action =
   | add(Language, u8, Opening, Wording)
   | correct(Language, u8, Wording)
   | remove(Language, u8)
+  | move(Language, u8, u8, Opening?)
+  | set_start(Language, u8, Opening)
+  | refold(Stock, Stock?)
   | make_plate(u8)
   | make_all
   | scrap_plate(u8)
@@ -28,17 +49,47 @@ type Action =
 
 type Actions = List<Action> where it.size <= 12
 
-// Each section has its pages' names and files. `plates` has all that the printer has made and not
-// scrapped, with a file at each position, or "".
+// The parts of the server's replies that are checked.
+data ShownPage { name: Text, start: Opening }
+data ShownSheet { folding: Stock, pages: List<Text?> }
+
+data ShownBook is Json {
+  revision: Int,
+  english: List<ShownPage>,
+  arabic: List<ShownPage>,
+  sheets: List<ShownSheet>,
+}
+
+data Position { page: Text, rotation: Int, url: Text }
+data Ticket is Json { revision: Int, sheet: Int, side: Text, rows: List<List<Position?>> }
+data Listed { id: Text, sheet: Int, side: Text, pages: List<Text?> }
+data Lists is Json { to_make: List<Listed>, made: List<Listed>, obsolete: List<Listed> }
+data Acknowledged is Json { replaced: List<Text> }
+
+fn decoded<T: Json + Owned>(reply: Reply) -> T {
+  expect reply.status() == 200
+  json.decode<T>(reply.body)
+}
+
+data Page { name: Text, file: Text, opening: Opening }
+
+// `image` has a file and its rotation at each position that isn't blank.
+data Plate { image: List<List<(Text, Int)?>>, names: List<Text?> }
+
+// `plates` has all that the printer has made and not scrapped.
 type Shop {
   book: Text,
-  sections: List<List<(Text, Text)>> = [[], []],
+  sections: List<List<Page>> = [[], []],
+  stocks: List<Stock> = [:quarto],
   pages_added: Int = 0,
-  plates: Map<Text, List<Text>> = Map(),
+  plates: Map<Text, Plate> = Map(),
 }
 
 fn Shop.open() -> Shop {
-  _ = printer().put("/foldings/quarto", quarto)
+  for stock in Stock.all {
+    expect printer().put("/foldings/{stock.name}", json.encode(stock.table())).status() == 201
+  }
+
   id = editor().post("/books", `{"title":"Papyri","foldings":["quarto"]}`).text_at("id")
   Shop { book: "/books/{id}" }
 }
@@ -47,26 +98,52 @@ fn Shop.act(edit self, action: Action) {
   match action {
     :add(language, choice, opening, text) => {
       @pages_added += 1
-      name = "p{@pages_added}"
+      page = Page { name: "p{@pages_added}", file: "{language.name} {text}", opening }
       edit section = @sections[Int(language)]
       at = Int(choice) % (section.size + 1)
-      before = if section.get(at) is some((next, _)) { "&before={next}" } else { "" }
-      path = "{@book}/pages?name={name}&section={language.name}&start={opening.name}{before}"
-      expect editor().post(path, "{language.name} {text}", :text).status() == 201
-      section.insert(at, (name, "{language.name} {text}"))
+      before = if section.get(at) is some(next) { "&before={next.name}" } else { "" }
+      query = "name={page.name}&section={language.name}&start={opening.name}{before}"
+      expect editor().post("{@book}/pages?{query}", page.file, :text).status() == 201
+      section.insert(at, page)
     }
     :correct(language, choice, text) => {
       edit section = @sections[Int(language)]
       if section.is_empty() { return }
       edit page = section[Int(choice) % section.size]
-      page.1 = "{language.name} {text}"
-      expect editor().put("{@book}/pages/{page.0}", page.1, :text).status() == 200
+      page.file = "{language.name} {text}"
+      expect editor().put("{@book}/pages/{page.name}", page.file, :text).status() == 200
     }
     :remove(language, choice) => {
       edit section = @sections[Int(language)]
       if section.is_empty() { return }
-      (name, _) = section.remove(Int(choice) % section.size)
-      expect editor().delete("{@book}/pages/{name}").status() == 200
+      page = section.remove(Int(choice) % section.size)
+      expect editor().delete("{@book}/pages/{page.name}").status() == 200
+    }
+    :move(language, choice, place, opening) => {
+      edit section = @sections[Int(language)]
+      if section.is_empty() { return }
+      var page = section.remove(Int(choice) % section.size)
+      page.opening = opening else page.opening
+      at = Int(place) % (section.size + 1)
+      before = if section.get(at) is some(next) { json.quote(next.name) } else { "null" }
+      also = if opening is some(given) { ",\"start\":\"{given.name}\"" } else { "" }
+      body = "\{\"before\":{before}{also}}"
+      expect editor().patch("{@book}/pages/{page.name}", body).status() == 200
+      section.insert(at, page)
+    }
+    :set_start(language, choice, opening) => {
+      edit section = @sections[Int(language)]
+      if section.is_empty() { return }
+      edit page = section[Int(choice) % section.size]
+      page.opening = opening
+      body = json.object().put("start", opening.name).finish()
+      expect editor().patch("{@book}/pages/{page.name}", body).status() == 200
+    }
+    :refold(first, second) => {
+      @stocks = [first]
+      if second is some(stock) { @stocks.push(stock) }
+      body = json.object().put("foldings", @stocks.map(stock => "{stock.name}")).finish()
+      expect printer().put("{@book}/foldings", body).status() == 200
     }
     :make_plate(choice) => {
       ids = plate_ids(@book, "to_make")
@@ -86,44 +163,121 @@ fn Shop.act(edit self, action: Action) {
   }
 }
 
-// Returns the plate's place among the book's sides, and its files.
-fn Shop.download(self, id: Str) -> (Int, List<Text>) {
-  ticket = printer().get("{@book}/plates/{id}")
-  files = List.filled_by(4, at => {
-    position = "rows.{at / 2}.{at % 2}"
-    if ticket.json_at(position) == "null" {
-      ""
-    } else {
-      printer().get(ticket.text_at("{position}.url")).body
-    }
-  })
+fn Shop.shown(self) -> ShownBook { decoded<ShownBook>(editor().get(@book)) }
 
-  (2 * ticket.int_at("sheet") + Int(ticket.text_at("side") == "back"), files)
+fn Shop.lists(self) -> Lists { decoded<Lists>(printer().get("{@book}/plates")) }
+
+fn Shop.ticket(self, id: Str) -> Ticket { decoded<Ticket>(printer().get("{@book}/plates/{id}")) }
+
+fn Shop.page(self, name: Str) -> Page {
+  @sections.flat_map(section => copy section).first_where(page => page.name == name)
+    else panic("the editors have no page {name}")
 }
 
-fn Shop.make(edit self, id: Str) {
-  @plates[id] = @download(id).1
-  expect report_made(@book, id).status() == 200
-}
+fn Shop.plate(self, id: Str) -> Plate { @plates.get(id) else panic("the printer has no {id}") }
 
-fn Shop.check_lists(self) {
-  (made, obsolete) = (plate_ids(@book, "made"), plate_ids(@book, "obsolete"))
-  expect (made + obsolete).sorted() == @plates.keys().sorted()
-  for id in made { expect @plates.get(id) == @download(id).1 }
-  for id in plate_ids(@book, "to_make") {
-    files = @download(id).1
-    expect obsolete.all(unused => @plates.get(unused) != files)
+fn Ticket.download(self) -> Plate {
+  Plate {
+    image: @rows.map(row => row.map(at => at.map(it => (printer().get(it.url).body, it.rotation)))),
+    names: @rows.flat_map(row => row.map(at => at?.page)),
   }
 }
 
-fn Shop.print_and_fold(self) -> List<Text> {
-  sides = plate_ids(@book, "made").map(id => (@download(id).0, id)).sorted()
-  positions = sides.flat_map(((_, id)) => @plates.get(id) else panic("the printer has no {id}"))
-  positions.chunks(8).list().flat_map(sheet => fold.map(at => sheet[at])).filter(file => file != "")
+fn Shop.make(edit self, id: Str) {
+  plate = @ticket(id).download()
+  superseded = plate_ids(@book, "obsolete")
+    .filter(other => @plate(other).names.any(name => name is not none and plate.names.has(name)))
+  expect decoded<Acknowledged>(report_made(@book, id)).replaced.sorted() == superseded.sorted()
+  @plates[id] = plate
 }
 
-test "the printed book reads as the editors left it" (actions: Actions) {
-  set_time_limit(120s)
+// What the folding table says belongs on one side of a sheet.
+fn Shop.plate_for(self, sheet: ShownSheet, side: Str) -> Plate {
+  rows = if side == "front" { sheet.folding.table().front } else { sheet.folding.table().back }
+  Plate {
+    image: rows.map(row => {
+      row.map(at => sheet.pages[at.page - 1].map(name => (@page(name).file, at.rotation)))
+    }),
+    names: rows.flat_map(row => row.map(at => sheet.pages[at.page - 1])),
+  }
+}
+
+// `slots` start at the section's own cover.
+fn check_reading(slots: [Text?], section: [Page]) {
+  var earlier = -1
+  for number, page in section {
+    at = slots.find(page.name) else panic("{page.name} is on no sheet")
+    expect at > earlier
+    expect at == earlier + 1 or (number > 0 and page.opening is not :run_on)
+    expect at % 2 == 0 or page.opening is not :recto
+    earlier = at
+  }
+}
+
+fn Shop.check_layout(self, shown: ShownBook) {
+  expect [shown.english, shown.arabic]
+    == @sections.map(it => it.map(page => ShownPage { name: page.name, start: page.opening }))
+  expect shown.sheets.all(sheet => @stocks.has(sheet.folding))
+
+  slots = shown.sheets.flat_map(sheet => copy sheet.pages)
+  expect slots.count(slot => slot is not none) == @sections.sum(section => section.size)
+  check_reading(slots, @sections[0])
+  check_reading(slots.reversed(), @sections[1])
+}
+
+fn Shop.check_plates(self, shown: ShownBook) {
+  Lists { to_make, made, obsolete } = @lists()
+  expect (made + obsolete).map(it => it.id).sorted() == @plates.keys().sorted()
+  expect obsolete.all(it => it.pages == @plate(it.id).names)
+  expect (to_make + made).map(it => (it.sheet, it.side == "back")).sorted()
+    == List.filled_by(2 * shown.sheets.size, at => (at / 2 + 1, at % 2 == 1))
+
+  for listed in to_make + made {
+    ticket = @ticket(listed.id)
+    expect (ticket.revision, ticket.sheet, ticket.side)
+      == (shown.revision, listed.sheet, listed.side)
+
+    wanted = @plate_for(shown.sheets[listed.sheet - 1], listed.side)
+    expect ticket.download() == wanted and listed.pages == wanted.names
+    if made.has(listed) {
+      expect @plate(listed.id).image == wanted.image
+    } else {
+      expect obsolete.all(unused => @plate(unused.id).image != wanted.image)
+    }
+  }
+}
+
+fn Shop.act_and_check(edit self, action: Action) {
+  (earlier, sections, stocks) = (@shown(), copy @sections, copy @stocks)
+  @act(action)
+  shown = @shown()
+  is_changed = @sections != sections or @stocks != stocks
+  expect shown.revision == earlier.revision + Int(is_changed)
+  if action is :correct(..) or not is_changed { expect shown.sheets == earlier.sheets }
+
+  @check_layout(shown)
+  @check_plates(shown)
+}
+
+// Returns the files from the English cover on. Folding turns each cell by the table's rotation.
+fn Shop.print_and_fold(self) -> List<Text> {
+  sheets = @shown().sheets
+  var printed = List<(Int, Int, Text)>()
+  for listed in @lists().made {
+    folding = sheets[listed.sheet - 1].folding.table()
+    for row, cells in if listed.side == "front" { folding.front } else { folding.back } {
+      for column, at in cells {
+        (file, rotation) = @plate(listed.id).image[row][column] else continue
+        expect rotation == at.rotation
+        printed.push((listed.sheet, at.page, file))
+      }
+    }
+  }
+
+  printed.sorted().map(((_, _, file)) => file)
+}
+
+fn play(actions: [Action]) {
   with_server(() => {
     var shop = Shop.open()
     for text in 0..4 {
@@ -131,13 +285,32 @@ test "the printed book reads as the editors left it" (actions: Actions) {
     }
 
     shop.act(:make_all)
-    for action in actions {
-      shop.act(action)
-      shop.check_lists()
-    }
+    for action in actions { shop.act_and_check(action) }
 
     shop.act(:make_all)
     expected = shop.sections[0] + shop.sections[1].reversed()
-    expect shop.print_and_fold() == expected.map(((_, file)) => file)
+    expect shop.print_and_fold() == expected.map(page => page.file)
   })
+}
+
+test "the printed book reads as the editors left it" (actions: Actions) {
+  set_time_limit(120s)
+  play(actions)
+}
+
+test "the printed book is right after a move, a new start and each change of tables" {
+  set_time_limit(120s)
+  play([
+    :move(:english, 3, 3, none),
+    :refold(:turned, none),
+    :make_all,
+    :refold(:oblong, none),
+    :move(:arabic, 0, 2, :recto),
+    :set_start(:english, 1, :recto),
+    :refold(:quarto, :leaf),
+    :make_all,
+    :correct(:arabic, 1, 0),
+    :make_plate(0),
+    :scrap_plate(0),
+  ])
 }
