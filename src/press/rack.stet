@@ -1,7 +1,9 @@
 // Compares the plates that a book needs with the rack: those that the printer has acknowledged.
 import ./book { Book }
 import ./folding { Side }
+import ./name { Name }
 import ./plate { Forme, Plate, pages_on, plate_for }
+import ./sheet { Sheet }
 
 // `forme` is as it was when the printer acknowledged the plate.
 pub data Held { id: Text, forme: Forme }
@@ -14,8 +16,10 @@ pub data Survey { needed: List<Needed>, obsolete: List<Held> }
 pub fn survey(book: Book, rack: [Held]) -> Survey {
   claim result.needed.size == 2 * book.sheets.size
   claim every at, need in result.needed {
-    need.forme.plate == plate_for(book.sheets[at / 2], if at % 2 == 0 { :front } else { :back })
+    need.forme.sheet == at / 2 + 1 and (need.forme.side is :front) == (at % 2 == 0)
   }
+
+  claim every need in result.needed { is_side_of(book, need.forme) }
 
   // A side only counts as made if the rack has that very plate.
   claim every need in result.needed {
@@ -29,6 +33,22 @@ pub fn survey(book: Book, rack: [Held]) -> Survey {
     count_made(result.needed, plate) + count_held(result.obsolete, plate) == count_held(rack, plate)
   }
 
+  // Each of them is listed once, under its own id.
+  claim every held in result.obsolete { rack.has(held) }
+  claim every id: Text {
+    result.needed.count(need => need.is_made and need.id == id) + count_id(result.obsolete, id)
+      == count_id(rack, id)
+  }
+
+  // A plate that's still to make has an id that no other has, which begins with its fingerprint.
+  claim every need in result.needed {
+    need.is_made or need.id.starts_with(need.forme.plate.fingerprint())
+  }
+
+  claim every id: Text {
+    result.needed.count(need => not need.is_made and need.id == id) <= Int(count_id(rack, id) == 0)
+  }
+
   // No side is remade while a plate that would do goes unused.
   claim every need in result.needed {
     need.is_made or count_held(result.obsolete, need.forme.plate) == 0
@@ -36,6 +56,11 @@ pub fn survey(book: Book, rack: [Held]) -> Survey {
 
   var needed = List<Needed>(), unused = copy rack, ids = NewIds(rack)
   for at in 0..2 * book.sheets.size {
+    invariant every id: Text {
+      needed.count(need => not need.is_made and need.id == id) + Int(count_id(rack, id) > 0)
+        == Int(ids.taken.has(id))
+    }
+
     forme = forme_for(book, at / 2, if at % 2 == 0 { :front } else { :back })
     if unused.find_where(held => held.forme.plate == forme.plate) is some(found) {
       needed.push(Needed { id: unused.remove(found).id, forme, is_made: true })
@@ -47,6 +72,21 @@ pub fn survey(book: Book, rack: [Held]) -> Survey {
   Survey { needed, obsolete: unused }
 }
 
+// Whether the forme has just what this revision puts on the side that the forme names.
+pub spec fn is_side_of(book: Book, forme: Forme) -> Bool {
+  forme.revision == book.revision
+    and book.sheets.get(forme.sheet - 1) is some(sheet)
+    and forme.plate == plate_for(sheet, forme.side)
+    and forme.pages == names_on(sheet, forme.side)
+}
+
+spec fn names_on(sheet: Sheet, side: Side) -> [Name?] {
+  cells = if side is :front { sheet.folding.front } else { sheet.folding.back }
+  cells.map(cell => (sheet.slots.get(cell.page - 1) else none)?.name)
+}
+
+spec fn count_id(rack: [Held], id: Str) -> Int { rack.count(held => held.id == id) }
+
 spec fn count_made(needed: [Needed], plate: Plate) -> Int {
   needed.count(need => need.is_made and need.forme.plate == plate)
 }
@@ -56,6 +96,8 @@ spec fn count_held(rack: [Held], plate: Plate) -> Int {
 }
 
 fn forme_for(book: Book, index: Int, side: Side) -> Forme {
+  claim is_side_of(book, result) and result.sheet == index + 1 and result.side == side
+
   sheet = book.sheets[index]
   pages = pages_on(sheet, side).map(slot => slot?.name)
   Forme { plate: plate_for(sheet, side), revision: book.revision, sheet: index + 1, side, pages }
@@ -63,23 +105,40 @@ fn forme_for(book: Book, index: Int, side: Side) -> Forme {
 
 // A plate's id is its fingerprint. Sides that are alike, such as blank ones, each need a plate, so
 // the later copies add "-2", "-3" and so on.
-type NewIds { in_rack: Set<Text>, last_copy: Map<Text, Int> = Map() }
+type NewIds { taken: Set<Text>, last_copy: Map<Text, Int> = Map() }
 
-fn NewIds.new(rack: [Held]) -> NewIds { NewIds { in_rack: Set.of(rack.map(held => held.id)) } }
+fn NewIds.new(rack: [Held]) -> NewIds {
+  claim every id: Text { result.taken.has(id) == (count_id(rack, id) > 0) }
+
+  NewIds { taken: Set.of(rack.map(held => held.id)) }
+}
 
 fn NewIds.next(edit self, plate: Plate) -> Text {
+  claim not (old @taken).has(result) and result.starts_with(plate.fingerprint())
+  claim every id: Text { @taken.has(id) == (id == result or (old @taken).has(id)) }
+
   fingerprint = plate.fingerprint()
   edit number = @last_copy.get_or_insert(fingerprint, 0)
   loop {
     number += 1
     id = if number == 1 { copy fingerprint } else { "{fingerprint}-{number}" }
-    if not @in_rack.has(id) { return id }
+    if not @taken.has(id) {
+      @taken.add(id)
+      return id
+    }
   }
 }
 
 // The obsolete plates that a new one takes the place of: those that carried any of its pages.
 pub fn Survey.replaced_by(self, new: Forme) -> List<Held> {
   claim every held in result { @obsolete.has(held) }
+  claim result == @obsolete.filter(held => share_a_page(held.forme, new))
 
   @obsolete.filter(held => held.forme.pages.any(page => page is not none and new.pages.has(page)))
+}
+
+pub spec fn share_a_page(one: Forme, other: Forme) -> Bool {
+  any slot in one.pages {
+    slot is some(name) and any same in other.pages { same == name }
+  }
 }
