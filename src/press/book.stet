@@ -4,7 +4,7 @@ import ./folding { Folding }
 import ./manuscript { Manuscript }
 import ./planner
 import ./plate { Forme }
-import ./sheet { Sheet, SheetPlan, bind, is_well_spaced, pages_in }
+import ./sheet { Sheet, SheetPlan, bind, is_well_spaced, keeps_spacing_rules, pages_in }
 
 pub const max_foldings = 4
 
@@ -21,7 +21,8 @@ pub type Book {
   claim pages_in(@sheets)
     == @manuscript.pages.filter(page => page.section is :english)
       + @manuscript.pages.filter(page => page.section is :arabic).reversed()
-  claim is_well_spaced(@sheets)
+  claim keeps_spacing_rules(@sheets)
+  claim every sheet in @sheets { @foldings.has(sheet.folding) }
 
 pub Book is store.Row
 pub Book is Equal
@@ -37,6 +38,11 @@ pub fn Book.revised(self, take draft: Manuscript, foldings: Foldings, made: [For
     result.manuscript == draft and result.foldings == foldings and result.revision == @revision + 1
   }
 
+  // Each sheet keeps its table and its blanks, so each page keeps its slot.
+  claim if foldings == @foldings and draft.differs_only_in_files(@manuscript) {
+    result.sheets.map(sheet => sheet.plan()) == @sheets.map(sheet => sheet.plan())
+  }
+
   if foldings == @foldings and draft.reads_the_same_as(@manuscript) { return self }
 
   plan = if foldings == @foldings and draft.differs_only_in_files(@manuscript) {
@@ -49,6 +55,8 @@ pub fn Book.revised(self, take draft: Manuscript, foldings: Foldings, made: [For
 }
 
 fn laid_out(revision: Int, take draft: Manuscript, foldings: Foldings, plan: [SheetPlan]) -> Book {
+  proved require every planned in plan { foldings.has(planned.folding) }
+
   sheets = bind(draft.binding_order(), plan)
   if not is_well_spaced(sheets) {
     panic("the plan puts a blank or an opening in the wrong place")

@@ -51,10 +51,22 @@ pub fn Manuscript.binding_order(self) -> List<Page> {
 
 // Unlike `==`, this ignores how the two sections are interleaved in `pages`.
 pub fn Manuscript.reads_the_same_as(self, other: Manuscript) -> Bool {
+  claim result == every section: Section {
+    @pages.filter(page => page.section == section)
+      == other.pages.filter(page => page.section == section)
+  }
+
   @section(:english) == other.section(:english) and @section(:arabic) == other.section(:arabic)
 }
 
 pub fn Manuscript.differs_only_in_files(self, other: Manuscript) -> Bool {
+  claim result
+    == (@pages.size == other.pages.size and every at, page in @pages {
+      page.name == other.pages[at].name
+        and page.section == other.pages[at].section
+        and page.start == other.pages[at].start
+    })
+
   @pages.map(page => Page { ..page, sha256: "" })
     == other.pages.map(page => Page { ..page, sha256: "" })
 }

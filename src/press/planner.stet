@@ -18,6 +18,7 @@ import ./sheet { SheetPlan }
 // among layouts with as many plates to make, it relies on as few blank plates as it can.
 pub fn plan(manuscript: Manuscript, foldings: [Folding], made: [Forme]) -> List<SheetPlan> {
   require not foldings.is_empty()
+  claim every planned in result { foldings.has(planned.folding) }
 
   var index = PlateIndex(manuscript.binding_order())
   tables = foldings.map(folding => Table(folding, made, edit index))
@@ -202,6 +203,8 @@ fn offer(edit drafts: List<Draft>, new: Draft) {
 
 // Picks the best finished draft, and follows its sheets back to the English cover.
 fn trace_back(ending_at: [List<Draft>], foldings: [Folding], page_count: Int) -> List<SheetPlan> {
+  claim every planned in result { foldings.has(planned.folding) }
+
   var finished = List<(Int, Int, Int)>()
   for end, drafts in ending_at {
     if drafts.last() is some(draft) and draft.placed == page_count {

@@ -16,6 +16,7 @@ pub fn Sheet.plan(self) -> SheetPlan {
 // Deals the pages, in order, into the slots that the plan fills.
 pub fn bind(pages: [Page], plan: [SheetPlan]) -> List<Sheet> {
   claim pages_in(result) == pages
+  claim result.map(sheet => sheet.plan()) == plan
 
   var sheets = List<Sheet>(), dealt = 0
   for planned in plan {
@@ -32,6 +33,7 @@ pub fn bind(pages: [Page], plan: [SheetPlan]) -> List<Sheet> {
 
 fn deal(pages: [Page], is_filled: [Bool]) -> List<Page?> {
   claim result.size == is_filled.size
+  claim result.map(slot => slot is not none) == is_filled
   claim is_filled.count(it => it) <= pages.size
   claim result.filter_map(slot => slot) == pages[..is_filled.count(it => it)]
 
@@ -53,15 +55,42 @@ pub spec fn pages_in(sheets: [Sheet]) -> [Page] {
   sheets.flat_map(sheet => sheet.slots.filter_map(slot => slot))
 }
 
-// Whether each section begins at its cover, no blank interrupts running text, and each recto
-// opening is on a recto.
+// Each section begins at its cover, no blank interrupts running text, and each recto opening is on
+// a recto.
+pub spec fn keeps_spacing_rules(sheets: [Sheet]) -> Bool {
+  slots = sheets.flat_map(sheet => sheet.slots)
+  every at in 0..slots.size { may_lie_at(slots, at) }
+}
+
+spec fn may_lie_at(slots: [Page?], at: Int) -> Bool {
+  page = (slots.get(at) else none) else return true
+  (cover, previous) = if page.section is :english { (0, at - 1) } else { (slots.size - 1, at + 1) }
+  if at == cover { return true }
+
+  slots[cover] is not none and match page.start {
+    :run_on => slots[previous] is not none
+    :any_side => true
+    :recto => at % 2 == cover % 2
+  }
+}
+
 pub fn is_well_spaced(sheets: [Sheet]) -> Bool {
+  claim result == keeps_spacing_rules(sheets)
+
   slots = sheets.flat_map(sheet => copy sheet.slots)
   reads_well(slots, :english) and reads_well(slots.reversed(), :arabic)
 }
 
 // `slots` start at the section's own cover, so its rectos are the even ones.
 fn reads_well(slots: [Page?], section: Section) -> Bool {
+  claim result == every at, slot in slots {
+    if slot is some(page) and page.section == section and at > 0 {
+      slots[0] is not none
+        and (page.start is not :run_on or slots[at - 1] is not none)
+        and (page.start is not :recto or at % 2 == 0)
+    }
+  }
+
   for at, slot in slots {
     page = slot else continue
     if page.section != section or at == 0 { continue }
