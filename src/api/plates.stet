@@ -4,10 +4,12 @@ import json { Json }
 import server/http { Request, Response, SignedIn }
 import server/verbs { Verbs }
 import ../access { Printer }
+import ../press/book { Book }
 import ../press/folding { Rotation, Side }
 import ../press/name { Name }
 import ../press/plate { Forme }
 import ../press/rack { Survey, survey }
+import ../press/sheet { Sheet }
 import ../state { State, database }
 
 pub fn add_routes(edit router: http.Router<Text>) {
@@ -17,9 +19,10 @@ pub fn add_routes(edit router: http.Router<Text>) {
   router.write("DELETE /books/:id/plates/:plate/acknowledgement", withdraw)
 }
 
-fn survey_of(state: State, id: Str) -> Survey {
-  error.found(state.editions.read(id, edition => survey(edition.book, state.rack_of(id))))
-}
+// This copies the row, since a proof doesn't know what `Table.read` gives.
+fn book_of(state: State, id: Str) -> Book { error.found(state.editions.get(id)).book }
+
+fn survey_of(state: State, id: Str) -> Survey { survey(book_of(state, id), state.rack_of(id)) }
 
 data PlateView { id: Text, revision: Int, sheet: Int, side: Side, pages: List<Name?> }
 
@@ -58,15 +61,64 @@ data Ticket is Json { id: Text, revision: Int, sheet: Int, side: Side, rows: Lis
 data Position { page: Name, rotation: Rotation, sha256: Text, url: Text }
 
 fn download(_: SignedIn<Text>, request: Request, id: Str, plate: Str) -> Ticket {
-  database.read(request, state => {
-    found = survey_of(state, id)
-    need = found.needed.first_where(need => need.id == plate) else fail not_current(404)
-    Forme { revision, sheet, side, .. } = need.forme
-    Ticket { id: plate, revision, sheet, side, rows: rows_of(need.forme, id) }
-  })
+  claim before ticket_for(_, book_id, plate_id) { book_id == id and plate_id == plate }
+  claim if succeeds { ticket_for returned result }
+
+  database.read(request, state => ticket_for(state, id, plate))
+}
+
+fn ticket_for(state: State, id: Str, plate: Str) -> Ticket {
+  // The ticket is one side of the stored revision, laid out as its sheet's folding table says.
+  claim if succeeds {
+    state.editions.row(id) is some(edition)
+      and result.revision == edition.book.revision
+      and edition.book.sheets.get(result.sheet - 1) is some(sheet)
+      and shows(result.rows, sheet, result.side, id)
+  }
+
+  found = survey_of(state, id)
+  need = found.needed.first_where(need => need.id == plate) else fail not_current(404)
+  Forme { revision, sheet, side, .. } = need.forme
+  Ticket { id: plate, revision, sheet, side, rows: rows_of(need.forme, id) }
+}
+
+// Whether the rows are those of the sheet's folding table, and each cell has its page's name, file
+// and link, and the table's rotation.
+spec fn shows(rows: [List<Position?>], sheet: Sheet, side: Side, book_id: Str) -> Bool {
+  cells = if side is :front { sheet.folding.front } else { sheet.folding.back }
+  positions = rows.flat_map(row => row)
+  has_rows_of(rows, sheet.folding.columns)
+    and positions.size == cells.size
+    and every at, cell in cells {
+      match (positions[at], sheet.slots.get(cell.page - 1) else none) {
+        (some(position), some(page)) => position.page == page.name
+          and position.sha256 == page.sha256
+          and position.url == "/books/{book_id}/files/{page.sha256}"
+          and position.rotation == cell.rotation
+        (position, page) => position is none and page is none
+      }
+    }
+}
+
+spec fn has_rows_of(rows: [List<Position?>], columns: Int) -> Bool {
+  every at, row in rows {
+    row.size == columns or (at == rows.size - 1 and 0 < row.size < columns)
+  }
 }
 
 fn rows_of(forme: Forme, book_id: Str) -> List<List<Position?>> {
+  claim has_rows_of(result, forme.plate.columns)
+  claim result.flat_map(row => row).size == forme.pages.size
+  claim every at, position in result.flat_map(row => row) {
+    forme.plate.prints.get(at) is some(slot) and match (position, slot) {
+      (some(shown), some(print)) => shown.page == forme.pages[at]
+        and shown.sha256 == print.sha256
+        and shown.url == "/books/{book_id}/files/{print.sha256}"
+        and shown.rotation == print.rotation
+      else => position is none and slot is none
+    }
+  }
+
   positions = List.filled_by(forme.pages.size, at => {
     forme.plate.prints[at].map(print => Position {
       page: forme.name_at(at),
