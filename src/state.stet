@@ -25,7 +25,28 @@ pub State is store.Tables
 
 // The book's plates that the printer has acknowledged.
 pub fn State.rack_of(self, id: Str) -> List<Held> {
-  @rack.all().under(id).to_list().map((((_, plate), forme)) => Held { id: plate, forme })
+  claim every held in result { @rack.row((id, held.id)) == held.forme }
+  claim every plate: Text {
+    result.count(held => held.id == plate) == Int(@rack.row((id, plate)) is not none)
+  }
+
+  rows = @rack.all().under(id).to_list()
+  prove every j in 0..rows.size {
+    every i in 0..j { rows[i].0 != rows[j].0 }
+  }
+
+  prove every row in rows { row.0.0 == id }
+  prove every plate: Text {
+    rows.any(row => row.0.1 == plate) == (@rack.row((id, plate)) is not none)
+  }
+
+  listed = rows.map((((_, plate), forme)) => Held { id: plate, forme })
+  prove every j in 0..listed.size {
+    every i in 0..j { listed[i].id != listed[j].id }
+  }
+
+  prove every plate: Text { listed.count(held => held.id == plate) <= 1 }
+  listed
 }
 
 pub fn State.plates_made(self, id: Str) -> List<Forme> { @rack_of(id).map(held => held.forme) }

@@ -7,8 +7,8 @@ import ../access { Printer }
 import ../press/book { Book }
 import ../press/folding { Rotation, Side }
 import ../press/name { Name }
-import ../press/plate { Forme }
-import ../press/rack { Survey, survey }
+import ../press/plate { Forme, Plate, plate_for }
+import ../press/rack { Survey, names_on, survey }
 import ../press/sheet { Sheet }
 import ../state { State, database }
 
@@ -44,15 +44,105 @@ data Plates is Json {
 }
 
 fn list(_: SignedIn<Text>, request: Request, id: Str) -> Plates {
-  database.read(request, state => {
-    found = survey_of(state, id)
-    Plates {
-      revision: error.found(state.editions.read(id, edition => edition.book.revision)),
-      to_make: found.needed.filter(need => not need.is_made).map(need => view(need.id, need.forme)),
-      made: found.needed.filter(need => need.is_made).map(need => view(need.id, need.forme)),
-      obsolete: found.obsolete.map(held => view(held.id, held.forme)),
+  claim before lists_for(_, book_id) { book_id == id }
+  claim if succeeds { lists_for returned result }
+
+  database.read(request, state => lists_for(state, id))
+}
+
+fn lists_for(state: State, id: Str) -> Plates {
+  claim succeeds == (state.editions.row(id) is not none)
+
+  // Each side of the book is in `to_make` or `made`, once.
+  claim if succeeds and state.editions.row(id) is some(edition) {
+    result.revision == edition.book.revision and every sheet in 1..=edition.book.sheets.size {
+      every side: Side {
+        count_side(result.to_make, sheet, side) + count_side(result.made, sheet, side) == 1
+      }
     }
-  })
+  }
+
+  // Each acknowledged plate is in `made` or `obsolete`, once, and no two plates share an id.
+  claim every plate: Text {
+    if succeeds {
+      is_held = state.rack.row((id, plate)) is not none
+      count_id(result.made, plate) + count_id(result.obsolete, plate) == Int(is_held)
+        and count_id(result.to_make, plate) <= Int(not is_held)
+    }
+  }
+
+  // A side is only `made` if the plate with its id has its files in their positions.
+  claim if succeeds and state.editions.row(id) is some(edition) {
+    every listed in result.made {
+      state.rack.row((id, listed.id)) is some(held) and fits(held.plate, edition.book, listed)
+    }
+  }
+
+  // No side is `to_make` while an obsolete plate would do.
+  claim if succeeds and state.editions.row(id) is some(edition) {
+    every listed in result.to_make {
+      every unused in result.obsolete {
+        state.rack.row((id, unused.id)) is some(held) and not fits(held.plate, edition.book, listed)
+      }
+    }
+  }
+
+  // A side is listed with its pages, and an obsolete plate as it was acknowledged.
+  claim if succeeds and state.editions.row(id) is some(edition) {
+    every listed in result.to_make + result.made {
+      listed.revision == result.revision
+        and edition.book.sheets.get(listed.sheet - 1) is some(sheet)
+        and listed.pages == names_on(sheet, listed.side)
+    }
+  }
+
+  claim if succeeds {
+    every unused in result.obsolete {
+      state.rack.row((id, unused.id)) is some(held)
+        and (unused.revision, unused.sheet, unused.side) == (held.revision, held.sheet, held.side)
+        and unused.pages == held.pages
+    }
+  }
+
+  book = book_of(state, id)
+  Plates(book.revision, survey(book, state.rack_of(id)))
+}
+
+fn Plates.new(revision: Int, found: Survey) -> Plates {
+  claim every sheet: Int {
+    every side: Side {
+      count_side(result.to_make, sheet, side) + count_side(result.made, sheet, side)
+        == found.needed.count(need => need.forme.sheet == sheet and need.forme.side == side)
+    }
+  }
+
+  claim every plate: Text {
+    count_id(result.to_make, plate)
+        == found.needed.count(need => not need.is_made and need.id == plate)
+      and count_id(result.made, plate)
+        == found.needed.count(need => need.is_made and need.id == plate)
+      and count_id(result.obsolete, plate) == found.obsolete.count(held => held.id == plate)
+  }
+
+  Plates {
+    revision,
+    to_make: found.needed.filter(need => not need.is_made).map(need => view(need.id, need.forme)),
+    made: found.needed.filter(need => need.is_made).map(need => view(need.id, need.forme)),
+    obsolete: found.obsolete.map(held => view(held.id, held.forme)),
+  }
+}
+
+spec fn count_side(views: [PlateView], sheet: Int, side: Side) -> Int {
+  views.count(listed => listed.sheet == sheet and listed.side == side)
+}
+
+spec fn count_id(views: [PlateView], plate: Str) -> Int {
+  views.count(listed => listed.id == plate)
+}
+
+// Whether the plate has just the files and positions of the side that's listed.
+spec fn fits(plate: Plate, book: Book, listed: PlateView) -> Bool {
+  book.sheets.get(listed.sheet - 1) is some(sheet) and plate == plate_for(sheet, listed.side)
 }
 
 // All that's needed to make one plate. A null position is blank. Each link names a file by its

@@ -20,6 +20,11 @@ pub fn survey(book: Book, rack: [Held]) -> Survey {
   }
 
   claim every need in result.needed { is_side_of(book, need.forme) }
+  claim every sheet in 1..=book.sheets.size {
+    every side: Side {
+      result.needed.count(need => need.forme.sheet == sheet and need.forme.side == side) == 1
+    }
+  }
 
   // A side only counts as made if the rack has that very plate.
   claim every need in result.needed {
@@ -54,6 +59,10 @@ pub fn survey(book: Book, rack: [Held]) -> Survey {
     need.is_made or count_held(result.obsolete, need.forme.plate) == 0
   }
 
+  claim every need in result.needed {
+    every held in result.obsolete { need.is_made or held.forme.plate != need.forme.plate }
+  }
+
   var needed = List<Needed>(), unused = copy rack, ids = NewIds(rack)
   for at in 0..2 * book.sheets.size {
     invariant every id: Text {
@@ -69,7 +78,29 @@ pub fn survey(book: Book, rack: [Held]) -> Survey {
     }
   }
 
+  proof each_side_once(needed, book.sheets.size)
   Survey { needed, obsolete: unused }
+}
+
+proof fn each_side_once(needed: [Needed], sheets: Int) {
+  require needed.size == 2 * sheets
+  require every at, need in needed {
+    need.forme.sheet == at / 2 + 1 and (need.forme.side is :front) == (at % 2 == 0)
+  }
+
+  claim every sheet in 1..=sheets {
+    every side: Side {
+      needed.count(need => need.forme.sheet == sheet and need.forme.side == side) == 1
+    }
+  } by {
+    at = 2 * sheet - 1 - Int(side is :front)
+    count_differs_at(
+      needed,
+      at,
+      need => need.forme.sheet == sheet and need.forme.side == side,
+      _ => false,
+    )
+  }
 }
 
 // Whether the forme has just what this revision puts on the side that the forme names.
@@ -80,7 +111,7 @@ pub spec fn is_side_of(book: Book, forme: Forme) -> Bool {
     and forme.pages == names_on(sheet, forme.side)
 }
 
-spec fn names_on(sheet: Sheet, side: Side) -> [Name?] {
+pub spec fn names_on(sheet: Sheet, side: Side) -> [Name?] {
   cells = if side is :front { sheet.folding.front } else { sheet.folding.back }
   cells.map(cell => (sheet.slots.get(cell.page - 1) else none)?.name)
 }
