@@ -18,6 +18,9 @@ import ./state { State, database }
 // Only the printer's withdrawal makes the service forget a plate.
 claim never uses State.withdraw_plate except [plates.withdraw]
 
+// Only an acknowledgement makes it count one.
+claim never uses State.add_plate except [plates.acknowledge]
+
 // Each book's files count against a quota of its own.
 const book_quota = attachments.Options { max_bytes_per_owner: 1 << 40 }
 

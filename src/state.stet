@@ -61,6 +61,7 @@ pub fn State.add_plate(edit self, id: Str, plate: Str, forme: Forme) {
 
 // A claim in main.stet limits who calls this.
 pub fn State.withdraw_plate(edit self, id: Str, plate: Str) {
+  claim @rack.row((id, plate)) is none
   claim @rack.differs_only_at(old @rack, (id, plate))
 
   @rack.remove((id, plate))

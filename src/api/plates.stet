@@ -1,4 +1,6 @@
 // The routes for a book's plates. Each reply is worked out from one snapshot of the store.
+part proofs/plates
+
 import error
 import json { Json }
 import server/http { Request, Response, SignedIn }
@@ -8,7 +10,7 @@ import ../press/book { Book }
 import ../press/folding { Rotation, Side }
 import ../press/name { Name }
 import ../press/plate { Forme, Plate, plate_for }
-import ../press/rack { Survey, names_on, survey }
+import ../press/rack { Held, Needed, Survey, is_side_of, names_on, share_a_page, survey }
 import ../press/sheet { Sheet }
 import ../state { State, database }
 
@@ -22,7 +24,13 @@ pub fn add_routes(edit router: http.Router<Text>) {
 // This copies the row, since a proof doesn't know what `Table.read` gives.
 fn book_of(state: State, id: Str) -> Book { error.found(state.editions.get(id)).book }
 
-fn survey_of(state: State, id: Str) -> Survey { survey(book_of(state, id), state.rack_of(id)) }
+fn survey_of(state: State, id: Str) -> Survey {
+  claim if succeeds {
+    every plate: Text { result.needed.count(need => need.id == plate) <= 1 }
+  }
+
+  survey(book_of(state, id), state.rack_of(id))
+}
 
 data PlateView { id: Text, revision: Int, sheet: Int, side: Side, pages: List<Name?> }
 
@@ -52,6 +60,9 @@ fn list(_: SignedIn<Text>, request: Request, id: Str) -> Plates {
 
 fn lists_for(state: State, id: Str) -> Plates {
   claim succeeds == (state.editions.row(id) is not none)
+  claim if succeeds {
+    identical(result, Plates(result.revision, survey_of(state, id)))
+  }
 
   // Each side of the book is in `to_make` or `made`, once.
   claim if succeeds and state.editions.row(id) is some(edition) {
@@ -166,8 +177,20 @@ fn ticket_for(state: State, id: Str, plate: Str) -> Ticket {
       and shows(result.rows, sheet, result.side, id)
   }
 
+  // There's a ticket for just the ids in `to_make` and `made`, and it's for the side listed there.
+  claim if lists_for(state, id) returns lists {
+    succeeds == (count_id(lists.to_make, plate) + count_id(lists.made, plate) > 0)
+  }
+
+  claim if succeeds and lists_for(state, id) returns lists {
+    result.id == plate and every listed in lists.to_make + lists.made {
+      if listed.id == plate { listed.sheet == result.sheet and listed.side == result.side }
+    }
+  }
+
   found = survey_of(state, id)
   need = found.needed.first_where(need => need.id == plate) else fail not_current(404)
+  proof listed_as(found, need)
   Forme { revision, sheet, side, .. } = need.forme
   Ticket { id: plate, revision, sheet, side, rows: rows_of(need.forme, id) }
 }
@@ -227,20 +250,70 @@ data Acknowledged is Json { replaced: List<Text> }
 // The id stands for the plate's files and positions, so a printer who made it before a correction
 // can't acknowledge the corrected plate by mistake.
 fn acknowledge(printer: Printer, request: Request, id: Str, plate: Str) -> Response {
-  database.write(request, printer.caller, (state, _) => {
-    if state.rack.has((id, plate)) { return http.json_of(200, Acknowledged { replaced: [] }) }
+  claim before record_made(_, book_id, plate_id) { book_id == id and plate_id == plate }
 
-    found = survey_of(state, id)
-    need = found.needed.first_where(need => need.id == plate) else fail not_current(409)
-    replaced = found.replaced_by(need.forme).map(held => held.id)
-    state.add_plate(id, plate, need.forme)
-    http.json_of(200, Acknowledged { replaced })
+  database.write(request, printer.caller, (state, _) => {
+    http.json_of(200, record_made(edit state, id, plate))
   })
+}
+
+fn record_made(edit state: State, id: Str, plate: Str) -> Acknowledged {
+  spec is_repeat = (old state).rack.row((id, plate)) is not none
+
+  // It changes no book and no other plate, and a repeat changes nothing.
+  claim identical(state.editions, (old state).editions)
+  claim if succeeds and not is_repeat {
+    state.rack.differs_only_at((old state).rack, (id, plate))
+  } else {
+    identical(state, old state)
+  }
+
+  claim if is_repeat { succeeds and result.replaced.is_empty() }
+
+  // Otherwise it takes just the ids in `to_make`, and stores the side that's listed there.
+  claim if not is_repeat and lists_for(old state, id) returns lists {
+    succeeds == (count_id(lists.to_make, plate) > 0)
+  }
+
+  claim if succeeds and not is_repeat {
+    state.editions.row(id) is some(edition)
+      and state.rack.row((id, plate)) is some(held)
+      and is_side_of(edition.book, held)
+      and plate.starts_with(held.plate.fingerprint())
+  }
+
+  claim if succeeds and not is_repeat and lists_for(old state, id) returns lists {
+    state.rack.row((id, plate)) is some(held) and every listed in lists.to_make {
+      if listed.id == plate { listed.sheet == held.sheet and listed.side == held.side }
+    }
+  }
+
+  // `replaced` has just the obsolete plates with any of its pages.
+  claim if succeeds and not is_repeat and lists_for(old state, id) returns lists {
+    state.rack.row((id, plate)) is some(held)
+      and result.replaced
+        == lists.obsolete.filter(it => share_a_page(it.pages, held.pages)).map(it => it.id)
+  }
+
+  if state.rack.has((id, plate)) { return Acknowledged { replaced: [] } }
+
+  found = survey_of(state, id)
+  need = found.needed.first_where(need => need.id == plate) else fail not_current(409)
+  proof listed_as(found, need)
+  proof replaced_as_listed(found.obsolete, need.forme)
+  replaced = found.replaced_by(need.forme).map(held => held.id)
+  state.add_plate(id, plate, need.forme)
+  Acknowledged { replaced }
 }
 
 // For a plate that was damaged or scrapped.
 fn withdraw(printer: Printer, request: Request, id: Str, plate: Str) -> Response {
+  claim before State.withdraw_plate(_, book_id, plate_id) { book_id == id and plate_id == plate }
+
   database.write(request, printer.caller, (state, _) => {
+    claim succeeds == ((old state).rack.row((id, plate)) is not none)
+    claim state.rack.row((id, plate)) is none
+
     if not state.rack.has((id, plate)) { fail error.not_found() }
 
     state.withdraw_plate(id, plate)

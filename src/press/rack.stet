@@ -163,13 +163,13 @@ fn NewIds.next(edit self, plate: Plate) -> Text {
 // The obsolete plates that a new one takes the place of: those that carried any of its pages.
 pub fn Survey.replaced_by(self, new: Forme) -> List<Held> {
   claim every held in result { @obsolete.has(held) }
-  claim result == @obsolete.filter(held => share_a_page(held.forme, new))
+  claim result == @obsolete.filter(held => share_a_page(held.forme.pages, new.pages))
 
   @obsolete.filter(held => held.forme.pages.any(page => page is not none and new.pages.has(page)))
 }
 
-pub spec fn share_a_page(one: Forme, other: Forme) -> Bool {
-  any slot in one.pages {
-    slot is some(name) and any same in other.pages { same == name }
+pub spec fn share_a_page(one: [Name?], other: [Name?]) -> Bool {
+  any slot in one {
+    slot is some(name) and any same in other { same == name }
   }
 }

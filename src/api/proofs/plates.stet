@@ -1,0 +1,28 @@
+// Lemmas that tie a survey to the lists that are made from it.
+part of plates
+
+proof fn listed_as(found: Survey, need: Needed) {
+  require found.needed.has(need), found.needed.count(other => other.id == need.id) <= 1
+  claim every revision: Int {
+    if Plates(revision, found) returns lists {
+      count_id(lists.to_make, need.id) + count_id(lists.made, need.id) > 0
+        and every listed in lists.to_make + lists.made {
+          if listed.id == need.id {
+            listed.sheet == need.forme.sheet and listed.side == need.forme.side
+          }
+        }
+    }
+  }
+
+  prove every other in found.needed {
+    if other.id == need.id { other == need }
+  }
+}
+
+proof fn replaced_as_listed(obsolete: [Held], new: Forme) {
+  claim obsolete
+      .map(held => view(held.id, held.forme))
+      .filter(it => share_a_page(it.pages, new.pages))
+      .map(it => it.id)
+    == obsolete.filter(held => share_a_page(held.forme.pages, new.pages)).map(held => held.id)
+}
