@@ -26,13 +26,23 @@ pub fn sign_in(tokens: Tokens, request: http.SignInRequest) -> auth.SignIn<Text>
   auth.by_proof(auth.verify_token(request.bearer(), tokens.printers), printer_role)
 }
 
+// A route's caller has to pass one of these before its inputs are read. Its change asks again with
+// `tx.role`, since the proofs of `State.rules` don't know that that's the caller's role.
+pub fn check_editor(role: Int) {
+  if role != editor_role { fail error.forbidden("Only an editor may do this.") }
+}
+
+pub fn check_printer(role: Int) {
+  if role != printer_role { fail error.forbidden("Only the printer may do this.") }
+}
+
 pub check Editor { pub readonly caller: SignedIn<Text> }
 
 pub Editor is verbs.Caller<Text> {
   checks = ["editor"]
 
   fn admit(take by: SignedIn<Text>, _given: (), edit _tx: verbs.NoDatabase) -> Editor {
-    if by.role != editor_role { fail error.forbidden("Only an editor may do this.") }
+    check_editor(by.role)
     Editor { caller: by }
   }
 }
@@ -43,7 +53,7 @@ pub Printer is verbs.Caller<Text> {
   checks = ["printer"]
 
   fn admit(take by: SignedIn<Text>, _given: (), edit _tx: verbs.NoDatabase) -> Printer {
-    if by.role != printer_role { fail error.forbidden("Only the printer may do this.") }
+    check_printer(by.role)
     Printer { caller: by }
   }
 }

@@ -67,6 +67,17 @@ pub fn State.withdraw_plate(edit self, id: Str, plate: Str) {
   @rack.remove((id, plate))
 }
 
+// Each page of each book has its file. A new store does, and `rules` proves that it stays so.
+spec fn State.has_every_file(self) -> Bool {
+  every id: Text {
+    if @editions.row(id) is some(edition) {
+      every page in edition.book.manuscript.pages { @files.row((id, page.sha256)) is not none }
+    }
+  }
+}
+
+pub proof fn new_state_has_every_file() { claim State {}.has_every_file() }
+
 pub const database = saved_state.Database<State>.new()
 
 pub State is saved_state.Stored {
@@ -79,7 +90,9 @@ pub State is saved_state.Stored {
     is_printer = tx.role == printer_role
 
     only_added = foldings.all_changes(before.foldings, (_, was, _) => is_printer and was is none)
-    tx.guard_rule("only the printer adds a folding table, and it never changes", only_added)
+    kept_only_added =
+      tx.keeps_rule("only the printer adds a folding table, and it never changes", only_added)
+    proved require kept_only_added
 
     by_right_role = editions.all_changes(before.editions, (_, was, now) => match (was, now) {
       (some(earlier), some(later)) => {
@@ -91,7 +104,9 @@ pub State is saved_state.Stored {
       (_, none) => false
     })
 
-    tx.guard_rule("editors change a book's pages, and the printer its tables", by_right_role)
+    kept_by_right_role =
+      tx.keeps_rule("editors change a book's pages, and the printer its tables", by_right_role)
+    proved require kept_by_right_role
 
     numbered = editions.all_changes(before.editions, (_, was, now) => match (was, now) {
       (some(earlier), some(later)) =>
@@ -99,7 +114,8 @@ pub State is saved_state.Stored {
       else => true
     })
 
-    tx.guard_rule("each change to a book is a new revision", numbered)
+    kept_numbered = tx.keeps_rule("each change to a book is a new revision", numbered)
+    proved require kept_numbered
 
     // These two keep a download whole, even if the book is corrected halfway through it.
     files_stay = files.all_changes(before.files, ((_, sha256), was, now) => {
@@ -116,8 +132,13 @@ pub State is saved_state.Stored {
     })
 
     tx.guard_rule("each page's file is stored", files_exist)
+    if not tx.skips_proof {
+      proved require if before.has_every_file() { after.has_every_file() }
+      proved require if before.has_every_file() { files_exist }
+    }
 
     by_printer = rack.all_changes(before.rack, (_, _, _) => is_printer)
-    tx.guard_rule("only the printer says which plates exist", by_printer)
+    kept_by_printer = tx.keeps_rule("only the printer says which plates exist", by_printer)
+    proved require kept_by_printer
   }
 }

@@ -3,7 +3,7 @@ import error
 import json { Json }
 import server/http { Request, Response, SignedIn }
 import server/verbs { Verbs }
-import ../access { Editor, Printer }
+import ../access { Editor, Printer, check_editor, check_printer }
 import ../press/book { Book, Foldings, max_foldings }
 import ../press/manuscript { Page }
 import ../press/name { Name }
@@ -41,6 +41,7 @@ data NewBook is Json { title: Title, foldings: List<Name> }
 
 fn create(editor: Editor, request: Request, new: NewBook) -> Response {
   database.write(request, editor.caller, (state, tx) => {
+    check_editor(tx.role)
     id = tx.new_id()
     book = Book(find_foldings(state, new.foldings))
     edition = Edition { title: new.title, folding_names: new.foldings, book }
@@ -87,7 +88,8 @@ fn show(_: SignedIn<Text>, request: Request, id: Str) -> BookView {
 data NewFoldings is Json { foldings: List<Name> }
 
 fn refold(printer: Printer, request: Request, id: Str, new: NewFoldings) -> Response {
-  database.write(request, printer.caller, (state, _) => {
+  database.write(request, printer.caller, (state, tx) => {
+    check_printer(tx.role)
     var edition = error.found(state.editions.get(id))
     foldings = find_foldings(state, new.foldings)
     edition.book =

@@ -3,7 +3,7 @@ import error
 import json { Json }
 import server/http { Request, Response, SignedIn }
 import server/verbs { Verbs }
-import ../access { Printer }
+import ../access { Printer, check_printer }
 import ../press/folding { BadTable, Cell, Folding, max_sheet_pages }
 import ../press/name { Name }
 import ../state { database }
@@ -37,7 +37,8 @@ fn show(_: SignedIn<Text>, name: Name) -> Table {
 fn supply(printer: Printer, request: Request, name: Name, given: Table) -> Response {
   supplied = Folding(given.front, given.back) catch problem { fail refusal(problem) }
 
-  database.write(request, printer.caller, (state, _) => {
+  database.write(request, printer.caller, (state, tx) => {
+    check_printer(tx.role)
     if state.foldings.get(name) is some(existing) {
       if existing != supplied {
         fail error.conflict("A table can't change. Give the new one another name.", code: "taken")

@@ -5,7 +5,7 @@ import server/attachments { File }
 import server/http { Request, Response, SignedIn, Stream }
 import server/rules
 import server/verbs { Verbs }
-import ../access { Editor }
+import ../access { Editor, check_editor }
 import ../press/manuscript { Manuscript, Page, Refusal, Section, Start, max_pages }
 import ../press/name { Name }
 import ../state { State, database }
@@ -55,7 +55,8 @@ fn rearrange(
     fail error.bad_request("Give `before`, `start` or both.")
   }
 
-  database.write(request, editor.caller, (state, _) => {
+  database.write(request, editor.caller, (state, tx) => {
+    check_editor(tx.role)
     http.json_of(200, revise(edit state, id, draft => {
       if change.before is some(before) { draft.move(name, before) }
       if change.start is some(start) { draft.set_start(name, start) }
@@ -64,7 +65,8 @@ fn rearrange(
 }
 
 fn remove(editor: Editor, request: Request, id: Str, name: Name) -> Response {
-  database.write(request, editor.caller, (state, _) => {
+  database.write(request, editor.caller, (state, tx) => {
+    check_editor(tx.role)
     http.json_of(200, revise(edit state, id, draft => draft.remove(name)))
   })
 }
@@ -92,7 +94,8 @@ fn upload(
     edit out,
     database,
     (state, _) => if state.editions.has(id) { copy id } else { fail error.not_found() },
-    (state, _, file) => {
+    (state, tx, file) => {
+      check_editor(tx.role)
       keep_file(edit state, id, file)
       http.json_of(status, revise(edit state, id, draft => use_file(edit draft, file.sha256)))
     },

@@ -5,7 +5,7 @@ import error
 import json { Json }
 import server/http { Request, Response, SignedIn }
 import server/verbs { Verbs }
-import ../access { Printer }
+import ../access { Printer, check_printer, printer_role }
 import ../press/book { Book }
 import ../press/folding { Rotation, Side }
 import ../press/name { Name }
@@ -252,7 +252,8 @@ data Acknowledged is Json { replaced: List<Text> }
 fn acknowledge(printer: Printer, request: Request, id: Str, plate: Str) -> Response {
   claim before record_made(_, book_id, plate_id) { book_id == id and plate_id == plate }
 
-  database.write(request, printer.caller, (state, _) => {
+  database.write(request, printer.caller, (state, tx) => {
+    check_printer(tx.role)
     http.json_of(200, record_made(edit state, id, plate))
   })
 }
@@ -310,10 +311,11 @@ fn record_made(edit state: State, id: Str, plate: Str) -> Acknowledged {
 fn withdraw(printer: Printer, request: Request, id: Str, plate: Str) -> Response {
   claim before State.withdraw_plate(_, book_id, plate_id) { book_id == id and plate_id == plate }
 
-  database.write(request, printer.caller, (state, _) => {
-    claim succeeds == ((old state).rack.row((id, plate)) is not none)
-    claim state.rack.row((id, plate)) is none
+  database.write(request, printer.caller, (state, tx) => {
+    claim succeeds == (tx.role == printer_role and (old state).rack.row((id, plate)) is not none)
+    claim if succeeds { state.rack.row((id, plate)) is none }
 
+    check_printer(tx.role)
     if not state.rack.has((id, plate)) { fail error.not_found() }
 
     state.withdraw_plate(id, plate)
