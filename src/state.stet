@@ -108,6 +108,22 @@ pub State is saved_state.Stored {
       tx.keeps_rule("editors change a book's pages, and the printer its tables", by_right_role)
     proved require kept_by_right_role
 
+    // The tables never change, so a book that keeps its own has no need to be checked again.
+    supplied = editions.all_changes(before.editions, (_, was, now) => {
+      later = now else return true
+      (names, tables) = (later.folding_names, later.book.foldings)
+      if was is some(earlier)
+          and earlier.folding_names == names
+          and earlier.book.foldings == tables {
+        return true
+      }
+
+      names.size == tables.size and every at, name in names { foldings.get(name) == tables[at] }
+    })
+
+    kept_supplied = tx.keeps_rule("a book's tables are the printer's, under their names", supplied)
+    proved require kept_supplied
+
     numbered = editions.all_changes(before.editions, (_, was, now) => match (was, now) {
       (some(earlier), some(later)) =>
         later.book == earlier.book or later.book.revision > earlier.book.revision
@@ -140,5 +156,9 @@ pub State is saved_state.Stored {
     by_printer = rack.all_changes(before.rack, (_, _, _) => is_printer)
     kept_by_printer = tx.keeps_rule("only the printer says which plates exist", by_printer)
     proved require kept_by_printer
+
+    plates_stay = rack.all_changes(before.rack, (_, was, now) => was is none or now is none)
+    kept_plates_stay = tx.keeps_rule("an acknowledged plate never changes", plates_stay)
+    proved require kept_plates_stay
   }
 }

@@ -1,12 +1,14 @@
 // These tests break each rule in `State.rules` on purpose, which the routes never do.
+import ./press/book { Foldings }
 import ./press/samples
 
 fn stocked() -> State {
   var state = State {}
   state.foldings.put("folio", samples.folio())
-  state.editions.put("b", edition_of(samples.book_of(samples.manuscript_of("e1"), [
-    samples.folio(),
-  ])))
+  state.foldings.put("quarto", samples.quarto())
+  book = samples.book_of(samples.manuscript_of("e1"), [samples.folio()])
+  state.editions.put("b", edition_of(book))
+  state.rack.put(("b", "front"), samples.plates_of(book)[0].forme)
   state.files.put(("b", "file of e1"), attachments.fake_file("e1"))
   state
 }
@@ -16,6 +18,7 @@ fn edition_of(book: Book) -> Edition { Edition { title: "Papyri", folding_names:
 fn revise(edit state: State, words: Str, folding: Folding) {
   _ = state.editions.update("b", edition => {
     edition.book = edition.book.revised(samples.manuscript_of(words), [folding], made: [])
+    edition.folding_names = if folding == samples.folio() { ["folio"] } else { ["quarto"] }
   })
 }
 
@@ -45,6 +48,19 @@ test "editors change a book's pages, and the printer its tables" {
   expect not is_allowed(editor_role, state => state.editions.remove("b"))
 }
 
+test "a book's tables are the printer's, under their names" {
+  right = edition_of(Book([samples.folio()]))
+  expect is_allowed(editor_role, state => state.editions.put("new", right))
+
+  for tables in [Foldings([samples.quarto()]), Foldings([samples.folio(), samples.folio()])] {
+    expect not is_allowed(editor_role, state => state.editions.put("new", edition_of(Book(tables))))
+  }
+
+  expect not is_allowed(printer_role, state => {
+    _ = state.editions.update("b", edition => edition.folding_names = ["quarto"])
+  })
+}
+
 test "each change to a book is a new revision" {
   empty = edition_of(Book([samples.folio()]))
   expect not is_allowed(editor_role, state => state.editions.put("b", empty))
@@ -66,4 +82,11 @@ test "only the printer says which plates exist" {
   held = samples.plates_of(samples.book_of(samples.manuscript_of("e1"), [samples.folio()]))[0]
   expect is_allowed(printer_role, state => state.rack.put(("b", held.id), held.forme))
   expect not is_allowed(editor_role, state => state.rack.put(("b", held.id), held.forme))
+}
+
+test "an acknowledged plate never changes" {
+  other = samples.plates_of(samples.book_of(samples.manuscript_of("e2"), [samples.folio()]))[0]
+  expect is_allowed(printer_role, state => state.rack.remove(("b", "front")))
+  expect not is_allowed(editor_role, state => state.rack.remove(("b", "front")))
+  expect not is_allowed(printer_role, state => state.rack.put(("b", "front"), other.forme))
 }
