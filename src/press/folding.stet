@@ -38,6 +38,13 @@ pub type BadTable =
   | leaf_on_one_side(Int)  // This odd page is on the same side as the page that backs it.
 
 pub fn Folding.new(front_rows: [List<Cell>], back_rows: [List<Cell>]) -> Folding {
+  // It's the table that the printer gave, cell for cell and row for row.
+  claim if succeeds {
+    result.front == front_rows.flat_map(row => row)
+      and result.back == back_rows.flat_map(row => row)
+      and every row in front_rows + back_rows { row.size == result.columns }
+  }
+
   columns = front_rows.first()?.size else fail BadTable.not_a_grid
   is_grid = front_rows.all(row => row.size == columns) and back_rows.all(row => row.size == columns)
   front = front_rows.flat_map(row => copy row)

@@ -34,3 +34,24 @@ test "fingerprints don't change between releases" {
   expect plate_for(sheet_of("e1", folio()), :front).fingerprint()
     == "0c6f094324ace5ee81fe17908c9f3b38"
 }
+
+// Every list of that many positions, with two files at each rotation, and blanks.
+fn all_prints(size: Int) -> List<List<Print?>> {
+  if size == 0 { return [[]] }
+
+  rotations: List<Rotation> = [0, 90, 180, 270]
+  var choices: List<Print?> = [none]
+  for name in ["e1", "e2"] {
+    choices += rotations.map(rotation => print_of(name, rotation))
+  }
+
+  all_prints(size - 1).flat_map(rest => choices.map(choice => rest + [choice]))
+}
+
+test "no two small plates share a fingerprint" {
+  plates = [(1, 1), (1, 2), (2, 2), (1, 4), (2, 4), (4, 4)].flat_map(((columns, size)) => {
+    all_prints(size).map(prints => Plate { columns, prints })
+  })
+
+  expect Set.of(plates.map(plate => plate.fingerprint())).size == plates.size
+}
