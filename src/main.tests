@@ -5,7 +5,7 @@ import server/request_search
 import server/scenarios { Reply }
 import ./scene {
   add_page, book_with, correct_page, editor, folio, make_plates, plate_ids, printer, report_made,
-  with_server,
+  report_scrapped, with_server,
 }
 
 with scenarios
@@ -113,5 +113,19 @@ test "whatever fails, what was confirmed is kept, and a retry adds a page once" 
     saved = editor().get(book)
     expect saved.json_at("sheets.0.pages") == `["e1","e2",null,null]`
     expect printer().get("{book}/files/{saved.text_at("english.1.sha256")}").body == "e2 v1"
+  })
+}
+
+test "whatever fails, a confirmed correction and a confirmed withdrawal are kept" {
+  with_server(() => {
+    book = book_with("e1 e2")
+    make_plates(book)
+    [front, back] = plate_ids(book, "made") else panic("a sheet has two sides")
+    (fix, scrap) = simulate(() => (correct_page(book, "e1", 2), report_scrapped(book, back)))
+
+    file = printer().get("{book}/files/{editor().get(book).text_at("english.0.sha256")}").body
+    expect file == "e1 v2" or (file == "e1 v1" and fix.end is not :status(200))
+    expect plate_ids(book, if file == "e1 v2" { "obsolete" } else { "made" }).has(front)
+    if scrap.end is :status(204) { expect plate_ids(book, "to_make").has(back) }
   })
 }
