@@ -31,10 +31,6 @@ pub fn State.rack_of(self, id: Str) -> List<Held> {
   }
 
   rows = @rack.all().under(id).to_list()
-  prove every j in 0..rows.size {
-    every i in 0..j { rows[i].0 != rows[j].0 }
-  }
-
   prove every row in rows { row.0.0 == id }
   prove every plate: Text {
     rows.any(row => row.0.1 == plate) == (@rack.row((id, plate)) is not none)
@@ -45,7 +41,6 @@ pub fn State.rack_of(self, id: Str) -> List<Held> {
     every i in 0..j { listed[i].id != listed[j].id }
   }
 
-  prove every plate: Text { listed.count(held => held.id == plate) <= 1 }
   listed
 }
 

@@ -60,6 +60,8 @@ fn list(_: SignedIn<Text>, request: Request, id: Str) -> Plates {
 
 fn lists_for(state: State, id: Str) -> Plates {
   claim succeeds == (state.editions.row(id) is not none)
+
+  // The claims about tickets and acknowledgements need this, as they start from the same survey.
   claim if succeeds {
     identical(result, Plates(result.revision, survey_of(state, id)))
   }
