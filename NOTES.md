@@ -28,7 +28,8 @@ None.
 - The exception is a book with sides that are alike, because they're blank or repeat the same files.
   Its layout may then need more plates than the best one. The lists of plates are still exact.
 - A correction never moves a page. Nor does an acknowledgement.
-- An edit that changes nothing, such as an upload of the same bytes, isn't a new revision.
+- An edit that changes nothing, such as an upload of the same bytes or a move to where the page
+  already is, isn't a new revision.
 - Sheets are gathered one after another, not nested, and are numbered from the English cover. A
   plate keeps its id when a new sheet changes its sheet's number.
 - Every side needs its own plate, even a blank one.
@@ -40,4 +41,4 @@ None.
 - A file may be of any type, but not empty. Books and files are never deleted.
 - A book has at most 2,000 pages, 4 folding tables, and 100,000 files or 1 TiB of them. A sheet has
   at most 64 pages, and a file 256 MiB. A name has 1 to 64 ASCII letters, digits, dots, hyphens or
-  underscores, and a title 1 to 500 characters.
+  underscores, and doesn't begin with a dot. A title has 1 to 500 characters.

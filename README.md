@@ -75,32 +75,68 @@ positions again, it's `made` under the same id, so you won't be asked for it.
 
 ## What's checked
 
-**Proved**
-- A book's sheets have each of its pages exactly once, in reading order from that section's cover.
-  That the planner left room for exactly those pages is checked on every edit.
-- A sheet's two plates have each of its pages exactly once, where the folding table puts it.
-- A side counts as made only if it has an acknowledged plate of its own with the same files in the
-  same positions, and no side is to be remade while such a plate goes unused. Reading the
-  acknowledged plates from the store, and writing the lists as JSON, are only tested.
-- Storing or withdrawing one plate leaves the others alone, and only the printer's withdrawal route
-  can withdraw one. Code outside src/state.stet has no other way to edit the stored plates. That the
-  two routes act on the plate that was asked for is only tested.
-- Adding, correcting or removing a page leaves the other pages' files and reading order alone.
-- No route changes or removes a stored file, so a ticket's links keep giving the same files.
+**Proved about pages and sheets**
+- A page that's added or moved comes just before the page that was named, or last in its section.
+  Correcting a page, setting its start or removing it does just that. Each of these edits leaves the
+  other pages as they were. It's refused only for a missing page or neighbor, a name that's taken,
+  or a full book.
+- A book's sheets have each of its pages exactly once, in reading order from that section's cover,
+  and each sheet uses one of the book's folding tables.
+- A new revision is made just when a section or the tables change. If only files change, each sheet
+  keeps its table and its blanks.
+- A sheet's two plates have each of its pages exactly once, where the printer's table puts it.
+
+These stop at the printing logic. That the routes pass it what was asked for, save its answer and
+show the book rightly is only tested.
+
+**Proved about plates,** from the stored book and plates to the reply
+- Each side is in `to_make` or `made` once, each acknowledged plate is in `made` or `obsolete` once,
+  and no two share an id.
+- A side is `made` only if the plate with its id has the same files in the same positions, and no
+  side is `to_make` while an obsolete plate would do.
+- Each id in `to_make` or `made` has a ticket, and no other does. The ticket has that side's pages,
+  files, links, rotations and rows, all from the revision that it names.
+- An acknowledgement takes just the ids in `to_make`, and stores the side that's listed under that
+  id. Its `replaced` has just the obsolete plates with any of that side's pages. A repeat changes
+  nothing.
+- The printer can withdraw any acknowledged plate, and it's then gone. Neither route touches another
+  plate, and no other route can add or withdraw one. Code outside src/state.stet has no other way to
+  edit the stored plates.
+
+These stop before a reply is written as JSON and sent. A new plate's id begins with 128 bits of a
+hash of its files and positions. That different plates get different hashes, so that a plate
+downloaded before a correction can't be acknowledged after it, is only tested.
+
+**Proved of every route, and also checked on every change**
+- Only an editor starts a book or changes its pages. Only the printer adds a folding table, changes
+  a book's tables, or says which plates exist. That a token gives the right role is only tested.
+- A book's tables are the printer's, each change to a book is a new revision, and no book is
+  removed.
+- No folding table or stored file is changed or removed, so a ticket's links keep giving the same
+  files. No acknowledged plate is changed.
+- Each page's file is stored. That proof starts from an empty store, or any of which it's true.
+
+The proofs about stored data take the word of Stet's library for what its store does. Like the
+others, they say nothing of a request that panics or runs out of time, which saves nothing.
 
 **Checked on every edit, which saves nothing if a check fails**
-- No blank interrupts running text or covers a section, and each `recto` page is on a recto.
-- Each page's file is stored, each change to a book is a new revision, and each role changes only
-  what belongs to it.
+- The planner left room for exactly the book's pages.
+- No blank interrupts running text or covers a section, and each `recto` page is on a recto. The
+  check is proved to test just that, and no book can be made without it.
 
 **Only tested**
+- The planner always finds a layout that passes those checks.
 - The layout leaves the fewest plates to make, apart from the exception in NOTES.md. It's compared
   with an exhaustive search on small books.
 - A correction costs at most one plate, and undoing an edit costs none, even if plates were made for
-  that edit. The `made` and `obsolete` lists have every plate that hasn't been withdrawn.
-- A plate's ticket is all from one revision, even while corrections arrive.
-- A book that's printed and folded from the downloads reads as the editors left it.
-- Confirmed uploads and acknowledgements survive crashes, power failures and a full disk.
+  that edit.
+- A ticket's links give the bytes that were uploaded, even while corrections arrive.
+- A book that's printed and folded from the downloads reads as the editors left it. That test draws
+  every kind of edit, changes of tables, acknowledgements, withdrawals and crashes, and checks the
+  book, the lists and the tickets after each.
+- A good folding table is accepted, and one with both pages of a leaf on one side is refused.
+- Confirmed uploads, acknowledgements and withdrawals survive crashes, power failures and a full
+  disk.
 - The built server takes a book of 2,000 pages and a file of 256 MiB.
 - With 2,000 obsolete plates, such a book still takes edits and acknowledgements, and lists and
   serves its plates. That script takes a few minutes, so run it by hand, after `stet build`:
