@@ -78,8 +78,8 @@ positions again, it's `made` under the same id, so you won't be asked for it.
 **Proved about pages and sheets**
 - A page that's added or moved comes just before the page that was named, or last in its section.
   Correcting a page, setting its start or removing it does just that. Each of these edits leaves the
-  other pages as they were. It's refused only for a missing page or neighbor, a name that's taken,
-  or a full book.
+  other pages as they were. It's refused only for a missing page, a name that's taken, a full book,
+  or a `before` that isn't another page of the section.
 - A book's sheets have each of its pages exactly once, in reading order from that section's cover,
   and each sheet uses one of the book's folding tables.
 - A new revision is made just when a section or the tables change. If only files change, each sheet
@@ -117,7 +117,7 @@ downloaded before a correction can't be acknowledged after it, is only tested.
 - Each page's file is stored. That proof starts from an empty store, or any of which it's true.
 
 The proofs about stored data take the word of Stet's library for what its store does. Like the
-others, they say nothing of a request that panics or runs out of time, which saves nothing.
+others, they say nothing of a request that panics or runs out of time.
 
 **Checked on every edit, which saves nothing if a check fails**
 - The planner left room for exactly the book's pages.

@@ -19,7 +19,8 @@ import ./state { State, database }
 claim never uses State.withdraw_plate except [plates.withdraw]
 
 // Only an acknowledgement makes it count one.
-claim never uses State.add_plate except [plates.acknowledge]
+claim never uses State.add_plate except [plates.record_made]
+claim never uses plates.record_made except [plates.acknowledge]
 
 // Each book's files count against a quota of its own.
 const book_quota = attachments.Options { max_bytes_per_owner: 1 << 40 }
