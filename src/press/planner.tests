@@ -1,7 +1,9 @@
 import random
 import ./book { Book, Foldings }
 import ./rack { Held, survey }
-import ./samples { book_of, table_of, folio, manuscript_of, picture, plates_of, quarto, to_remake }
+import ./samples {
+  book_of, table_of, folio, manuscript_of, picture, plates_of, quarto, sharing, to_remake,
+}
 
 // The printer makes every plate of `before`, and then the book becomes `after`. Returns the new
 // layout, and the sides to remake.
@@ -50,6 +52,25 @@ test "a renamed page keeps its plate" {
   draft.correct("e7", "file of e5")
   revised = book.revised(draft, book.foldings, plates_of(book).map(held => held.forme))
   expect to_remake(revised, plates_of(book)) == "1-front"
+}
+
+test "a renamed page keeps its plate, even if another page has the same file" {
+  first = book_of(sharing(manuscript_of("e1 e2 a1 a2? a3? a4"), "a1 a3"), [folio()])
+  draft = sharing(manuscript_of("e1 e2 a1 a3? a4"), "a1 a3")
+  book = first.revised(draft, first.foldings, plates_of(first).map(held => held.forme))
+  expect picture(book.sheets) == "e1 e2 . . | a4 a3 . a1"
+
+  renamed = sharing(manuscript_of("e1 e2 a1 a9? a4"), "a1 a9")
+  revised = book.revised(renamed, book.foldings, plates_of(book).map(held => held.forme))
+  expect to_remake(revised, plates_of(book)) == ""
+}
+
+test "a plate that was made for one page is used for another with the same file" {
+  book = book_of(sharing(manuscript_of("e1 e2 e3? e4 e5 e6"), "e1 e5"), [folio()])
+  draft = sharing(manuscript_of("e1 e2 e9 e3? e4 e5 e6"), "e1 e5")
+  revised = book.revised(draft, book.foldings, plates_of(book).map(held => held.forme))
+  expect to_remake(revised, plates_of(book)) == "1-back 2-front"
+  expect picture(revised.sheets) == "e1 e2 e9 . | e3 e4 e5 e6"
 }
 
 // A table with the odd pages in a row on the front, and the even ones on the back.

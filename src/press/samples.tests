@@ -45,6 +45,15 @@ pub fn manuscript_of(words: Str) -> Manuscript {
   draft
 }
 
+// Gives each of the named pages the same file, as for an ornament or a picture in both sections.
+pub fn sharing(take draft: Manuscript, names: Str) -> Manuscript {
+  for name in names.words() {
+    draft.correct(name, "shared file") catch _ { panic("there's no {name}") }
+  }
+
+  draft
+}
+
 pub fn book_of(draft: Manuscript, foldings: Foldings) -> Book {
   Book(foldings).revised(draft, foldings, made: [])
 }
