@@ -74,27 +74,34 @@ fn slots_needed(section: [Page]) -> Int {
   count
 }
 
+fn plates_on(sheets: [Sheet]) -> List<Plate> {
+  sheets.flat_map(sheet => Side.all.map(side => plate_for(sheet, side)))
+}
+
 // The plates to make, the blank plates that are reused, the paper, and the sheets.
 fn cost_of(sheets: [Sheet], made: [Plate]) -> (Int, Int, Int, Int) {
-  plates = sheets.flat_map(sheet => Side.all.map(side => plate_for(sheet, side)))
+  plates = plates_on(sheets)
   reused_blanks =
     plates.count(plate => made.has(plate) and plate.prints.all(print => print is none))
   paper = sheets.sum(sheet => sheet.slots.size)
   (plates.count(plate => not made.has(plate)), reused_blanks, paper, sheets.size)
 }
 
-fn lowest_cost(draft: Manuscript, foldings: Foldings, made: [Plate]) -> (Int, Int, Int, Int)? {
+fn layouts(draft: Manuscript, foldings: Foldings) -> List<List<Sheet>> {
   needed = Section.all.sum(section => slots_needed(draft.section(section)))
-  largest = try foldings.map(folding => folding.size()).max()
-  var costs = List<(Int, Int, Int, Int)>()
+  largest = foldings.map(folding => folding.size()).max() else panic("there's no table")
+  var found = List<List<Sheet>>()
   for size in needed.round_up(2)..needed + largest by 2 {
     for slots in spacings(draft.binding_order(), size - draft.pages.size) {
-      if not is_well_spaced(cuttings(slots, [leaf()])[0]) { continue }
-      costs += cuttings(slots, foldings).map(sheets => cost_of(sheets, made))
+      if is_well_spaced(cuttings(slots, [leaf()])[0]) { found += cuttings(slots, foldings) }
     }
   }
 
-  costs.min()
+  found
+}
+
+fn lowest_cost(draft: Manuscript, foldings: Foldings, made: [Plate]) -> (Int, Int, Int, Int)? {
+  layouts(draft, foldings).map(sheets => cost_of(sheets, made)).min()
 }
 
 test "no layout is cheaper than the planner's" (stock: Stock, changes: Changes, unmade: u8) {
@@ -117,6 +124,56 @@ test "undoing an edit leaves nothing to remake" (stock: Stock, changes: Changes)
   made = rack.map(held => held.forme)
   undone = book.revised(after, book.foldings, made).revised(before, book.foldings, made)
   expect to_remake(undone, rack) == ""
+}
+
+// Seven pages have only three files between them, until they're corrected.
+type FileNumber = Int where 0 <= it < 3
+data Repeats { changes: [Change; 7], files: [FileNumber; 7] }
+
+fn Repeats.before_and_after(self) -> (Manuscript, Manuscript) {
+  (before, after) = before_and_after(copy @changes[..])
+  (@share_files(before), @share_files(after))
+}
+
+fn Repeats.share_files(self, take draft: Manuscript) -> Manuscript {
+  for at, number in @files {
+    if draft.pages.any(page => page.sha256 == "file of p{at}") {
+      draft.correct("p{at}", "file {number}")
+    }
+  }
+
+  draft
+}
+
+// Whether the layout has sides that are alike, and the printer has a plate for only some of them.
+fn runs_short(sheets: [Sheet], made: [Plate]) -> Bool {
+  plates = plates_on(sheets)
+  made.any(plate => plates.count(it => it == plate) > made.count(it => it == plate))
+}
+
+test "no layout is cheaper when pages share files" (stock: Stock, repeats: Repeats) {
+  set_time_limit(120s)
+  (before, after) = repeats.before_and_after()
+  book = book_of(before, tables(stock))
+  made = plates_of(book).map(held => held.forme)
+  sheets = bind(after.binding_order(), planner.plan(after, tables(stock), made))
+  expect is_well_spaced(sheets)
+
+  plates = made.map(forme => forme.plate)
+  all = layouts(after, tables(stock))
+  lowest = all.map(layout => cost_of(layout, plates)).min()
+
+  // This is the exception in NOTES.md.
+  if all.any(layout => cost_of(layout, plates) == lowest and runs_short(layout, plates)) { return }
+  expect cost_of(sheets, plates) == lowest and not runs_short(sheets, plates)
+}
+
+test "an undo remakes nothing when pages share files" (stock: Stock, repeats: Repeats) {
+  (before, after) = repeats.before_and_after()
+  book = book_of(before, tables(stock))
+  made = plates_of(book).map(held => held.forme)
+  edited = book.revised(after, book.foldings, made)
+  expect to_remake(edited.revised(before, book.foldings, made), plates_of(book)) == ""
 }
 
 // One revision's version of a page: left out, or with how it starts and which of two files it has.
