@@ -25,8 +25,10 @@ None.
 - A layout has fewer spare slots than the book's largest sheet has pages, even if more blanks would
   save plates. Within that, it has the fewest plates to make, then reuses the fewest blank plates,
   then takes the least paper and the fewest sheets, and then keeps pages nearest their covers.
-- The exception is a book with sides that are alike, because they're blank or repeat the same files.
-  Its layout may then need more plates than the best one. The lists of plates are still exact.
+- The exception is a book that could be laid out with sides that are alike, because they're blank or
+  repeat the same files. So is one whose repeated files let its plates fit in too many ways to try,
+  as when half of its pages have one placeholder. The layout may then need more plates than the best
+  one. The lists of plates are still exact.
 - A correction never moves a page. Nor does an acknowledgement.
 - An edit that changes nothing, such as an upload of the same bytes or a move to where the page
   already is, isn't a new revision.

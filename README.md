@@ -127,7 +127,7 @@ others, they say nothing of a request that panics or runs out of time.
 **Only tested**
 - The planner always finds a layout that passes those checks.
 - The layout leaves the fewest plates to make, apart from the exception in NOTES.md. It's compared
-  with an exhaustive search on small books.
+  with an exhaustive search on small books, including ones whose pages share files.
 - A correction costs at most one plate, and undoing an edit costs none, even if plates were made for
   that edit.
 - A ticket's links give the bytes that were uploaded, even while corrections arrive.

@@ -6,9 +6,13 @@
 // those that still match one of the printer's plates.
 import ./folding { Folding, Side }
 import ./manuscript { Manuscript, Page }
-import ./plate { Forme }
-import ./plate_index { Matches, PageNumber, PlateIndex, blank, no_matches }
-import ./sheet { SheetPlan }
+import ./plate { Forme, Plate, plate_for }
+import ./plate_index { Matches, Matching, PageNumber, PlateIndex, blank, no_matches }
+import ./sheet { SheetPlan, bind }
+
+// Plates whose files are all over the book, as a placeholder is, fit in too many ways to try. So a
+// search by file gives up if it has more drafts than this at one slot.
+const max_drafts_by_file = 256
 
 // Of the layouts that have less than one largest sheet to spare, this prefers the one with the
 // fewest plates to make, then the least paper, then the fewest sheets, and then the one whose pages
@@ -20,11 +24,55 @@ pub fn plan(manuscript: Manuscript, foldings: [Folding], made: [Forme]) -> List<
   require not foldings.is_empty()
   claim every planned in result { foldings.has(planned.folding) }
 
-  var index = PlateIndex(manuscript.binding_order())
+  by_page = cheapest(manuscript, foldings, made, :by_page) else panic("this search never gives up")
+  files = Set.of(manuscript.pages.map(page => page.sha256))
+  if made.is_empty() or files.size == manuscript.pages.size { return by_page }
+
+  // A search by page overlooks a plate that would do for other pages. One by file doesn't, but it
+  // may count on one plate for two sides that are alike. So either layout may be the cheaper.
+  by_file = cheapest(manuscript, foldings, made, :by_file) else return by_page
+  pages = manuscript.binding_order()
+  if true_cost(pages, by_page, made) < true_cost(pages, by_file, made) { by_page } else { by_file }
+}
+
+// The plates to make, the blank plates that are reused, and the paper, if no plate serves twice.
+fn true_cost(pages: [Page], layout: [SheetPlan], made: [Forme]) -> (Int, Int, Int) {
+  var unused = Map<Plate, Int>()
+  for forme in made { unused.increment(forme.plate) }
+
+  var plates = 0, blank_plates_reused = 0
+  for sheet in bind(pages, layout) {
+    for side in Side.all {
+      plate = plate_for(sheet, side)
+      if edit unused.get(plate) is some(count) and count > 0 {
+        count -= 1
+        blank_plates_reused += Int(plate.prints.all(print => print is none))
+      } else {
+        plates += 1
+      }
+    }
+  }
+
+  (plates, blank_plates_reused, layout.sum(planned => planned.folding.size()))
+}
+
+// Returns none if the search gives up.
+fn cheapest(
+  manuscript: Manuscript,
+  foldings: [Folding],
+  made: [Forme],
+  matching: Matching,
+) -> List<SheetPlan>? {
+  claim if result is some(layout) {
+    every planned in layout { foldings.has(planned.folding) }
+  }
+
+  var index = PlateIndex(manuscript.binding_order(), matching)
   tables = foldings.map(folding => Table(folding, made, edit index))
   largest = foldings.map(folding => folding.size()).max() else panic("there's no table")
   packed = packed_positions(manuscript)
-  search = Search { queue: queue_of(manuscript), latest: packed.map(at => at + largest), index }
+  latest = packed.map(at => at + largest)
+  search = Search { queue: queue_of(manuscript), latest, index, matching }
 
   max_slots = packed[packed.size - 1] + largest - 1
 
@@ -38,7 +86,7 @@ pub fn plan(manuscript: Manuscript, foldings: [Folding], made: [Forme]) -> List<
     for number, table in tables {
       end = start + table.size
       if end > max_slots { continue }
-      for draft in search.add_sheet(ended, start, table) {
+      for draft in try search.add_sheet(ended, start, table) {
         offer(edit ending_at[end], Draft { ..draft, table: number })
       }
     }
@@ -134,10 +182,10 @@ fn packed(section: [Page]) -> List<Bool> {
 }
 
 // `latest[n]` is the last slot at which a draft that has placed n pages could still be finished.
-data Search { queue: Queue, latest: List<Int>, index: PlateIndex }
+data Search { queue: Queue, latest: List<Int>, index: PlateIndex, matching: Matching }
 
 // Extends the drafts that end at the slot `start` by one sheet, in each way that's worth keeping.
-fn Search.add_sheet(self, ended: [Draft], start: Int, table: Table) -> List<Draft> {
+fn Search.add_sheet(self, ended: [Draft], start: Int, table: Table) -> List<Draft>? {
   var drafts =
     ended.map(draft => Draft { ..draft, filled: 0, front: table.front, back: table.back })
   var next = List<Draft>()
@@ -161,6 +209,7 @@ fn Search.add_sheet(self, ended: [Draft], start: Int, table: Table) -> List<Draf
       offer(edit next, longer)
     }
 
+    if @matching is :by_file and next.size > max_drafts_by_file { return none }
     swap(edit drafts, edit next)
     next.clear()
   }

@@ -90,15 +90,24 @@ test "a book in which every page has the same file is planned quickly" {
   expect survey(revised, plates_of(book)).needed.count(need => not need.is_made) == 1
 }
 
-test "a book with 2,000 plates that differ only in their blanks is planned quickly" {
+// 2,000 plates for the same 40 pages, which differ only in their blanks. The pages that `shared`
+// names have one file.
+fn plates_with_other_blanks(shared: Str) -> List<Held> {
   var rng = random.new(1), rack = List<Held>()
   while rack.size < 2_000 {
     words = List.filled_by(40, i => if rng.below(2) == 0 { "e{i}!" } else { "e{i}" })
-    rack += plates_of(book_of(manuscript_of(words.join(" ")), [strip(64)]))
+    rack += plates_of(book_of(sharing(manuscript_of(words.join(" ")), shared), [strip(64)]))
   }
 
+  rack
+}
+
+test "a book with 2,000 plates that differ only in their blanks is planned quickly" {
+  shared = List.filled_by(each(0, 40), i => "e{i}").join(" ")
+  rack = plates_with_other_blanks(shared)
+
   // With 40 more pages in front, those plates fit wherever a leaf could end.
-  draft = manuscript_of(List.filled_by(80, i => "e{(i + 40) % 80}?").join(" "))
+  draft = sharing(manuscript_of(List.filled_by(80, i => "e{(i + 40) % 80}?").join(" ")), shared)
   foldings: Foldings = [strip(64), strip(62), strip(60), strip(2)]
   book = Book(foldings).revised(draft, foldings, rack.map(held => held.forme))
   expect to_remake(book, rack) == "1-front 1-back"

@@ -1,8 +1,5 @@
 // Tells the planner, as it fills a sheet slot by slot, whether each side can still come out as a
 // plate that the printer has. It's a trie of each plate's pages, in the order of their slots.
-//
-// It's keyed by pages and not by files. If many pages shared a file, such as a placeholder, their
-// plates would otherwise fit almost anywhere, and the planner would have far too much to try.
 import ./folding { Folding, Side }
 import ./manuscript { Page }
 import ./plate { Forme }
@@ -15,19 +12,31 @@ pub const blank: PageNumber = -1
 pub type Matches = Int
 pub const no_matches: Matches = 0
 
+// Which pages a plate's print can stand for. The two only differ if pages share a file.
+pub type Matching =
+  | by_page  // just the one that it was made for, so only a blank plate fits in two places
+  | by_file  // any that has its file
+
+// `keys` has each page's key in the trie. Pages that can stand for each other have the same one.
 pub type PlateIndex {
+  keys: List<PageNumber> = [],
   by_name_and_file: Map<(Text, Text), PageNumber> = Map(),
   by_file: Map<Text, PageNumber> = Map(),
   children: Map<(Matches, PageNumber), Matches> = Map(),
   node_count: Int = 0,
 }
 
-pub fn PlateIndex.new(binding_order: [Page]) -> PlateIndex {
+pub fn PlateIndex.new(binding_order: [Page], matching: Matching) -> PlateIndex {
   var index = PlateIndex {}
   for number, page in binding_order {
     index.by_name_and_file[(page.name, page.sha256)] = number
     index.by_file[page.sha256] = number
   }
+
+  index.keys = List.filled_by(binding_order.size, number => match matching {
+    :by_page => number
+    :by_file => index.by_file[binding_order[number].sha256]
+  })
 
   index
 }
@@ -40,9 +49,10 @@ pub fn PlateIndex.add_side(edit self, folding: Folding, side: Side, made: [Forme
     pages = @pages_by_slot(forme, folding, side) else continue
     var node = root
     for page in pages {
-      if not @children.has((node, page)) {
+      edge = (node, @key_of(page))
+      if not @children.has(edge) {
         @node_count += 1
-        @children[(node, page)] = @node_count
+        @children[edge] = @node_count
       }
 
       node = @narrowed(node, page)
@@ -54,7 +64,12 @@ pub fn PlateIndex.add_side(edit self, folding: Folding, side: Side, made: [Forme
 
 // The matches that are left once the side's next slot has this page.
 pub fn PlateIndex.narrowed(self, matches: Matches, page: PageNumber) -> Matches {
-  if matches == no_matches { no_matches } else { @children.get((matches, page)) else no_matches }
+  if matches == no_matches { return no_matches }
+  @children.get((matches, @key_of(page))) else no_matches
+}
+
+fn PlateIndex.key_of(self, page: PageNumber) -> PageNumber {
+  if page == blank { blank } else { @keys[page] }
 }
 
 // Returns none if the plate doesn't fit this side, or has a file that's no longer in the book.
