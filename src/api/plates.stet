@@ -255,6 +255,9 @@ fn acknowledge(printer: Printer, request: Request, id: Str, plate: Str) -> Respo
   claim before record_made(_, book_id, plate_id) { book_id == id and plate_id == plate }
 
   database.write(request, printer.caller, (state, tx) => {
+    claim if succeeds { state.rack.row((id, plate)) is not none }
+    claim if tx.role == printer_role { succeeds == (record_made returned _) }
+
     check_printer(tx.role)
     http.json_of(200, record_made(edit state, id, plate))
   })
