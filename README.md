@@ -110,10 +110,10 @@ downloaded before a correction can't be acknowledged after it, is only tested.
 **Proved of every route, and also checked on every change**
 - Only an editor starts a book or changes its pages. Only the printer adds a folding table, changes
   a book's tables, or says which plates exist. That a token gives the right role is only tested.
-- A book's tables are the printer's, each change to a book is a new revision, and no book is
-  removed.
-- No folding table or stored file is changed or removed, so a ticket's links keep giving the same
-  files. No acknowledged plate is changed.
+- A book's tables are the printer's, each change to its pages or sheets is a new revision, and no
+  book is removed.
+- No folding table or stored file is changed or removed, and no acknowledged plate is changed. That
+  a ticket's links give the right files is only tested.
 - Each page's file is stored. That proof starts from an empty store, or any of which it's true.
 
 The proofs about stored data take the word of Stet's library for what its store does. Like the
@@ -128,8 +128,8 @@ others, they say nothing of a request that panics or runs out of time.
 - The planner always finds a layout that passes those checks.
 - The layout leaves the fewest plates to make, apart from the exception in NOTES.md. It's compared
   with an exhaustive search on small books, including ones whose pages share files.
-- A correction costs at most one plate, and undoing an edit costs none, even if plates were made for
-  that edit.
+- A correction costs at most one plate. Apart from that same exception, undoing the latest edit
+  costs none, even if plates were made for it.
 - A ticket's links give the bytes that were uploaded, even while corrections arrive.
 - A book that's printed and folded from the downloads reads as the editors left it. That test draws
   every kind of edit, changes of tables, acknowledgements, withdrawals and crashes, and checks the
