@@ -1,7 +1,23 @@
 # Notes
 
 ## Open questions
-None.
+1. **May a book keep a sheet's worth of blanks to save plates?** Today it may not. In a book of 321
+   pages on 16-page sheets, removing one page saves a sheet of paper in each copy, but costs 19
+   plates where a blank would cost 1. Changing a `recto` start to `any_side` can cost 20, though no
+   file changed. The alternative is to let the press allow more blanks for a book.
+2. **Should taking back a correction be able to move pages?** Today no correction does. If pages are
+   corrected, a page is added and removed, and the corrections are taken back, the book can need
+   plates although its old ones would do: 7 in one trial. Adding and removing a page finds them
+   again. The alternative is to lay the book out again whenever that saves plates.
+3. **Should uploading a file again mend a copy that the disk has damaged?** Today it doesn't. The
+   upload is confirmed, the damaged copy is kept, and its link goes on giving 503. The alternative
+   is to let an upload replace a stored file that has the same hash.
+4. **Should an upload with an unknown query parameter be refused?** Today it's ignored, so with
+   `&after=p1` or `&strat=recto` the page goes last, or runs on, with no warning. An unknown field
+   in JSON is refused.
+5. **Is an occasional extra plate acceptable where sides are alike?** Today it is (see below). With
+   blank sides, about 1 in 4,000 edits of small books cost one. The alternative is a slower search
+   that counts how often it uses each plate.
 
 ## Rules that must always hold
 1. Every page is printed exactly once, and each section reads in order from its own cover.
@@ -34,7 +50,8 @@ None.
   already is, isn't a new revision.
 - Sheets are gathered one after another, not nested, and are numbered from the English cover. A
   plate keeps its id when a new sheet changes its sheet's number.
-- Every side needs its own plate, even a blank one.
+- Every side needs its own plate, even a blank one. Sides that are alike can trade ids after an edit
+  or an acknowledgement, so a printer who gets `not_current` for one should read the list again.
 - Only a plate of the current revision can be downloaded, or acknowledged for the first time. Others
   get `not_current`. Repeating an acknowledgement changes nothing, and its `replaced` is empty.
 - A folding table can't change. Its sides are grids of the same shape, and the two pages of a leaf
