@@ -2,8 +2,9 @@
 import codec
 import json
 import sha256
+import tasks
 import server/scenarios {
-  Reply, kill, read_file_bytes, remove_file, start, stored_rows, write_file,
+  Reply, kill, power_loss, read_file_bytes, remove_file, start, stored_rows, write_file,
 }
 import ../scene { book_with, correct_page, editor, make_plates, plate_ids, printer, with_server }
 
@@ -66,5 +67,79 @@ test "adding a page with a damaged file mends it for both pages" {
       hash = editor().get(book).text_at("english.{page}.sha256")
       expect printer().get("{book}/files/{hash}").body == "e2 v1"
     }
+  })
+}
+
+// Two books each begin with the same two files, and every later upload repeats one of them.
+data Stored { book: Bit, file: Bit }
+type Bit = Int where 0 <= it <= 1
+type Step = add(Stored) | correct(Stored) | damage(Stored, Damage) | lose_power
+
+test "a link gives its file unless the disk has damaged it since its last upload" (
+  steps: [Step; 8],
+) {
+  set_time_limit(120s)
+  with_server(() => {
+    (books, files) = ([book_with("e1 e2"), book_with("e1 e2")], ["e1 v1", "e2 v1"])
+    var is_whole = [[true, true], [true, true]]
+    for number, step in steps {
+      match step {
+        :add(Stored { book, file }) => {
+          path = "{books[book]}/pages?name=p{number}&section=english"
+          expect editor().post(path, files[file], :text).status() == 201
+          is_whole[book][file] = true
+        }
+        :correct(Stored { book, file }) => {
+          expect editor().put("{books[book]}/pages/e1", files[file], :text).status() == 200
+          is_whole[book][file] = true
+        }
+        :damage(Stored { book, file }, how) => if is_whole[book][file] {
+          damage(books[book], files[file], how)
+          is_whole[book][file] = false
+        }
+        :lose_power => {
+          power_loss()
+          start([])
+        }
+      }
+
+      for book in 0..2 {
+        for file in 0..2 {
+          reply = download(books[book], files[file])
+          expect if is_whole[book][file] {
+            reply.body == files[file]
+          } else {
+            reply.status() == 503
+          }
+        }
+      }
+    }
+  })
+}
+
+test "whatever fails, a confirmed upload mends its file, and no upload spoils a good one" {
+  with_server(() => {
+    book = book_with("e1 e2")
+    damage(book, "e1 v1", :altered)
+    (mend, _) = simulate(() => (correct_page(book, "e1", 1), correct_page(book, "e2", 1)))
+
+    mended = download(book, "e1 v1")
+    expect mended.body == "e1 v1" or (mended.status() == 503 and mend.end is not :status(200))
+    expect download(book, "e2 v1").body == "e2 v1"
+  })
+}
+
+test "a download gets its file while editors upload the same one again" {
+  with_server(() => {
+    book = book_with("e1")
+    (downloads, _) = simulate(
+      only: [],
+      () => tasks.all(
+        () => tasks.map_index(2, _ => List.filled_by(3, _ => download(book, "e1 v1").body)),
+        () => tasks.map_index(2, _ => { expect correct_page(book, "e1", 1).status() == 200 }),
+      ),
+    )
+
+    expect downloads.all(bodies => bodies.all(body => body == "e1 v1"))
   })
 }

@@ -95,6 +95,11 @@ fn upload(
     database,
     (state, _) => if state.editions.has(id) { copy id } else { fail error.not_found() },
     (state, tx, file) => {
+      // Once an upload is confirmed, its link reads the very copy that has just arrived.
+      claim if succeeds {
+        state.files.row((id, file.sha256)) is some(kept) and identical(kept, file)
+      }
+
       check_editor(tx.role)
       keep_file(edit state, id, file)
       http.json_of(status, revise(edit state, id, draft => use_file(edit draft, file.sha256)))
