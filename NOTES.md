@@ -9,13 +9,10 @@
    corrected, a page is added and removed, and the corrections are taken back, the book can need
    plates although its old ones would do: 7 in one trial. Adding and removing a page finds them
    again. The alternative is to lay the book out again whenever that saves plates.
-3. **Should uploading a file again mend a copy that the disk has damaged?** Today it doesn't. The
-   upload is confirmed, the damaged copy is kept, and its link goes on giving 503. The alternative
-   is to let an upload replace a stored file that has the same hash.
-4. **Should an upload with an unknown query parameter be refused?** Today it's ignored, so with
+3. **Should an upload with an unknown query parameter be refused?** Today it's ignored, so with
    `&after=p1` or `&strat=recto` the page goes last, or runs on, with no warning. An unknown field
    in JSON is refused.
-5. **Is an occasional extra plate acceptable where sides are alike?** Today it is (see below). With
+4. **Is an occasional extra plate acceptable where sides are alike?** Today it is (see below). With
    blank sides, about 1 in 4,000 edits of small books cost one. The alternative is a slower search
    that counts how often it uses each plate.
 
@@ -31,6 +28,8 @@
 7. Only editors change a book's pages, and only the printer says how sheets fold and which plates
    exist.
 8. Only the printer's withdrawal makes the service forget a plate.
+9. A file's link never gives other bytes than were uploaded, and a confirmed upload can be
+   downloaded unless the disk damages it afterwards.
 
 ## Other rules
 - Blanks go only between the two sections, and before a page that an editor has marked as an
@@ -58,6 +57,10 @@
   are on opposite sides. Whether a real fold gives that order is up to the printer.
 - A page's name is unique in its book. If two editors correct the same page, the later one wins.
 - A file may be of any type, but not empty. Books and files are never deleted.
+- A file that the disk has damaged gets 503, or its download is cut off at the damage. Uploading the
+  same bytes to that book mends it, as a new page or as a correction. An upload that's refused mends
+  nothing, and nor does one that repeats an `idempotency-key`, which only gets its first reply.
+- Each upload gives its file a new ETag, so a download that's resumed after one starts over.
 - A book has at most 2,000 pages, 4 folding tables, and 100,000 files or 1 TiB of them. A sheet has
   at most 64 pages, and a file 256 MiB. A name has 1 to 64 ASCII letters, digits, dots, hyphens or
   underscores, and doesn't begin with a dot. A title has 1 to 500 characters.

@@ -107,13 +107,18 @@ These stop before a reply is written as JSON and sent. A new plate's id begins w
 hash of its files and positions. That different plates get different hashes, so that a plate
 downloaded before a correction can't be acknowledged after it, is only tested.
 
+**Proved about uploads**
+- The change that saves an upload stores the copy that has just arrived, in place of any that the
+  book had under that hash. That the link then gives its bytes is only tested.
+
 **Proved of every route, and also checked on every change**
 - Only an editor starts a book or changes its pages. Only the printer adds a folding table, changes
   a book's tables, or says which plates exist. That a token gives the right role is only tested.
 - A book's tables are the printer's, each change to its pages or sheets is a new revision, and no
   book is removed.
-- No folding table or stored file is changed or removed, and no acknowledged plate is changed. That
-  a ticket's links give the right files is only tested.
+- No folding table is changed or removed, and no acknowledged plate is changed. No stored file is
+  removed, and its copy can only give way to one with the same hash. That a ticket's links give the
+  right files is only tested.
 - Each page's file is stored. That proof starts from an empty store, or any of which it's true.
 
 The proofs about stored data take the word of Stet's library for what its store does. Like the
@@ -130,7 +135,9 @@ others, they say nothing of a request that panics or runs out of time.
   with an exhaustive search on small books, including ones whose pages share files.
 - A correction costs at most one plate. Apart from that same exception, undoing the latest edit
   costs none, even if plates were made for it.
-- A ticket's links give the bytes that were uploaded, even while corrections arrive.
+- A ticket's links give the bytes that were uploaded, even while corrections arrive or the same
+  file is uploaded again.
+- A copy that was altered, cut short or lost isn't served, and uploading the file again mends it.
 - A book that's printed and folded from the downloads reads as the editors left it. That test draws
   every kind of edit, changes of tables, acknowledgements, withdrawals and crashes, and checks the
   book, the lists and the tickets after each.

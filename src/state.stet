@@ -128,13 +128,11 @@ pub State is saved_state.Stored {
     kept_numbered = tx.keeps_rule("each change to a book is a new revision", numbered)
     proved require kept_numbered
 
-    // These two keep a download whole, even if the book is corrected halfway through it.
-    files_stay = files.all_changes(before.files, ((_, sha256), was, now) => {
-      was is none and now?.sha256 == sha256
-    })
-
+    // These two keep a download whole, even if the book is corrected halfway through it. A file's
+    // copy can only give way to another of the same bytes.
+    files_stay = files.all_changes(before.files, ((_, sha256), _, now) => now?.sha256 == sha256)
     kept_files_stay =
-      tx.keeps_rule("a file is kept under its hash, and is never changed or removed", files_stay)
+      tx.keeps_rule("a file is kept under its hash, and is never removed", files_stay)
     proved require kept_files_stay
 
     files_exist = editions.all_changes(before.editions, (id, _, now) => {

@@ -66,7 +66,7 @@ test "each change to a book is a new revision" {
   expect not is_allowed(editor_role, state => state.editions.put("b", empty))
 }
 
-test "a file is kept under its hash, and is never changed or removed" {
+test "a file is kept under its hash, and is never removed" {
   file = attachments.fake_file("new")
   expect is_allowed(editor_role, state => state.files.put(("b", file.sha256), file))
   expect not is_allowed(editor_role, state => state.files.put(("b", "another hash"), file))

@@ -72,9 +72,21 @@ fn remove(editor: Editor, request: Request, id: Str, name: Name) -> Response {
 }
 
 fn download(_: SignedIn<Text>, edit out: Stream, request: Request, id: Str, sha256: Str) {
-  file = error.found(database.state().files.get((id, sha256)))
   folder = database.upload_folder()
-  attachments.send(request, folder, file, "application/octet-stream", sha256, edit out)
+  loop {
+    file = stored_copy(id, sha256)
+    attachments.send(request, folder, file, "application/octet-stream", sha256, edit out) catch e {
+      // An upload of the same bytes may have freed this copy before it could be opened.
+      if out.status() == 0 and stored_copy(id, sha256).blob != file.blob { continue }
+      fail e
+    }
+
+    return
+  }
+}
+
+fn stored_copy(id: Str, sha256: Str) -> File {
+  error.found(database.state().files.get((id, sha256)))
 }
 
 // Stores the request's body, and saves the revision that uses it in the same change.
@@ -112,7 +124,8 @@ fn keep_file(edit state: State, id: Str, file: File) {
     fail error.bad_request("The file is empty.", code: "empty_file")
   }
 
-  if not state.files.has((id, file.sha256)) { state.files.insert((id, file.sha256), file) }
+  // This takes the place of any earlier copy, which the disk may have damaged.
+  state.files.put((id, file.sha256), file)
 }
 
 data Revised is Json { revision: Int }
