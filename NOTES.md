@@ -9,10 +9,7 @@
    corrected, a page is added and removed, and the corrections are taken back, the book can need
    plates although its old ones would do: 7 in one trial. Adding and removing a page finds them
    again. The alternative is to lay the book out again whenever that saves plates.
-3. **Should an upload with an unknown query parameter be refused?** Today it's ignored, so with
-   `&after=p1` or `&strat=recto` the page goes last, or runs on, with no warning. An unknown field
-   in JSON is refused.
-4. **Is an occasional extra plate acceptable where sides are alike?** Today it is (see below). With
+3. **Is an occasional extra plate acceptable where sides are alike?** Today it is (see below). With
    blank sides, about 1 in 4,000 edits of small books cost one. The alternative is a slower search
    that counts how often it uses each plate.
 
@@ -30,6 +27,7 @@
 8. Only the printer's withdrawal makes the service forget a plate.
 9. A file's link never gives other bytes than were uploaded, and a confirmed upload can be
    downloaded unless the disk damages it afterwards.
+10. A request that's refused for an unknown parameter changes nothing.
 
 ## Other rules
 - Blanks go only between the two sections, and before a page that an editor has marked as an

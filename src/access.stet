@@ -2,8 +2,9 @@
 import error
 import server/auth
 import server/config
-import server/http { SignedIn }
+import server/http { Request, SignedIn }
 import server/verbs
+import ./parameters { NoParameters, check_parameters }
 
 // Neither role includes the other.
 pub const editor_role = 1
@@ -36,13 +37,18 @@ pub fn check_printer(role: Int) {
   if role != printer_role { fail error.forbidden("Only the printer may do this.") }
 }
 
-pub check Editor { pub readonly caller: SignedIn<Text> }
+pub data Asked { request: Request }
 
-pub Editor is verbs.Caller<Text> {
+// Every route that changes something takes an `Editor` or a `Printer`. Once the role is right, they
+// refuse any query parameter that isn't a field of `Q`.
+pub check Editor<Q = NoParameters> { pub readonly caller: SignedIn<Text> }
+
+pub Editor<Q: http.Query> is verbs.Caller<Text> {
   checks = ["editor"]
 
-  fn admit(take by: SignedIn<Text>, _given: (), edit _tx: verbs.NoDatabase) -> Editor {
+  fn admit(take by: SignedIn<Text>, given: Asked, edit _tx: verbs.NoDatabase) -> Editor<Q> {
     check_editor(by.role)
+    check_parameters<Q>(given.request)
     Editor { caller: by }
   }
 }
@@ -52,8 +58,9 @@ pub check Printer { pub readonly caller: SignedIn<Text> }
 pub Printer is verbs.Caller<Text> {
   checks = ["printer"]
 
-  fn admit(take by: SignedIn<Text>, _given: (), edit _tx: verbs.NoDatabase) -> Printer {
+  fn admit(take by: SignedIn<Text>, given: Asked, edit _tx: verbs.NoDatabase) -> Printer {
     check_printer(by.role)
+    check_parameters<NoParameters>(given.request)
     Printer { caller: by }
   }
 }

@@ -31,7 +31,7 @@ pub fn add_routes(edit router: http.Router<Text>) {
 data NewPage { name: Name, section: Section, before: Name?, start: Start = :run_on }
 NewPage is http.Query { null_is_none = false }
 
-fn add(editor: Editor, edit out: Stream, request: Request, id: Str, new: NewPage) {
+fn add(editor: Editor<NewPage>, edit out: Stream, request: Request, id: Str, new: NewPage) {
   upload(editor, edit out, request, id, 201, (draft, sha256) => {
     draft.add(Page { name: new.name, section: new.section, sha256, start: new.start }, new.before)
   })
@@ -90,8 +90,8 @@ fn stored_copy(id: Str, sha256: Str) -> File {
 }
 
 // Stores the request's body, and saves the revision that uses it in the same change.
-fn upload(
-  editor: Editor,
+fn upload<Q>(
+  editor: Editor<Q>,
   edit out: Stream,
   request: Request,
   id: Str,

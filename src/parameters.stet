@@ -1,0 +1,18 @@
+// The library ignores a query parameter that a route doesn't read. This refuses one.
+import error
+import format
+import url
+import server/http
+
+// The query of a route that takes none.
+pub data NoParameters is http.Query {}
+
+// Fails as for an unknown field in JSON, unless each of the query's names is a field of `Q`.
+pub fn check_parameters<Q: http.Query>(request: http.Request) {
+  known = format.names_of<Q, http.InQuery>() catch _ { panic("a query is read into a record") }
+  query = request.target().cut('?').1 else return
+  if url.parse_query(query).first_where(given => not known.has(given.name)) is some(unknown) {
+    refusal = error.bad_request("isn't a known parameter", code: "unknown_name")
+    fail error.with_field(refusal, unknown.name)
+  }
+}
