@@ -1,17 +1,7 @@
 # Notes
 
 ## Open questions
-1. **May a book keep a sheet's worth of blanks to save plates?** Today it may not. In a book of 321
-   pages on 16-page sheets, removing one page saves a sheet of paper in each copy, but costs 19
-   plates where a blank would cost 1. Changing a `recto` start to `any_side` can cost 20, though no
-   file changed. The alternative is to let the press allow more blanks for a book.
-2. **Should taking back a correction be able to move pages?** Today no correction does. If pages are
-   corrected, a page is added and removed, and the corrections are taken back, the book can need
-   plates although its old ones would do: 7 in one trial. Adding and removing a page finds them
-   again. The alternative is to lay the book out again whenever that saves plates.
-3. **Is an occasional extra plate acceptable where sides are alike?** Today it is (see below). With
-   blank sides, about 1 in 4,000 edits of small books cost one. The alternative is a slower search
-   that counts how often it uses each plate.
+None.
 
 ## Rules that must always hold
 1. Every page is printed exactly once, and each section reads in order from its own cover.
@@ -22,12 +12,13 @@
 4. A plate's download never mixes two revisions of the book.
 5. A blank never interrupts running text, and a page that has to open on a recto does.
 6. An upload or an acknowledgement that was confirmed is never lost.
-7. Only editors change a book's pages, and only the printer says how sheets fold and which plates
-   exist.
+7. Only editors change a book's pages, and only the printer says how sheets fold, how many may be
+   spare, and which plates exist.
 8. Only the printer's withdrawal makes the service forget a plate.
 9. A file's link never gives other bytes than were uploaded, and a confirmed upload can be
    downloaded unless the disk damages it afterwards.
 10. A request that's refused for an unknown parameter changes nothing.
+11. A book's spare slots stay within what the printer has allowed.
 
 ## Other rules
 - Blanks go only between the two sections, and before a page that an editor has marked as an
@@ -35,14 +26,18 @@
 - The service never looks inside a file. If page numbers are printed in the files, editors have to
   upload new files for the pages that moved.
 - A plate's download is a ticket with links, and not one archive.
-- A layout has fewer spare slots than the book's largest sheet has pages, even if more blanks would
-  save plates. Within that, it has the fewest plates to make, then reuses the fewest blank plates,
-  then takes the least paper and the fewest sheets, and then keeps pages nearest their covers.
-- The exception is a book that could be laid out with sides that are alike, because they're blank or
-  repeat the same files. So is one whose repeated files let its plates fit in too many ways to try,
-  as when half of its pages have one placeholder. The layout may then need more plates than the best
-  one. The lists of plates are still exact.
-- A correction never moves a page. Nor does an acknowledgement.
+- A layout has fewer spare slots than (1 + `spare_sheets`) times the pages of the book's largest
+  sheet, even if more blanks would save plates. A blank that a `recto` page needs when the book is
+  packed tightly isn't spare. Within that, the layout has the fewest plates to make, then reuses the
+  fewest blank plates, then takes the least paper and the fewest sheets, and then keeps pages nearest
+  their covers.
+- If no two pages share a file, and the printer holds no wholly blank plate, that's always so.
+  Otherwise a layout may need more plates than the best one, where one plate would fit two sides
+  that are alike, or where repeated files let plates fit in too many ways to try, as when half of
+  the pages have one placeholder. The lists of plates are still exact.
+- A new `spare_sheets` is a new revision, and lays the book out again, as a change of tables does. A
+  request that changes both makes one revision. A null for either gets 400.
+- A correction never moves a page, even if that would save plates. Nor does an acknowledgement.
 - An edit that changes nothing, such as an upload of the same bytes or a move to where the page
   already is, isn't a new revision.
 - Sheets are gathered one after another, not nested, and are numbered from the English cover. A
