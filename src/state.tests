@@ -17,7 +17,7 @@ fn edition_of(book: Book) -> Edition { Edition { title: "Papyri", folding_names:
 
 fn revise(edit state: State, words: Str, folding: Folding) {
   _ = state.editions.update("b", edition => {
-    edition.book = edition.book.revised(samples.manuscript_of(words), [folding], made: [])
+    edition.book = edition.book.revised(samples.manuscript_of(words), [folding], 0, made: [])
     edition.folding_names = if folding == samples.folio() { ["folio"] } else { ["quarto"] }
   })
 }

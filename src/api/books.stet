@@ -92,8 +92,12 @@ fn refold(printer: Printer, request: Request, id: Str, new: NewFoldings) -> Resp
     check_printer(tx.role)
     var edition = error.found(state.editions.get(id))
     foldings = find_foldings(state, new.foldings)
-    edition.book =
-      edition.book.revised(copy edition.book.manuscript, foldings, state.plates_made(id))
+    edition.book = edition.book.revised(
+      copy edition.book.manuscript,
+      foldings,
+      edition.book.spare_sheets,
+      state.plates_made(id),
+    )
     edition.folding_names = new.foldings
     state.editions.put(id, edition)
     http.json_of(200, summary(id, edition))

@@ -135,7 +135,12 @@ fn revise(edit state: State, id: Str, change: fn(edit Manuscript) fails Refusal)
   var draft = copy edition.book.manuscript
   change(edit draft) catch refusal { fail explained(refusal) }
 
-  edition.book = edition.book.revised(draft, edition.book.foldings, state.plates_made(id))
+  edition.book = edition.book.revised(
+    draft,
+    edition.book.foldings,
+    edition.book.spare_sheets,
+    state.plates_made(id),
+  )
   revision = edition.book.revision
   state.editions.put(id, edition)
   Revised { revision }

@@ -111,7 +111,7 @@ test "no layout is cheaper than the planner's" (stock: Stock, changes: Changes, 
   var made = plates_of(book).map(held => held.forme)
   if unmade < made.size { _ = made.remove(unmade) }
 
-  sheets = bind(after.binding_order(), planner.plan(after, tables(stock), made))
+  sheets = bind(after.binding_order(), planner.plan(after, tables(stock), 0, made))
   expect is_well_spaced(sheets)
   plates = made.map(forme => forme.plate)
   expect some(cost_of(sheets, plates)) == lowest_cost(after, tables(stock), plates)
@@ -122,7 +122,7 @@ test "undoing an edit leaves nothing to remake" (stock: Stock, changes: Changes)
   book = book_of(before, tables(stock))
   rack = plates_of(book)
   made = rack.map(held => held.forme)
-  undone = book.revised(after, book.foldings, made).revised(before, book.foldings, made)
+  undone = book.revised(after, book.foldings, 0, made).revised(before, book.foldings, 0, made)
   expect to_remake(undone, rack) == ""
 }
 
@@ -156,7 +156,7 @@ test "no layout is cheaper when pages share files" (stock: Stock, repeats: Repea
   (before, after) = repeats.before_and_after()
   book = book_of(before, tables(stock))
   made = plates_of(book).map(held => held.forme)
-  sheets = bind(after.binding_order(), planner.plan(after, tables(stock), made))
+  sheets = bind(after.binding_order(), planner.plan(after, tables(stock), 0, made))
   expect is_well_spaced(sheets)
 
   plates = made.map(forme => forme.plate)
@@ -172,8 +172,8 @@ test "an undo remakes nothing when pages share files" (stock: Stock, repeats: Re
   (before, after) = repeats.before_and_after()
   book = book_of(before, tables(stock))
   made = plates_of(book).map(held => held.forme)
-  edited = book.revised(after, book.foldings, made)
-  expect to_remake(edited.revised(before, book.foldings, made), plates_of(book)) == ""
+  edited = book.revised(after, book.foldings, 0, made)
+  expect to_remake(edited.revised(before, book.foldings, 0, made), plates_of(book)) == ""
 }
 
 // One revision's version of a page: left out, or with how it starts and which of two files it has.
@@ -201,14 +201,14 @@ test "a layout counts the plates of every earlier revision" (stock: Stock, stori
   }
 
   draft = draft_at(stories, 3)
-  sheets = bind(draft.binding_order(), planner.plan(draft, tables(stock), made))
+  sheets = bind(draft.binding_order(), planner.plan(draft, tables(stock), 0, made))
   expect is_well_spaced(sheets)
   plates = made.map(forme => forme.plate)
   expect some(cost_of(sheets, plates)) == lowest_cost(draft, tables(stock), plates)
 }
 
 fn after_remaking(book: Book, draft: Manuscript) -> Book {
-  book.revised(draft, book.foldings, plates_of(book).map(held => held.forme))
+  book.revised(draft, book.foldings, 0, plates_of(book).map(held => held.forme))
 }
 
 fn check_each_correction(book: Book) {

@@ -2,35 +2,41 @@
 //
 // It's a shortest-path search from the English cover to the Arabic one. Each slot gets the next
 // page or a blank, and of two drafts that would go on alike, the cheaper is kept. No page can stray
-// more than a sheet from where tight packing puts it, so few drafts are alive at a time, apart from
-// those that still match one of the printer's plates.
+// more than three sheets from where tight packing puts it, so few drafts are alive at a time, apart
+// from those that still match one of the printer's plates.
 import ./folding { Folding, Side }
 import ./manuscript { Manuscript, Page }
 import ./plate { Forme, Plate, plate_for }
 import ./plate_index { Matches, Matching, PageNumber, PlateIndex, blank, no_matches }
-import ./sheet { SheetPlan, bind }
+import ./sheet { SheetPlan, SpareSheets, bind }
 
 // Plates whose files are all over the book, as a placeholder is, fit in too many ways to try. So a
 // search by file gives up if it has more drafts than this at one slot.
 const max_drafts_by_file = 256
 
-// Of the layouts that have less than one largest sheet to spare, this prefers the one with the
-// fewest plates to make, then the least paper, then the fewest sheets, and then the one whose pages
-// are nearest to their covers.
+// Of the layouts that have less than 1 + `spare_sheets` largest sheets to spare, this prefers the
+// one with the fewest plates to make, then the least paper, then the fewest sheets, and then the
+// one whose pages are nearest to their covers.
 //
 // It doesn't track how often it uses one blank plate, though each blank side needs its own. So
 // among layouts with as many plates to make, it relies on as few blank plates as it can.
-pub fn plan(manuscript: Manuscript, foldings: [Folding], made: [Forme]) -> List<SheetPlan> {
+pub fn plan(
+  manuscript: Manuscript,
+  foldings: [Folding],
+  spare_sheets: SpareSheets,
+  made: [Forme],
+) -> List<SheetPlan> {
   require not foldings.is_empty()
   claim every planned in result { foldings.has(planned.folding) }
 
-  by_page = cheapest(manuscript, foldings, made, :by_page) else panic("this search never gives up")
+  by_page = cheapest(manuscript, foldings, spare_sheets, made, :by_page)
+    else panic("this search never gives up")
   files = Set.of(manuscript.pages.map(page => page.sha256))
   if made.is_empty() or files.size == manuscript.pages.size { return by_page }
 
   // A search by page overlooks a plate that would do for other pages. One by file doesn't, but it
   // may count on one plate for two sides that are alike. So either layout may be the cheaper.
-  by_file = cheapest(manuscript, foldings, made, :by_file) else return by_page
+  by_file = cheapest(manuscript, foldings, spare_sheets, made, :by_file) else return by_page
   pages = manuscript.binding_order()
   if true_cost(pages, by_page, made) < true_cost(pages, by_file, made) { by_page } else { by_file }
 }
@@ -60,6 +66,7 @@ fn true_cost(pages: [Page], layout: [SheetPlan], made: [Forme]) -> (Int, Int, In
 fn cheapest(
   manuscript: Manuscript,
   foldings: [Folding],
+  spare_sheets: SpareSheets,
   made: [Forme],
   matching: Matching,
 ) -> List<SheetPlan>? {
@@ -70,11 +77,12 @@ fn cheapest(
   var index = PlateIndex(manuscript.binding_order(), matching)
   tables = foldings.map(folding => Table(folding, made, edit index))
   largest = foldings.map(folding => folding.size()).max() else panic("there's no table")
+  max_spare = (1 + spare_sheets) * largest - 1
   packed = packed_positions(manuscript)
-  latest = packed.map(at => at + largest)
+  latest = packed.map(at => at + max_spare + 1)
   search = Search { queue: queue_of(manuscript), latest, index, matching }
 
-  max_slots = packed[packed.size - 1] + largest - 1
+  max_slots = packed[packed.size - 1] + max_spare
 
   // `ending_at[n]` has the best drafts whose sheets have n slots in all.
   var ending_at = List.filled(max_slots + 1, List<Draft>())

@@ -1,16 +1,22 @@
 import random
 import ./book { Book, Foldings }
 import ./rack { Held, survey }
+import ./sheet { SpareSheets }
 import ./samples {
   book_of, table_of, folio, manuscript_of, picture, plates_of, quarto, sharing, to_remake,
 }
 
 // The printer makes every plate of `before`, and then the book becomes `after`. Returns the new
 // layout, and the sides to remake.
-fn revise(foldings: Foldings, before: Str, after: Str) -> (Text, Text) {
+fn revise(
+  foldings: Foldings,
+  before: Str,
+  after: Str,
+  spare_sheets: SpareSheets = 0,
+) -> (Text, Text) {
   book = book_of(manuscript_of(before), foldings)
   rack = plates_of(book)
-  revised = book.revised(manuscript_of(after), foldings, rack.map(held => held.forme))
+  revised = book.revised(manuscript_of(after), foldings, spare_sheets, rack.map(held => held.forme))
   (picture(revised.sheets), to_remake(revised, rack))
 }
 
@@ -41,34 +47,51 @@ test "a smaller sheet is added when it will do" {
     == ("e1 e2 e3 e4 e5 e6 e7 e8 | . . . a1", "2-front 2-back")
 }
 
-test "a whole sheet of blanks isn't kept to save plates" {
+test "with no spare sheets, a whole sheet of blanks isn't kept to save plates" {
   expect revise([folio()], "e1 e2 e3 e4 a1 a2 a3 a4", "e1 e2 a1 a2")
     == ("e1 e2 a2 a1", "1-front 1-back")
+}
+
+test "spare sheets are used as far as they're allowed, and only to save plates" {
+  before = "e1 e2 e3 e4 e5? e6 e7 e8 e9 e10 e11 e12 e13? e14 e15 e16 e17? e18 e19 e20 e21 e22"
+  after = "e1 e5? e6 e7 e8 e9 e10 e11 e12 e13? e17? e18 e19 e20 e21 e22"
+  outcomes = [0, 1, 2].map(spare_sheets => revise([folio()], before, after, spare_sheets))
+  expect outcomes.map(((layout, _)) => layout.count("|") + 1) == [4, 5, 6]
+  expect outcomes.map(((_, sides)) => sides.words().count()) == [8, 6, 4]
+  expect revise([folio()], "", after, spare_sheets: 2) == revise([folio()], "", after)
+}
+
+test "removing a page from a book of 321 costs two plates if it may keep its sheet" {
+  octavo = table_of([[-5, -12, -9, -8], [4, 13, 16, 1]], [[-7, -10, -11, -6], [2, 15, 14, 3]])
+  words = List.filled_by(321, i => if i % 24 == 0 { "e{i + 1}?" } else { "e{i + 1}" })
+  (before, after) = (words.join(" "), words.filter(word => word != "e20").join(" "))
+  expect revise([octavo], before, after, spare_sheets: 0).1.words().count() == 38
+  expect revise([octavo], before, after, spare_sheets: each(1, 2)).1 == "2-front 2-back"
 }
 
 test "a renamed page keeps its plate" {
   book = book_of(manuscript_of("e1 e2 e3 e4 e5? e6"), [folio()])
   var draft = manuscript_of("e1 e2 e3 e7? e6")
   draft.correct("e7", "file of e5")
-  revised = book.revised(draft, book.foldings, plates_of(book).map(held => held.forme))
+  revised = book.revised(draft, book.foldings, 0, plates_of(book).map(held => held.forme))
   expect to_remake(revised, plates_of(book)) == "1-front"
 }
 
 test "a renamed page keeps its plate, even if another page has the same file" {
   first = book_of(sharing(manuscript_of("e1 e2 a1 a2? a3? a4"), "a1 a3"), [folio()])
   draft = sharing(manuscript_of("e1 e2 a1 a3? a4"), "a1 a3")
-  book = first.revised(draft, first.foldings, plates_of(first).map(held => held.forme))
+  book = first.revised(draft, first.foldings, 0, plates_of(first).map(held => held.forme))
   expect picture(book.sheets) == "e1 e2 . . | a4 a3 . a1"
 
   renamed = sharing(manuscript_of("e1 e2 a1 a9? a4"), "a1 a9")
-  revised = book.revised(renamed, book.foldings, plates_of(book).map(held => held.forme))
+  revised = book.revised(renamed, book.foldings, 0, plates_of(book).map(held => held.forme))
   expect to_remake(revised, plates_of(book)) == ""
 }
 
 test "a plate that was made for one page is used for another with the same file" {
   book = book_of(sharing(manuscript_of("e1 e2 e3? e4 e5 e6"), "e1 e5"), [folio()])
   draft = sharing(manuscript_of("e1 e2 e9 e3? e4 e5 e6"), "e1 e5")
-  revised = book.revised(draft, book.foldings, plates_of(book).map(held => held.forme))
+  revised = book.revised(draft, book.foldings, 0, plates_of(book).map(held => held.forme))
   expect to_remake(revised, plates_of(book)) == "1-back 2-front"
   expect picture(revised.sheets) == "e1 e2 e9 . | e3 e4 e5 e6"
 }
@@ -86,7 +109,7 @@ test "a book in which every page has the same file is planned quickly" {
 
   book = book_of(draft, [strip(64)])
   draft.remove("e5")
-  revised = book.revised(draft, book.foldings, plates_of(book).map(held => held.forme))
+  revised = book.revised(draft, book.foldings, 0, plates_of(book).map(held => held.forme))
   expect survey(revised, plates_of(book)).needed.count(need => not need.is_made) == 1
 }
 
@@ -109,6 +132,6 @@ test "a book with 2,000 plates that differ only in their blanks is planned quick
   // With 40 more pages in front, those plates fit wherever a leaf could end.
   draft = sharing(manuscript_of(List.filled_by(80, i => "e{(i + 40) % 80}?").join(" ")), shared)
   foldings: Foldings = [strip(64), strip(62), strip(60), strip(2)]
-  book = Book(foldings).revised(draft, foldings, rack.map(held => held.forme))
+  book = Book(foldings).revised(draft, foldings, 0, rack.map(held => held.forme))
   expect to_remake(book, rack) == "1-front 1-back"
 }

@@ -55,7 +55,7 @@ pub fn sharing(take draft: Manuscript, names: Str) -> Manuscript {
 }
 
 pub fn book_of(draft: Manuscript, foldings: Foldings) -> Book {
-  Book(foldings).revised(draft, foldings, made: [])
+  Book(foldings).revised(draft, foldings, 0, made: [])
 }
 
 // Shows the pages in binding order, with a dot for a blank and a bar between sheets.

@@ -2,6 +2,9 @@
 import ./folding { Folding }
 import ./manuscript { Page, Section }
 
+// How many more sheets' worth of blanks the printer allows a book, if they save plates.
+pub type SpareSheets = Int where 0 <= it <= 2, "must be 0, 1 or 2"
+
 // `slots` are the pages of the folded sheet in binding order, where none is a blank.
 pub data Sheet { folding: Folding, slots: List<Page?> } where slots.size == folding.size()
 
