@@ -55,8 +55,8 @@ missing token or the wrong role is refused before that. A GET ignores unknown pa
 | `GET /foldings`, `GET /books` | | Lists them. Pass a reply's `next` as `?from=` for more |
 | `GET /foldings/:name` | | Shows a table |
 | `POST /books` | editor | Starts a book, with a `title` and the names of the `foldings` it may use |
-| `PUT /books/:id/foldings` | printer | Changes those `foldings` |
-| `GET /books/:id` | | Shows both sections, and each sheet's pages and blanks |
+| `PUT /books/:id/foldings` | printer | Changes those `foldings`, the book's `spare_sheets` or both |
+| `GET /books/:id` | | Shows both sections, `spare_sheets`, and each sheet's pages and blanks |
 | `POST /books/:id/pages?section=&name=` | editor | Adds the body as a page, at its section's end or `&before=` a page. It also takes `&start=` |
 | `PUT /books/:id/pages/:name` | editor | Corrects a page, with the body as its new file |
 | `PATCH /books/:id/pages/:name` | editor | Sets its `start`, or moves it `before` a page (null for the end) |
@@ -71,6 +71,11 @@ A page's `start` says whether blanks may come before it. With `run_on`, the defa
 Mark each chapter's first page `any_side`, or `recto` if it has to be on the front of a leaf. The
 blank before a chapter can then take an added page, and a removed page can leave one there, so that
 later chapters stay where they are.
+
+A book's `spare_sheets` is 0 at first, so it has less than one sheet's worth of blanks to spare, even
+if saving a sheet costs many plates. Where plates cost more than paper, as in a short run, the
+printer can set it to 1 or 2. That allows as many more of the book's largest sheets, which are only
+used to save plates.
 
 **Printers: withdraw each plate that you scrap.** An acknowledged plate counts until you withdraw
 it, whatever you acknowledge afterwards, and `replaced` is only information. While no side uses the

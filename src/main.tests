@@ -20,7 +20,7 @@ fn set_up_press(name: Str) -> Customer {
   for start in ["run_on", "recto"] { _ = add_page(book, "a-{start}", "&start={start}") }
   _ = editor().patch("{book}/pages/e2", `{"before":"e3","start":"recto"}`)
   _ = editor().delete("{book}/pages/e3")
-  _ = printer().put("{book}/foldings", `{"foldings":["` + name + `"]}`)
+  _ = printer().put("{book}/foldings", `{"foldings":["` + name + `"],"spare_sheets":1}`)
   plate = plate_ids(book, "to_make")[0]
   _ = printer().get(printer().get("{book}/plates/{plate}").text_at("rows.0.1.url"))
   _ = report_made(book, plate)

@@ -48,6 +48,16 @@ pub fn plate_ids(book: Str, list: Str) -> List<Text> {
   List.filled_by(plates.int_at("{list}.size"), at => plates.text_at("{list}.{at}.id"))
 }
 
+// Shows one of the lists, as in "1-front 3-back".
+pub fn sides(book: Str, list: Str) -> Text {
+  plates = printer().get("{book}/plates")
+  List
+    .filled_by(plates.int_at("{list}.size"), at => {
+      "{plates.int_at("{list}.{at}.sheet")}-{plates.text_at("{list}.{at}.side")}"
+    })
+    .join(" ")
+}
+
 pub fn report_made(book: Str, plate: Str) -> Reply {
   printer().put("{book}/plates/{plate}/acknowledgement", "")
 }

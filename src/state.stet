@@ -103,6 +103,14 @@ pub State is saved_state.Stored {
       tx.keeps_rule("editors change a book's pages, and the printer its tables", by_right_role)
     proved require kept_by_right_role
 
+    allowed = editions.all_changes(before.editions, (_, was, now) => {
+      later = now else return true
+      is_printer or later.book.spare_sheets == (was?.book.spare_sheets else 0)
+    })
+
+    kept_allowed = tx.keeps_rule("only the printer sets a book's spare sheets", allowed)
+    proved require kept_allowed
+
     // The tables never change, so a book that keeps its own has no need to be checked again.
     supplied = editions.all_changes(before.editions, (_, was, now) => {
       later = now else return true

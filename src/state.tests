@@ -48,6 +48,19 @@ test "editors change a book's pages, and the printer its tables" {
   expect not is_allowed(editor_role, state => state.editions.remove("b"))
 }
 
+fn with_spare_sheet(book: Book) -> Edition {
+  edition_of(book.revised(book.manuscript, book.foldings, 1, made: []))
+}
+
+test "only the printer sets a book's spare sheets" {
+  roomy = with_spare_sheet(samples.book_of(samples.manuscript_of("e1"), [samples.folio()]))
+  expect is_allowed(printer_role, state => state.editions.put("b", roomy))
+  expect not is_allowed(editor_role, state => state.editions.put("b", roomy))
+
+  new = with_spare_sheet(Book([samples.folio()]))
+  expect not is_allowed(editor_role, state => state.editions.put("new", new))
+}
+
 test "a book's tables are the printer's, under their names" {
   right = edition_of(Book([samples.folio()]))
   expect is_allowed(editor_role, state => state.editions.put("new", right))

@@ -7,6 +7,7 @@ import ../access { Editor, Printer, check_editor, check_printer }
 import ../press/book { Book, Foldings, max_foldings }
 import ../press/manuscript { Page }
 import ../press/name { Name }
+import ../press/sheet { SpareSheets }
 import ../state { Edition, State, Title, database }
 import ./paging { Wanted }
 
@@ -56,6 +57,7 @@ data BookView is Json {
   title: Text,
   revision: Int,
   foldings: List<Name>,
+  spare_sheets: SpareSheets,
   english: List<Page>,
   arabic: List<Page>,
   sheets: List<SheetView>,
@@ -78,6 +80,7 @@ fn show(_: SignedIn<Text>, request: Request, id: Str) -> BookView {
       title,
       revision: book.revision,
       foldings: folding_names,
+      spare_sheets: book.spare_sheets,
       english: book.manuscript.section(:english),
       arabic: book.manuscript.section(:arabic),
       sheets,
@@ -85,20 +88,27 @@ fn show(_: SignedIn<Text>, request: Request, id: Str) -> BookView {
   })
 }
 
-data NewFoldings is Json { foldings: List<Name> }
+// A field that's left out stays as it is.
+data Refolding { foldings: List<Name>?, spare_sheets: SpareSheets? }
+Refolding is Json { null_is_none = false }
 
-fn refold(printer: Printer, request: Request, id: Str, new: NewFoldings) -> Response {
+fn refold(printer: Printer, request: Request, id: Str, change: Refolding) -> Response {
+  if change.foldings is none and change.spare_sheets is none {
+    fail error.bad_request("Give `foldings`, `spare_sheets` or both.")
+  }
+
   database.write(request, printer.caller, (state, tx) => {
     check_printer(tx.role)
     var edition = error.found(state.editions.get(id))
-    foldings = find_foldings(state, new.foldings)
-    edition.book = edition.book.revised(
-      copy edition.book.manuscript,
-      foldings,
-      edition.book.spare_sheets,
-      state.plates_made(id),
-    )
-    edition.folding_names = new.foldings
+    var foldings = copy edition.book.foldings
+    if change.foldings is some(names) {
+      foldings = find_foldings(state, names)
+      edition.folding_names = names
+    }
+
+    spare_sheets = change.spare_sheets else edition.book.spare_sheets
+    made = state.plates_made(id)
+    edition.book = edition.book.revised(copy edition.book.manuscript, foldings, spare_sheets, made)
     state.editions.put(id, edition)
     http.json_of(200, summary(id, edition))
   })

@@ -1,20 +1,10 @@
 import server/scenarios { power_loss, start }
 import ../scene {
   report_made, add_page, book_with, correct_page, editor, make_plates, plate_ids, printer,
-  report_scrapped, with_server,
+  report_scrapped, sides, with_server,
 }
 
 with scenarios
-
-// Shows one of the lists, as in "1-front 3-back".
-fn sides(book: Str, list: Str) -> Text {
-  plates = printer().get("{book}/plates")
-  List
-    .filled_by(plates.int_at("{list}.size"), at => {
-      "{plates.int_at("{list}.{at}.sheet")}-{plates.text_at("{list}.{at}.side")}"
-    })
-    .join(" ")
-}
 
 test "a correction makes one plate obsolete, and its replacement names it" {
   with_server(() => {
