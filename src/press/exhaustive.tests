@@ -5,22 +5,10 @@ import ./manuscript { Manuscript, Page, Section, Start }
 import ./planner
 import ./plate { Forme, Plate, plate_for }
 import ./rack { survey }
-import ./samples { book_of, folio, manuscript_of, page_of, plates_of, table_of, to_remake }
-import ./sheet { Sheet, bind, is_well_spaced }
-
-type Stock = folios | sextos | folios_and_leaves | sextos_and_folios
-
-fn leaf() -> Folding { table_of([[1]], [[2]]) }
-
-fn tables(stock: Stock) -> Foldings {
-  sexto = table_of([[5, -4, 1]], [[2, -3, 6]])
-  match stock {
-    :folios => [folio()]
-    :sextos => [sexto]
-    :folios_and_leaves => [folio(), leaf()]
-    :sextos_and_folios => [sexto, folio()]
-  }
+import ./samples {
+  Stock, book_of, folio, leaf, manuscript_of, page_of, plates_of, slots_needed, tables, to_remake,
 }
+import ./sheet { Sheet, bind, is_well_spaced }
 
 // A page of the first revision, of the second, or of both.
 type Fate = kept | corrected | added | removed
@@ -63,15 +51,6 @@ fn cuttings(slots: [Page?], foldings: [Folding]) -> List<List<Sheet>> {
     first: List<Sheet> = [Sheet { folding, slots: copy slots[..folding.size()] }]
     cuttings(slots[folding.size()..], foldings).map(rest => first + rest)
   })
-}
-
-fn slots_needed(section: [Page]) -> Int {
-  var count = 0
-  for page in section {
-    count += if page.start is :recto { 1 + count % 2 } else { 1 }
-  }
-
-  count
 }
 
 fn plates_on(sheets: [Sheet]) -> List<Plate> {

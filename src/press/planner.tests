@@ -61,6 +61,14 @@ test "spare sheets are used as far as they're allowed, and only to save plates" 
   expect revise([folio()], "", after, spare_sheets: 2) == revise([folio()], "", after)
 }
 
+test "the last spare slot that's allowed is used to save plates, and no more" {
+  spare_sheets = each(0, 1, 2)
+  rectos = List.filled_by(4 * (1 + spare_sheets), i => "e{i}!").join(" ")
+  relaxed = rectos.replace("!", "?")
+  expect revise([folio()], "{rectos} e99", "{relaxed} e99", spare_sheets).1 == ""
+  expect revise([folio()], rectos, relaxed, spare_sheets).1 != ""
+}
+
 test "removing a page from a book of 321 costs two plates if it may keep its sheet" {
   octavo = table_of([[-5, -12, -9, -8], [4, 13, 16, 1]], [[-7, -10, -11, -6], [2, 15, 14, 3]])
   words = List.filled_by(321, i => if i % 24 == 0 { "e{i + 1}?" } else { "e{i + 1}" })

@@ -19,6 +19,20 @@ pub fn folio() -> Folding { table_of([[4, 1]], [[2, 3]]) }
 
 pub fn quarto() -> Folding { table_of([[-5, -4], [8, 1]], [[-3, -6], [2, 7]]) }
 
+pub type Stock = folios | sextos | folios_and_leaves | sextos_and_folios
+
+pub fn leaf() -> Folding { table_of([[1]], [[2]]) }
+
+pub fn tables(stock: Stock) -> Foldings {
+  sexto = table_of([[5, -4, 1]], [[2, -3, 6]])
+  match stock {
+    :folios => [folio()]
+    :sextos => [sexto]
+    :folios_and_leaves => [folio(), leaf()]
+    :sextos_and_folios => [sexto, folio()]
+  }
+}
+
 // "e3" is an English page and "a3" an Arabic one. "e3!" opens on a recto, and "e3?" on either side.
 pub fn page_of(word: Str) -> Page {
   name = Name.of(word.trim_suffix("!").trim_suffix("?")) else panic("{word} isn't a page")
@@ -52,6 +66,16 @@ pub fn sharing(take draft: Manuscript, names: Str) -> Manuscript {
   }
 
   draft
+}
+
+// The slots that a section takes if it has no more blanks than its rectos need.
+pub fn slots_needed(section: [Page]) -> Int {
+  var count = 0
+  for page in section {
+    count += if page.start is :recto { 1 + count % 2 } else { 1 }
+  }
+
+  count
 }
 
 pub fn book_of(draft: Manuscript, foldings: Foldings) -> Book {
