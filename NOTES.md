@@ -1,7 +1,10 @@
 # Notes
 
 ## Open questions
-None.
+1. **May a spare sheet be taken only to leave a blank plate unused?** Today it may not. The order of
+   preference puts reusing the fewest blank plates before the least paper, but extra paper is only
+   for saving plates. Where the two clash, the paper is saved. The alternative is to follow the
+   order, and sometimes print a longer book for the same number of plates.
 
 ## Rules that must always hold
 1. Every page is printed exactly once, and each section reads in order from its own cover.
@@ -35,6 +38,8 @@ None.
   Otherwise a layout may need more plates than the best one, where one plate would fit two sides
   that are alike, or where repeated files let plates fit in too many ways to try, as when half of
   the pages have one placeholder. The lists of plates are still exact.
+- In every book, a layout needs no more plates than it would with a lower `spare_sheets`, and takes
+  more paper only if it needs fewer.
 - A new `spare_sheets` is a new revision, and lays the book out again, as a change of tables does. A
   request that changes both makes one revision. A null for either gets 400.
 - A correction never moves a page, even if that would save plates. Nor does an acknowledgement.

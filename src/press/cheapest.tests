@@ -153,3 +153,38 @@ test "with no shared file and no blank plate, the layout is the cheapest" (histo
     history.play(spare_sheets, plate => not is_blank(plate), check_cheapest)
   }
 }
+
+// Here each side needs a plate of its own, even a blank one.
+fn plates_and_paper(book: Book, made: [Forme]) -> (Int, Int) {
+  needed = survey(book, made.map(forme => Held { id: "", forme })).needed
+  (needed.count(need => not need.is_made), book.sheets.sum(sheet => sheet.slots.size))
+}
+
+fn check_against_less_paper(book: Book, made: [Forme]) {
+  tighter = book.revised(book.manuscript, book.foldings, book.spare_sheets - 1, made)
+  expect plates_and_paper(book, made) <= plates_and_paper(tighter, made)
+}
+
+test "a spare sheet never costs a plate or wastes paper, even with blank plates" (
+  history: History,
+) {
+  set_time_limit(120s)
+  for spare_sheets in 1..=2 {
+    history.play(spare_sheets, _ => true, check_against_less_paper)
+  }
+}
+
+test "a spare sheet isn't taken only to leave a blank plate unused" {
+  var starts: [Start; 22] = [:run_on; 22]
+  for at in [6, 7, 13, 14, 15, 16] { starts[at] = :recto }
+  for at in [12, 17] { starts[at] = :any_side }
+  edits: [Edit; 5] = [
+    :add(5, :any_side),
+    :remove_one(2),
+    :remove_three(0),
+    :remove_one(3),
+    :add(0, :any_side),
+  ]
+  history = History { stock: :folios_and_leaves, english: 1, starts, edits, unmade: 0 }
+  history.play(each(1, 2), _ => true, check_against_less_paper)
+}

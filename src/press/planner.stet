@@ -11,7 +11,8 @@ import ./plate_index { Matches, Matching, PageNumber, PlateIndex, blank, no_matc
 import ./sheet { SheetPlan, SpareSheets, bind }
 
 // Plates whose files are all over the book, as a placeholder is, fit in too many ways to try. So a
-// search by file gives up if it has more drafts than this at one slot.
+// search by file gives up if it has more drafts than this at one slot, for each sheet that pages
+// may stray.
 const max_drafts_by_file = 256
 
 // Of the layouts that have less than 1 + `spare_sheets` largest sheets to spare, this prefers the
@@ -29,16 +30,27 @@ pub fn plan(
   require not foldings.is_empty()
   claim every planned in result { foldings.has(planned.folding) }
 
-  by_page = cheapest(manuscript, foldings, spare_sheets, made, :by_page)
+  pages = manuscript.binding_order()
+  shares_files = not made.is_empty() and Set.of(pages.map(page => page.sha256)).size < pages.size
+  var best = cheapest(manuscript, foldings, spare_sheets, made, :by_page)
     else panic("this search never gives up")
-  files = Set.of(manuscript.pages.map(page => page.sha256))
-  if made.is_empty() or files.size == manuscript.pages.size { return by_page }
 
   // A search by page overlooks a plate that would do for other pages. One by file doesn't, but it
   // may count on one plate for two sides that are alike. So either layout may be the cheaper.
-  by_file = cheapest(manuscript, foldings, spare_sheets, made, :by_file) else return by_page
-  pages = manuscript.binding_order()
-  if true_cost(pages, by_page, made) < true_cost(pages, by_file, made) { by_page } else { by_file }
+  if shares_files
+      and cheapest(manuscript, foldings, spare_sheets, made, :by_file) is some(by_file) {
+    if true_cost(pages, by_file, made) <= true_cost(pages, best, made) { best = by_file }
+  }
+
+  // A search that miscounts, or that avoids a blank plate, may take a sheet that saves no plate.
+  if spare_sheets > 0 and (shares_files or made.any(forme => forme.plate.is_blank())) {
+    tighter = plan(manuscript, foldings, spare_sheets - 1, made)
+    (plates, _, paper) = true_cost(pages, best, made)
+    (tighter_plates, _, tighter_paper) = true_cost(pages, tighter, made)
+    if (tighter_plates, tighter_paper) <= (plates, paper) { best = tighter }
+  }
+
+  best
 }
 
 // The plates to make, the blank plates that are reused, and the paper, if no plate serves twice.
@@ -52,7 +64,7 @@ fn true_cost(pages: [Page], layout: [SheetPlan], made: [Forme]) -> (Int, Int, In
       plate = plate_for(sheet, side)
       if edit unused.get(plate) is some(count) and count > 0 {
         count -= 1
-        blank_plates_reused += Int(plate.prints.all(print => print is none))
+        blank_plates_reused += Int(plate.is_blank())
       } else {
         plates += 1
       }
@@ -80,7 +92,13 @@ fn cheapest(
   max_spare = (1 + spare_sheets) * largest - 1
   packed = packed_positions(manuscript)
   latest = packed.map(at => at + max_spare + 1)
-  search = Search { queue: queue_of(manuscript), latest, index, matching }
+  max_drafts = if matching is :by_file {
+    some((1 + spare_sheets) * max_drafts_by_file)
+  } else {
+    none
+  }
+
+  search = Search { queue: queue_of(manuscript), latest, index, max_drafts }
 
   max_slots = packed[packed.size - 1] + max_spare
 
@@ -190,7 +208,7 @@ fn packed(section: [Page]) -> List<Bool> {
 }
 
 // `latest[n]` is the last slot at which a draft that has placed n pages could still be finished.
-data Search { queue: Queue, latest: List<Int>, index: PlateIndex, matching: Matching }
+data Search { queue: Queue, latest: List<Int>, index: PlateIndex, max_drafts: Int? }
 
 // Extends the drafts that end at the slot `start` by one sheet, in each way that's worth keeping.
 fn Search.add_sheet(self, ended: [Draft], start: Int, table: Table) -> List<Draft>? {
@@ -217,7 +235,7 @@ fn Search.add_sheet(self, ended: [Draft], start: Int, table: Table) -> List<Draf
       offer(edit next, longer)
     }
 
-    if @matching is :by_file and next.size > max_drafts_by_file { return none }
+    if @max_drafts is some(most) and next.size > most { return none }
     swap(edit drafts, edit next)
     next.clear()
   }

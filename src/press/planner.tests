@@ -61,6 +61,12 @@ test "spare sheets are used as far as they're allowed, and only to save plates" 
   expect revise([folio()], "", after, spare_sheets: 2) == revise([folio()], "", after)
 }
 
+test "a spare sheet isn't taken to use one blank plate twice" {
+  (before, after) = ("e1 e2 e3? e4! e5 e6 e7!", "e3? e4! e5 e6 e7!")
+  expect revise([folio()], before, after, spare_sheets: each(1, 2))
+    == revise([folio()], before, after)
+}
+
 test "the last spare slot that's allowed is used to save plates, and no more" {
   spare_sheets = each(0, 1, 2)
   rectos = List.filled_by(4 * (1 + spare_sheets), i => "e{i}!").join(" ")

@@ -12,6 +12,8 @@ pub data Print { sha256: Text, rotation: Rotation }
 // when one could be used for the other, whichever sheet, table or revision each was made for.
 pub data Plate { columns: Int, prints: List<Print?> }
 
+pub fn Plate.is_blank(self) -> Bool { @prints.all(print => print is none) }
+
 // A plate, and the side of a revision that it's for. Sheets count from 1 at the English cover.
 pub data Forme { plate: Plate, revision: Int, sheet: Int, side: Side, pages: List<Name?> }
 
