@@ -6,7 +6,8 @@ import json
 import random
 import web
 import ../test/built_server {
-  add_page, client, editor_token, most_pages, plate_ids, printer_token, put_json, start, strip,
+  add_page, client, editor_token, make_plates, most_pages, plate_ids, printer_token, put_json,
+  start, strip,
 }
 
 const obsolete_plates = 2_000
@@ -21,17 +22,6 @@ fn set_start(editor: web.Client, id: Str, page: Int, opening: Str) {
 fn insert_page(editor: web.Client, id: Str, page: Int, before: Int) {
   path: Url = "/books/{id}/pages?name=p{page}&section=english&start=any_side&before=p{before}"
   _ = editor.post(path, :bytes("application/pdf", "page {page}"))
-}
-
-// Returns how many there were to make.
-fn make_plates(printer: web.Client, id: Str) -> Int {
-  plates = plate_ids(printer, id, "to_make")
-  for plate in plates {
-    _ = printer.get("/books/{id}/plates/{plate}")
-    put_json(printer, "/books/{id}/plates/{plate}/acknowledgement", "")
-  }
-
-  plates.size
 }
 
 fn main() {
@@ -71,11 +61,17 @@ fn main() {
 
   _ = exec.stop(server, :kill, 0s)
   server = start()
-  _ = editor.request("/books/{id}/pages/p1000", web.Request { method: "DELETE" })
-  if make_plates(printer, id) == 0 { panic("removing a page should need a plate") }
+  for spare_sheets in 0..=2 {
+    put_json(printer, "/books/{id}/foldings", "\{\"spare_sheets\":{spare_sheets}}")
+    _ = make_plates(printer, id)
 
-  insert_page(editor, id, 1000, before: 1001)
-  if make_plates(printer, id) != 0 { panic("putting the page back should need no plate") }
+    page = 1000 + 200 * spare_sheets
+    _ = editor.request("/books/{id}/pages/p{page}", web.Request { method: "DELETE" })
+    if make_plates(printer, id) == 0 { panic("removing a page should need a plate") }
+
+    insert_page(editor, id, page, before: page + 1)
+    if make_plates(printer, id) != 0 { panic("putting the page back should need no plate") }
+  }
 
   if exec.stop(server, :term, 10s) is not :exited(0) { panic("the server didn't stop cleanly") }
 }

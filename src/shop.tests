@@ -34,6 +34,8 @@ type Opening = run_on | any_side | recto
 // A file is one of only a few texts, so that plates are sometimes alike.
 type Wording = Int where 0 <= it < 4
 
+type Spare = Int where 0 <= it <= 2
+
 // Each u8 chooses a page, a place or a plate.
 type Action =
   | add(Language, u8, Opening, Wording)
@@ -42,6 +44,7 @@ type Action =
   | move(Language, u8, u8, Opening?)
   | set_start(Language, u8, Opening)
   | refold(Stock, Stock?)
+  | allow(Spare)
   | make_plate(u8)
   | make_all
   | scrap_plate(u8)
@@ -55,6 +58,7 @@ data ShownSheet { folding: Stock, pages: List<Text?> }
 
 data ShownBook is Json {
   revision: Int,
+  spare_sheets: Int,
   english: List<ShownPage>,
   arabic: List<ShownPage>,
   sheets: List<ShownSheet>,
@@ -81,6 +85,7 @@ type Shop {
   book: Text,
   sections: List<List<Page>> = [[], []],
   stocks: List<Stock> = [:quarto],
+  spare_sheets: Int = 0,
   pages_added: Int = 0,
   plates: Map<Text, Plate> = Map(),
 }
@@ -143,6 +148,11 @@ fn Shop.act(edit self, action: Action) {
       @stocks = [first]
       if second is some(stock) { @stocks.push(stock) }
       body = json.object().put("foldings", @stocks.map(stock => "{stock.name}")).finish()
+      expect printer().put("{@book}/foldings", body).status() == 200
+    }
+    :allow(spare_sheets) => {
+      @spare_sheets = spare_sheets
+      body = json.object().put("spare_sheets", @spare_sheets).finish()
       expect printer().put("{@book}/foldings", body).status() == 200
     }
     :make_plate(choice) => {
@@ -214,6 +224,19 @@ fn check_reading(slots: [Text?], section: [Page]) {
   }
 }
 
+fn fewest_slots(section: [Page]) -> Int {
+  var count = 0
+  for page in section {
+    count = 1 + if page.opening is :recto { count.round_up(2) } else { count }
+  }
+
+  count
+}
+
+fn Stock.pages(self) -> Int {
+  if self is :leaf { 2 } else { 8 }
+}
+
 fn Shop.check_layout(self, shown: ShownBook) {
   expect [shown.english, shown.arabic]
     == @sections.map(it => it.map(page => ShownPage { name: page.name, start: page.opening }))
@@ -223,6 +246,10 @@ fn Shop.check_layout(self, shown: ShownBook) {
   expect slots.count(slot => slot is not none) == @sections.sum(section => section.size)
   check_reading(slots, @sections[0])
   check_reading(slots.reversed(), @sections[1])
+
+  spare = slots.size - @sections.sum(section => fewest_slots(section))
+  expect shown.spare_sheets == @spare_sheets
+  expect @stocks.any(stock => spare < (1 + @spare_sheets) * stock.pages())
 }
 
 fn Shop.check_plates(self, shown: ShownBook) {
@@ -251,7 +278,7 @@ fn Shop.act_and_check(edit self, action: Action) {
   (earlier, sections, stocks) = (@shown(), copy @sections, copy @stocks)
   @act(action)
   shown = @shown()
-  is_changed = @sections != sections or @stocks != stocks
+  is_changed = @sections != sections or @stocks != stocks or @spare_sheets != earlier.spare_sheets
   expect shown.revision == earlier.revision + Int(is_changed)
   if action is :correct(..) or not is_changed { expect shown.sheets == earlier.sheets }
 
@@ -312,5 +339,21 @@ test "the printed book is right after a move, a new start and each change of tab
     :correct(:arabic, 1, 0),
     :make_plate(0),
     :scrap_plate(0),
+  ])
+}
+
+test "the printed book is right as spare sheets are allowed, used and taken back" {
+  set_time_limit(120s)
+  play([
+    :refold(:leaf, none),
+    :allow(2),
+    :set_start(:english, 1, :recto),
+    :set_start(:arabic, 1, :recto),
+    :make_all,
+    :remove(:english, 3),
+    :set_start(:arabic, 1, :any_side),
+    :crash,
+    :allow(1),
+    :allow(0),
   ])
 }

@@ -53,3 +53,14 @@ pub fn plate_ids(printer: web.Client, id: Str, list: Str) -> List<Text> {
   for plate in plates.at(list).items() { ids.push(plate.at("id").text()) }
   ids
 }
+
+// Returns how many there were to make.
+pub fn make_plates(printer: web.Client, id: Str) -> Int {
+  plates = plate_ids(printer, id, "to_make")
+  for plate in plates {
+    _ = printer.get("/books/{id}/plates/{plate}")
+    put_json(printer, "/books/{id}/plates/{plate}/acknowledgement", "")
+  }
+
+  plates.size
+}

@@ -4,8 +4,10 @@ import codec
 import exec
 import json
 import sha256
+import web
 import ./built_server {
-  add_page, client, editor_token, most_pages, plate_ids, printer_token, put_json, start, strip,
+  add_page, client, editor_token, make_plates, most_pages, plate_ids, printer_token, put_json,
+  start, strip,
 }
 
 const largest_file = 256 << 20
@@ -32,6 +34,10 @@ fn main() {
   file = List.filled_by(largest_file, i => u8(i % 251))
   add_page(editor, id, "last", "english", file)
 
+  // The same bytes again take the place of the stored copy, and make no revision.
+  again = web.Request { method: "PUT", body: :bytes("application/pdf", file) }
+  _ = editor.request("/books/{id}/pages/last", again)
+
   _ = exec.stop(server, :kill, 0s)
   server = start()
   if plate_ids(printer, id, "to_make").size != 1 {
@@ -43,6 +49,17 @@ fn main() {
   if json.parse(editor.get("/books/{id}").body).at("revision").int() != most_pages + 2 {
     panic("a revision was lost")
   }
+
+  // With spare sheets, the book keeps its 32 sheets as it shrinks, until 191 slots are spare.
+  put_json(printer, "/books/{id}/foldings", `{"foldings":["f64"],"spare_sheets":2}`)
+  _ = make_plates(printer, id)
+  for i in 1..=143 {
+    _ = editor.request("/books/{id}/pages/p{13 * i}", web.Request { method: "DELETE" })
+    if make_plates(printer, id) > 2 { panic("a removed page should disturb one sheet at most") }
+  }
+
+  put_json(printer, "/books/{id}/foldings", `{"foldings":["f64","f62","f60","f2"]}`)
+  if make_plates(printer, id) != 0 { panic("more tables should need no plate") }
 
   if exec.stop(server, :term, 10s) is not :exited(0) { panic("the server didn't stop cleanly") }
 }
