@@ -6,7 +6,7 @@ import ./folding { Folding, Side }
 import ./manuscript { Manuscript, Page, Section, Start }
 import ./plate { Forme, Plate, plate_for }
 import ./rack { Held, survey }
-import ./samples { Stock, book_of, page_of, slots_needed, tables }
+import ./samples { Stock, book_of, page_of, sharing, slots_needed, tables }
 import ./sheet { Sheet, SpareSheets, is_well_spaced }
 
 // Each u8 chooses a page or a place. Removing several pages is what leaves sheets to spare.
@@ -36,11 +36,13 @@ fn edited(take draft: Manuscript, change: Edit, new_name: Str) -> Manuscript {
 }
 
 // Calls `check` with each revision that's been laid out again, and the plates that were held then.
+// The printer only makes the plates that `keeps` accepts, and the pages in `shared` have one file.
 fn History.play(
   self,
   spare_sheets: SpareSheets,
   keeps: fn(Plate) -> Bool,
   check: fn(Book, [Forme]),
+  shared: Str = "",
 ) {
   var draft = Manuscript()
   for at, start in @starts {
@@ -48,6 +50,7 @@ fn History.play(
     draft.add(Page { ..page_of("p{at}"), section, start }, none)
   }
 
+  draft = sharing(draft, shared)
   var book = book_of(draft, tables(@stock)), made = List<Forme>()
   for number, change in @edits {
     for at, need in survey(book, made.map(forme => Held { id: "", forme })).needed {
@@ -165,7 +168,7 @@ fn check_against_less_paper(book: Book, made: [Forme]) {
   expect plates_and_paper(book, made) <= plates_and_paper(tighter, made)
 }
 
-test "a spare sheet never costs a plate or wastes paper, even with blank plates" (
+test "a spare sheet never costs a plate or wastes paper, even if sides are alike" (
   history: History,
 ) {
   set_time_limit(120s)

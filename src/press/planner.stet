@@ -30,27 +30,47 @@ pub fn plan(
   require not foldings.is_empty()
   claim every planned in result { foldings.has(planned.folding) }
 
-  pages = manuscript.binding_order()
-  shares_files = not made.is_empty() and Set.of(pages.map(page => page.sha256)).size < pages.size
-  var best = cheapest(manuscript, foldings, spare_sheets, made, :by_page)
+  by_page = cheapest(manuscript, foldings, spare_sheets, made, :by_page)
     else panic("this search never gives up")
+  by_file = cheapest_by_file(manuscript, foldings, spare_sheets, made)
+  if spare_sheets == 0 and by_file.is_empty() { return by_page[0] }
 
   // A search by page overlooks a plate that would do for other pages. One by file doesn't, but it
   // may count on one plate for two sides that are alike. So either layout may be the cheaper.
-  if shares_files
-      and cheapest(manuscript, foldings, spare_sheets, made, :by_file) is some(by_file) {
-    if true_cost(pages, by_file, made) <= true_cost(pages, best, made) { best = by_file }
-  }
+  pages = manuscript.binding_order()
+  layouts = List.filled_by(by_page.size, spare => {
+    other = by_file.get(spare) else return by_page[spare]
+    is_cheaper = true_cost(pages, other, made) <= true_cost(pages, by_page[spare], made)
+    if is_cheaper { other } else { by_page[spare] }
+  })
 
   // A search that miscounts, or that avoids a blank plate, may take a sheet that saves no plate.
-  if spare_sheets > 0 and (shares_files or made.any(forme => forme.plate.is_blank())) {
-    tighter = plan(manuscript, foldings, spare_sheets - 1, made)
-    (plates, _, paper) = true_cost(pages, best, made)
-    (tighter_plates, _, tighter_paper) = true_cost(pages, tighter, made)
-    if (tighter_plates, tighter_paper) <= (plates, paper) { best = tighter }
+  layouts.min_by(layout => {
+    (plates, _, paper) = true_cost(pages, layout, made)
+    (plates, paper)
+  }) else panic("there's a layout with no spare sheets")
+}
+
+// Like `cheapest`, but stops short of the spare sheets for which the search gives up. It returns no
+// layouts if a search by page would find the same.
+fn cheapest_by_file(
+  manuscript: Manuscript,
+  foldings: [Folding],
+  spare_sheets: SpareSheets,
+  made: [Forme],
+) -> List<List<SheetPlan>> {
+  claim every layout in result {
+    every planned in layout { foldings.has(planned.folding) }
   }
 
-  best
+  files = Set.of(manuscript.pages.map(page => page.sha256))
+  if made.is_empty() or files.size == manuscript.pages.size { return [] }
+
+  for spare in reverse 0..spare_sheets + 1 {
+    if cheapest(manuscript, foldings, spare, made, :by_file) is some(layouts) { return layouts }
+  }
+
+  []
 }
 
 // The plates to make, the blank plates that are reused, and the paper, if no plate serves twice.
@@ -74,16 +94,19 @@ fn true_cost(pages: [Page], layout: [SheetPlan], made: [Forme]) -> (Int, Int, In
   (plates, blank_plates_reused, layout.sum(planned => planned.folding.size()))
 }
 
-// Returns none if the search gives up.
+// Returns a layout for each number of spare sheets up to `spare_sheets`, or none if the search
+// gives up.
 fn cheapest(
   manuscript: Manuscript,
   foldings: [Folding],
   spare_sheets: SpareSheets,
   made: [Forme],
   matching: Matching,
-) -> List<SheetPlan>? {
-  claim if result is some(layout) {
-    every planned in layout { foldings.has(planned.folding) }
+) -> List<List<SheetPlan>>? {
+  claim if result is some(layouts) {
+    every layout in layouts {
+      every planned in layout { foldings.has(planned.folding) }
+    }
   }
 
   var index = PlateIndex(manuscript.binding_order(), matching)
@@ -118,7 +141,10 @@ fn cheapest(
     }
   }
 
-  trace_back(ending_at, foldings, manuscript.pages.size)
+  List.filled_by(spare_sheets + 1, spare => {
+    unused = (spare_sheets - spare) * largest
+    trace_back(ending_at[..ending_at.size - unused], foldings, manuscript.pages.size)
+  })
 }
 
 // Whatever can follow a draft can also follow a shorter one with the same pages, on less paper. So
