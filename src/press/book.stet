@@ -26,7 +26,6 @@ pub type Book {
       + @manuscript.pages.filter(page => page.section is :arabic).reversed()
   claim keeps_spacing_rules(@sheets)
   claim every sheet in @sheets { @foldings.has(sheet.folding) }
-  claim is_within_allowance(@manuscript, @foldings, @spare_sheets, @sheets)
 
 pub Book is store.Row
 pub Book is Equal
@@ -43,6 +42,8 @@ pub fn Book.revised(
   made: [Forme],
 ) -> Book {
   claim result.foldings == foldings and result.spare_sheets == spare_sheets
+  claim result == self
+    or is_within_allowance(result.manuscript, foldings, spare_sheets, result.sheets)
   claim if draft.reads_the_same_as(@manuscript)
       and foldings == @foldings
       and spare_sheets == @spare_sheets {
