@@ -32,8 +32,8 @@
 - A layout has fewer spare slots than (1 + `spare_sheets`) times the pages of the book's largest
   sheet, even if more blanks would save plates. A blank that a `recto` page needs when the book is
   packed tightly isn't spare. Within that, the layout has the fewest plates to make, then reuses the
-  fewest blank plates, then takes the least paper and the fewest sheets, and then keeps pages nearest
-  their covers.
+  fewest blank plates, then takes the least paper and the fewest sheets, and then keeps pages
+  nearest their covers.
 - If no two pages share a file, and the printer holds no wholly blank plate, that's always so.
   Otherwise a layout may need more plates than the best one, where one plate would fit two sides
   that are alike, or where repeated files let plates fit in too many ways to try, as when half of

@@ -91,8 +91,8 @@ positions again, it's `made` under the same id, so you won't be asked for it.
   or a `before` that isn't another page of the section.
 - A book's sheets have each of its pages exactly once, in reading order from that section's cover,
   and each sheet uses one of the book's folding tables.
-- A new revision is made just when a section or the tables change. If only files change, each sheet
-  keeps its table and its blanks.
+- A new revision is made just when a section, the tables or `spare_sheets` change. If only files
+  change, each sheet keeps its table and its blanks.
 - A sheet's two plates have each of its pages exactly once, where the printer's table puts it.
 
 These stop at the printing logic. That the routes pass it what was asked for, save its answer and
@@ -122,7 +122,8 @@ downloaded before a correction can't be acknowledged after it, is only tested.
 
 **Proved of every route, and also checked on every change**
 - Only an editor starts a book or changes its pages. Only the printer adds a folding table, changes
-  a book's tables, or says which plates exist. That a token gives the right role is only tested.
+  a book's tables or its `spare_sheets`, or says which plates exist. A new book has no spare sheets.
+  That a token gives the right role is only tested.
 - A book's tables are the printer's, each change to its pages or sheets is a new revision, and no
   book is removed.
 - No folding table is changed or removed, and no acknowledged plate is changed. No stored file is
@@ -137,24 +138,31 @@ others, they say nothing of a request that panics or runs out of time.
 - The planner left room for exactly the book's pages.
 - No blank interrupts running text or covers a section, and each `recto` page is on a recto. The
   check is proved to test just that, and no book can be made without it.
+- The book has no more spare slots than `spare_sheets` allows. That the check counts them rightly is
+  only tested.
 
 **Only tested**
 - The planner always finds a layout that passes those checks.
 - The layout leaves the fewest plates to make, apart from the exception in NOTES.md. It's compared
   with an exhaustive search on small books, including ones whose pages share files.
+- If no two pages share a file and the printer holds no blank plate, the layout is the cheapest in
+  every respect. That's compared with a plain model on books of about 20 pages, for each value of
+  `spare_sheets`.
+- A higher `spare_sheets` never costs a plate, and takes more paper only to save one.
 - A correction costs at most one plate. Apart from that same exception, undoing the latest edit
   costs none, even if plates were made for it.
 - A ticket's links give the bytes that were uploaded, even while corrections arrive or the same
   file is uploaded again.
 - A copy that was altered, cut short or lost isn't served, and uploading the file again mends it.
 - A book that's printed and folded from the downloads reads as the editors left it. That test draws
-  every kind of edit, changes of tables, acknowledgements, withdrawals and crashes, and checks the
-  book, the lists and the tickets after each.
+  every kind of edit, changes of tables and spare sheets, acknowledgements, withdrawals and crashes,
+  and checks the book, the lists and the tickets after each.
 - Every route that changes something refuses an unknown query parameter, and then stores nothing.
 - A good folding table is accepted, and one with both pages of a leaf on one side is refused.
 - Confirmed uploads, acknowledgements and withdrawals survive crashes, power failures and a full
   disk.
-- The built server takes a book of 2,000 pages and a file of 256 MiB.
+- The built server takes a file of 256 MiB, and edits to a book of 2,000 pages on 64-page sheets,
+  even with `spare_sheets` at 2.
 - With 2,000 obsolete plates, such a book still takes edits and acknowledgements, and lists and
   serves its plates. That script takes a few minutes, so run it by hand, after `stet build`:
 
