@@ -153,7 +153,7 @@ others, they say nothing of a request that panics or runs out of time.
   costs none, even if plates were made for it.
 - A ticket's links give the bytes that were uploaded, even while corrections arrive or the same
   file is uploaded again.
-- A copy that was altered, cut short or lost isn't served, and uploading the file again mends it.
+- A link to a copy that was altered, cut short or lost fails, and uploading the file again mends it.
 - A book that's printed and folded from the downloads reads as the editors left it. That test draws
   every kind of edit, changes of tables and spare sheets, acknowledgements, withdrawals and crashes,
   and checks the book, the lists and the tickets after each.
