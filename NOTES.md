@@ -1,10 +1,7 @@
 # Notes
 
 ## Open questions
-1. **May a spare sheet be taken only to leave a blank plate unused?** Today it may not. The order of
-   preference puts reusing the fewest blank plates before the least paper, but extra paper is only
-   for saving plates. Where the two clash, the paper is saved. The alternative is to follow the
-   order, and sometimes print a longer book for the same number of plates.
+None.
 
 ## Rules that must always hold
 1. Every page is printed exactly once, and each section reads in order from its own cover.
@@ -15,40 +12,50 @@
 4. A plate's download never mixes two revisions of the book.
 5. A blank never interrupts running text, and a page that has to open on a recto does.
 6. An upload or an acknowledgement that was confirmed is never lost.
-7. Only editors change a book's pages, and only the printer says how sheets fold, how many may be
-   spare, and which plates exist.
+7. Only editors change a book's pages and front matter, and only the printer says how sheets fold,
+   how many may be spare, and which plates exist.
 8. Only the printer's withdrawal makes the service forget a plate.
 9. A file's link never gives other bytes than were uploaded, and a confirmed upload can be
    downloaded unless the disk damages it afterwards.
 10. A request that's refused for an unknown parameter changes nothing.
 11. A book's spare slots stay within what the printer has allowed.
+12. A side with a misnumbered page is never offered for plating, acknowledged, or reported as made.
+13. `misnumbered` has exactly the pages whose numbers are wrong where they lie.
+14. A book with no numbers is laid out and plated as it was before pages could have them.
 
 ## Other rules
 - Blanks go only between the two sections, and before a page that an editor has marked as an
   opening.
-- The service never looks inside a file. If page numbers are printed in the files, editors have to
-  upload new files for the pages that moved.
+- The service never looks inside a file, so it takes the editor's word for a page's `number`. No
+  edit is refused for leaving a page misnumbered.
 - A plate's download is a ticket with links, and not one archive.
 - A layout has fewer spare slots than (1 + `spare_sheets`) times the pages of the book's largest
   sheet, even if more blanks would save plates. A blank that a `recto` page needs when the book is
-  packed tightly isn't spare. Within that, the layout has the fewest plates to make, then reuses the
-  fewest blank plates, then takes the least paper and the fewest sheets, and then keeps pages
-  nearest their covers.
+  packed tightly isn't spare. Within that, the layout has the fewest misnumbered pages, then the
+  fewest plates to make, counting each waiting side as one. Then it reuses the fewest blank plates,
+  then takes the least paper and the fewest sheets, and then keeps pages nearest their covers.
 - If no two pages share a file, and the printer holds no wholly blank plate, that's always so.
   Otherwise a layout may need more plates than the best one, where one plate would fit two sides
   that are alike, or where repeated files let plates fit in too many ways to try, as when half of
-  the pages have one placeholder. The lists of plates are still exact.
-- In every book, a layout needs no more plates than it would with a lower `spare_sheets`, and takes
-  more paper only if it needs fewer.
+  the pages have one placeholder. The lists of plates are still exact, and it never has an extra
+  misnumbered page.
+- In every book, a layout that has as many misnumbered pages as it would with a lower `spare_sheets`
+  needs no more plates than that one, and takes more paper only if it needs fewer. So a spare sheet
+  isn't taken only to leave a blank plate unused.
 - A new `spare_sheets` is a new revision, and lays the book out again, as a change of tables does. A
   request that changes both makes one revision. A null for either gets 400.
-- A correction never moves a page, even if that would save plates. Nor does an acknowledgement.
+- A new `front_matter` is a new revision, and lays the book out again. So does a new `number` in a
+  `PATCH`.
+- A correction never moves a page, even if that would save plates or put a number right. Nor does an
+  acknowledgement. A correction can't take a page's number away, and an empty `number=` gets 400.
 - An edit that changes nothing, such as an upload of the same bytes or a move to where the page
   already is, isn't a new revision.
 - Sheets are gathered one after another, not nested, and are numbered from the English cover. A
   plate keeps its id when a new sheet changes its sheet's number.
 - Every side needs its own plate, even a blank one. Sides that are alike can trade ids after an edit
   or an acknowledgement, so a printer who gets `not_current` for one should read the list again.
+- Numbers play no part in a plate's id, or in whether it fits. When a side in `to_make` begins to
+  wait where it lies, its id gets `not_current`, and doesn't pass to a side that's alike.
 - Only a plate of the current revision can be downloaded, or acknowledged for the first time. Others
   get `not_current`. Repeating an acknowledgement changes nothing, and its `replaced` is empty.
 - A folding table can't change. Its sides are grids of the same shape, and the two pages of a leaf
