@@ -32,13 +32,15 @@ data NewPage { name: Name, section: Section, before: Name?, start: Start = :run_
 NewPage is http.Query { null_is_none = false }
 
 fn add(editor: Editor<NewPage>, edit out: Stream, request: Request, id: Str, new: NewPage) {
-  upload(editor, edit out, request, id, 201, (draft, sha256) => {
+  upload(editor, edit out, request, id, :addition, (draft, sha256) => {
     draft.add(Page { name: new.name, section: new.section, sha256, start: new.start }, new.before)
   })
 }
 
 fn correct(editor: Editor, edit out: Stream, request: Request, id: Str, name: Name) {
-  upload(editor, edit out, request, id, 200, (draft, sha256) => draft.correct(name, sha256))
+  upload(editor, edit out, request, id, :correction, (draft, sha256) => {
+    draft.correct(name, sha256)
+  })
 }
 
 // A field that's left out stays as it is. A null `before` is the end of the section.
@@ -57,7 +59,7 @@ fn rearrange(
 
   database.write(request, editor.caller, (state, tx) => {
     check_editor(tx.role)
-    http.json_of(200, revise(edit state, id, draft => {
+    http.json_of(200, revise(edit state, id, :other, draft => {
       if change.before is some(before) { draft.move(name, before) }
       if change.start is some(start) { draft.set_start(name, start) }
     }))
@@ -67,7 +69,7 @@ fn rearrange(
 fn remove(editor: Editor, request: Request, id: Str, name: Name) -> Response {
   database.write(request, editor.caller, (state, tx) => {
     check_editor(tx.role)
-    http.json_of(200, revise(edit state, id, draft => draft.remove(name)))
+    http.json_of(200, revise(edit state, id, :other, draft => draft.remove(name)))
   })
 }
 
@@ -95,7 +97,7 @@ fn upload<Q>(
   edit out: Stream,
   request: Request,
   id: Str,
-  status: u16,
+  kind: Edit,
   use_file: pure fn(edit Manuscript, Str) fails Refusal,
 ) {
   attachments.receive(
@@ -114,7 +116,8 @@ fn upload<Q>(
 
       check_editor(tx.role)
       keep_file(edit state, id, file)
-      http.json_of(status, revise(edit state, id, draft => use_file(edit draft, file.sha256)))
+      revised = revise(edit state, id, kind, draft => use_file(edit draft, file.sha256))
+      http.json_of(if kind is :addition { 201 } else { 200 }, revised)
     },
   )
 }
@@ -128,19 +131,28 @@ fn keep_file(edit state: State, id: Str, file: File) {
   state.files.put((id, file.sha256), file)
 }
 
+// Every edit but a correction lays the book out again.
+type Edit = addition | correction | other
+
 data Revised is Json { revision: Int }
 
-fn revise(edit state: State, id: Str, change: fn(edit Manuscript) fails Refusal) -> Revised {
+fn revise(
+  edit state: State,
+  id: Str,
+  kind: Edit,
+  change: fn(edit Manuscript) fails Refusal,
+) -> Revised {
   var edition = error.found(state.editions.get(id))
   var draft = copy edition.book.manuscript
   change(edit draft) catch refusal { fail explained(refusal) }
 
-  edition.book = edition.book.revised(
-    draft,
-    edition.book.foldings,
-    edition.book.spare_sheets,
-    state.plates_made(id),
-  )
+  book = edition.book
+  edition.book = if kind is :correction {
+    book.corrected(draft)
+  } else {
+    book.revised(draft, book.foldings, book.spare_sheets, state.plates_made(id))
+  }
+
   revision = edition.book.revision
   state.editions.put(id, edition)
   Revised { revision }

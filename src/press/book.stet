@@ -32,8 +32,8 @@ pub Book is Equal
 
 pub fn Book.new(foldings: Foldings) -> Book { laid_out(1, Manuscript(), foldings, 0, plan: []) }
 
-// Returns the next revision, or this one if nothing has changed. A correction leaves every page
-// where it is. After any other change, the layout keeps as many of the plates in `made` as it can.
+// Returns the next revision, or this one if nothing has changed. The book is laid out again, and
+// keeps as many of the plates in `made` as it can.
 pub fn Book.revised(
   self,
   take draft: Manuscript,
@@ -52,23 +52,31 @@ pub fn Book.revised(
     result.manuscript == draft and result.revision == @revision + 1
   }
 
-  // Each sheet keeps its table and its blanks, so each page keeps its slot.
-  claim if draft.differs_only_in_files(@manuscript)
-      and foldings == @foldings
-      and spare_sheets == @spare_sheets {
-    result.sheets.map(sheet => sheet.plan()) == @sheets.map(sheet => sheet.plan())
-  }
-
   same_paper = foldings == @foldings and spare_sheets == @spare_sheets
   if same_paper and draft.reads_the_same_as(@manuscript) { return self }
 
-  plan = if same_paper and draft.differs_only_in_files(@manuscript) {
-    @sheets.map(sheet => sheet.plan())
+  plan = planner.plan(draft, foldings, spare_sheets, made)
+  laid_out(@revision + 1, draft, foldings, spare_sheets, plan)
+}
+
+// Like `revised`, but leaves every page where it is.
+pub fn Book.corrected(self, take draft: Manuscript) -> Book {
+  require draft.differs_only_in_files(@manuscript)
+  claim result.foldings == @foldings and result.spare_sheets == @spare_sheets
+  claim result == self
+    or is_within_allowance(result.manuscript, @foldings, @spare_sheets, result.sheets)
+  claim if draft.reads_the_same_as(@manuscript) {
+    result == self
   } else {
-    planner.plan(draft, foldings, spare_sheets, made)
+    result.manuscript == draft and result.revision == @revision + 1
   }
 
-  laid_out(@revision + 1, draft, foldings, spare_sheets, plan)
+  // Each sheet keeps its table and its blanks, so each page keeps its slot.
+  claim result.sheets.map(sheet => sheet.plan()) == @sheets.map(sheet => sheet.plan())
+
+  if draft.reads_the_same_as(@manuscript) { return self }
+
+  laid_out(@revision + 1, draft, @foldings, @spare_sheets, @sheets.map(sheet => sheet.plan()))
 }
 
 fn laid_out(

@@ -194,7 +194,7 @@ fn check_each_correction(book: Book) {
   for page in book.manuscript.pages {
     var draft = copy book.manuscript
     draft.correct(page.name, "late")
-    found = survey(after_remaking(book, draft), plates_of(book))
+    found = survey(book.corrected(draft), plates_of(book))
     expect found.needed.count(need => not need.is_made) == 1 and found.obsolete.size == 1
   }
 }
