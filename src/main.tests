@@ -16,9 +16,9 @@ fn set_up_press(name: Str) -> Customer {
   id = editor().post("/books", `{"title":"` + name + `","foldings":["` + name + `"]}`).text_at("id")
   book = "/books/{id}"
   for page in ["e1", "e2", "a1"] { _ = add_page(book, page) }
-  _ = add_page(book, "e3", "&before=e2&start=any_side")
+  _ = add_page(book, "e3", "&before=e2&start=any_side&number=2")
   for start in ["run_on", "recto"] { _ = add_page(book, "a-{start}", "&start={start}") }
-  _ = editor().patch("{book}/pages/e2", `{"before":"e3","start":"recto"}`)
+  _ = editor().patch("{book}/pages/e2", `{"before":"e3","start":"recto","number":3}`)
   _ = editor().delete("{book}/pages/e3")
   _ = printer().put("{book}/foldings", `{"foldings":["` + name + `"],"spare_sheets":1}`)
   plate = plate_ids(book, "to_make")[0]
@@ -26,7 +26,7 @@ fn set_up_press(name: Str) -> Customer {
   _ = report_made(book, plate)
   _ = printer().delete("{book}/plates/{plate}/acknowledgement")
   make_plates(book)
-  _ = correct_page(book, "e2", 2)
+  _ = editor().put("{book}/pages/e2?number=2", "e2 v2", :text)
 
   Customer {
     people: [editor(), printer()],

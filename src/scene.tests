@@ -42,6 +42,18 @@ pub fn book_with(names: Str) -> Text {
   book
 }
 
+// The book's revision, and its sheets as in "[e1 e2 e3 -] [e4 - - -]".
+pub fn shown(book: Str) -> (Int, Text) {
+  reply = editor().get(book)
+  sheets = List.filled_by(reply.int_at("sheets.size"), at => reply.json_at("sheets.{at}.pages"))
+  picture = sheets.join(" ").replace(`"`, "").replace(",", " ").replace("null", "-")
+  (reply.int_at("revision"), picture)
+}
+
+pub fn allow(book: Str, spare_sheets: Str) -> Reply {
+  printer().put("{book}/foldings", `{"spare_sheets":` + spare_sheets + "}")
+}
+
 // `list` is "to_make", "made" or "obsolete".
 pub fn plate_ids(book: Str, list: Str) -> List<Text> {
   plates = printer().get("{book}/plates")

@@ -1,6 +1,7 @@
-import server/scenarios { Reply, kill, start }
+import server/scenarios { kill, start }
 import ../scene {
-  add_page, book_with, editor, folio, make_plates, new_book, printer, sides, with_server,
+  add_page, allow, shown, book_with, editor, folio, make_plates, new_book, printer, sides,
+  with_server,
 }
 
 with scenarios
@@ -35,20 +36,8 @@ test "the printer can change a book's tables" {
   })
 }
 
-fn allow(book: Str, spare_sheets: Str) -> Reply {
-  printer().put("{book}/foldings", `{"spare_sheets":` + spare_sheets + "}")
-}
-
 fn set_start(book: Str, page: Str, opening: Str) {
   expect editor().patch("{book}/pages/{page}", "\{\"start\":\"{opening}\"}").status() == 200
-}
-
-// The book's revision, and its sheets as in "[e1 e2 e3 -] [e4 - - -]".
-fn shown(book: Str) -> (Int, Text) {
-  reply = editor().get(book)
-  sheets = List.filled_by(reply.int_at("sheets.size"), at => reply.json_at("sheets.{at}.pages"))
-  picture = sheets.join(" ").replace(`"`, "").replace(",", " ").replace("null", "-")
-  (reply.int_at("revision"), picture)
 }
 
 test "a spare sheet saves plates until the printer takes it back" {

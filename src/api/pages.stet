@@ -6,7 +6,7 @@ import server/http { Request, Response, SignedIn, Stream }
 import server/rules
 import server/verbs { Verbs }
 import ../access { Editor, check_editor }
-import ../press/manuscript { Manuscript, Page, Refusal, Section, Start, max_pages }
+import ../press/manuscript { Manuscript, Number, Page, Refusal, Section, Start, max_pages }
 import ../press/name { Name }
 import ../state { State, database }
 import ./books { planning }
@@ -28,23 +28,44 @@ pub fn add_routes(edit router: http.Router<Text>) {
   router.stream("GET /books/:id/files/:sha256", download)
 }
 
-data NewPage { name: Name, section: Section, before: Name?, start: Start = :run_on }
+data NewPage {
+  name: Name,
+  section: Section,
+  before: Name?,
+  start: Start = :run_on,
+  number: Number?,
+}
+
 NewPage is http.Query { null_is_none = false }
 
 fn add(editor: Editor<NewPage>, edit out: Stream, request: Request, id: Str, new: NewPage) {
   upload(editor, edit out, request, id, :addition, (draft, sha256) => {
-    draft.add(Page { name: new.name, section: new.section, sha256, start: new.start }, new.before)
+    NewPage { name, section, before, start, number } = new
+    draft.add(Page { name, section, sha256, start, number }, before)
   })
 }
 
-fn correct(editor: Editor, edit out: Stream, request: Request, id: Str, name: Name) {
+// Without a `number`, the page keeps the one that it has.
+data Correction { number: Number? }
+Correction is http.Query { null_is_none = false }
+
+fn correct(
+  editor: Editor<Correction>,
+  edit out: Stream,
+  request: Request,
+  id: Str,
+  name: Name,
+  given: Correction,
+) {
   upload(editor, edit out, request, id, :correction, (draft, sha256) => {
     draft.correct(name, sha256)
+    if given.number is some(number) { draft.set_number(name, number) }
   })
 }
 
-// A field that's left out stays as it is. A null `before` is the end of the section.
-data Rearrangement is Json { before: Name??, start: Start? }
+// A field that's left out stays as it is. A null `before` is the end of the section, and a null
+// `number` is none.
+data Rearrangement is Json { before: Name??, start: Start?, number: Number?? }
 
 fn rearrange(
   editor: Editor,
@@ -53,8 +74,8 @@ fn rearrange(
   name: Name,
   change: Rearrangement,
 ) -> Response {
-  if change.before is none and change.start is none {
-    fail error.bad_request("Give `before`, `start` or both.")
+  if change.before is none and change.start is none and change.number is none {
+    fail error.bad_request("Give at least one of `before`, `start` and `number`.")
   }
 
   database.write(request, editor.caller, (state, tx) => {
@@ -62,6 +83,7 @@ fn rearrange(
     http.json_of(200, revise(edit state, id, :other, draft => {
       if change.before is some(before) { draft.move(name, before) }
       if change.start is some(start) { draft.set_start(name, start) }
+      if change.number is some(number) { draft.set_number(name, number) }
     }))
   })
 }

@@ -48,12 +48,13 @@ fn sample(route: Str, book: Str, made: Str, to_make: Str) -> Sample {
       by_printer: false,
       path: "{book}/pages?name=e2&section=english&before=e1&start=recto",
       body: "e2 v1",
-      takes: ["name", "section", "before", "start"],
+      takes: ["name", "section", "before", "start", "number"],
     }
     "PUT /books/:id/pages/:name" => Sample {
       by_printer: false,
       path: "{book}/pages/e1",
       body: "e1 v2",
+      takes: ["number"],
     }
     "PATCH /books/:id/pages/:name" => Sample {
       by_printer: false,
@@ -80,6 +81,7 @@ const strays: List<(Text, Text)> = [
   ("x=&x=", "x"),
   ("id=1", "id"),
   ("name=e3", "name"),
+  ("number=1", "number"),
   ("st%61rt=recto", "start"),
   ("Before=e1", "Before"),
   ("before+=e1", "before "),

@@ -61,7 +61,7 @@ pub fn Book.revised(
 
 // Like `revised`, but leaves every page where it is.
 pub fn Book.corrected(self, take draft: Manuscript) -> Book {
-  require draft.differs_only_in_files(@manuscript)
+  require draft.differs_only_in_files_and_numbers(@manuscript)
   claim result.foldings == @foldings and result.spare_sheets == @spare_sheets
   claim result == self
     or is_within_allowance(result.manuscript, @foldings, @spare_sheets, result.sheets)

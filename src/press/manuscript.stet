@@ -16,9 +16,18 @@ pub type Start =
 
 pub Start is Json
 
+pub type Number = Int where 1 <= it <= 9_999, "must be 1 to 9999"
+
 // A file is known by the hash of its bytes, so uploading the same bytes again changes nothing.
-pub data Page { name: Name, section: Section, sha256: Text, start: Start = :run_on }
-pub Page is Json
+pub data Page {
+  name: Name,
+  section: Section,
+  sha256: Text,
+  start: Start = :run_on,
+  number: Number? = none,  // what the editor says is printed in the file
+}
+
+pub Page is Json { writes_null = true }
 
 // Only the order within each section matters.
 pub type Manuscript { pub readonly pages: List<Page> = [] }
@@ -59,7 +68,7 @@ pub fn Manuscript.reads_the_same_as(self, other: Manuscript) -> Bool {
   @section(:english) == other.section(:english) and @section(:arabic) == other.section(:arabic)
 }
 
-pub fn Manuscript.differs_only_in_files(self, other: Manuscript) -> Bool {
+pub fn Manuscript.differs_only_in_files_and_numbers(self, other: Manuscript) -> Bool {
   claim result
     == (@pages.size == other.pages.size and every at, page in @pages {
       page.name == other.pages[at].name
@@ -67,8 +76,8 @@ pub fn Manuscript.differs_only_in_files(self, other: Manuscript) -> Bool {
         and page.start == other.pages[at].start
     })
 
-  @pages.map(page => Page { ..page, sha256: "" })
-    == other.pages.map(page => Page { ..page, sha256: "" })
+  @pages.map(page => Page { ..page, sha256: "", number: none })
+    == other.pages.map(page => Page { ..page, sha256: "", number: none })
 }
 
 // Adds a page before the one with that name, or else at the end of its section.
@@ -112,6 +121,14 @@ pub fn Manuscript.set_start(edit self, name: Str, start: Start) {
     == (old @pages).map(page => if page.name == name { Page { ..page, start } } else { page })
 
   @pages[@index_of(name)].start = start
+}
+
+pub fn Manuscript.set_number(edit self, name: Str, number: Number?) {
+  claim succeeds == has_page(old @pages, name)
+  claim @pages
+    == (old @pages).map(page => if page.name == name { Page { ..page, number } } else { page })
+
+  @pages[@index_of(name)].number = number
 }
 
 // Moves a page to just before the one with that name, or else to the end of its section.

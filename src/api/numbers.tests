@@ -1,0 +1,74 @@
+// The page numbers that are printed in the files.
+import server/scenarios { Reply }
+import ../scene { add_page, correct_page, editor, make_plates, new_book, shown, with_server }
+
+with scenarios
+
+// Adds pages that have the number in their name, so e7 has 7. a0 and x1 have none. "e3!" opens on a
+// recto, and "e3?" on either side.
+fn add_numbered(book: Str, words: Str) {
+  for word in words.words() {
+    name = word.trim_suffix("!").trim_suffix("?")
+    var options = if name.starts_with("x") or name == "a0" { "" } else { "&number={name[1..]}" }
+    if word.ends_with("!") { options.add("&start=recto") }
+    if word.ends_with("?") { options.add("&start=any_side") }
+    expect add_page(book, name, options).status() == 201
+  }
+}
+
+fn numbered_book(words: Str) -> Text {
+  book = new_book()
+  add_numbered(book, words)
+  book
+}
+
+fn patch_number(book: Str, name: Str, number: Str) -> Reply {
+  editor().patch("{book}/pages/{name}", `{"number":` + number + "}")
+}
+
+fn correct_number(book: Str, name: Str, version: Int, number: Str) -> Reply {
+  editor().put("{book}/pages/{name}?number={number}", "{name} v{version}", :text)
+}
+
+// The English pages' numbers, as in "1 null 3".
+fn numbers(book: Str) -> Text {
+  reply = editor().get(book)
+  List.filled_by(reply.int_at("english.size"), at => reply.json_at("english.{at}.number")).join(" ")
+}
+
+test "a page has the number that it was last given, and only a new one is a revision" {
+  with_server(() => {
+    book = numbered_book("e1 x e3")
+    expect numbers(book) == "1 null 3"
+    expect correct_page(book, "e1", 2).int_at("revision") == 5 and numbers(book) == "1 null 3"
+
+    for _ in 0..2 {
+      expect correct_number(book, "x", 1, "9999").int_at("revision") == 6
+    }
+
+    for _ in 0..2 {
+      expect patch_number(book, "e1", "null").int_at("revision") == 7
+    }
+
+    for _ in 0..2 { expect patch_number(book, "e3", "1").int_at("revision") == 8 }
+    expect editor().patch("{book}/pages/e3", `{"start":"recto"}`).int_at("revision") == 9
+    expect numbers(book) == "null 9999 1"
+    expect patch_number(book, "missing", "1").status() == 404
+  })
+}
+
+test "an invalid number is refused, and changes nothing" {
+  with_server(() => {
+    book = numbered_book("e1 e2 e3 e4")
+    before = editor().get(book)
+    for number in ["0", "10000", "1.5", "iv", `"iv"`, `"2"`, "-1", ""] {
+      expect add_page(book, "e5", "&number={number.percent_encode()}").status() == 400
+      expect correct_number(book, "e2", 2, number.percent_encode()).status() == 400
+      expect patch_number(book, "e2", number).status() == 400
+    }
+
+    expect correct_number(book, "e2", 2, "null").status() == 400
+    expect editor().patch("{book}/pages/e2", `{"before":"e1","number":0}`).status() == 400
+    expect before.int_at("revision") == 5 and editor().get(book).body == before.body
+  })
+}
