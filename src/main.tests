@@ -20,6 +20,7 @@ fn set_up_press(name: Str) -> Customer {
   for start in ["run_on", "recto"] { _ = add_page(book, "a-{start}", "&start={start}") }
   _ = editor().patch("{book}/pages/e2", `{"before":"e3","start":"recto","number":3}`)
   _ = editor().delete("{book}/pages/e3")
+  _ = editor().put("{book}/front_matter", `{"english":0,"arabic":2}`)
   _ = printer().put("{book}/foldings", `{"foldings":["` + name + `"],"spare_sheets":1}`)
   plate = plate_ids(book, "to_make")[0]
   _ = printer().get(printer().get("{book}/plates/{plate}").text_at("rows.0.1.url"))
@@ -32,7 +33,7 @@ fn set_up_press(name: Str) -> Customer {
     people: [editor(), printer()],
     refused: [
       (editor(), "PUT DELETE /foldings/* /books/:id/foldings /books/:id/plates/*"),
-      (printer(), "POST PUT PATCH DELETE /books /books/:id/pages/*"),
+      (printer(), "POST PUT PATCH DELETE /books /books/:id/pages/* /books/:id/front_matter"),
     ],
   }
 }

@@ -91,6 +91,7 @@ pub State is saved_state.Stored {
 
     by_right_role = editions.all_changes(before.editions, (_, was, now) => match (was, now) {
       (some(earlier), some(later)) => {
+        // The manuscript has the front matter too.
         same_pages = earlier.book.manuscript == later.book.manuscript
         same_tables = earlier.book.foldings == later.book.foldings
         (is_editor or same_pages) and (is_printer or same_tables)

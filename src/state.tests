@@ -48,6 +48,15 @@ test "editors change a book's pages, and the printer its tables" {
   expect not is_allowed(editor_role, state => state.editions.remove("b"))
 }
 
+test "only an editor sets a book's front matter" {
+  book = samples.book_of(samples.manuscript_of("e1"), [samples.folio()])
+  var draft = copy book.manuscript
+  draft.front_matter.arabic = 2
+  later = edition_of(book.revised(draft, book.foldings, 0, made: []))
+  expect is_allowed(editor_role, state => state.editions.put("b", later))
+  expect not is_allowed(printer_role, state => state.editions.put("b", later))
+}
+
 fn with_spare_sheet(book: Book) -> Edition {
   edition_of(book.revised(book.manuscript, book.foldings, 1, made: []))
 }

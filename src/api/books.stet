@@ -5,7 +5,7 @@ import server/http { Request, Response, SignedIn }
 import server/verbs { Verbs }
 import ../access { Editor, Printer, check_editor, check_printer }
 import ../press/book { Book, Foldings, max_foldings }
-import ../press/manuscript { Page }
+import ../press/manuscript { FrontMatter, Page }
 import ../press/name { Name }
 import ../press/sheet { SpareSheets }
 import ../state { Edition, State, Title, database }
@@ -58,6 +58,7 @@ data BookView is Json {
   revision: Int,
   foldings: List<Name>,
   spare_sheets: SpareSheets,
+  front_matter: FrontMatter,
   english: List<Page>,
   arabic: List<Page>,
   sheets: List<SheetView>,
@@ -81,6 +82,7 @@ fn show(_: SignedIn<Text>, request: Request, id: Str) -> BookView {
       revision: book.revision,
       foldings: folding_names,
       spare_sheets: book.spare_sheets,
+      front_matter: book.manuscript.front_matter,
       english: book.manuscript.section(:english),
       arabic: book.manuscript.section(:arabic),
       sheets,

@@ -1,6 +1,9 @@
 // The page numbers that are printed in the files.
 import server/scenarios { Reply }
-import ../scene { add_page, correct_page, editor, make_plates, new_book, shown, with_server }
+import ../scene {
+  add_page, correct_page, editor, make_plates, new_book, plate_ids, printer, report_scrapped, shown,
+  with_server,
+}
 
 with scenarios
 
@@ -70,5 +73,68 @@ test "an invalid number is refused, and changes nothing" {
     expect correct_number(book, "e2", 2, "null").status() == 400
     expect editor().patch("{book}/pages/e2", `{"before":"e1","number":0}`).status() == 400
     expect before.int_at("revision") == 5 and editor().get(book).body == before.body
+  })
+}
+
+fn put_front_matter(book: Str, body: Str) -> Reply { editor().put("{book}/front_matter", body) }
+
+test "a section's front matter stays until it's given, and only a new value is a revision" {
+  with_server(() => {
+    book = new_book()
+    expect editor().get(book).json_at("front_matter") == `{"english":0,"arabic":0}`
+    for _ in 0..2 {
+      expect put_front_matter(book, `{"arabic":200}`).int_at("revision") == 2
+    }
+
+    expect put_front_matter(book, `{"english":4}`).int_at("revision") == 3
+    expect editor().get(book).json_at("front_matter") == `{"english":4,"arabic":200}`
+
+    expect put_front_matter(book, `{"english":0,"arabic":2}`).int_at("revision") == 4
+    expect editor().get(book).json_at("front_matter") == `{"english":0,"arabic":2}`
+    expect put_front_matter("/books/missing", `{"english":2}`).status() == 404
+  })
+}
+
+test "invalid front matter is refused, and changes nothing" {
+  with_server(() => {
+    book = numbered_book("e1 e2 e3 e4")
+    before = editor().get(book)
+    for body in [
+      `{"english":3}`,
+      `{"english":-2}`,
+      `{"arabic":202}`,
+      `{"arabic":null}`,
+      `{}`,
+      `{"english":2,"arabic":null}`,
+      `{"english":2,"french":2}`,
+      `{"english":"2"}`,
+    ] {
+      expect put_front_matter(book, body).status() == 400
+    }
+
+    expect printer().put("{book}/front_matter", `{"english":2}`).status() == 403
+    expect put_front_matter(book, `{"english":0}`).status() == 200
+    expect before.int_at("revision") == 5 and editor().get(book).body == before.body
+  })
+}
+
+test "new front matter or a patched number lays the book out again, and a correction doesn't" {
+  is_front_matter = each(true, false)
+  with_server(() => {
+    book = numbered_book("x1 x2 x3 x4 x5? x6 x7")
+    make_plates(book)
+    expect editor().delete("{book}/pages/x4").status() == 200
+    for plate in plate_ids(book, "made") { expect report_scrapped(book, plate).status() == 204 }
+
+    // The plates that the blank was there to save are gone.
+    expect correct_number(book, "x1", 1, "1").status() == 200
+    expect shown(book).1 == "[x1 x2 x3 -] [x5 x6 x7 -]"
+    _ = if is_front_matter {
+      put_front_matter(book, `{"arabic":2}`)
+    } else {
+      patch_number(book, "x2", "2")
+    }
+
+    expect shown(book).1 == "[x1 x2 x3 x5] [x6 x7 - -]"
   })
 }

@@ -6,7 +6,9 @@ import server/http { Request, Response, SignedIn, Stream }
 import server/rules
 import server/verbs { Verbs }
 import ../access { Editor, check_editor }
-import ../press/manuscript { Manuscript, Number, Page, Refusal, Section, Start, max_pages }
+import ../press/manuscript {
+  FrontSlots, Manuscript, Number, Page, Refusal, Section, Start, max_pages,
+}
 import ../press/name { Name }
 import ../state { State, database }
 import ./books { planning }
@@ -23,6 +25,7 @@ pub fn add_routes(edit router: http.Router<Text>) {
   router.with(planning, group => {
     group.write("PATCH /books/:id/pages/:name", rearrange)
     group.write("DELETE /books/:id/pages/:name", remove)
+    group.write("PUT /books/:id/front_matter", set_front_matter)
   })
 
   router.stream("GET /books/:id/files/:sha256", download)
@@ -92,6 +95,24 @@ fn remove(editor: Editor, request: Request, id: Str, name: Name) -> Response {
   database.write(request, editor.caller, (state, tx) => {
     check_editor(tx.role)
     http.json_of(200, revise(edit state, id, :other, draft => draft.remove(name)))
+  })
+}
+
+// A section that's left out stays as it is.
+data NewFrontMatter { english: FrontSlots?, arabic: FrontSlots? }
+NewFrontMatter is Json { null_is_none = false }
+
+fn set_front_matter(editor: Editor, request: Request, id: Str, new: NewFrontMatter) -> Response {
+  if new.english is none and new.arabic is none {
+    fail error.bad_request("Give `english`, `arabic` or both.")
+  }
+
+  database.write(request, editor.caller, (state, tx) => {
+    check_editor(tx.role)
+    http.json_of(200, revise(edit state, id, :other, draft => {
+      if new.english is some(slots) { draft.front_matter.english = slots }
+      if new.arabic is some(slots) { draft.front_matter.arabic = slots }
+    }))
   })
 }
 

@@ -62,6 +62,11 @@ fn sample(route: Str, book: Str, made: Str, to_make: Str) -> Sample {
       body: `{"start":"recto"}`,
     }
     "DELETE /books/:id/pages/:name" => Sample { by_printer: false, path: "{book}/pages/e1" }
+    "PUT /books/:id/front_matter" => Sample {
+      by_printer: false,
+      path: "{book}/front_matter",
+      body: `{"english":2}`,
+    }
     "PUT /books/:id/plates/:plate/acknowledgement" => Sample {
       by_printer: true,
       path: "{book}/plates/{to_make}/acknowledgement",

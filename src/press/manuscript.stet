@@ -29,8 +29,18 @@ pub data Page {
 
 pub Page is Json { writes_null = true }
 
+pub type FrontSlots = Int
+  where 0 <= it <= 200 and it % 2 == 0, "must be an even number from 0 to 200"
+
+// How many slots at each section's cover have no number.
+pub data FrontMatter { english: FrontSlots = 0, arabic: FrontSlots = 0 }
+pub FrontMatter is Json
+
 // Only the order within each section matters.
-pub type Manuscript { pub readonly pages: List<Page> = [] }
+pub type Manuscript {
+  pub readonly pages: List<Page> = [],
+  pub front_matter: FrontMatter = FrontMatter {},
+}
   claim @pages.size <= max_pages
   // No two pages have the same name.
   // allow(slow-guard): the claim above limits the size.
@@ -60,24 +70,30 @@ pub fn Manuscript.binding_order(self) -> List<Page> {
 
 // Unlike `==`, this ignores how the two sections are interleaved in `pages`.
 pub fn Manuscript.reads_the_same_as(self, other: Manuscript) -> Bool {
-  claim result == every section: Section {
-    @pages.filter(page => page.section == section)
-      == other.pages.filter(page => page.section == section)
-  }
+  claim result
+    == (@front_matter == other.front_matter and every section: Section {
+      @pages.filter(page => page.section == section)
+        == other.pages.filter(page => page.section == section)
+    })
 
-  @section(:english) == other.section(:english) and @section(:arabic) == other.section(:arabic)
+  @front_matter == other.front_matter
+    and @section(:english) == other.section(:english)
+    and @section(:arabic) == other.section(:arabic)
 }
 
 pub fn Manuscript.differs_only_in_files_and_numbers(self, other: Manuscript) -> Bool {
   claim result
-    == (@pages.size == other.pages.size and every at, page in @pages {
-      page.name == other.pages[at].name
-        and page.section == other.pages[at].section
-        and page.start == other.pages[at].start
-    })
+    == (@front_matter == other.front_matter
+      and @pages.size == other.pages.size
+      and every at, page in @pages {
+        page.name == other.pages[at].name
+          and page.section == other.pages[at].section
+          and page.start == other.pages[at].start
+      })
 
-  @pages.map(page => Page { ..page, sha256: "", number: none })
-    == other.pages.map(page => Page { ..page, sha256: "", number: none })
+  @front_matter == other.front_matter
+    and @pages.map(page => Page { ..page, sha256: "", number: none })
+      == other.pages.map(page => Page { ..page, sha256: "", number: none })
 }
 
 // Adds a page before the one with that name, or else at the end of its section.
