@@ -7,6 +7,7 @@ import ../access { Editor, Printer, check_editor, check_printer }
 import ../press/book { Book, Foldings, max_foldings }
 import ../press/manuscript { FrontMatter, Page }
 import ../press/name { Name }
+import ../press/numbering { Misnumbered }
 import ../press/sheet { SpareSheets }
 import ../state { Edition, State, Title, database }
 import ./paging { Wanted }
@@ -62,6 +63,7 @@ data BookView is Json {
   english: List<Page>,
   arabic: List<Page>,
   sheets: List<SheetView>,
+  misnumbered: List<Misnumbered>,
 }
 
 data SheetView { sheet: Int, folding: Name, pages: List<Name?> }
@@ -86,6 +88,7 @@ fn show(_: SignedIn<Text>, request: Request, id: Str) -> BookView {
       english: book.manuscript.section(:english),
       arabic: book.manuscript.section(:arabic),
       sheets,
+      misnumbered: book.misnumbered(),
     }
   })
 }

@@ -2,7 +2,7 @@
 import server/scenarios { Reply }
 import ../scene {
   add_page, correct_page, editor, make_plates, new_book, plate_ids, printer, report_scrapped, shown,
-  with_server,
+  sides, with_server,
 }
 
 with scenarios
@@ -136,5 +136,49 @@ test "new front matter or a patched number lays the book out again, and a correc
     }
 
     expect shown(book).1 == "[x1 x2 x3 x5] [x6 x7 - -]"
+  })
+}
+
+// The misnumbered pages, each with the number that it needs, as in "e7:8 e1:null".
+fn needs(book: Str) -> Text {
+  reply = editor().get(book)
+  List
+    .filled_by(reply.int_at("misnumbered.size"), at => {
+      "{reply.text_at("misnumbered.{at}.page")}:{reply.json_at("misnumbered.{at}.needs")}"
+    })
+    .join(" ")
+}
+
+test "each section is numbered from its own cover, after its front matter" {
+  with_server(() => {
+    book = numbered_book("e1 e2 a0 a1! a2")
+    expect shown(book).1 == "[e1 e2 - -] [a2 a1 - a0]" and needs(book) == "a1:3 a2:4"
+    expect editor().get(book).json_at("misnumbered.0") == `{"page":"a1","number":1,"needs":3}`
+
+    expect put_front_matter(book, `{"arabic":2}`).body == `{"revision":7,"misnumbered_pages":0}`
+    expect shown(book).1 == "[e1 e2 - -] [a2 a1 - a0]" and needs(book) == ""
+
+    make_plates(book)
+    add_numbered(book, "e3 e4 e5")
+    expect shown(book).1 == "[e1 e2 e3 e4] [e5 - - -] [a2 a1 - a0]" and needs(book) == ""
+    expect sides(book, "made") == "3-front 3-back"
+
+    expect put_front_matter(book, `{"english":2}`).int_at("misnumbered_pages") == 5
+    expect editor().get(book).json_at("front_matter") == `{"english":2,"arabic":2}`
+    expect needs(book) == "e1:null e2:null e3:1 e4:2 e5:3"
+
+    _ = put_front_matter(book, `{"arabic":4}`)
+    expect needs(book) == "e1:null e2:null e3:1 e4:2 e5:3 a1:null a2:null"
+  })
+}
+
+test "each edit's reply counts the book's misnumbered pages, even if it changed nothing" {
+  with_server(() => {
+    book = numbered_book("e1 e2 e3")
+    expect add_page(book, "x", "&before=e2").int_at("misnumbered_pages") == 2
+    expect correct_page(book, "x", 1).int_at("misnumbered_pages") == 2
+    expect correct_number(book, "e2", 2, "3").int_at("misnumbered_pages") == 1
+    expect patch_number(book, "e1", "2").int_at("misnumbered_pages") == 2
+    expect editor().delete("{book}/pages/e3").int_at("misnumbered_pages") == 1
   })
 }

@@ -177,7 +177,7 @@ fn keep_file(edit state: State, id: Str, file: File) {
 // Every edit but a correction lays the book out again.
 type Edit = addition | correction | other
 
-data Revised is Json { revision: Int }
+data Revised is Json { revision: Int, misnumbered_pages: Int }
 
 fn revise(
   edit state: State,
@@ -196,9 +196,13 @@ fn revise(
     book.revised(draft, book.foldings, book.spare_sheets, state.plates_made(id))
   }
 
-  revision = edition.book.revision
+  revised = Revised {
+    revision: edition.book.revision,
+    misnumbered_pages: edition.book.misnumbered().size,
+  }
+
   state.editions.put(id, edition)
-  Revised { revision }
+  revised
 }
 
 fn explained(refusal: Refusal) -> error.Error {

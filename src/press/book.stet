@@ -2,6 +2,7 @@
 import server/store
 import ./folding { Folding }
 import ./manuscript { Manuscript, Page }
+import ./numbering { Misnumbered }
 import ./planner
 import ./plate { Forme }
 import ./sheet {
@@ -77,6 +78,10 @@ pub fn Book.corrected(self, take draft: Manuscript) -> Book {
   if draft.reads_the_same_as(@manuscript) { return self }
 
   laid_out(@revision + 1, draft, @foldings, @spare_sheets, @sheets.map(sheet => sheet.plan()))
+}
+
+pub fn Book.misnumbered(self) -> List<Misnumbered> {
+  numbering.misnumbered(@sheets, @manuscript.front_matter)
 }
 
 fn laid_out(
