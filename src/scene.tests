@@ -60,7 +60,7 @@ pub fn plate_ids(book: Str, list: Str) -> List<Text> {
   List.filled_by(plates.int_at("{list}.size"), at => plates.text_at("{list}.{at}.id"))
 }
 
-// Shows one of the lists, as in "1-front 3-back".
+// Shows one of those lists or "waiting", as in "1-front 3-back".
 pub fn sides(book: Str, list: Str) -> Text {
   plates = printer().get("{book}/plates")
   List

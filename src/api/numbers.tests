@@ -1,8 +1,9 @@
 // The page numbers that are printed in the files.
-import server/scenarios { Reply }
+import tasks
+import server/scenarios { Reply, kill, start }
 import ../scene {
-  add_page, correct_page, editor, make_plates, new_book, plate_ids, printer, report_scrapped, shown,
-  sides, with_server,
+  add_page, correct_page, editor, make_plates, new_book, plate_ids, printer, report_scrapped,
+  report_made, shown, sides, with_server,
 }
 
 with scenarios
@@ -180,5 +181,112 @@ test "each edit's reply counts the book's misnumbered pages, even if it changed 
     expect correct_number(book, "e2", 2, "3").int_at("misnumbered_pages") == 1
     expect patch_number(book, "e1", "2").int_at("misnumbered_pages") == 2
     expect editor().delete("{book}/pages/e3").int_at("misnumbered_pages") == 1
+  })
+}
+
+fn plated_book(words: Str) -> Text {
+  book = numbered_book(words)
+  make_plates(book)
+  book
+}
+
+fn is_not_current(reply: Reply, status: Int) -> Bool {
+  reply.status() == status and reply.text_at("error") == "not_current"
+}
+
+const eight_pages = "e1 e2 e3 e4 e5 e6 e7 e8"
+
+test "the sides of pages that have moved wait until their numbers are corrected" {
+  with_server(() => {
+    book = plated_book(eight_pages)
+    added = add_page(book, "x", "&before=e7")
+    expect added.status() == 201 and added.body == `{"revision":10,"misnumbered_pages":2}`
+
+    sheets = "[e1 e2 e3 e4] [e5 e6 x e7] [e8 - - -]"
+    for _ in 0..2 {
+      expect shown(book) == (10, sheets) and needs(book) == "e7:8 e8:9"
+      expect sides(book, "waiting") == "2-front 3-front"
+        and sides(book, "to_make") == "2-back 3-back"
+      expect sides(book, "made") == "1-front 1-back" and plate_ids(book, "obsolete").size == 2
+      kill()
+      start([])
+    }
+
+    expect printer().get("{book}/plates").json_at("waiting.1")
+      == `{"sheet":3,"side":"front","pages":[null,"e8"]}`
+
+    _ = correct_number(book, "e7", 2, "8")
+    expect sides(book, "to_make") == "2-front 2-back 3-back"
+    _ = correct_page(book, "e8", 2)
+    expect numbers(book) == "1 2 3 4 5 6 null 8 8" and needs(book) == "e8:9"
+    _ = correct_number(book, "e8", 2, "9")
+    expect shown(book) == (13, sheets) and needs(book) == "" and sides(book, "waiting") == ""
+    expect plate_ids(book, "to_make").size == 4
+  })
+}
+
+test "a plate that fits a waiting side is obsolete until the side stops waiting" {
+  with_server(() => {
+    book = plated_book(eight_pages)
+    first_ids = plate_ids(book, "made")
+    for page in 1..=4 { _ = add_page(book, "x{page}", "&before=e5") }
+    expect shown(book).1 == "[e1 e2 e3 e4] [x1 x2 x3 x4] [e5 e6 e7 e8]"
+    expect needs(book) == "e5:9 e6:10 e7:11 e8:12"
+    expect sides(book, "to_make") == "2-front 2-back" and sides(book, "waiting") == "3-front 3-back"
+    for plate in first_ids[2..] {
+      expect is_not_current(printer().get("{book}/plates/{plate}"), 404)
+      expect report_made(book, plate).body == `{"replaced":[]}`
+    }
+
+    expect plate_ids(book, "obsolete").sorted() == first_ids[2..].sorted()
+    for page in 1..=4 { _ = editor().delete("{book}/pages/x{page}") }
+    expect plate_ids(book, "made") == first_ids
+  })
+}
+
+test "an id isn't current while its side waits" {
+  with_server(() => {
+    book = numbered_book("e1 e2 e3 e4")
+    back = plate_ids(book, "to_make")[1]
+    expect patch_number(book, "e2", "7").int_at("revision") == 6
+    expect needs(book) == "e2:2" and sides(book, "waiting") == "1-back"
+    expect is_not_current(report_made(book, back), 409)
+    expect is_not_current(printer().get("{book}/plates/{back}"), 404)
+
+    expect patch_number(book, "e2", "null").int_at("revision") == 7
+    expect plate_ids(book, "to_make")[1] == back and report_made(book, back).status() == 200
+    expect patch_number(book, "e2", "null").int_at("revision") == 7
+  })
+}
+
+test "a side that's alike takes a waiting side's plate, but not the id of one that's unmade" {
+  with_server(() => {
+    book = numbered_book("e1 e2 e3 e4")
+    for page in 1..=4 {
+      _ = editor().put("{book}/pages/e{page}", "placeholder", :text)
+    }
+
+    [front, back] = plate_ids(book, "to_make") else panic("a sheet has two sides")
+    _ = patch_number(book, "e1", "2")
+    expect plate_ids(book, "to_make") == [back] and is_not_current(report_made(book, front), 409)
+
+    _ = patch_number(book, "e1", "1")
+    expect report_made(book, front).status() == 200 and sides(book, "made") == "1-front"
+    _ = patch_number(book, "e1", "2")
+    expect sides(book, "made") == "1-back" and plate_ids(book, "made") == [front]
+  })
+}
+
+test "an acknowledgement that races a wrong number never leaves the side made" {
+  with_server(() => {
+    book = numbered_book("e1")
+    plate = plate_ids(book, "to_make")[0]
+    (report, _) = simulate(only: [], () => {
+      tasks.all(() => report_made(book, plate), () => patch_number(book, "e1", "2"))
+    })
+
+    expect sides(book, "made") == "" and sides(book, "waiting") == "1-front"
+    expect report.status() is 200 | 409
+    expect plate_ids(book, "obsolete").has(plate) == (report.status() == 200)
   })
 }

@@ -10,7 +10,9 @@ import ../press/book { Book }
 import ../press/folding { Rotation, Side }
 import ../press/name { Name }
 import ../press/plate { Forme, Plate, plate_for }
-import ../press/rack { Held, Needed, Survey, is_side_of, names_on, share_a_page, survey }
+import ../press/rack {
+  Held, Needed, Survey, has_misnumbered_page, is_side_of, names_on, share_a_page, survey,
+}
 import ../press/sheet { Sheet }
 import ../state { State, database }
 
@@ -44,10 +46,13 @@ fn view(id: Str, forme: Forme) -> PlateView {
   }
 }
 
+data WaitingView { sheet: Int, side: Side, pages: List<Name?> }
+
 data Plates is Json {
   revision: Int,
   to_make: List<PlateView>,
   made: List<PlateView>,
+  waiting: List<WaitingView>,
   obsolete: List<PlateView>,
 }
 
@@ -66,12 +71,30 @@ fn lists_for(state: State, id: Str) -> Plates {
     identical(result, Plates(result.revision, survey_of(state, id)))
   }
 
-  // Each side of the book is in `to_make` or `made`, once.
+  // Each side of the book is in `to_make`, `made` or `waiting`, once.
   claim if succeeds and state.editions.row(id) is some(edition) {
     result.revision == edition.book.revision and every sheet in 1..=edition.book.sheets.size {
       every side: Side {
-        count_side(result.to_make, sheet, side) + count_side(result.made, sheet, side) == 1
+        count_side(result.to_make, sheet, side)
+            + count_side(result.made, sheet, side)
+            + count_waiting(result.waiting, sheet, side)
+          == 1
       }
+    }
+  }
+
+  // It's `waiting` just when it has a misnumbered page.
+  claim if succeeds and state.editions.row(id) is some(edition) {
+    every listed in result.to_make + result.made {
+      not has_misnumbered_page(edition.book, listed.pages)
+    }
+  }
+
+  claim if succeeds and state.editions.row(id) is some(edition) {
+    every listed in result.waiting {
+      has_misnumbered_page(edition.book, listed.pages)
+        and edition.book.sheets.get(listed.sheet - 1) is some(sheet)
+        and listed.pages == names_on(sheet, listed.side)
     }
   }
 
@@ -124,28 +147,39 @@ fn lists_for(state: State, id: Str) -> Plates {
 fn Plates.new(revision: Int, found: Survey) -> Plates {
   claim every sheet: Int {
     every side: Side {
-      count_side(result.to_make, sheet, side) + count_side(result.made, sheet, side)
+      count_side(result.to_make, sheet, side)
+          + count_side(result.made, sheet, side)
+          + count_waiting(result.waiting, sheet, side)
         == found.needed.count(need => need.forme.sheet == sheet and need.forme.side == side)
     }
   }
 
   claim every plate: Text {
     count_id(result.to_make, plate)
-        == found.needed.count(need => not need.is_made and need.id == plate)
+        == found.needed.count(need => need.status is :to_make and need.id == plate)
       and count_id(result.made, plate)
-        == found.needed.count(need => need.is_made and need.id == plate)
+        == found.needed.count(need => need.status is :made and need.id == plate)
       and count_id(result.obsolete, plate) == found.obsolete.count(held => held.id == plate)
   }
 
   Plates {
     revision,
-    to_make: found.needed.filter(need => not need.is_made).map(need => view(need.id, need.forme)),
-    made: found.needed.filter(need => need.is_made).map(need => view(need.id, need.forme)),
+    to_make: found.needed
+      .filter(need => need.status is :to_make)
+      .map(need => view(need.id, need.forme)),
+    made: found.needed.filter(need => need.status is :made).map(need => view(need.id, need.forme)),
+    waiting: found.needed.filter(need => need.status is :waiting).map(need => {
+      WaitingView { sheet: need.forme.sheet, side: need.forme.side, pages: need.forme.pages }
+    }),
     obsolete: found.obsolete.map(held => view(held.id, held.forme)),
   }
 }
 
 spec fn count_side(views: [PlateView], sheet: Int, side: Side) -> Int {
+  views.count(listed => listed.sheet == sheet and listed.side == side)
+}
+
+spec fn count_waiting(views: [WaitingView], sheet: Int, side: Side) -> Int {
   views.count(listed => listed.sheet == sheet and listed.side == side)
 }
 
@@ -191,7 +225,7 @@ fn ticket_for(state: State, id: Str, plate: Str) -> Ticket {
   }
 
   found = survey_of(state, id)
-  need = found.needed.first_where(need => need.id == plate) else fail not_current(404)
+  need = found.side_with(plate) else fail not_current(404)
   proof listed_as(found, need)
   Forme { revision, sheet, side, .. } = need.forme
   Ticket { id: plate, revision, sheet, side, rows: rows_of(need.forme, id) }
@@ -285,6 +319,7 @@ fn record_made(edit state: State, id: Str, plate: Str) -> Acknowledged {
     state.editions.row(id) is some(edition)
       and state.rack.row((id, plate)) is some(held)
       and is_side_of(edition.book, held)
+      and not has_misnumbered_page(edition.book, held.pages)
       and plate.starts_with(held.plate.fingerprint())
   }
 
@@ -304,7 +339,7 @@ fn record_made(edit state: State, id: Str, plate: Str) -> Acknowledged {
   if state.rack.has((id, plate)) { return Acknowledged { replaced: [] } }
 
   found = survey_of(state, id)
-  need = found.needed.first_where(need => need.id == plate) else fail not_current(409)
+  need = found.side_with(plate) else fail not_current(409)
   proof listed_as(found, need)
   proof replaced_as_listed(found.obsolete, need.forme)
   replaced = found.replaced_by(need.forme).map(held => held.id)

@@ -54,7 +54,9 @@ fn History.play(
   var book = book_of(draft, tables(@stock)), made = List<Forme>()
   for number, change in @edits {
     for at, need in survey(book, made.map(forme => Held { id: "", forme })).needed {
-      if not need.is_made and at != @unmade and keeps(need.forme.plate) { made.push(need.forme) }
+      if need.status is not :made and at != @unmade and keeps(need.forme.plate) {
+        made.push(need.forme)
+      }
     }
 
     draft = edited(draft, change, "new{number}")
@@ -160,7 +162,7 @@ test "with no shared file and no blank plate, the layout is the cheapest" (histo
 // Here each side needs a plate of its own, even a blank one.
 fn plates_and_paper(book: Book, made: [Forme]) -> (Int, Int) {
   needed = survey(book, made.map(forme => Held { id: "", forme })).needed
-  (needed.count(need => not need.is_made), book.sheets.sum(sheet => sheet.slots.size))
+  (needed.count(need => need.status is not :made), book.sheets.sum(sheet => sheet.slots.size))
 }
 
 fn check_against_less_paper(book: Book, made: [Forme]) {

@@ -195,7 +195,7 @@ fn check_each_correction(book: Book) {
     var draft = copy book.manuscript
     draft.correct(page.name, "late")
     found = survey(book.corrected(draft), plates_of(book))
-    expect found.needed.count(need => not need.is_made) == 1 and found.obsolete.size == 1
+    expect found.needed.count(need => need.status is not :made) == 1 and found.obsolete.size == 1
   }
 }
 

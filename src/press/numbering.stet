@@ -10,6 +10,10 @@ pub Misnumbered is Json { writes_null = true }
 
 // The English section's misnumbered pages and then the Arabic one's, each from its own cover.
 pub fn misnumbered(sheets: [Sheet], front_matter: FrontMatter) -> List<Misnumbered> {
+  claim every name: Text {
+    result.any(entry => entry.page == name) == is_misnumbered(sheets, front_matter, name)
+  }
+
   slots = sheets.flat_map(sheet => copy sheet.slots)
   misnumbered_in(slots, :english, front_matter.english)
     + misnumbered_in(slots.reversed(), :arabic, front_matter.arabic)
@@ -28,4 +32,18 @@ fn misnumbered_in(slots: [Page?], section: Section, front_slots: Int) -> List<Mi
   }
 
   found
+}
+
+// Whether the page with this name has a number that isn't its slot's.
+pub spec fn is_misnumbered(sheets: [Sheet], front_matter: FrontMatter, name: Str) -> Bool {
+  slots = sheets.flat_map(sheet => sheet.slots)
+  any at, slot in slots {
+    slot is some(page)
+      and page.name == name
+      and page.number is some(number)
+      and match page.section {
+        :english => at + 1 != front_matter.english + number
+        :arabic => slots.size - at != front_matter.arabic + number
+      }
+  }
 }

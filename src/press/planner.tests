@@ -124,7 +124,7 @@ test "a book in which every page has the same file is planned quickly" {
   book = book_of(draft, [strip(64)])
   draft.remove("e5")
   revised = book.revised(draft, book.foldings, 0, plates_of(book).map(held => held.forme))
-  expect survey(revised, plates_of(book)).needed.count(need => not need.is_made) == 1
+  expect survey(revised, plates_of(book)).needed.count(need => need.status is not :made) == 1
 }
 
 // 2,000 plates for the same 40 pages, which differ only in their blanks. The pages that `shared`

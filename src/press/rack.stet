@@ -2,13 +2,19 @@
 import ./book { Book }
 import ./folding { Side }
 import ./name { Name }
+import ./numbering { is_misnumbered }
 import ./plate { Forme, Plate, pages_on, plate_for }
 import ./sheet { Sheet }
 
 // `forme` is as it was when the printer acknowledged the plate.
 pub data Held { id: Text, forme: Forme }
 
-pub data Needed { id: Text, forme: Forme, is_made: Bool }
+// A side is waiting while it has a misnumbered page.
+pub type Status = to_make | made | waiting
+
+// A waiting side's id isn't for the printer. It's only set aside, so that it doesn't pass to a side
+// that's alike.
+pub data Needed { id: Text, forme: Forme, status: Status }
 
 // `needed` has each side of the book, and `obsolete` the rack's plates that no side uses.
 pub data Survey { needed: List<Needed>, obsolete: List<Held> }
@@ -26,9 +32,13 @@ pub fn survey(book: Book, rack: [Held]) -> Survey {
     }
   }
 
+  claim every need in result.needed {
+    (need.status is :waiting) == has_misnumbered_page(book, need.forme.pages)
+  }
+
   // A side only counts as made if the rack has that very plate.
   claim every need in result.needed {
-    if need.is_made {
+    if need.status is :made {
       rack.any(held => held.id == need.id and held.forme.plate == need.forme.plate)
     }
   }
@@ -41,40 +51,47 @@ pub fn survey(book: Book, rack: [Held]) -> Survey {
   // Each of them is listed once, under its own id.
   claim every held in result.obsolete { rack.has(held) }
   claim every id: Text {
-    result.needed.count(need => need.is_made and need.id == id) + count_id(result.obsolete, id)
+    result.needed.count(need => need.status is :made and need.id == id)
+        + count_id(result.obsolete, id)
       == count_id(rack, id)
   }
 
-  // A plate that's still to make has an id that no other has, which begins with its fingerprint.
+  // A side that isn't made has an id that no other has, which begins with its fingerprint.
   claim every need in result.needed {
-    need.is_made or need.id.starts_with(need.forme.plate.fingerprint())
+    need.status is :made or need.id.starts_with(need.forme.plate.fingerprint())
   }
 
   claim every id: Text {
-    result.needed.count(need => not need.is_made and need.id == id) <= Int(count_id(rack, id) == 0)
+    result.needed.count(need => need.status is not :made and need.id == id)
+      <= Int(count_id(rack, id) == 0)
   }
 
   // No side is remade while a plate that would do goes unused.
   claim every need in result.needed {
-    need.is_made or count_held(result.obsolete, need.forme.plate) == 0
+    need.status is not :to_make or count_held(result.obsolete, need.forme.plate) == 0
   }
 
   claim every need in result.needed {
-    every held in result.obsolete { need.is_made or held.forme.plate != need.forme.plate }
+    every held in result.obsolete {
+      need.status is not :to_make or held.forme.plate != need.forme.plate
+    }
   }
 
+  misnumbered = Set.of(book.misnumbered().map(entry => entry.page))
   var needed = List<Needed>(), unused = copy rack, ids = NewIds(rack)
   for at in 0..2 * book.sheets.size {
     invariant every id: Text {
-      needed.count(need => not need.is_made and need.id == id) + Int(count_id(rack, id) > 0)
+      needed.count(need => need.status is not :made and need.id == id) + Int(count_id(rack, id) > 0)
         == Int(ids.taken.has(id))
     }
 
     forme = forme_for(book, at / 2, if at % 2 == 0 { :front } else { :back })
-    if unused.find_where(held => held.forme.plate == forme.plate) is some(found) {
-      needed.push(Needed { id: unused.remove(found).id, forme, is_made: true })
+    if forme.pages.any(slot => slot is some(name) and misnumbered.has(name)) {
+      needed.push(Needed { id: ids.next(forme.plate), forme, status: :waiting })
+    } else if unused.find_where(held => held.forme.plate == forme.plate) is some(found) {
+      needed.push(Needed { id: unused.remove(found).id, forme, status: :made })
     } else {
-      needed.push(Needed { id: ids.next(forme.plate), forme, is_made: false })
+      needed.push(Needed { id: ids.next(forme.plate), forme, status: :to_make })
     }
   }
 
@@ -116,10 +133,16 @@ pub spec fn names_on(sheet: Sheet, side: Side) -> [Name?] {
   cells.map(cell => (sheet.slots.get(cell.page - 1) else none)?.name)
 }
 
+pub spec fn has_misnumbered_page(book: Book, pages: [Name?]) -> Bool {
+  any slot in pages {
+    slot is some(name) and is_misnumbered(book.sheets, book.manuscript.front_matter, name)
+  }
+}
+
 spec fn count_id(rack: [Held], id: Str) -> Int { rack.count(held => held.id == id) }
 
 spec fn count_made(needed: [Needed], plate: Plate) -> Int {
-  needed.count(need => need.is_made and need.forme.plate == plate)
+  needed.count(need => need.status is :made and need.forme.plate == plate)
 }
 
 spec fn count_held(rack: [Held], plate: Plate) -> Int {
@@ -158,6 +181,11 @@ fn NewIds.next(edit self, plate: Plate) -> Text {
       return id
     }
   }
+}
+
+// The side that the printer knows by this id.
+pub fn Survey.side_with(self, id: Str) -> Needed? {
+  @needed.first_where(need => need.id == id and need.status is not :waiting)
 }
 
 // The obsolete plates that a new one takes the place of: those that carried any of its pages.

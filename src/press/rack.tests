@@ -42,7 +42,7 @@ test "sides that are alike each need a plate, with an id of its own" {
   expect all.map(held => held.id.trim_prefix(all[0].id)) == ["", "-2", "-3", "-4"]
 
   needed = survey(book, [all[2]]).needed
-  expect needed.count(need => need.is_made) == 1
+  expect needed.count(need => need.status is :made) == 1
   expect Set.of(needed.map(need => need.id)) == Set.of(all.map(held => held.id))
 }
 

@@ -94,6 +94,6 @@ pub fn plates_of(book: Book) -> List<Held> {
 
 // Shows the sides that have no plate, as in "1-front 3-back".
 pub fn to_remake(book: Book, rack: [Held]) -> Text {
-  missing = survey(book, rack).needed.filter(need => not need.is_made)
+  missing = survey(book, rack).needed.filter(need => need.status is not :made)
   missing.map(need => "{need.forme.sheet}-{need.forme.side.name}").join(" ")
 }

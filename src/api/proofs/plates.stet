@@ -3,6 +3,7 @@ part of plates
 
 proof fn listed_as(found: Survey, need: Needed) {
   require found.needed.has(need), found.needed.count(other => other.id == need.id) <= 1
+  require need.status is not :waiting
   claim every revision: Int {
     if Plates(revision, found) returns lists {
       count_id(lists.to_make, need.id) + count_id(lists.made, need.id) > 0
