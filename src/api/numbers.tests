@@ -2,8 +2,8 @@
 import tasks
 import server/scenarios { Reply, kill, start }
 import ../scene {
-  add_page, correct_page, editor, make_plates, new_book, plate_ids, printer, report_scrapped,
-  report_made, shown, sides, with_server,
+  add_page, allow, book_with, correct_page, editor, make_plates, new_book, plate_ids, printer,
+  report_scrapped, report_made, shown, sides, with_server,
 }
 
 with scenarios
@@ -288,5 +288,43 @@ test "an acknowledgement that races a wrong number never leaves the side made" {
     expect sides(book, "made") == "" and sides(book, "waiting") == "1-front"
     expect report.status() is 200 | 409
     expect plate_ids(book, "obsolete").has(plate) == (report.status() == 200)
+  })
+}
+
+test "a blank goes before an opening if that puts its number right" {
+  with_server(() => {
+    book = numbered_book("e1 e2 e4?")
+    expect shown(book).1 == "[e1 e2 - e4]" and needs(book) == ""
+    _ = patch_number(book, "e4", "null")
+    expect shown(book).1 == "[e1 e2 e4 -]"
+  })
+}
+
+test "a spare sheet is taken to put numbers right, though it costs plates" {
+  with_server(() => {
+    book = numbered_book("e1 e2 e5? e6")
+    expect shown(book).1 == "[e1 e2 e5 e6]" and needs(book) == "e5:3 e6:4"
+    expect sides(book, "waiting") == "1-front 1-back" and sides(book, "to_make") == ""
+
+    expect allow(book, "1").status() == 200
+    expect shown(book).1 == "[e1 e2 - -] [e5 e6 - -]" and needs(book) == ""
+    expect plate_ids(book, "to_make").size == 4
+  })
+}
+
+test "pages aren't moved further to save plates that their numbers rule out" {
+  with_server(() => {
+    book = plated_book("e1 e2 e3 e4 e5? e6 e7 e8")
+    _ = add_page(book, "x", "&before=e5")
+    expect shown(book).1 == "[e1 e2 e3 e4] [x e5 e6 e7] [e8 - - -]"
+    expect needs(book) == "e5:6 e6:7 e7:8 e8:9"
+    expect sides(book, "to_make") == "3-back" and sides(book, "waiting") == "2-front 2-back 3-front"
+
+    unnumbered = book_with("e1 e2 e3 e4")
+    _ = add_page(unnumbered, "e5", "&start=any_side")
+    for page in 6..=8 { _ = add_page(unnumbered, "e{page}") }
+    make_plates(unnumbered)
+    _ = add_page(unnumbered, "x", "&before=e5")
+    expect shown(unnumbered).1 == "[e1 e2 e3 e4] [x - - -] [e5 e6 e7 e8]"
   })
 }

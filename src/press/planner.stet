@@ -1,12 +1,16 @@
-// Chooses a book's sheets, and where its blanks go, so that the printer makes the fewest plates.
+// Chooses a book's sheets, and where its blanks go, so that the fewest pages are misnumbered,
+// and then so that the printer makes the fewest plates.
 //
 // It's a shortest-path search from the English cover to the Arabic one. Each slot gets the next
 // page or a blank, and of two drafts that would go on alike, the cheaper is kept. No page can stray
 // more than three sheets from where tight packing puts it, so few drafts are alive at a time, apart
 // from those that still match one of the printer's plates.
+part targets
+
 import ./folding { Folding, Side }
 import ./manuscript { Manuscript, Page }
-import ./plate { Forme, Plate, plate_for }
+import ./numbering { misnumbered }
+import ./plate { Forme, Plate, pages_on, plate_for }
 import ./plate_index { Matches, Matching, PageNumber, PlateIndex, blank, no_matches }
 import ./sheet { SheetPlan, SpareSheets, bind }
 
@@ -16,8 +20,9 @@ import ./sheet { SheetPlan, SpareSheets, bind }
 const max_drafts_by_file = 256
 
 // Of the layouts that have less than 1 + `spare_sheets` largest sheets to spare, this prefers the
-// one with the fewest plates to make, then the least paper, then the fewest sheets, and then the
-// one whose pages are nearest to their covers.
+// one with the fewest misnumbered pages, then the fewest plates to make, then the least paper, then
+// the fewest sheets, and then the one whose pages are nearest to their covers. A side with a
+// misnumbered page counts as a plate to make.
 //
 // It doesn't track how often it uses one blank plate, though each blank side needs its own. So
 // among layouts with as many plates to make, it relies on as few blank plates as it can.
@@ -37,17 +42,16 @@ pub fn plan(
 
   // A search by page overlooks a plate that would do for other pages. One by file doesn't, but it
   // may count on one plate for two sides that are alike. So either layout may be the cheaper.
-  pages = manuscript.binding_order()
   layouts = List.filled_by(by_page.size, spare => {
     other = by_file.get(spare) else return by_page[spare]
-    is_cheaper = true_cost(pages, other, made) <= true_cost(pages, by_page[spare], made)
+    is_cheaper = true_cost(manuscript, other, made) <= true_cost(manuscript, by_page[spare], made)
     if is_cheaper { other } else { by_page[spare] }
   })
 
   // A search that miscounts, or that avoids a blank plate, may take a sheet that saves no plate.
   layouts.min_by(layout => {
-    (plates, _, paper) = true_cost(pages, layout, made)
-    (plates, paper)
+    (misnumbered_pages, plates, _, paper) = true_cost(manuscript, layout, made)
+    (misnumbered_pages, plates, paper)
   }) else panic("there's a layout with no spare sheets")
 }
 
@@ -73,16 +77,21 @@ fn cheapest_by_file(
   []
 }
 
-// The plates to make, the blank plates that are reused, and the paper, if no plate serves twice.
-fn true_cost(pages: [Page], layout: [SheetPlan], made: [Forme]) -> (Int, Int, Int) {
+// The misnumbered pages, the plates to make, the blank plates that are reused, and the paper, if no
+// plate serves twice.
+fn true_cost(manuscript: Manuscript, layout: [SheetPlan], made: [Forme]) -> (Int, Int, Int, Int) {
+  sheets = bind(manuscript.binding_order(), layout)
+  wrong = Set.of(misnumbered(sheets, manuscript.front_matter).map(entry => entry.page))
   var unused = Map<Plate, Int>()
   for forme in made { unused.increment(forme.plate) }
 
   var plates = 0, blank_plates_reused = 0
-  for sheet in bind(pages, layout) {
+  for sheet in sheets {
     for side in Side.all {
       plate = plate_for(sheet, side)
-      if edit unused.get(plate) is some(count) and count > 0 {
+      if pages_on(sheet, side).any(slot => slot is some(page) and wrong.has(page.name)) {
+        plates += 1
+      } else if edit unused.get(plate) is some(count) and count > 0 {
         count -= 1
         blank_plates_reused += Int(plate.is_blank())
       } else {
@@ -91,7 +100,7 @@ fn true_cost(pages: [Page], layout: [SheetPlan], made: [Forme]) -> (Int, Int, In
     }
   }
 
-  (plates, blank_plates_reused, layout.sum(planned => planned.folding.size()))
+  (wrong.size, plates, blank_plates_reused, layout.sum(planned => planned.folding.size()))
 }
 
 // Returns a layout for each number of spare sheets up to `spare_sheets`, or none if the search
@@ -121,16 +130,17 @@ fn cheapest(
     none
   }
 
-  search = Search { queue: queue_of(manuscript), latest, index, max_drafts }
+  targets = Targets(manuscript, packed, max_spare)
+  search = Search { queue: queue_of(manuscript), targets, latest, index, max_drafts }
 
   max_slots = packed[packed.size - 1] + max_spare
 
   // `ending_at[n]` has the best drafts whose sheets have n slots in all.
   var ending_at = List.filled(max_slots + 1, List<Draft>())
   ending_at[0].push(Draft {})
-  var fewest = Map<Int, (Int, Int)>()
+  var fewest = Map<Int, Harm>()
   for start in 0..max_slots {
-    ended = worth_extending(ending_at[start], edit fewest)
+    ended = search.worth_extending(ending_at[start], edit fewest)
     if ended.is_empty() { continue }
     for number, table in tables {
       end = start + table.size
@@ -148,14 +158,16 @@ fn cheapest(
 }
 
 // Whatever can follow a draft can also follow a shorter one with the same pages, on less paper. So
-// the longer one is only worth extending if it saves plates. `fewest` has what the shorter drafts
-// cost in plates, by how many pages they've placed.
-fn worth_extending(drafts: [Draft], edit fewest: Map<Int, (Int, Int)>) -> List<Draft> {
+// unless that could misnumber a page, the longer one is only worth extending if it does less harm.
+// `fewest` has the harm of the shorter drafts, by how many pages they've placed.
+fn Search.worth_extending(self, drafts: [Draft], edit fewest: Map<Int, Harm>) -> List<Draft> {
   var kept = List<Draft>()
   for draft in drafts {
-    plates = (draft.cost.plates, draft.cost.blank_plates_reused)
-    if fewest.get(draft.placed) is some(shorter) and shorter <= plates { continue }
-    fewest[draft.placed] = plates
+    if @targets.is_free(draft.placed) {
+      if fewest.get(draft.placed) is some(shorter) and shorter <= draft.cost.harm() { continue }
+      fewest[draft.placed] = draft.cost.harm()
+    }
+
     kept.push(draft)
   }
 
@@ -163,8 +175,20 @@ fn worth_extending(drafts: [Draft], edit fewest: Map<Int, (Int, Int)>) -> List<D
 }
 
 // `drift` adds up how far the pages are from their own covers, less a constant.
-data Cost { plates: Int = 0, blank_plates_reused: Int = 0, sheets: Int = 0, drift: Int = 0 }
+data Cost {
+  misnumbered: Int = 0,
+  plates: Int = 0,
+  blank_plates_reused: Int = 0,
+  sheets: Int = 0,
+  drift: Int = 0,
+}
+
 Cost is Ordered
+
+// The parts of a cost that count for more than paper.
+type Harm = (Int, Int, Int)
+
+fn Cost.harm(self) -> Harm { (@misnumbered, @plates, @blank_plates_reused) }
 
 fn Cost.add_side(edit self, matches: Matches, is_blank: Bool) {
   if matches == no_matches { @plates += 1 } else if is_blank { @blank_plates_reused += 1 }
@@ -234,7 +258,13 @@ fn packed(section: [Page]) -> List<Bool> {
 }
 
 // `latest[n]` is the last slot at which a draft that has placed n pages could still be finished.
-data Search { queue: Queue, latest: List<Int>, index: PlateIndex, max_drafts: Int? }
+data Search {
+  queue: Queue,
+  targets: Targets,
+  latest: List<Int>,
+  index: PlateIndex,
+  max_drafts: Int?,
+}
 
 // Extends the drafts that end at the slot `start` by one sheet, in each way that's worth keeping.
 fn Search.add_sheet(self, ended: [Draft], start: Int, table: Table) -> List<Draft>? {
@@ -255,6 +285,11 @@ fn Search.add_sheet(self, ended: [Draft], start: Int, table: Table) -> List<Draf
       if page.needs_recto and (position % 2 == 0) != page.is_english { continue }
 
       var longer = @printed(draft, side, draft.placed)
+      if @targets.by_page[draft.placed].is_missed_at(position) {
+        longer.cost.misnumbered += 1
+        if side is :front { longer.front = no_matches } else { longer.back = no_matches }
+      }
+
       longer.placed += 1
       longer.filled |= u64(1) << slot
       longer.cost.drift += if page.is_english { position } else { -position }
@@ -306,15 +341,15 @@ fn offer(edit drafts: List<Draft>, new: Draft) {
 fn trace_back(ending_at: [List<Draft>], foldings: [Folding], page_count: Int) -> List<SheetPlan> {
   claim every planned in result { foldings.has(planned.folding) }
 
-  var finished = List<(Int, Int, Int)>()
+  var finished = List<(Harm, Int)>()
   for end, drafts in ending_at {
     if drafts.last() is some(draft) and draft.placed == page_count {
-      finished.push((draft.cost.plates, draft.cost.blank_plates_reused, end))
+      finished.push((draft.cost.harm(), end))
     }
   }
 
   best = finished.min() else panic("the tightly packed layout always fits")
-  var sheets = List<SheetPlan>(), end = best.2, placed = page_count
+  var sheets = List<SheetPlan>(), end = best.1, placed = page_count
   while end > 0 {
     draft = ending_at[end].first_where(other => other.placed == placed)
       else panic("each draft extends an earlier one")
