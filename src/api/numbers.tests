@@ -168,7 +168,7 @@ test "each section is numbered from its own cover, after its front matter" {
     expect editor().get(book).json_at("front_matter") == `{"english":2,"arabic":2}`
     expect needs(book) == "e1:null e2:null e3:1 e4:2 e5:3"
 
-    _ = put_front_matter(book, `{"arabic":4}`)
+    _ = put_front_matter(book, `{"arabic":8}`)
     expect needs(book) == "e1:null e2:null e3:1 e4:2 e5:3 a1:null a2:null"
   })
 }
@@ -326,5 +326,22 @@ test "pages aren't moved further to save plates that their numbers rule out" {
     make_plates(unnumbered)
     _ = add_page(unnumbered, "x", "&before=e5")
     expect shown(unnumbered).1 == "[e1 e2 e3 e4] [x - - -] [e5 e6 e7 e8]"
+  })
+}
+
+test "the Arabic section's blanks put its numbers right, whatever the English one needs" {
+  with_server(() => {
+    book = numbered_book("e1 e3? a1 a2 a6? a7")
+    expect shown(book).1 == "[e1 - e3 -] [a7 a6 a2 a1]" and needs(book) == "a6:3 a7:4"
+    _ = allow(book, "1")
+    expect shown(book).1 == "[e1 - e3 -] [- a7 a6 -] [- - a2 a1]" and needs(book) == ""
+  })
+}
+
+test "an opening can take a recto's blank to put its number right, even in a full book" {
+  (section, sheets) = each(("e", "[e1 e2 - e4] [e5 e6 e7 e8]"), ("a", "[a8 a7 a6 a5] [a4 - a2 a1]"))
+  with_server(() => {
+    book = numbered_book("e1 e2 e4? e5! e6 e7 e8".replace("e", section))
+    expect shown(book).1 == sheets and needs(book) == ""
   })
 }

@@ -3,10 +3,10 @@
 // a time, and tries every way to fill each one.
 import ./book { Book, Foldings }
 import ./folding { Folding, Side }
-import ./manuscript { Manuscript, Page, Section, Start }
-import ./plate { Forme, Plate, plate_for }
+import ./manuscript { FrontMatter, Manuscript, Number, Page, Section, Start }
+import ./plate { Forme, Plate, pages_on, plate_for }
 import ./rack { Held, survey }
-import ./samples { Stock, book_of, page_of, sharing, slots_needed, tables }
+import ./samples { Stock, book_of, page_of, sharing, slots_needed, tables, wrong_pages }
 import ./sheet { Sheet, SpareSheets, is_well_spaced }
 
 // Each u8 chooses a page or a place. Removing several pages is what leaves sheets to spare.
@@ -15,6 +15,45 @@ type Edit = add(u8, Start) | set_start(u8, Start) | remove_one(u8) | remove_thre
 // The printer makes a revision's plates before each edit, apart from the side `unmade`, if there's
 // one with that number.
 data History { stock: Stock, english: u8, starts: [Start; 22], edits: [Edit; 5], unmade: u8 }
+
+// How far a page's number is from the one before it.
+type Step = unnumbered | same | next | over_one | over_two | over_five
+
+// After each edit that `corrects` marks, the editors put the numbers right.
+data Numbering {
+  steps: [Step; 22] = [:unnumbered; 22],
+  has_front_matter: (Bool, Bool) = (false, false),
+  corrects: [Bool; 5] = [false; 5],
+}
+
+fn Numbering.applied_to(self, take draft: Manuscript) -> Manuscript {
+  (english, arabic) = @has_front_matter
+  draft.front_matter = FrontMatter { english: 2 * Int(english), arabic: 2 * Int(arabic) }
+  var last = [-2 * Int(english), -2 * Int(arabic)]
+  for at, page in copy draft.pages {
+    edit number = last[Int(page.section)]
+    number += match @steps[at] {
+      :same => 0
+      :unnumbered | :next => 1
+      :over_one => 2
+      :over_two => 3
+      :over_five => 6
+    }
+
+    if @steps[at] is not :unnumbered { draft.set_number(page.name, Number.of(number)) }
+  }
+
+  draft
+}
+
+fn with_numbers_corrected(book: Book) -> Book {
+  var draft = copy book.manuscript
+  for entry in book.misnumbered() {
+    draft.set_number(entry.page, if entry.needs is some(needs) { Number.of(needs) } else { none })
+  }
+
+  book.corrected(draft)
+}
 
 fn Manuscript.chosen(self, choice: u8) -> Page { @pages[Int(choice) * 7 % @pages.size] }
 
@@ -43,6 +82,7 @@ fn History.play(
   keeps: fn(Plate) -> Bool,
   check: fn(Book, [Forme]),
   shared: Str = "",
+  numbering: Numbering = Numbering {},
 ) {
   var draft = Manuscript()
   for at, start in @starts {
@@ -50,36 +90,46 @@ fn History.play(
     draft.add(Page { ..page_of("p{at}"), section, start }, none)
   }
 
-  draft = sharing(draft, shared)
+  draft = numbering.applied_to(sharing(draft, shared))
   var book = book_of(draft, tables(@stock)), made = List<Forme>()
   for number, change in @edits {
     for at, need in survey(book, made.map(forme => Held { id: "", forme })).needed {
-      if need.status is not :made and at != @unmade and keeps(need.forme.plate) {
+      if need.status is :to_make and at != @unmade and keeps(need.forme.plate) {
         made.push(need.forme)
       }
     }
 
-    draft = edited(draft, change, "new{number}")
+    draft = edited(book.manuscript, change, "new{number}")
     next = book.revised(draft, book.foldings, spare_sheets, made)
     if next.revision > book.revision { check(next, made) }
-    book = next
+    book = if numbering.corrects[number] { with_numbers_corrected(next) } else { next }
   }
 }
 
 fn is_blank(plate: Plate) -> Bool { plate.prints.all(print => print is none) }
 
-// The plates to make, the paper, the sheets, and how far the pages are from their covers. No plate
-// may be blank, so none can fit two sides.
-fn cost_of(sheets: [Sheet], made: [Forme]) -> (Int, Int, Int, Int) {
-  plates = sheets.flat_map(sheet => Side.all.map(side => plate_for(sheet, side)))
+// The misnumbered pages, the plates to make, the paper, the sheets, and how far the pages are from
+// their covers.
+type Cost = (Int, Int, Int, Int, Int)
+
+// These are the first sheets of a book of `total` slots. No plate may be blank, so none can fit two
+// sides.
+fn cost_of(sheets: [Sheet], total: Int, front_matter: FrontMatter, made: [Forme]) -> Cost {
+  wrong = wrong_pages(sheets, total, front_matter)
+  plates = sheets.sum(sheet => Side.all.count(side => {
+    plate = plate_for(sheet, side)
+    pages_on(sheet, side).any(slot => slot is some(page) and wrong.has(page.name))
+      or not made.any(it => it.plate == plate)
+  }))
+
   slots = sheets.flat_map(sheet => copy sheet.slots)
   var distance = 0
   for at, slot in slots {
     page = slot else continue
-    distance += if page.section is :english { at } else { slots.size - 1 - at }
+    distance += if page.section is :english { at } else { total - 1 - at }
   }
 
-  (plates.count(plate => not made.any(it => it.plate == plate)), slots.size, sheets.size, distance)
+  (wrong.size, plates, slots.size, sheets.size, distance)
 }
 
 // Whether a blank may lie just after the first `placed` pages, in binding order.
@@ -114,42 +164,53 @@ fn fill(folding: Folding, filled: Int, pages: [Page], placed: Int) -> (Sheet, In
   (Sheet { folding, slots }, next)
 }
 
-fn cheapest_layout(book: Book, made: [Forme]) -> List<Sheet> {
+// The cheapest layout that has exactly `total` slots.
+fn cheapest_of_size(book: Book, made: [Forme], total: Int) -> (Cost, List<Sheet>)? {
   pages = book.manuscript.binding_order()
-  needed = Section.all.sum(section => slots_needed(book.manuscript.section(section)))
-  largest = book.foldings.map(folding => folding.size()).max() else panic("there's no table")
-  too_many = needed + (1 + book.spare_sheets) * largest
 
   // The cheapest sheets for each number of slots and of pages. What follows can't depend on more.
-  var best = Map<(Int, Int), List<Sheet>>()
-  best[(0, 0)] = []
-  for slots in 0..too_many by 2 {
+  var best = Map<(Int, Int), (Cost, List<Sheet>)>()
+  best[(0, 0)] = ((0, 0, 0, 0, 0), [])
+  for slots in 0..total by 2 {
     for placed in 0..=pages.size {
-      sheets = copy best.get((slots, placed)) else continue
+      (_, sheets) = copy best.get((slots, placed)) else continue
       for folding in book.foldings {
-        if slots + folding.size() >= too_many { continue }
         for filled in 0..(1 << folding.size()) {
           (sheet, next) = fill(folding, filled, pages, placed) else continue
           key = (slots + folding.size(), next)
-          longer = sheets + [sheet]
-          if best.get(key) is some(rival) and cost_of(rival, made) <= cost_of(longer, made) {
-            continue
-          }
+          if total - key.0 < pages.size - next { continue }
 
-          best[key] = longer
+          longer = sheets + [sheet]
+          cost = cost_of(longer, total, book.manuscript.front_matter, made)
+          if best.get(key) is some((rival, _)) and rival <= cost { continue }
+          best[key] = (cost, longer)
         }
       }
     }
   }
 
-  finished = List.filled_by(too_many, slots => best.get((slots, pages.size))).filter_map(it => it)
-  finished.min_by(sheets => cost_of(sheets, made)) else panic("a tight layout always fits")
+  best.get((total, pages.size))
+}
+
+fn cheapest_layout(book: Book, made: [Forme]) -> (Cost, List<Sheet>) {
+  needed = Section.all.sum(section => slots_needed(book.manuscript.section(section)))
+  largest = book.foldings.map(folding => folding.size()).max() else panic("there's no table")
+  List
+      .filled_by((1 + book.spare_sheets) * largest, spare => needed + spare)
+      .filter(total => total % 2 == 0)
+      .filter_map(total => cheapest_of_size(book, made, total))
+      .min_by(((cost, _)) => cost)
+    else panic("a tight layout always fits")
+}
+
+fn Book.cost(self, made: [Forme]) -> Cost {
+  cost_of(@sheets, @sheets.sum(sheet => sheet.slots.size), @manuscript.front_matter, made)
 }
 
 fn check_cheapest(book: Book, made: [Forme]) {
-  cheapest = cheapest_layout(book, made)
-  expect is_well_spaced(cheapest)
-  expect cost_of(book.sheets, made) == cost_of(cheapest, made)
+  (cost, sheets) = cheapest_layout(book, made)
+  expect is_well_spaced(sheets)
+  expect book.cost(made) == cost
 }
 
 test "with no shared file and no blank plate, the layout is the cheapest" (history: History) {
@@ -159,15 +220,27 @@ test "with no shared file and no blank plate, the layout is the cheapest" (histo
   }
 }
 
-// Here each side needs a plate of its own, even a blank one.
-fn plates_and_paper(book: Book, made: [Forme]) -> (Int, Int) {
+test "so is the layout of a book with numbers" (history: History, numbering: Numbering) {
+  set_time_limit(120s)
+  for spare_sheets in 0..=2 {
+    history.play(spare_sheets, plate => not is_blank(plate), check_cheapest, numbering: numbering)
+  }
+}
+
+// The misnumbered pages, the plates and the paper. Here each side needs a plate of its own, even a
+// blank one.
+fn outlay(book: Book, made: [Forme]) -> (Int, Int, Int) {
   needed = survey(book, made.map(forme => Held { id: "", forme })).needed
-  (needed.count(need => need.status is not :made), book.sheets.sum(sheet => sheet.slots.size))
+  (
+    book.misnumbered().size,
+    needed.count(need => need.status is not :made),
+    book.sheets.sum(sheet => sheet.slots.size),
+  )
 }
 
 fn check_against_less_paper(book: Book, made: [Forme]) {
   tighter = book.revised(book.manuscript, book.foldings, book.spare_sheets - 1, made)
-  expect plates_and_paper(book, made) <= plates_and_paper(tighter, made)
+  expect outlay(book, made) <= outlay(tighter, made)
 }
 
 test "a spare sheet never costs a plate or wastes paper, even if sides are alike" (
@@ -176,6 +249,26 @@ test "a spare sheet never costs a plate or wastes paper, even if sides are alike
   set_time_limit(120s)
   for spare_sheets in 1..=2 {
     history.play(spare_sheets, _ => true, check_against_less_paper)
+  }
+}
+
+test "shared files and blank plates never cost a misnumbered page" (
+  history: History,
+  numbering: Numbering,
+) {
+  set_time_limit(120s)
+  shared = List.filled_by(11, i => "p{2 * i}").join(" ")
+  for spare_sheets in 1..=2 {
+    history.play(
+      spare_sheets,
+      _ => true,
+      shared: shared,
+      numbering: numbering,
+      check: (book, made) => {
+        expect book.cost([]).0 == cheapest_layout(book, []).0.0
+        check_against_less_paper(book, made)
+      },
+    )
   }
 }
 

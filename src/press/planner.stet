@@ -36,8 +36,13 @@ pub fn plan(
   claim every planned in result { foldings.has(planned.folding) }
 
   by_page = cheapest(manuscript, foldings, spare_sheets, made, :by_page)
-    else panic("this search never gives up")
-  by_file = cheapest_by_file(manuscript, foldings, spare_sheets, made)
+  files = Set.of(manuscript.pages.map(page => page.sha256))
+  by_file = if made.is_empty() or files.size == manuscript.pages.size {
+    []  // It would find the same.
+  } else {
+    cheapest(manuscript, foldings, spare_sheets, made, :by_file)
+  }
+
   if spare_sheets == 0 and by_file.is_empty() { return by_page[0] }
 
   // A search by page overlooks a plate that would do for other pages. One by file doesn't, but it
@@ -55,23 +60,33 @@ pub fn plan(
   }) else panic("there's a layout with no spare sheets")
 }
 
-// Like `cheapest`, but stops short of the spare sheets for which the search gives up. It returns no
-// layouts if a search by page would find the same.
-fn cheapest_by_file(
+// Returns a layout for each number of spare sheets up to `spare_sheets`, but stops short of those
+// for which the search gives up. Only one by file does.
+fn cheapest(
   manuscript: Manuscript,
   foldings: [Folding],
   spare_sheets: SpareSheets,
   made: [Forme],
+  matching: Matching,
 ) -> List<List<SheetPlan>> {
   claim every layout in result {
     every planned in layout { foldings.has(planned.folding) }
   }
 
-  files = Set.of(manuscript.pages.map(page => page.sha256))
-  if made.is_empty() or files.size == manuscript.pages.size { return [] }
+  // Where numbers can be right depends on the allowance, so each needs a search of its own.
+  if manuscript.pages.any(page => page.number is not none) {
+    var layouts = List<List<SheetPlan>>()
+    for spare in 0..spare_sheets + 1 {
+      found = search(manuscript, foldings, spare, made, matching) else break
+      layouts.push(found.best_layout(foldings, unused_sheets: 0))
+    }
 
-  for spare in reverse 0..spare_sheets + 1 {
-    if cheapest(manuscript, foldings, spare, made, :by_file) is some(layouts) { return layouts }
+    return layouts
+  }
+
+  for most in reverse 0..spare_sheets + 1 {
+    found = search(manuscript, foldings, most, made, matching) else continue
+    return List.filled_by(most + 1, spare => found.best_layout(foldings, most - spare))
   }
 
   []
@@ -103,23 +118,19 @@ fn true_cost(manuscript: Manuscript, layout: [SheetPlan], made: [Forme]) -> (Int
   (wrong.size, plates, blank_plates_reused, layout.sum(planned => planned.folding.size()))
 }
 
-// Returns a layout for each number of spare sheets up to `spare_sheets`, or none if the search
-// gives up.
-fn cheapest(
+// `ending_at[n]` has the best drafts whose sheets end at slot n.
+data Found { ending_at: List<List<Draft>>, targets: Targets, largest_sheet: Int }
+
+// Returns none if it gives up.
+fn search(
   manuscript: Manuscript,
   foldings: [Folding],
   spare_sheets: SpareSheets,
   made: [Forme],
   matching: Matching,
-) -> List<List<SheetPlan>>? {
-  claim if result is some(layouts) {
-    every layout in layouts {
-      every planned in layout { foldings.has(planned.folding) }
-    }
-  }
-
+) -> Found? {
   var index = PlateIndex(manuscript.binding_order(), matching)
-  tables = foldings.map(folding => Table(folding, made, edit index))
+  var tables = foldings.map(folding => Table(folding, made, edit index))
   largest = foldings.map(folding => folding.size()).max() else panic("there's no table")
   max_spare = (1 + spare_sheets) * largest - 1
   packed = packed_positions(manuscript)
@@ -130,31 +141,25 @@ fn cheapest(
     none
   }
 
-  targets = Targets(manuscript, packed, max_spare)
-  search = Search { queue: queue_of(manuscript), targets, latest, index, max_drafts }
+  targets = Targets(manuscript, foldings, packed, max_spare)
+  rules = Search { queue: queue_of(manuscript), targets, latest, index, max_drafts }
 
   max_slots = packed[packed.size - 1] + max_spare
-
-  // `ending_at[n]` has the best drafts whose sheets have n slots in all.
   var ending_at = List.filled(max_slots + 1, List<Draft>())
   ending_at[0].push(Draft {})
   var fewest = Map<Int, Harm>()
-  for start in 0..max_slots {
-    ended = search.worth_extending(ending_at[start], edit fewest)
-    if ended.is_empty() { continue }
-    for number, table in tables {
-      end = start + table.size
+  for start in 0..max_slots by 2 {
+    ended = rules.worth_extending(ending_at[start], edit fewest)
+    for number in 0..tables.size {
+      end = start + tables[number].size
       if end > max_slots { continue }
-      for draft in try search.add_sheet(ended, start, table) {
+      for draft in try rules.add_sheet(ended, start, edit tables[number]) {
         offer(edit ending_at[end], Draft { ..draft, table: number })
       }
     }
   }
 
-  List.filled_by(spare_sheets + 1, spare => {
-    unused = (spare_sheets - spare) * largest
-    trace_back(ending_at[..ending_at.size - unused], foldings, manuscript.pages.size)
-  })
+  Found { ending_at, targets, largest_sheet: largest }
 }
 
 // Whatever can follow a draft can also follow a shorter one with the same pages, on less paper. So
@@ -179,6 +184,7 @@ data Cost {
   misnumbered: Int = 0,
   plates: Int = 0,
   blank_plates_reused: Int = 0,
+  paper: Int = 0,
   sheets: Int = 0,
   drift: Int = 0,
 }
@@ -205,13 +211,23 @@ data Draft {
 }
 
 // A folding table, with a bit for each slot that's on the back, and the plates that fit each side.
-data Table { size: Int, back_slots: u64, front: Matches, back: Matches }
+// For each slot, `at_anchor` has the best drafts that have reached the anchor there, on any sheet
+// that the search has tried so far.
+data Table {
+  size: Int,
+  back_slots: u64,
+  front: Matches,
+  back: Matches,
+  at_anchor: List<List<Draft>>,
+}
 
 fn Table.new(folding: Folding, made: [Forme], edit index: PlateIndex) -> Table {
   var back_slots: u64 = 0
   for cell in folding.back { back_slots |= u64(1) << (cell.page - 1) }
   front = index.add_side(folding, :front, made)
-  Table { size: folding.size(), back_slots, front, back: index.add_side(folding, :back, made) }
+  back = index.add_side(folding, :back, made)
+  at_anchor = List.filled(folding.size(), List<Draft>())
+  Table { size: folding.size(), back_slots, front, back, at_anchor }
 }
 
 // The pages in binding order. `allows_blank` has one more item, for after the last page.
@@ -267,7 +283,7 @@ data Search {
 }
 
 // Extends the drafts that end at the slot `start` by one sheet, in each way that's worth keeping.
-fn Search.add_sheet(self, ended: [Draft], start: Int, table: Table) -> List<Draft>? {
+fn Search.add_sheet(self, ended: [Draft], start: Int, edit table: Table) -> List<Draft>? {
   var drafts =
     ended.map(draft => Draft { ..draft, filled: 0, front: table.front, back: table.back })
   var next = List<Draft>()
@@ -279,21 +295,18 @@ fn Search.add_sheet(self, ended: [Draft], start: Int, table: Table) -> List<Draf
         offer(edit next, @printed(draft, side, blank))
       }
 
-      page = @queue.pages.get(draft.placed) else continue
-
-      // Every sheet has an even number of slots, so the Arabic section's rectos are the odd ones.
-      if page.needs_recto and (position % 2 == 0) != page.is_english { continue }
-
-      var longer = @printed(draft, side, draft.placed)
-      if @targets.by_page[draft.placed].is_missed_at(position) {
-        longer.cost.misnumbered += 1
-        if side is :front { longer.front = no_matches } else { longer.back = no_matches }
+      if draft.placed == @queue.pages.size { continue }
+      if draft.placed == @targets.anchor {
+        offer(edit table.at_anchor[slot], draft)
+      } else if @with_next_page(draft, side, slot, position) is some(longer) {
+        offer(edit next, longer)
       }
+    }
 
-      longer.placed += 1
-      longer.filled |= u64(1) << slot
-      longer.cost.drift += if page.is_english { position } else { -position }
-      offer(edit next, longer)
+    // Those from an earlier sheet skip ahead to this one.
+    for draft in table.at_anchor[slot] {
+      if position >= @latest[draft.placed] { break }
+      if @with_next_page(draft, side, slot, position) is some(longer) { offer(edit next, longer) }
     }
 
     if @max_drafts is some(most) and next.size > most { return none }
@@ -304,12 +317,31 @@ fn Search.add_sheet(self, ended: [Draft], start: Int, table: Table) -> List<Draf
   for edit draft in drafts {
     draft.cost.add_side(draft.front, is_blank: (draft.filled & ~table.back_slots) == 0)
     draft.cost.add_side(draft.back, is_blank: (draft.filled & table.back_slots) == 0)
+    draft.cost.paper += table.size
     draft.cost.sheets += 1
     draft.front = no_matches
     draft.back = no_matches
   }
 
   drafts
+}
+
+// Returns none if the page may not lie there.
+fn Search.with_next_page(self, draft: Draft, side: Side, slot: Int, position: Int) -> Draft? {
+  // Every sheet has an even number of slots, so the Arabic section's rectos are the odd ones.
+  page = @queue.pages[draft.placed]
+  if page.needs_recto and (position % 2 == 0) != page.is_english { return none }
+
+  var longer = @printed(draft, side, draft.placed)
+  if @targets.by_page[draft.placed].is_missed_at(position) {
+    longer.cost.misnumbered += 1
+    if side is :front { longer.front = no_matches } else { longer.back = no_matches }
+  }
+
+  longer.placed += 1
+  longer.filled |= u64(1) << slot
+  longer.cost.drift += if page.is_english { position } else { -position }
+  longer
 }
 
 fn has_slot(slots: u64, slot: Int) -> Bool { ((slots >> slot) & 1) == 1 }
@@ -338,12 +370,13 @@ fn offer(edit drafts: List<Draft>, new: Draft) {
 }
 
 // Picks the best finished draft, and follows its sheets back to the English cover.
-fn trace_back(ending_at: [List<Draft>], foldings: [Folding], page_count: Int) -> List<SheetPlan> {
+fn Found.best_layout(self, foldings: [Folding], unused_sheets: Int) -> List<SheetPlan> {
   claim every planned in result { foldings.has(planned.folding) }
 
+  page_count = @targets.by_page.size
   var finished = List<(Harm, Int)>()
-  for end, drafts in ending_at {
-    if drafts.last() is some(draft) and draft.placed == page_count {
+  for end, drafts in @ending_at[..@ending_at.size - unused_sheets * @largest_sheet] {
+    if drafts.last() is some(draft) and draft.placed == page_count and @targets.may_end_at(end) {
       finished.push((draft.cost.harm(), end))
     }
   }
@@ -351,12 +384,14 @@ fn trace_back(ending_at: [List<Draft>], foldings: [Folding], page_count: Int) ->
   best = finished.min() else panic("the tightly packed layout always fits")
   var sheets = List<SheetPlan>(), end = best.1, placed = page_count
   while end > 0 {
-    draft = ending_at[end].first_where(other => other.placed == placed)
+    draft = @ending_at[end].first_where(other => other.placed == placed)
       else panic("each draft extends an earlier one")
     folding = foldings[draft.table]
     is_filled = List.filled_by(folding.size(), slot => has_slot(draft.filled, slot))
-    end -= is_filled.size
     placed -= is_filled.count(it => it)
+
+    // Before the anchor, no slots have been skipped.
+    end = (if placed <= @targets.anchor { draft.cost.paper } else { end }) - is_filled.size
     sheets.push(SheetPlan { folding, is_filled })
   }
 

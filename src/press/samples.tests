@@ -1,7 +1,7 @@
 // Sample values that several modules' tests use.
 import ./book { Book, Foldings }
 import ./folding { Cell, Folding }
-import ./manuscript { Manuscript, Page }
+import ./manuscript { FrontMatter, Manuscript, Page }
 import ./name { Name }
 import ./rack { Held, survey }
 import ./sheet { Sheet }
@@ -76,6 +76,34 @@ pub fn slots_needed(section: [Page]) -> Int {
   }
 
   count
+}
+
+// The number of the slot at an index, for a page of this section in a book of `total` slots. It's
+// below 1 in the front matter.
+pub fn slot_number(page: Page, at: Int, total: Int, front_matter: FrontMatter) -> Int {
+  if page.section is :english {
+    at + 1 - front_matter.english
+  } else {
+    total - at - front_matter.arabic
+  }
+}
+
+// The names of the misnumbered pages on the first sheets of a book of `total` slots.
+pub fn wrong_pages(sheets: [Sheet], total: Int, front_matter: FrontMatter) -> List<Name> {
+  var names = List<Name>(), at = 0
+  for sheet in sheets {
+    for slot in sheet.slots {
+      if slot is some(page)
+          and page.number is some(number)
+          and number != slot_number(page, at, total, front_matter) {
+        names.push(page.name)
+      }
+
+      at += 1
+    }
+  }
+
+  names
 }
 
 pub fn book_of(draft: Manuscript, foldings: Foldings) -> Book {
