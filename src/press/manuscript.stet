@@ -63,6 +63,8 @@ pub fn Manuscript.section(self, section: Section) -> List<Page> {
   @pages.filter(page => page.section == section)
 }
 
+pub fn Manuscript.has_numbers(self) -> Bool { @pages.any(page => page.number is not none) }
+
 // The pages from the English cover to the Arabic one, which passes the Arabic section backward.
 pub fn Manuscript.binding_order(self) -> List<Page> {
   @section(:english) + @section(:arabic).reversed()

@@ -8,7 +8,7 @@
 part targets
 
 import ./folding { Folding, Side }
-import ./manuscript { Manuscript, Page }
+import ./manuscript { Manuscript, Page, max_pages }
 import ./numbering { misnumbered }
 import ./plate { Forme, Plate, pages_on, plate_for }
 import ./plate_index { Matches, Matching, PageNumber, PlateIndex, blank, no_matches }
@@ -74,7 +74,7 @@ fn cheapest(
   }
 
   // Where numbers can be right depends on the allowance, so each needs a search of its own.
-  if manuscript.pages.any(page => page.number is not none) {
+  if manuscript.has_numbers() {
     var layouts = List<List<SheetPlan>>()
     for spare in 0..spare_sheets + 1 {
       found = search(manuscript, foldings, spare, made, matching) else break
@@ -142,7 +142,14 @@ fn search(
   }
 
   targets = Targets(manuscript, foldings, packed, max_spare)
-  rules = Search { queue: queue_of(manuscript), targets, latest, index, max_drafts }
+  queue = queue_of(manuscript)
+  outlook = if manuscript.has_numbers() {
+    some(Outlook(queue, targets, packed, latest))
+  } else {
+    none
+  }
+
+  rules = Search { queue, targets, outlook, latest, index, max_drafts }
 
   max_slots = packed[packed.size - 1] + max_spare
   var ending_at = List.filled(max_slots + 1, List<Draft>())
@@ -234,6 +241,11 @@ fn Table.new(folding: Folding, made: [Forme], edit index: PlateIndex) -> Table {
 data Queue { pages: List<Queued>, allows_blank: List<Bool> }
 data Queued { is_english: Bool, needs_recto: Bool }
 
+// Every sheet has an even number of slots, so the Arabic section's rectos are the odd ones.
+fn Queued.may_lie_at(self, position: Int) -> Bool {
+  not @needs_recto or (position % 2 == 0) == @is_english
+}
+
 fn queue_of(manuscript: Manuscript) -> Queue {
   pages = manuscript.binding_order()
     .map(page => Queued { is_english: page.section is :english, needs_recto: page.start is :recto })
@@ -277,6 +289,7 @@ fn packed(section: [Page]) -> List<Bool> {
 data Search {
   queue: Queue,
   targets: Targets,
+  outlook: Outlook?,
   latest: List<Int>,
   index: PlateIndex,
   max_drafts: Int?,
@@ -309,6 +322,7 @@ fn Search.add_sheet(self, ended: [Draft], start: Int, edit table: Table) -> List
       if @with_next_page(draft, side, slot, position) is some(longer) { offer(edit next, longer) }
     }
 
+    if @outlook is some(outlook) { next.retain(draft => outlook.allows(draft, position + 1)) }
     if @max_drafts is some(most) and next.size > most { return none }
     swap(edit drafts, edit next)
     next.clear()
@@ -328,9 +342,8 @@ fn Search.add_sheet(self, ended: [Draft], start: Int, edit table: Table) -> List
 
 // Returns none if the page may not lie there.
 fn Search.with_next_page(self, draft: Draft, side: Side, slot: Int, position: Int) -> Draft? {
-  // Every sheet has an even number of slots, so the Arabic section's rectos are the odd ones.
   page = @queue.pages[draft.placed]
-  if page.needs_recto and (position % 2 == 0) != page.is_english { return none }
+  if not page.may_lie_at(position) { return none }
 
   var longer = @printed(draft, side, draft.placed)
   if @targets.by_page[draft.placed].is_missed_at(position) {

@@ -31,15 +31,23 @@ fn Targets.new(
   pages = manuscript.binding_order()
   packed_size = packed[pages.size]
   longest = longest_book(foldings, packed_size + max_spare)
+  spare = longest - packed_size
   by_page: List<Target> = List.filled_by(pages.size, at => {
     number = pages[at].number else return :anywhere
-    slot = match pages[at].section {
-      :english => manuscript.front_matter.english + number - 1
-      :arabic => longest - manuscript.front_matter.arabic - number
+    (slot, stray) = match pages[at].section {
+      :english => {
+        slot = manuscript.front_matter.english + number - 1
+        (slot, slot - packed[at])
+      }
+      :arabic => {
+        slot = longest - manuscript.front_matter.arabic - number
+        (slot, packed[at] + spare - slot)
+      }
     }
 
-    // A page may stray one slot further, if it takes the blank that a recto would need.
-    if -1 <= slot - packed[at] <= longest - packed_size + 1 { :only(slot) } else { :nowhere }
+    // A page can only stray away from its cover: by the spare slots, and by one more if it takes
+    // the blank that a recto would need.
+    if 0 <= stray <= spare + 1 { :only(slot) } else { :nowhere }
   })
 
   english = pages.count(page => page.section is :english)
@@ -68,3 +76,48 @@ fn Targets.is_free(self, placed: Int) -> Bool { @first_free <= placed <= @anchor
 
 // Whether a book could end at this slot.
 fn Targets.may_end_at(self, end: Int) -> Bool { @anchor == @by_page.size or end == @longest }
+
+// The fewest pages that still have to be misnumbered, for each number of pages that have been
+// placed and each slot that the next could go in. Sheets and plates have no bearing on that, so
+// it's quick to work out first, and the search can then drop any draft that would misnumber an
+// extra page.
+data Outlook { rows: List<OutlookRow>, fewest: Int }
+data OutlookRow { first_slot: Int, counts: List<Int> }
+
+// A count of at least this means that the book can't be finished.
+const hopeless = max_pages + 1
+
+fn OutlookRow.at(self, position: Int) -> Int { @counts.get(position - @first_slot) else hopeless }
+
+fn Outlook.new(queue: Queue, targets: Targets, packed: [Int], latest: [Int]) -> Outlook {
+  var rows = List<OutlookRow>()
+  for placed in reverse 0..queue.pages.size + 1 {
+    first_slot = packed[placed] - 1
+    var row = OutlookRow {
+      first_slot,
+      counts: List.filled(latest[placed] - first_slot + 1, hopeless),
+    }
+
+    for position in reverse first_slot..latest[placed] + 1 {
+      var count = if rows.last() is none and position == targets.longest { 0 } else { hopeless }
+      if rows.last() is some(after) and queue.pages[placed].may_lie_at(position) {
+        count = after.at(position + 1) + Int(targets.by_page[placed].is_missed_at(position))
+      }
+
+      if queue.allows_blank[placed] { count = min(count, row.at(position + 1)) }
+      if placed == targets.anchor { count = min(count, row.at(position + 2)) }
+      row.counts[position - first_slot] = count
+    }
+
+    rows.push(row)
+  }
+
+  rows.reverse()
+  fewest = rows[0].at(0)
+  Outlook { rows, fewest }
+}
+
+// Whether a draft whose next slot is `position` can be finished with the fewest misnumbered pages.
+fn Outlook.allows(self, draft: Draft, position: Int) -> Bool {
+  draft.cost.misnumbered + @rows[draft.placed].at(position) <= @fewest
+}
