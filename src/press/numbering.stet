@@ -14,6 +14,9 @@ pub fn misnumbered(sheets: [Sheet], front_matter: FrontMatter) -> List<Misnumber
     result.any(entry => entry.page == name) == is_misnumbered(sheets, front_matter, name)
   }
 
+  // This saves copying the pages of a book that has no numbers.
+  if sheets.all(sheet => sheet.slots.all(slot => slot?.number is none)) { return [] }
+
   slots = sheets.flat_map(sheet => copy sheet.slots)
   misnumbered_in(slots, :english, front_matter.english)
     + misnumbered_in(slots.reversed(), :arabic, front_matter.arabic)

@@ -5,7 +5,7 @@
 // page or a blank, and of two drafts that would go on alike, the cheaper is kept. No page can stray
 // more than three sheets from where tight packing puts it, so few drafts are alive at a time, apart
 // from those that still match one of the printer's plates.
-part targets
+part pile, targets
 
 import ./folding { Folding, Side }
 import ./manuscript { Manuscript, Page, max_pages }
@@ -154,13 +154,14 @@ fn search(
   max_slots = packed[packed.size - 1] + max_spare
   var ending_at = List.filled(max_slots + 1, List<Draft>())
   ending_at[0].push(Draft {})
-  var fewest = Map<Int, Harm>()
+  var fewest = Map<Int, Harm>(), pile = Pile(rules.index)
   for start in 0..max_slots by 2 {
     ended = rules.worth_extending(ending_at[start], edit fewest)
+    if ended.is_empty() and not targets.has_anchor() { continue }
     for number in 0..tables.size {
       end = start + tables[number].size
       if end > max_slots { continue }
-      for draft in try rules.add_sheet(ended, start, edit tables[number]) {
+      for draft in try rules.add_sheet(ended, start, edit tables[number], edit pile) {
         offer(edit ending_at[end], Draft { ..draft, table: number })
       }
     }
@@ -215,6 +216,11 @@ data Draft {
   filled: u64 = 0,  // a bit for each slot that has a page
   front: Matches = no_matches,
   back: Matches = no_matches,
+}
+
+// Whether the two would go on alike, so that only the cheaper is worth keeping.
+fn Draft.is_like(self, other: Draft) -> Bool {
+  @placed == other.placed and @front == other.front and @back == other.back
 }
 
 // A folding table, with a bit for each slot that's on the back, and the plates that fit each side.
@@ -296,36 +302,45 @@ data Search {
 }
 
 // Extends the drafts that end at the slot `start` by one sheet, in each way that's worth keeping.
-fn Search.add_sheet(self, ended: [Draft], start: Int, edit table: Table) -> List<Draft>? {
+fn Search.add_sheet(
+  self,
+  ended: [Draft],
+  start: Int,
+  edit table: Table,
+  edit pile: Pile,
+) -> List<Draft>? {
   var drafts =
     ended.map(draft => Draft { ..draft, filled: 0, front: table.front, back: table.back })
-  var next = List<Draft>()
   for slot in 0..table.size {
     side: Side = if has_slot(table.back_slots, slot) { :back } else { :front }
     position = start + slot
-    for draft in drafts {
-      if @queue.allows_blank[draft.placed] and position < @latest[draft.placed] {
-        offer(edit next, @printed(draft, side, blank))
+    for group in drafts.chunks_by(draft => draft.placed) {
+      placed = group[0].placed
+      if @queue.allows_blank[placed] and position < @latest[placed] {
+        for draft in group { pile.offer(@printed(draft, side, blank)) }
       }
 
-      if draft.placed == @queue.pages.size { continue }
-      if draft.placed == @targets.anchor {
-        offer(edit table.at_anchor[slot], draft)
-      } else if @with_next_page(draft, side, slot, position) is some(longer) {
-        offer(edit next, longer)
+      if placed == @queue.pages.size { continue }
+      if placed == @targets.anchor {
+        for draft in group { offer(edit table.at_anchor[slot], draft) }
+      } else if @queue.pages[placed].may_lie_at(position) {
+        for draft in group { pile.offer(@with_next_page(draft, side, slot, position)) }
       }
     }
+
+    pile.empty_into(edit drafts)
 
     // Those from an earlier sheet skip ahead to this one.
     for draft in table.at_anchor[slot] {
-      if position >= @latest[draft.placed] { break }
-      if @with_next_page(draft, side, slot, position) is some(longer) { offer(edit next, longer) }
+      if position >= @latest[draft.placed] or not @queue.pages[draft.placed].may_lie_at(position) {
+        break
+      }
+
+      offer(edit drafts, @with_next_page(draft, side, slot, position))
     }
 
-    if @outlook is some(outlook) { next.retain(draft => outlook.allows(draft, position + 1)) }
-    if @max_drafts is some(most) and next.size > most { return none }
-    swap(edit drafts, edit next)
-    next.clear()
+    if @outlook is some(outlook) { drafts.retain(draft => outlook.allows(draft, position + 1)) }
+    if @max_drafts is some(most) and drafts.size > most { return none }
   }
 
   for edit draft in drafts {
@@ -340,11 +355,7 @@ fn Search.add_sheet(self, ended: [Draft], start: Int, edit table: Table) -> List
   drafts
 }
 
-// Returns none if the page may not lie there.
-fn Search.with_next_page(self, draft: Draft, side: Side, slot: Int, position: Int) -> Draft? {
-  page = @queue.pages[draft.placed]
-  if not page.may_lie_at(position) { return none }
-
+inline fn Search.with_next_page(self, draft: Draft, side: Side, slot: Int, position: Int) -> Draft {
   var longer = @printed(draft, side, draft.placed)
   if @targets.by_page[draft.placed].is_missed_at(position) {
     longer.cost.misnumbered += 1
@@ -353,13 +364,13 @@ fn Search.with_next_page(self, draft: Draft, side: Side, slot: Int, position: In
 
   longer.placed += 1
   longer.filled |= u64(1) << slot
-  longer.cost.drift += if page.is_english { position } else { -position }
+  longer.cost.drift += if @queue.pages[draft.placed].is_english { position } else { -position }
   longer
 }
 
 fn has_slot(slots: u64, slot: Int) -> Bool { ((slots >> slot) & 1) == 1 }
 
-fn Search.printed(self, draft: Draft, side: Side, page: PageNumber) -> Draft {
+inline fn Search.printed(self, draft: Draft, side: Side, page: PageNumber) -> Draft {
   match side {
     :front => Draft { ..draft, front: @index.narrowed(draft.front, page) }
     :back => Draft { ..draft, back: @index.narrowed(draft.back, page) }
@@ -373,7 +384,7 @@ fn offer(edit drafts: List<Draft>, new: Draft) {
   while at > 0 and drafts[at - 1].placed >= new.placed {
     at -= 1
     other = drafts[at]
-    if other.placed == new.placed and other.front == new.front and other.back == new.back {
+    if other.is_like(new) {
       if new.cost < other.cost { drafts[at] = new }
       return
     }

@@ -23,7 +23,7 @@ pub type PlateIndex {
   by_name_and_file: Map<(Text, Text), PageNumber> = Map(),
   by_file: Map<Text, PageNumber> = Map(),
   children: Map<(Matches, PageNumber), Matches> = Map(),
-  node_count: Int = 0,
+  pub readonly node_count: Int = 0,
 }
 
 pub fn PlateIndex.new(binding_order: [Page], matching: Matching) -> PlateIndex {

@@ -74,8 +74,10 @@ fn longest_book(foldings: [Folding], max_slots: Int) -> Int {
 // Whether the pages after the first `placed` could all move, and keep their numbers.
 fn Targets.is_free(self, placed: Int) -> Bool { @first_free <= placed <= @anchor }
 
+fn Targets.has_anchor(self) -> Bool { @anchor < @by_page.size }
+
 // Whether a book could end at this slot.
-fn Targets.may_end_at(self, end: Int) -> Bool { @anchor == @by_page.size or end == @longest }
+fn Targets.may_end_at(self, end: Int) -> Bool { not @has_anchor() or end == @longest }
 
 // The fewest pages that still have to be misnumbered, for each number of pages that have been
 // placed and each slot that the next could go in. Sheets and plates have no bearing on that, so
