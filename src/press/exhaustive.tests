@@ -1,12 +1,13 @@
 // Compares the planner with a slow search that tries every layout of a small book.
 import ./book { Book, Foldings }
 import ./folding { Folding, Side }
-import ./manuscript { Manuscript, Page, Section, Start }
+import ./manuscript { FrontMatter, Manuscript, Number, Page, Section, Start }
 import ./planner
-import ./plate { Forme, Plate, plate_for }
+import ./plate { Forme, Plate, pages_on, plate_for }
 import ./rack { survey }
 import ./samples {
   Stock, book_of, folio, leaf, manuscript_of, page_of, plates_of, slots_needed, tables, to_remake,
+  wrong_pages,
 }
 import ./sheet { Sheet, bind, is_well_spaced }
 
@@ -94,6 +95,60 @@ test "no layout is cheaper than the planner's" (stock: Stock, changes: Changes, 
   expect is_well_spaced(sheets)
   plates = made.map(forme => forme.plate)
   expect some(cost_of(sheets, plates)) == lowest_cost(after, tables(stock), plates)
+}
+
+// How far each page's number is beyond its place in its section, if it has one.
+type Lead = Int where -2 <= it <= 4
+
+fn with_numbers(take draft: Manuscript, leads: [Lead?]) -> Manuscript {
+  for section in Section.all {
+    for at, page in draft.section(section) {
+      lead = leads[at] else continue
+      draft.set_number(page.name, Number.of(at + 1 + lead))
+    }
+  }
+
+  draft
+}
+
+// The misnumbered pages, the sides that are waiting or to make, the blank plates that are reused,
+// the paper, and the sheets.
+fn numbered_cost(
+  sheets: [Sheet],
+  front_matter: FrontMatter,
+  made: [Plate],
+) -> (Int, Int, Int, Int, Int) {
+  wrong = wrong_pages(sheets, sheets.sum(sheet => sheet.slots.size), front_matter)
+  waiting_with_plate = sheets.sum(sheet => Side.all.count(side => {
+    made.has(plate_for(sheet, side))
+      and pages_on(sheet, side).any(slot => slot is some(page) and wrong.has(page.name))
+  }))
+
+  (plates, reused_blanks, paper, count) = cost_of(sheets, made)
+  (wrong.size, plates + waiting_with_plate, reused_blanks, paper, count)
+}
+
+test "no layout is cheaper when pages have numbers" (
+  stock: Stock,
+  changes: Changes,
+  leads: [Lead?; 7],
+  has_front_matter: (Bool, Bool),
+) {
+  set_time_limit(120s)
+  (before, after) = before_and_after(changes)
+  made = plates_of(book_of(before, tables(stock))).map(held => held.forme)
+  var draft = with_numbers(after, leads)
+  draft.front_matter = FrontMatter {
+    english: 2 * Int(has_front_matter.0),
+    arabic: 2 * Int(has_front_matter.1),
+  }
+
+  sheets = bind(draft.binding_order(), planner.plan(draft, tables(stock), 0, made))
+  expect is_well_spaced(sheets)
+  plates = made.map(forme => forme.plate)
+  costs =
+    layouts(draft, tables(stock)).map(layout => numbered_cost(layout, draft.front_matter, plates))
+  expect some(numbered_cost(sheets, draft.front_matter, plates)) == costs.min()
 }
 
 test "undoing an edit leaves nothing to remake" (stock: Stock, changes: Changes) {

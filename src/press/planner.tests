@@ -1,9 +1,11 @@
+import codec
 import random
+import sha256
 import ./book { Book, Foldings }
 import ./rack { Held, survey }
 import ./sheet { SpareSheets }
 import ./samples {
-  book_of, table_of, folio, manuscript_of, picture, plates_of, quarto, sharing, to_remake,
+  book_of, table_of, folio, manuscript_of, page_of, picture, plates_of, quarto, sharing, to_remake,
 }
 
 // The printer makes every plate of `before`, and then the book becomes `after`. Returns the new
@@ -148,4 +150,51 @@ test "a book with 2,000 plates that differ only in their blanks is planned quick
   foldings: Foldings = [strip(64), strip(62), strip(60), strip(2)]
   book = Book(foldings).revised(draft, foldings, 0, rack.map(held => held.forme))
   expect to_remake(book, rack) == "1-front 1-back"
+}
+
+test "a number far ahead is reached quickly, even past 2,000 such plates" {
+  rack = plates_with_other_blanks("")
+  section = each("e", "a")
+  var draft = manuscript_of(List.filled_by(80, i => "{section}{(i + 40) % 80}?").join(" "))
+  draft.set_number("{section}39", 260)
+  foldings: Foldings = [strip(64), strip(62), strip(60), strip(2)]
+  book = Book(foldings).revised(draft, foldings, 2, rack.map(held => held.forme))
+  expect book.misnumbered().is_empty()
+}
+
+// A long series of edits to a book with no numbers, as the layout and the plates' ids after each.
+// Some books have only a few files, and many have layouts that cost the same.
+fn unnumbered_story(seed: u64) -> Text {
+  var rng = random.new(seed)
+  foldings = Foldings(List.filled_by(1 + rng.below(3), _ => strip(2 + 2 * rng.below(5))))
+  (files, spare_sheets) = ([3, 8, 100_000][rng.below(3)], rng.below(3))
+  var draft = manuscript_of(""), book = Book(foldings), rack = List<Held>(), story = ""
+  for step in 0..40 {
+    if step > 15 and rng.below(3) == 0 {
+      draft.remove(draft.pages[rng.below(draft.pages.size)].name)
+    } else {
+      page = page_of("{["e", "a"][rng.below(2)]}{step}{["", "?", "!"][rng.below(3)]}")
+      section = draft.section(page.section)
+      draft.add(page, before: section.get(rng.below(section.size + 1))?.name)
+      draft.correct(page.name, "file {rng.below(files)}")
+    }
+
+    book = book.revised(draft, foldings, spare_sheets, rack.map(held => held.forme))
+    story.add(picture(book.sheets))
+    for need in survey(book, rack).needed {
+      story.add(need.id)
+      if step % 3 == 0 and not rack.any(held => held.id == need.id) {
+        rack.push(Held { id: need.id, forme: need.forme })
+      }
+    }
+  }
+
+  story
+}
+
+// The hash is from the last release before pages had numbers.
+test "a book with no numbers is laid out and plated as it always was, even in a tie" {
+  set_time_limit(120s)
+  stories = List.filled_by(100, seed => unnumbered_story(u64(seed))).join("\n")
+  expect codec.hex(sha256.sha256(stories)[..8]) == "29dc042b0c2c3dd4"
 }
