@@ -36,6 +36,8 @@ type Wording = Int where 0 <= it < 4
 
 type Spare = Int where 0 <= it <= 2
 
+type Numeral = Int where 1 <= it <= 8
+
 // Each u8 chooses a page, a place or a plate.
 type Action =
   | add(Language, u8, Opening, Wording)
@@ -43,6 +45,9 @@ type Action =
   | remove(Language, u8)
   | move(Language, u8, u8, Opening?)
   | set_start(Language, u8, Opening)
+  | set_number(Language, u8, Numeral?)
+  | correct_numbers
+  | set_front_matter(Language, Bool)
   | refold(Stock, Stock?)
   | allow(Spare)
   | make_plate(u8)
@@ -53,7 +58,8 @@ type Action =
 type Actions = List<Action> where it.size <= 12
 
 // The parts of the server's replies that are checked.
-data ShownPage { name: Text, start: Opening }
+data ShownPage { name: Text, start: Opening, number: Int? }
+data Misnumbered { page: Text, number: Int, needs: Int? }
 data ShownSheet { folding: Stock, pages: List<Text?> }
 
 data ShownBook is Json {
@@ -62,12 +68,21 @@ data ShownBook is Json {
   english: List<ShownPage>,
   arabic: List<ShownPage>,
   sheets: List<ShownSheet>,
+  misnumbered: List<Misnumbered>,
 }
 
 data Position { page: Text, rotation: Int, url: Text }
 data Ticket is Json { revision: Int, sheet: Int, side: Text, rows: List<List<Position?>> }
 data Listed { id: Text, sheet: Int, side: Text, pages: List<Text?> }
-data Lists is Json { to_make: List<Listed>, made: List<Listed>, obsolete: List<Listed> }
+data Waiting { sheet: Int, side: Text, pages: List<Text?> }
+
+data Lists is Json {
+  to_make: List<Listed>,
+  made: List<Listed>,
+  waiting: List<Waiting>,
+  obsolete: List<Listed>,
+}
+
 data Acknowledged is Json { replaced: List<Text> }
 
 fn decoded<T: Json + Owned>(reply: Reply) -> T {
@@ -75,7 +90,7 @@ fn decoded<T: Json + Owned>(reply: Reply) -> T {
   json.decode<T>(reply.body)
 }
 
-data Page { name: Text, file: Text, opening: Opening }
+data Page { name: Text, file: Text, opening: Opening, number: Int? = none }
 
 // `image` has a file and its rotation at each position that isn't blank.
 data Plate { image: List<List<(Text, Int)?>>, names: List<Text?> }
@@ -84,6 +99,7 @@ data Plate { image: List<List<(Text, Int)?>>, names: List<Text?> }
 type Shop {
   book: Text,
   sections: List<List<Page>> = [[], []],
+  front_matter: [Int; 2] = [0, 0],
   stocks: List<Stock> = [:quarto],
   spare_sheets: Int = 0,
   pages_added: Int = 0,
@@ -144,6 +160,20 @@ fn Shop.act(edit self, action: Action) {
       body = json.object().put("start", opening.name).finish()
       expect editor().patch("{@book}/pages/{page.name}", body).status() == 200
     }
+    :set_number(language, choice, number) => {
+      edit section = @sections[Int(language)]
+      if section.is_empty() { return }
+      edit page = section[Int(choice) % section.size]
+      page.number = number
+      body = `{"number":` + json.encode(page.number) + "}"
+      expect editor().patch("{@book}/pages/{page.name}", body).status() == 200
+    }
+    :correct_numbers => @correct_numbers()
+    :set_front_matter(language, has_some) => {
+      @front_matter[Int(language)] = 2 * Int(has_some)
+      body = json.object().put(language.name, 2 * Int(has_some)).finish()
+      expect editor().put("{@book}/front_matter", body).status() == 200
+    }
     :refold(first, second) => {
       @stocks = [first]
       if second is some(stock) { @stocks.push(stock) }
@@ -171,6 +201,36 @@ fn Shop.act(edit self, action: Action) {
       start([])
     }
   }
+}
+
+// The number that a reader counts for the page, unless it's in the front matter.
+fn Shop.counted(self, shown: ShownBook, language: Language, name: Str) -> Int? {
+  var slots = shown.sheets.flat_map(sheet => copy sheet.pages)
+  if language is :arabic { slots.reverse() }
+  slots.remove_range(0, min(@front_matter[Int(language)], slots.size))
+  slots.find_where(slot => slot == name).map(at => at + 1)
+}
+
+// Gives each page after the front matter the number of its slot, by corrections.
+fn Shop.correct_numbers(edit self) {
+  shown = @shown()
+  for language in Language.all {
+    for at, page in copy @sections[Int(language)] {
+      number = @counted(shown, language, page.name) else continue
+      if page.number == number { continue }
+      @sections[Int(language)][at].number = number
+      expect editor().put("{@book}/pages/{page.name}?number={number}", page.file, :text).status()
+        == 200
+    }
+  }
+}
+
+fn Shop.misnumbered(self, shown: ShownBook) -> List<Misnumbered> {
+  Language.all.flat_map(language => @sections[Int(language)].filter_map(page => {
+    number = try page.number
+    needs = @counted(shown, language, page.name)
+    if needs == number { none } else { some(Misnumbered { page: page.name, number, needs }) }
+  }))
 }
 
 fn Shop.shown(self) -> ShownBook { decoded<ShownBook>(editor().get(@book)) }
@@ -238,8 +298,13 @@ fn Stock.pages(self) -> Int {
 }
 
 fn Shop.check_layout(self, shown: ShownBook) {
-  expect [shown.english, shown.arabic]
-    == @sections.map(it => it.map(page => ShownPage { name: page.name, start: page.opening }))
+  expect [shown.english, shown.arabic] == @sections.map(it => it.map(page => ShownPage {
+    name: page.name,
+    start: page.opening,
+    number: page.number,
+  }))
+
+  expect shown.misnumbered == @misnumbered(shown)
   expect shown.sheets.all(sheet => @stocks.has(sheet.folding))
 
   slots = shown.sheets.flat_map(sheet => copy sheet.pages)
@@ -253,13 +318,21 @@ fn Shop.check_layout(self, shown: ShownBook) {
 }
 
 fn Shop.check_plates(self, shown: ShownBook) {
-  Lists { to_make, made, obsolete } = @lists()
+  Lists { to_make, made, waiting, obsolete } = @lists()
   expect (made + obsolete).map(it => it.id).sorted() == @plates.keys().sorted()
   expect obsolete.all(it => it.pages == @plate(it.id).names)
-  expect (to_make + made).map(it => (it.sheet, it.side == "back")).sorted()
-    == List.filled_by(2 * shown.sheets.size, at => (at / 2 + 1, at % 2 == 1))
+  sides = (to_make + made).map(it => (it.sheet, it.side == "back"))
+    + waiting.map(it => (it.sheet, it.side == "back"))
+  expect sides.sorted() == List.filled_by(2 * shown.sheets.size, at => (at / 2 + 1, at % 2 == 1))
+
+  wrong = @misnumbered(shown)
+  for listed in waiting {
+    expect listed.pages == @plate_for(shown.sheets[listed.sheet - 1], listed.side).names
+    expect wrong.any(entry => listed.pages.has(entry.page))
+  }
 
   for listed in to_make + made {
+    expect not wrong.any(entry => listed.pages.has(entry.page))
     ticket = @ticket(listed.id)
     expect (ticket.revision, ticket.sheet, ticket.side)
       == (shown.revision, listed.sheet, listed.side)
@@ -276,11 +349,23 @@ fn Shop.check_plates(self, shown: ShownBook) {
 
 fn Shop.act_and_check(edit self, action: Action) {
   (earlier, sections, stocks) = (@shown(), copy @sections, copy @stocks)
+  front_matter = @front_matter
   @act(action)
   shown = @shown()
-  is_changed = @sections != sections or @stocks != stocks or @spare_sheets != earlier.spare_sheets
-  expect shown.revision == earlier.revision + Int(is_changed)
-  if action is :correct(..) or not is_changed { expect shown.sheets == earlier.sheets }
+  is_changed = @sections != sections
+    or @front_matter != front_matter
+    or @stocks != stocks
+    or @spare_sheets != earlier.spare_sheets
+  revisions = if action is :correct_numbers {
+    @sections.flat_map(it => copy it).count(page => not sections.any(it => it.has(page)))
+  } else {
+    Int(is_changed)
+  }
+
+  expect shown.revision == earlier.revision + revisions
+  if action is :correct(..) | :correct_numbers or not is_changed {
+    expect shown.sheets == earlier.sheets
+  }
 
   @check_layout(shown)
   @check_plates(shown)
@@ -313,6 +398,11 @@ fn play(actions: [Action]) {
 
     shop.act(:make_all)
     for action in actions { shop.act_and_check(action) }
+
+    // The editors have to deal with the misnumbered pages before the book can be printed.
+    while shop.shown().misnumbered.first() is some(entry) {
+      expect editor().patch("{shop.book}/pages/{entry.page}", `{"number":null}`).status() == 200
+    }
 
     shop.act(:make_all)
     expected = shop.sections[0] + shop.sections[1].reversed()
@@ -355,5 +445,22 @@ test "the printed book is right as spare sheets are allowed, used and taken back
     :crash,
     :allow(1),
     :allow(0),
+  ])
+}
+
+test "the printed book is right as pages get numbers, move and are renumbered" {
+  set_time_limit(120s)
+  play([
+    :correct_numbers,
+    :set_start(:arabic, 2, :any_side),
+    :add(:english, 1, :run_on, 0),
+    :make_all,
+    :remove(:arabic, 1),
+    :set_front_matter(:english, true),
+    :crash,
+    :correct_numbers,
+    :set_number(:arabic, 2, 8),
+    :set_number(:english, 0, none),
+    :allow(1),
   ])
 }
