@@ -73,5 +73,12 @@ fn main() {
     if make_plates(printer, id) != 0 { panic("putting the page back should need no plate") }
   }
 
+  // A number that's far ahead, on just the last page, leaves the most layouts to try.
+  last: Url = "/books/{id}/pages/p{varied_pages - 1}"
+  renumber = web.Request { method: "PATCH", body: :bytes("application/json", `{"number":2180}`) }
+  if json.parse(editor.request(last, renumber).body).at("misnumbered_pages").int() != 0 {
+    panic("the spare sheets should put the number right")
+  }
+
   if exec.stop(server, :term, 10s) is not :exited(0) { panic("the server didn't stop cleanly") }
 }
