@@ -11,7 +11,7 @@ import ../press/folding { Rotation, Side }
 import ../press/name { Name }
 import ../press/plate { Forme, Plate, plate_for }
 import ../press/rack {
-  Held, Needed, Survey, has_misnumbered_page, is_side_of, names_on, share_a_page, survey,
+  Held, Needed, Status, Survey, has_misnumbered_page, is_side_of, names_on, share_a_page, survey,
 }
 import ../press/sheet { Sheet }
 import ../state { State, database }
@@ -152,6 +152,12 @@ fn Plates.new(revision: Int, found: Survey) -> Plates {
           + count_waiting(result.waiting, sheet, side)
         == found.needed.count(need => need.forme.sheet == sheet and need.forme.side == side)
     }
+  } by {
+    count_by_status(found.needed, sheet, side)
+    prove count_side(result.to_make, sheet, side) == count_with(found.needed, :to_make, sheet, side)
+    prove count_side(result.made, sheet, side) == count_with(found.needed, :made, sheet, side)
+    prove count_waiting(result.waiting, sheet, side)
+      == count_with(found.needed, :waiting, sheet, side)
   }
 
   claim every plate: Text {

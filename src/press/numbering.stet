@@ -14,6 +14,10 @@ pub fn misnumbered(sheets: [Sheet], front_matter: FrontMatter) -> List<Misnumber
     result.any(entry => entry.page == name) == is_misnumbered(sheets, front_matter, name)
   }
 
+  claim every entry in result {
+    is_accurate(entry, sheets.flat_map(sheet => sheet.slots), front_matter)
+  }
+
   // This saves copying the pages of a book that has no numbers.
   if sheets.all(sheet => sheet.slots.all(slot => slot?.number is none)) { return [] }
 
@@ -24,6 +28,26 @@ pub fn misnumbered(sheets: [Sheet], front_matter: FrontMatter) -> List<Misnumber
 
 // `slots` start at the section's own cover.
 fn misnumbered_in(slots: [Page?], section: Section, front_slots: Int) -> List<Misnumbered> {
+  claim every at, slot in slots {
+    if slot is some(page)
+        and page.section == section
+        and page.number is some(number)
+        and number != at + 1 - front_slots {
+      result.any(entry => entry.page == page.name)
+    }
+  }
+
+  claim every entry in result {
+    any at, slot in slots {
+      slot is some(page)
+        and page.section == section
+        and page.name == entry.page
+        and page.number == entry.number
+        and entry.number != at + 1 - front_slots
+        and stands_for(entry.needs, at + 1 - front_slots)
+    }
+  }
+
   var found = List<Misnumbered>()
   for at, slot in slots {
     page = slot else continue
@@ -44,9 +68,28 @@ pub spec fn is_misnumbered(sheets: [Sheet], front_matter: FrontMatter, name: Str
     slot is some(page)
       and page.name == name
       and page.number is some(number)
-      and match page.section {
-        :english => at + 1 != front_matter.english + number
-        :arabic => slots.size - at != front_matter.arabic + number
-      }
+      and number != slot_number(at, slots.size, page.section, front_matter)
+  }
+}
+
+// Whether the entry has its page's number, and its slot's.
+spec fn is_accurate(entry: Misnumbered, slots: [Page?], front_matter: FrontMatter) -> Bool {
+  any at, slot in slots {
+    slot is some(page)
+      and page.name == entry.page
+      and page.number == entry.number
+      and stands_for(entry.needs, slot_number(at, slots.size, page.section, front_matter))
+  }
+}
+
+spec fn stands_for(needs: Int?, number: Int) -> Bool {
+  if number < 1 { needs is none } else { needs is some(shown) and shown == number }
+}
+
+// This is below 1 in the front matter.
+spec fn slot_number(at: Int, slot_count: Int, section: Section, front_matter: FrontMatter) -> Int {
+  match section {
+    :english => at + 1 - front_matter.english
+    :arabic => slot_count - at - front_matter.arabic
   }
 }

@@ -27,3 +27,16 @@ proof fn replaced_as_listed(obsolete: [Held], new: Forme) {
       .map(it => it.id)
     == obsolete.filter(held => share_a_page(held.forme.pages, new.pages)).map(held => held.id)
 }
+
+spec fn count_with(needed: [Needed], status: Status, sheet: Int, side: Side) -> Int {
+  needed.count(
+    need => need.status == status and need.forme.sheet == sheet and need.forme.side == side
+  )
+}
+
+proof fn count_by_status(needed: [Needed], sheet: Int, side: Side) {
+  claim needed.count(need => need.forme.sheet == sheet and need.forme.side == side)
+    == count_with(needed, :to_make, sheet, side)
+      + count_with(needed, :made, sheet, side)
+      + count_with(needed, :waiting, sheet, side)
+}
