@@ -37,8 +37,8 @@ None.
 - If no two pages share a file, and the printer holds no wholly blank plate, that's always so.
   Otherwise a layout may need more plates than the best one, where one plate would fit two sides
   that are alike, or where repeated files let plates fit in too many ways to try, as when half of
-  the pages have one placeholder. The lists of plates are still exact, and it never has an extra
-  misnumbered page.
+  the pages have one placeholder. The lists of plates are still exact, and the layout never has an
+  extra misnumbered page.
 - In every book, a layout that has as many misnumbered pages as it would with a lower `spare_sheets`
   needs no more plates than that one, and takes more paper only if it needs fewer. So a spare sheet
   isn't taken only to leave a blank plate unused.

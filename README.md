@@ -3,7 +3,8 @@
 An HTTP service for a press that prints bilingual books, with English starting at one cover and
 Arabic at the other. Editors upload page files, and the printer supplies folding tables. The service
 lays both sections out on sheets, inserts blanks, serves each plate's files, and after each edit
-lists the plates to remake. It uses the blanks it has to keep that list short.
+lists the plates to remake. It uses the blanks it has to keep printed page numbers right, and then to
+keep that list short.
 
 ## Running it
 
@@ -56,12 +57,13 @@ missing token or the wrong role is refused before that. A GET ignores unknown pa
 | `GET /foldings/:name` | | Shows a table |
 | `POST /books` | editor | Starts a book, with a `title` and the names of the `foldings` it may use |
 | `PUT /books/:id/foldings` | printer | Changes those `foldings`, the book's `spare_sheets` or both |
-| `GET /books/:id` | | Shows both sections, `spare_sheets`, and each sheet's pages and blanks |
-| `POST /books/:id/pages?section=&name=` | editor | Adds the body as a page, at its section's end or `&before=` a page. It also takes `&start=` |
-| `PUT /books/:id/pages/:name` | editor | Corrects a page, with the body as its new file |
-| `PATCH /books/:id/pages/:name` | editor | Sets its `start`, or moves it `before` a page (null for the end) |
+| `GET /books/:id` | | Shows both sections, `spare_sheets`, `front_matter`, each sheet's pages and blanks, and the `misnumbered` pages |
+| `PUT /books/:id/front_matter` | editor | Sets how many slots have no number in `english`, `arabic` or both |
+| `POST /books/:id/pages?section=&name=` | editor | Adds the body as a page, at its section's end or `&before=` a page. It also takes `&start=` and `&number=` |
+| `PUT /books/:id/pages/:name` | editor | Corrects a page, with the body as its new file. It keeps its number, unless you give `?number=` |
+| `PATCH /books/:id/pages/:name` | editor | Sets its `start` or its `number` (null for none), or moves it `before` a page (null for the end) |
 | `DELETE /books/:id/pages/:name` | editor | Removes a page |
-| `GET /books/:id/plates` | | Lists the plates that are `to_make`, `made` and `obsolete` |
+| `GET /books/:id/plates` | | Lists the plates that are `to_make`, `made` and `obsolete`, and the sides that are `waiting` |
 | `GET /books/:id/plates/:plate` | | Gives a plate's ticket: its rows of positions, with each file's `url` |
 | `GET /books/:id/files/:sha256` | | Downloads a file |
 | `PUT /books/:id/plates/:plate/acknowledgement` | printer | Says that the plate has been made. `replaced` names the obsolete plates with any of its pages |
@@ -75,32 +77,52 @@ later chapters stay where they are.
 A book's `spare_sheets` is 0 at first, so it has less than one sheet's worth of blanks to spare, even
 if saving a sheet costs many plates. Where plates cost more than paper, as in a short run, the
 printer can set it to 1 or 2. That allows as many more of the book's largest sheets, which are only
-used to save plates.
+used to put page numbers right or to save plates.
 
 **Printers: withdraw each plate that you scrap.** An acknowledged plate counts until you withdraw
 it, whatever you acknowledge afterwards, and `replaced` is only information. While no side uses the
 plate, it's listed as `obsolete`. New layouts still count on it, and once a side has its files and
 positions again, it's `made` under the same id, so you won't be asked for it.
 
+## Page numbers
+
+If a page's file has its number printed in it, give the page that `number`, from 1 to 9,999. Each
+section counts slots from its own cover, including blanks and pages with no number. Its first
+`front_matter` slots have no number, and the next is 1. That's an even count from 0 to 200, and is 0
+at first. **Roman numerals aren't checked,** so leave those pages unnumbered.
+
+A page is misnumbered if it has a number that isn't its slot's. The book lists those pages in
+reading order, English first, as in `{"page": "e7", "number": 7, "needs": 8}`. In the front matter,
+`needs` is null. The reply to a page edit or to `front_matter` has the `revision`, and counts them
+in `misnumbered_pages`. To put one right, correct it with a new file and the number that it needs.
+
+A side with a misnumbered page is `waiting`, and has no id. A plate that was made for it is
+`obsolete` until a side that isn't waiting fits it, so don't scrap it in haste. A layout has the
+fewest misnumbered pages that the blanks allow, even if that costs plates or a spare sheet.
+
 ## What's checked
 
 **Proved about pages and sheets**
 - A page that's added or moved comes just before the page that was named, or last in its section.
-  Correcting a page, setting its start or removing it does just that. Each of these edits leaves the
-  other pages as they were. It's refused only for a missing page, a name that's taken, a full book,
-  or a `before` that isn't another page of the section.
+  Correcting a page, setting its start or its number, or removing it does just that. Each of these
+  edits leaves the other pages as they were. It's refused only for a missing page, a name that's
+  taken, a full book, or a `before` that isn't another page of the section.
 - A book's sheets have each of its pages exactly once, in reading order from that section's cover,
   and each sheet uses one of the book's folding tables.
-- A new revision is made just when a section, the tables or `spare_sheets` change. If only files
-  change, each sheet keeps its table and its blanks.
+- A new revision is made just when a section, the front matter, the tables or `spare_sheets` change.
+  In a correction, each sheet keeps its table and its blanks.
+- The misnumbered pages are just those with a number that isn't their slot's, and each entry has the
+  page's number and the one that it needs. That they're listed once each, in reading order, is only
+  tested.
 - A sheet's two plates have each of its pages exactly once, where the printer's table puts it.
 
 These stop at the printing logic. That the routes pass it what was asked for, save its answer and
 show the book rightly is only tested.
 
 **Proved about plates,** from the stored book and plates to the reply
-- Each side is in `to_make` or `made` once, each acknowledged plate is in `made` or `obsolete` once,
-  and no two share an id.
+- Each side is in `to_make`, `made` or `waiting` once, each acknowledged plate is in `made` or
+  `obsolete` once, and no two share an id.
+- A side is `waiting` just when it has a misnumbered page, and it can't then be acknowledged.
 - A side is `made` only if the plate with its id has the same files in the same positions, and no
   side is `to_make` while an obsolete plate would do.
 - Each id in `to_make` or `made` has a ticket, and no other does. The ticket has that side's pages,
@@ -121,9 +143,9 @@ downloaded before a correction can't be acknowledged after it, is only tested.
   book had under that hash. That the link then gives its bytes is only tested.
 
 **Proved of every route, and also checked on every change**
-- Only an editor starts a book or changes its pages. Only the printer adds a folding table, changes
-  a book's tables or its `spare_sheets`, or says which plates exist. A new book has no spare sheets.
-  That a token gives the right role is only tested.
+- Only an editor starts a book or changes its pages or its front matter. Only the printer adds a
+  folding table, changes a book's tables or its `spare_sheets`, or says which plates exist. A new
+  book has no spare sheets. That a token gives the right role is only tested.
 - A book's tables are the printer's, each change to its pages or sheets is a new revision, and no
   book is removed.
 - No folding table is changed or removed, and no acknowledged plate is changed. No stored file is
@@ -143,26 +165,31 @@ others, they say nothing of a request that panics or runs out of time.
 
 **Only tested**
 - The planner always finds a layout that passes those checks.
-- The layout leaves the fewest plates to make, apart from the exception in NOTES.md. It's compared
-  with an exhaustive search on small books, including ones whose pages share files.
+- The layout has the fewest misnumbered pages. After that it leaves the fewest plates to make, apart
+  from the exception in NOTES.md. It's compared with an exhaustive search on small books, including
+  ones whose pages have numbers or share files.
 - If no two pages share a file and the printer holds no blank plate, the layout is the cheapest in
   every respect. That's compared with a plain model on books of about 20 pages, for each value of
-  `spare_sheets`.
-- A higher `spare_sheets` never costs a plate, and takes more paper only to save one.
-- A correction costs at most one plate. Apart from that same exception, undoing the latest edit
-  costs none, even if plates were made for it.
+  `spare_sheets`, with and without numbers.
+- Unless it leaves fewer pages misnumbered, a higher `spare_sheets` never costs a plate, and takes
+  more paper only to save one.
+- A book with no numbers gets the layouts and ids that it did before pages could have them.
+- In such a book, a correction costs at most one plate. Apart from that same exception, undoing the
+  latest edit costs none, even if plates were made for it.
+- Numbers play no part in a plate's id, and an unmade side that begins to wait doesn't pass its id
+  to one that's alike.
 - A ticket's links give the bytes that were uploaded, even while corrections arrive or the same
   file is uploaded again.
 - A link to a copy that was altered, cut short or lost fails, and uploading the file again mends it.
 - A book that's printed and folded from the downloads reads as the editors left it. That test draws
-  every kind of edit, changes of tables and spare sheets, acknowledgements, withdrawals and crashes,
-  and checks the book, the lists and the tickets after each.
+  every kind of edit, changes of numbers, front matter, tables and spare sheets, acknowledgements,
+  withdrawals and crashes, and checks the book, the lists and the tickets after each.
 - Every route that changes something refuses an unknown query parameter, and then stores nothing.
 - A good folding table is accepted, and one with both pages of a leaf on one side is refused.
 - Confirmed uploads, acknowledgements and withdrawals survive crashes, power failures and a full
   disk.
 - The built server takes a file of 256 MiB, and edits to a book of 2,000 pages on 64-page sheets,
-  even with `spare_sheets` at 2.
+  even with `spare_sheets` at 2 and every page numbered.
 - With 2,000 obsolete plates, such a book still takes edits and acknowledgements, and lists and
   serves its plates. That script takes a few minutes, so run it by hand, after `stet build`:
 
