@@ -1,7 +1,10 @@
 # Notes
 
 ## Open questions
-None.
+- Should a ticket's link still work once its page has been removed? For now it does, as it always
+  has, so that a printer can finish a download. That's an exception to `no_such_page`. The service
+  keeps no record of a page's earlier names or files, so with `?sha256=`, any valid name gives any of
+  the book's files.
 
 ## Rules that must always hold
 1. Every page is printed exactly once, and each section reads in order from its own cover.
@@ -22,13 +25,20 @@ None.
 12. A side with a misnumbered page is never offered for plating, acknowledged, or reported as made.
 13. `misnumbered` has exactly the pages whose numbers are wrong where they lie.
 14. A book with no numbers is laid out and plated as it was before pages could have them.
+15. A file that's downloaded by a page's name is saved under that name.
+16. A download changes nothing in a book or its plates.
 
 ## Other rules
 - Blanks go only between the two sections, and before a page that an editor has marked as an
   opening.
 - The service never looks inside a file, so it takes the editor's word for a page's `number`. No
   edit is refused for leaving a page misnumbered.
-- A plate's download is a ticket with links, and not one archive.
+- A plate's download is a ticket with links, and not one archive. Each link's path ends in its
+  page's name, and its query has the file's hash. By the name alone, a correction during the download
+  would mix two revisions, against rule 4.
+- A `?sha256=` that's empty, or isn't one of the book's files, gets 404 with `not_found`, and never
+  the page's current file.
+- A misnumbered page can be downloaded like any other.
 - A layout has fewer spare slots than (1 + `spare_sheets`) times the pages of the book's largest
   sheet, even if more blanks would save plates. A blank that a `recto` page needs when the book is
   packed tightly isn't spare. Within that, the layout has the fewest misnumbered pages, then the
