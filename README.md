@@ -60,12 +60,13 @@ missing token or the wrong role is refused before that. A GET ignores unknown pa
 | `GET /books/:id` | | Shows both sections, `spare_sheets`, `front_matter`, each sheet's pages and blanks, and the `misnumbered` pages |
 | `PUT /books/:id/front_matter` | editor | Sets how many slots have no number in `english`, `arabic` or both |
 | `POST /books/:id/pages?section=&name=` | editor | Adds the body as a page, at its section's end or `&before=` a page. It also takes `&start=` and `&number=` |
+| `GET /books/:id/pages/:name` | | Downloads a page's current file, under the page's name |
 | `PUT /books/:id/pages/:name` | editor | Corrects a page, with the body as its new file. It keeps its number, unless you give `?number=` |
 | `PATCH /books/:id/pages/:name` | editor | Sets its `start` or its `number` (null for none), or moves it `before` a page (null for the end) |
 | `DELETE /books/:id/pages/:name` | editor | Removes a page |
 | `GET /books/:id/plates` | | Lists the plates that are `to_make`, `made` and `obsolete`, and the sides that are `waiting` |
 | `GET /books/:id/plates/:plate` | | Gives a plate's ticket: its rows of positions, with each file's `url` |
-| `GET /books/:id/files/:sha256` | | Downloads a file |
+| `GET /books/:id/files/:sha256` | | Downloads a file, under its hash |
 | `PUT /books/:id/plates/:plate/acknowledgement` | printer | Says that the plate has been made. `replaced` names the obsolete plates with any of its pages |
 | `DELETE /books/:id/plates/:plate/acknowledgement` | printer | Withdraws a plate that was damaged or scrapped |
 

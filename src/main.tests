@@ -24,6 +24,7 @@ fn set_up_press(name: Str) -> Customer {
   _ = printer().put("{book}/foldings", `{"foldings":["` + name + `"],"spare_sheets":1}`)
   plate = plate_ids(book, "to_make")[0]
   _ = printer().get(printer().get("{book}/plates/{plate}").text_at("rows.0.1.url"))
+  _ = editor().get("{book}/pages/e1")
   _ = report_made(book, plate)
   _ = printer().delete("{book}/plates/{plate}/acknowledgement")
   make_plates(book)

@@ -57,6 +57,17 @@ test "correcting a page with its own file mends the copy, and changes no revisio
   })
 }
 
+test "a damaged file can't be downloaded by its page's name either, until it's mended" {
+  how = each(Damage.all)
+  with_server(() => {
+    book = book_with("e1 e2 e3 e4")
+    damage(book, "e2 v1", how)
+    expect editor().get("{book}/pages/e2").status() == 503
+    expect correct_page(book, "e2", 1).status() == 200
+    expect editor().get("{book}/pages/e2").body == "e2 v1"
+  })
+}
+
 test "adding a page with a damaged file mends it for both pages" {
   with_server(() => {
     book = book_with("e1 e2 e3 e4")
@@ -130,12 +141,14 @@ test "whatever fails, a confirmed upload mends its file, and no upload spoils a 
 }
 
 test "a download gets its file while editors upload the same one again" {
+  by_name = each(false, true)
   with_server(() => {
     book = book_with("e1")
+    link = if by_name { "{book}/pages/e1" } else { "{book}/files/{hash_of("e1 v1")}" }
     (downloads, _) = simulate(
       only: [],
       () => tasks.all(
-        () => tasks.map_index(2, _ => List.filled_by(3, _ => download(book, "e1 v1").body)),
+        () => tasks.map_index(2, _ => List.filled_by(3, _ => printer().get(link).body)),
         () => tasks.map_index(2, _ => { expect correct_page(book, "e1", 1).status() == 200 }),
       ),
     )

@@ -28,7 +28,8 @@ pub fn add_routes(edit router: http.Router<Text>) {
     group.write("PUT /books/:id/front_matter", set_front_matter)
   })
 
-  router.stream("GET /books/:id/files/:sha256", download)
+  router.stream("GET /books/:id/pages/:name", download_page)
+  router.stream("GET /books/:id/files/:sha256", download_file)
 }
 
 data NewPage {
@@ -116,11 +117,26 @@ fn set_front_matter(editor: Editor, request: Request, id: Str, new: NewFrontMatt
   })
 }
 
-fn download(_: SignedIn<Text>, edit out: Stream, request: Request, id: Str, sha256: Str) {
+// `name` isn't a `Name`, so that one which no page could have gets `no_such_page` too.
+fn download_page(_: SignedIn<Text>, edit out: Stream, request: Request, id: Str, name: Str) {
+  send_file(edit out, request, id, current_file(id, name), name)
+}
+
+fn current_file(id: Str, name: Str) -> Text {
+  error.found(database.state().editions.read(id, edition => {
+    edition.book.manuscript.file_of(name) catch refusal { fail explained(refusal) }
+  }))
+}
+
+fn download_file(_: SignedIn<Text>, edit out: Stream, request: Request, id: Str, sha256: Str) {
+  send_file(edit out, request, id, sha256, sha256)
+}
+
+fn send_file(edit out: Stream, request: Request, id: Str, sha256: Str, save_as: Str) {
   folder = database.upload_folder()
   loop {
     file = stored_copy(id, sha256)
-    attachments.send(request, folder, file, "application/octet-stream", sha256, edit out) catch e {
+    attachments.send(request, folder, file, "application/octet-stream", save_as, edit out) catch e {
       // An upload of the same bytes may have freed this copy before it could be opened.
       if out.status() == 0 and stored_copy(id, sha256).blob != file.blob { continue }
       fail e

@@ -135,7 +135,8 @@ test "every GET route ignores a parameter that it doesn't take" {
       if method != "GET" { continue }
       path = pattern
         .replace("/books/:id", book)
-        .replace(":name", "folio")
+        .replace("/foldings/:name", "/foldings/folio")
+        .replace("/pages/:name", "/pages/e1")
         .replace(":plate", plate_ids(book, "to_make")[0])
         .replace(":sha256", editor().get(book).text_at("english.0.sha256"))
       reply = editor().get("{path}?x=1")

@@ -65,6 +65,9 @@ pub fn Manuscript.section(self, section: Section) -> List<Page> {
 
 pub fn Manuscript.has_numbers(self) -> Bool { @pages.any(page => page.number is not none) }
 
+// The hash of the page's file.
+pub fn Manuscript.file_of(self, name: Str) -> Text { @pages[@index_of(name)].sha256 }
+
 // The pages from the English cover to the Arabic one, which passes the Arabic section backward.
 pub fn Manuscript.binding_order(self) -> List<Page> {
   @section(:english) + @section(:arabic).reversed()

@@ -1,0 +1,115 @@
+// Downloading a page by its name.
+import server/scenarios { Reply, anonymous, kill, start, stored_rows }
+import ../scene {
+  add_page, book_with, editor, make_plates, new_book, printer, shown, sides, with_server,
+}
+
+with scenarios
+
+// Whether the reply is that whole file, to be saved under just that name.
+fn gives(reply: Reply, file: Str, name: Str) -> Bool {
+  reply.status() == 200
+    and reply.body == file
+    and reply.header("content-disposition")
+      == "attachment; filename=\"{name}\"; filename*=UTF-8''{name}"
+}
+
+fn is_missing(reply: Reply, code: Str) -> Bool {
+  reply.status() == 404 and reply.text_at("error") == code
+}
+
+fn add_file(book: Str, name: Str, file: Str) {
+  expect editor().post("{book}/pages?section=english&name={name}", file, :text).status() == 201
+}
+
+// It has e1 to e4, and e2's file is "abcdefgh".
+fn lettered_book() -> Text {
+  book = book_with("e1")
+  add_file(book, "e2", "abcdefgh")
+  for name in ["e3", "e4"] { expect add_page(book, name).status() == 201 }
+  book
+}
+
+fn resume(link: Str, first: Reply) -> Reply {
+  editor().with_header("range", "bytes=2-4").with_header("if-range", first.header("etag")).get(link)
+}
+
+test "both roles can download a page by its name, and resume the download" {
+  with_server(() => {
+    book = lettered_book()
+    link = "{book}/pages/e2"
+    first = editor().get(link)
+    expect gives(first, "abcdefgh", "e2") and gives(printer().get(link), "abcdefgh", "e2")
+    expect first.header("content-type") == "application/octet-stream"
+    expect anonymous().get(link).status() == 401
+
+    part = resume(link, first)
+    expect part.status() == 206 and part.body == "cde"
+    expect shown(book).0 == 5
+  })
+}
+
+test "after a correction, the name gives the new file from its start, and the hash the old one" {
+  with_server(() => {
+    book = lettered_book()
+    (link, hash) = ("{book}/pages/e2", editor().get(book).text_at("english.1.sha256"))
+    first = editor().get(link)
+    expect editor().put(link, "ijklmnop", :text).status() == 200
+    expect gives(editor().get(link), "ijklmnop", "e2")
+    expect gives(resume(link, first), "ijklmnop", "e2")
+
+    kill()
+    start([])
+    expect gives(editor().get(link), "ijklmnop", "e2")
+    expect gives(editor().get("{book}/files/{hash}"), "abcdefgh", hash)
+  })
+}
+
+test "a file is saved under its page's name, whatever that looks like" {
+  with_server(() => {
+    book = new_book()
+    names = "p1.pdf P1.PDF p.html p.svg p.exe p.tar.gz p. p..q - _ CON {"n".repeat(64)}"
+    for name in names.words() { add_file(book, name, "file of {name}") }
+    for name in names.words() {
+      reply = printer().get("{book}/pages/{name}")
+      expect gives(reply, "file of {name}", name)
+      expect reply.header("content-type") == "application/octet-stream"
+    }
+  })
+}
+
+test "a misnumbered page can be downloaded" {
+  with_server(() => {
+    book = book_with("e1 e2 e3 e4")
+    expect editor().patch("{book}/pages/e2", `{"number":7}`).status() == 200
+    expect sides(book, "waiting") == "1-back"
+    expect gives(editor().get("{book}/pages/e2"), "e2 v1", "e2")
+  })
+}
+
+test "a page that the book doesn't have gets no_such_page" {
+  with_server(() => {
+    (book, other) = (book_with("e1 e2 e3 e4"), book_with("e9"))
+    expect gives(editor().get("{other}/pages/e9"), "e9 v1", "e9")
+    expect editor().delete("{book}/pages/e4").status() == 200
+    for name in "e9 e4 E1 .e1 e%201 {"e".repeat(65)}".words() {
+      expect is_missing(editor().get("{book}/pages/{name}"), "no_such_page")
+    }
+
+    expect is_missing(editor().get("/books/missing/pages/e1"), "not_found")
+  })
+}
+
+test "a download stores nothing" {
+  with_server(() => {
+    book = book_with("e1 a1")
+    make_plates(book)
+    before = stored_rows()
+    for name in ["e1", "a1"] {
+      expect gives(printer().get("{book}/pages/{name}"), "{name} v1", name)
+    }
+
+    expect printer().get("{book}/pages/e9").status() == 404
+    expect stored_rows() == before
+  })
+}
