@@ -36,8 +36,8 @@
 - A plate's download is a ticket with links, and not one archive. Each link's path ends in its
   page's name, and its query has the file's hash. By the name alone, a correction during the download
   would mix two revisions, against rule 4.
-- A `?sha256=` that's empty, or isn't one of the book's files, gets 404 with `not_found`, and never
-  the page's current file.
+- A `?sha256=` that's empty, or isn't one of the book's files, gets 404, and never the page's
+  current file. The code is `not_found` if the book has the page.
 - A misnumbered page can be downloaded like any other.
 - A layout has fewer spare slots than (1 + `spare_sheets`) times the pages of the book's largest
   sheet, even if more blanks would save plates. A blank that a `recto` page needs when the book is

@@ -60,7 +60,7 @@ missing token or the wrong role is refused before that. A GET ignores unknown pa
 | `GET /books/:id` | | Shows both sections, `spare_sheets`, `front_matter`, each sheet's pages and blanks, and the `misnumbered` pages |
 | `PUT /books/:id/front_matter` | editor | Sets how many slots have no number in `english`, `arabic` or both |
 | `POST /books/:id/pages?section=&name=` | editor | Adds the body as a page, at its section's end or `&before=` a page. It also takes `&start=` and `&number=` |
-| `GET /books/:id/pages/:name` | | Downloads a page's current file, under the page's name |
+| `GET /books/:id/pages/:name` | | Downloads a page's current file, under the page's name. A ticket's links add `?sha256=`, to keep to that file |
 | `PUT /books/:id/pages/:name` | editor | Corrects a page, with the body as its new file. It keeps its number, unless you give `?number=` |
 | `PATCH /books/:id/pages/:name` | editor | Sets its `start` or its `number` (null for none), or moves it `before` a page (null for the end) |
 | `DELETE /books/:id/pages/:name` | editor | Removes a page |

@@ -25,6 +25,7 @@ fn set_up_press(name: Str) -> Customer {
   plate = plate_ids(book, "to_make")[0]
   _ = printer().get(printer().get("{book}/plates/{plate}").text_at("rows.0.1.url"))
   _ = editor().get("{book}/pages/e1")
+  _ = editor().get("{book}/files/{editor().get(book).text_at("english.0.sha256")}")
   _ = report_made(book, plate)
   _ = printer().delete("{book}/plates/{plate}/acknowledgement")
   make_plates(book)

@@ -246,9 +246,17 @@ fn Shop.page(self, name: Str) -> Page {
 
 fn Shop.plate(self, id: Str) -> Plate { @plates.get(id) else panic("the printer has no {id}") }
 
+// The file has to arrive under the page's name, whether a tool goes by the path or the header.
+fn Position.download(self) -> Text {
+  reply = printer().get(@url)
+  expect @url.cut('?').0.ends_with("/{@page}")
+  expect reply.header("content-disposition").contains("filename=\"{@page}\"")
+  reply.body
+}
+
 fn Ticket.download(self) -> Plate {
   Plate {
-    image: @rows.map(row => row.map(at => at.map(it => (printer().get(it.url).body, it.rotation)))),
+    image: @rows.map(row => row.map(at => at.map(it => (it.download(), it.rotation)))),
     names: @rows.flat_map(row => row.map(at => at?.page)),
   }
 }

@@ -61,10 +61,11 @@ test "a damaged file can't be downloaded by its page's name either, until it's m
   how = each(Damage.all)
   with_server(() => {
     book = book_with("e1 e2 e3 e4")
+    links: List<Text> = ["{book}/pages/e2", "{book}/pages/e2?sha256={hash_of("e2 v1")}"]
     damage(book, "e2 v1", how)
-    expect editor().get("{book}/pages/e2").status() == 503
+    for link in links { expect editor().get(link).status() == 503 }
     expect correct_page(book, "e2", 1).status() == 200
-    expect editor().get("{book}/pages/e2").body == "e2 v1"
+    for link in links { expect editor().get(link).body == "e2 v1" }
   })
 }
 

@@ -1,7 +1,8 @@
-// Downloading a page by its name.
+// Downloading a page by its name, and by the link in a ticket.
 import server/scenarios { Reply, anonymous, kill, start, stored_rows }
 import ../scene {
-  add_page, book_with, editor, make_plates, new_book, printer, shown, sides, with_server,
+  add_page, book_with, correct_page, editor, make_plates, new_book, plate_ids, printer, shown,
+  sides, with_server,
 }
 
 with scenarios
@@ -32,6 +33,10 @@ fn lettered_book() -> Text {
 
 fn resume(link: Str, first: Reply) -> Reply {
   editor().with_header("range", "bytes=2-4").with_header("if-range", first.header("etag")).get(link)
+}
+
+fn tickets(book: Str, list: Str) -> List<Reply> {
+  plate_ids(book, list).map(plate => printer().get("{book}/plates/{plate}"))
 }
 
 test "both roles can download a page by its name, and resume the download" {
@@ -109,7 +114,71 @@ test "a download stores nothing" {
       expect gives(printer().get("{book}/pages/{name}"), "{name} v1", name)
     }
 
+    expect gives(printer().get(tickets(book, "made")[0].text_at("rows.0.1.url")), "e1 v1", "e1")
     expect printer().get("{book}/pages/e9").status() == 404
     expect stored_rows() == before
+  })
+}
+
+test "a ticket's links end in their pages' names, and are the same once its plate is made" {
+  with_server(() => {
+    book = book_with("e1 e2 e3")
+    [front, back] = tickets(book, "to_make") else panic("a sheet has two sides")
+    expect front.json_at("rows.0.0") == "null"
+    for (ticket, column, name) in [(front, 1, "e1"), (back, 0, "e2"), (back, 1, "e3")] {
+      link = ticket.text_at("rows.0.{column}.url")
+      expect ticket.text_at("rows.0.{column}.page") == name
+      expect link.cut('?').0 == "{book}/pages/{name}"
+      expect gives(printer().get(link), "{name} v1", name)
+    }
+
+    make_plates(book)
+    expect tickets(book, "made").map(ticket => ticket.body) == [front.body, back.body]
+  })
+}
+
+test "two pages that share a file are each saved under their own name" {
+  with_server(() => {
+    book = new_book()
+    for name in ["p1.pdf", "p2.pdf"] { add_file(book, name, "same") }
+    [front, back] = tickets(book, "to_make") else panic("a sheet has two sides")
+    expect gives(printer().get(front.text_at("rows.0.1.url")), "same", "p1.pdf")
+    expect gives(printer().get(back.text_at("rows.0.0.url")), "same", "p2.pdf")
+    expect front.text_at("rows.0.1.sha256") == back.text_at("rows.0.0.sha256")
+  })
+}
+
+test "a ticket's link keeps its file and name as the page is corrected, removed and added again" {
+  with_server(() => {
+    book = lettered_book()
+    link = tickets(book, "to_make")[1].text_at("rows.0.0.url")
+    first = printer().get(link)
+
+    expect correct_page(book, "e2", 2).status() == 200
+    expect gives(printer().get(link), "abcdefgh", "e2")
+    expect resume(link, first).body == "cde"
+
+    expect editor().delete("{book}/pages/e2").status() == 200
+    expect gives(printer().get(link), "abcdefgh", "e2")
+
+    add_file(book, "e2", "ijklmnop")
+    kill()
+    start([])
+    expect gives(printer().get(link), "abcdefgh", "e2")
+    expect anonymous().get(link).status() == 401
+  })
+}
+
+test "a hash that isn't one of the book's files never gives the page's current file" {
+  with_server(() => {
+    (book, other) = (book_with("e1"), book_with("e9"))
+    own = editor().get(book).text_at("english.0.sha256")
+    foreign = editor().get(other).text_at("english.0.sha256")
+    for query in ["sha256", "sha256=", "sha256={own[..63]}", "sha256={foreign}"] {
+      expect is_missing(editor().get("{book}/pages/e1?{query}"), "not_found")
+      expect is_missing(editor().get("{book}/pages/e9?{query}"), "no_such_page")
+    }
+
+    expect is_missing(editor().get("{book}/pages/.e1?sha256={own}"), "no_such_page")
   })
 }

@@ -117,15 +117,36 @@ fn set_front_matter(editor: Editor, request: Request, id: Str, new: NewFrontMatt
   })
 }
 
+// A ticket's links have a `sha256`. Without one, it's the file that the page has now.
+data WantedFile { sha256: Text? }
+WantedFile is http.Query { null_is_none = false }
+
 // `name` isn't a `Name`, so that one which no page could have gets `no_such_page` too.
-fn download_page(_: SignedIn<Text>, edit out: Stream, request: Request, id: Str, name: Str) {
-  send_file(edit out, request, id, current_file(id, name), name)
+fn download_page(
+  _: SignedIn<Text>,
+  edit out: Stream,
+  request: Request,
+  id: Str,
+  name: Str,
+  wanted: WantedFile,
+) {
+  sha256 = file_for(database.state(), id, name, wanted.sha256)
+  send_file(edit out, request, id, sha256, name)
 }
 
-fn current_file(id: Str, name: Str) -> Text {
-  error.found(database.state().editions.read(id, edition => {
+fn file_for(state: State, id: Str, name: Str, wanted: Text?) -> Text {
+  // A ticket's link outlasts every edit, even its page's removal.
+  if wanted is some(sha256) and Name.of(name) is not none and state.files.has((id, sha256)) {
+    return sha256
+  }
+
+  current = error.found(state.editions.read(id, edition => {
     edition.book.manuscript.file_of(name) catch refusal { fail explained(refusal) }
   }))
+
+  if wanted is not none { fail error.not_found() }
+
+  current
 }
 
 fn download_file(_: SignedIn<Text>, edit out: Stream, request: Request, id: Str, sha256: Str) {

@@ -198,8 +198,9 @@ spec fn fits(plate: Plate, book: Book, listed: PlateView) -> Bool {
   book.sheets.get(listed.sheet - 1) is some(sheet) and plate == plate_for(sheet, listed.side)
 }
 
-// All that's needed to make one plate. A null position is blank. Each link names a file by its
-// hash, so the printer gets this revision's files however long they take to fetch them.
+// All that's needed to make one plate. A null position is blank. Each link's path ends in its
+// page's name. Its query has the file's hash, so the printer gets this revision's files however
+// long they take to fetch them.
 data Ticket is Json { id: Text, revision: Int, sheet: Int, side: Side, rows: List<List<Position?>> }
 data Position { page: Name, rotation: Rotation, sha256: Text, url: Text }
 
@@ -248,7 +249,7 @@ spec fn shows(rows: [List<Position?>], sheet: Sheet, side: Side, book_id: Str) -
       match (positions[at], sheet.slots.get(cell.page - 1) else none) {
         (some(position), some(page)) => position.page == page.name
           and position.sha256 == page.sha256
-          and position.url == "/books/{book_id}/files/{page.sha256}"
+          and position.url == "/books/{book_id}/pages/{page.name}?sha256={page.sha256}"
           and position.rotation == cell.rotation
         (position, page) => position is none and page is none
       }
@@ -268,7 +269,7 @@ fn rows_of(forme: Forme, book_id: Str) -> List<List<Position?>> {
     forme.plate.prints.get(at) is some(slot) and match (position, slot) {
       (some(shown), some(print)) => shown.page == forme.pages[at]
         and shown.sha256 == print.sha256
-        and shown.url == "/books/{book_id}/files/{print.sha256}"
+        and shown.url == "/books/{book_id}/pages/{shown.page}?sha256={print.sha256}"
         and shown.rotation == print.rotation
       else => position is none and slot is none
     }
@@ -279,7 +280,7 @@ fn rows_of(forme: Forme, book_id: Str) -> List<List<Position?>> {
       page: forme.name_at(at),
       rotation: print.rotation,
       sha256: print.sha256,
-      url: "/books/{book_id}/files/{print.sha256}",
+      url: "/books/{book_id}/pages/{forme.name_at(at)}?sha256={print.sha256}",
     })
   })
 
