@@ -130,12 +130,21 @@ fn download_page(
   name: Str,
   wanted: WantedFile,
 ) {
+  claim before send_file(_, _, book_id, sent, save_as) {
+    book_id == id and save_as == name and (wanted.sha256 is none or wanted.sha256 == sent)
+  }
+
   sha256 = file_for(database.state(), id, name, wanted.sha256)
   send_file(edit out, request, id, sha256, name)
 }
 
 fn file_for(state: State, id: Str, name: Str, wanted: Text?) -> Text {
-  // A ticket's link outlasts every edit, even its page's removal.
+  // Whatever has become of the page, a ticket's link leads to its own file, and never to another.
+  claim if wanted is some(sha256) {
+    succeeds == (Name.of(name) is not none and state.files.row((id, sha256)) is not none)
+      and if succeeds { result == sha256 }
+  }
+
   if wanted is some(sha256) and Name.of(name) is not none and state.files.has((id, sha256)) {
     return sha256
   }
@@ -154,6 +163,8 @@ fn download_file(_: SignedIn<Text>, edit out: Stream, request: Request, id: Str,
 }
 
 fn send_file(edit out: Stream, request: Request, id: Str, sha256: Str, save_as: Str) {
+  claim before attachments.send(_, _, _, _, name, _) { name == save_as }
+
   folder = database.upload_folder()
   loop {
     file = stored_copy(id, sha256)

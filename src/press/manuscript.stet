@@ -66,7 +66,14 @@ pub fn Manuscript.section(self, section: Section) -> List<Page> {
 pub fn Manuscript.has_numbers(self) -> Bool { @pages.any(page => page.number is not none) }
 
 // The hash of the page's file.
-pub fn Manuscript.file_of(self, name: Str) -> Text { @pages[@index_of(name)].sha256 }
+pub fn Manuscript.file_of(self, name: Str) -> Text {
+  claim succeeds == has_page(@pages, name)
+  claim every page in @pages {
+    if succeeds and page.name == name { result == page.sha256 }
+  }
+
+  @pages[@index_of(name)].sha256
+}
 
 // The pages from the English cover to the Arabic one, which passes the Arabic section backward.
 pub fn Manuscript.binding_order(self) -> List<Page> {
