@@ -46,6 +46,8 @@ fn main() {
 
   hash = codec.hex(sha256.sha256(file))
   printer.download("/books/{id}/files/{hash}", "downloaded", sha256: hash)
+  printer.download("/books/{id}/pages/last", "by-name", sha256: hash)
+  printer.download("/books/{id}/pages/last?sha256={hash}", "by-link", sha256: hash)
   if json.parse(editor.get("/books/{id}").body).at("revision").int() != most_pages + 2 {
     panic("a revision was lost")
   }
