@@ -70,6 +70,12 @@ missing token or the wrong role is refused before that. A GET ignores unknown pa
 | `PUT /books/:id/plates/:plate/acknowledgement` | printer | Says that the plate has been made. `replaced` names the obsolete plates with any of its pages |
 | `DELETE /books/:id/plates/:plate/acknowledgement` | printer | Withdraws a plate that was damaged or scrapped |
 
+A ticket's `url` is `/books/:id/pages/:name?sha256=…`. **Printers: use the whole link.** Its query
+keeps it to the ticket's file, even if the page is corrected or removed meanwhile, so that a plate
+never mixes two revisions. `curl -O` saves the file under the page's name. Give wget
+`--content-disposition`, or it adds the query to the name. A page that the book doesn't have gets 404
+with `no_such_page`, unless the query names one of the book's files.
+
 A page's `start` says whether blanks may come before it. With `run_on`, the default, they may not.
 Mark each chapter's first page `any_side`, or `recto` if it has to be on the front of a leaf. The
 blank before a chapter can then take an added page, and a removed page can leave one there, so that
@@ -143,6 +149,14 @@ downloaded before a correction can't be acknowledged after it, is only tested.
 - The change that saves an upload stores the copy that has just arrived, in place of any that the
   book had under that hash. That the link then gives its bytes is only tested.
 
+**Proved about downloads**
+- A download by a page's name asks for that name as the file's. That the reply's header has it, with
+  nothing added, is only tested.
+- With a `sha256`, as in a ticket's link, it looks for that file of the book and no other, whatever
+  has become of the page. That the file's bytes are then sent is only tested.
+- Looking up a name in a book's pages gives that page's hash, and fails only if there's no such page.
+  That the route uses this when it has no `sha256` is only tested.
+
 **Proved of every route, and also checked on every change**
 - Only an editor starts a book or changes its pages or its front matter. Only the printer adds a
   folding table, changes a book's tables or its `spare_sheets`, or says which plates exist. A new
@@ -180,7 +194,8 @@ others, they say nothing of a request that panics or runs out of time.
 - Numbers play no part in a plate's id, and an unmade side that begins to wait doesn't pass its id
   to one that's alike.
 - A ticket's links give the bytes that were uploaded, even while corrections arrive or the same
-  file is uploaded again.
+  file is uploaded again, and after their pages are removed.
+- A download stores nothing. One that's resumed by a page's name alone starts over after a correction.
 - A link to a copy that was altered, cut short or lost fails, and uploading the file again mends it.
 - A book that's printed and folded from the downloads reads as the editors left it. That test draws
   every kind of edit, changes of numbers, front matter, tables and spare sheets, acknowledgements,
