@@ -129,7 +129,8 @@ show the book rightly is only tested.
 **Proved about plates,** from the stored book and plates to the reply
 - Each side is in `to_make`, `made` or `waiting` once, each acknowledged plate is in `made` or
   `obsolete` once, and no two share an id.
-- A side is `waiting` just when it has a misnumbered page, and it can't then be acknowledged.
+- A side is `waiting` just when it has a misnumbered page, and no new plate can then be acknowledged
+  for it.
 - A side is `made` only if the plate with its id has the same files in the same positions, and no
   side is `to_make` while an obsolete plate would do.
 - Each id in `to_make` or `made` has a ticket, and no other does. The ticket has that side's pages,
@@ -138,51 +139,49 @@ show the book rightly is only tested.
   id. Its `replaced` has just the obsolete plates with any of that side's pages. A repeat changes
   nothing.
 - The printer can withdraw any acknowledged plate, and it's then gone. Neither route touches another
-  plate, and no other route can add or withdraw one. Code outside src/state.stet has no other way to
-  edit the stored plates.
+  plate, and no other route can add or withdraw one.
 
 These stop before a reply is written as JSON and sent. A new plate's id begins with 128 bits of a
 hash of its files and positions. That different plates get different hashes, so that a plate
 downloaded before a correction can't be acknowledged after it, is only tested.
 
-**Proved about uploads**
-- The change that saves an upload stores the copy that has just arrived, in place of any that the
-  book had under that hash. That the link then gives its bytes is only tested.
+**Proved about files**
+- An upload keeps the copy that has just arrived, in place of any that the book had with that hash.
+- A ticket's link chooses the file with its hash, even after the page is corrected or removed.
+- Looking a page up by its name gives its current file's hash, and fails only if there's no such
+  page. That a download with no `sha256` goes by this lookup is only tested.
+- A download by a page's name chooses that name to save the file under.
 
-**Proved about downloads**
-- A download by a page's name asks for that name as the file's. That the reply's header has it, with
-  nothing added, is only tested.
-- With a `sha256`, as in a ticket's link, it looks for that file of the book and no other, whatever
-  has become of the page. That the file's bytes are then sent is only tested.
-- Looking up a name in a book's pages gives that page's hash, and fails only if there's no such page.
-  That the route uses this when it has no `sha256` is only tested.
+These stop at choosing a file and a name. That the chosen file is then found and sent, with the bytes
+that were uploaded and just that name in its header, is only tested.
 
 **Proved of every route, and also checked on every change**
 - Only an editor starts a book or changes its pages or its front matter. Only the printer adds a
   folding table, changes a book's tables or its `spare_sheets`, or says which plates exist. A new
   book has no spare sheets. That a token gives the right role is only tested.
-- A book's tables are the printer's, each change to its pages or sheets is a new revision, and no
-  book is removed.
-- No folding table is changed or removed, and no acknowledged plate is changed. No stored file is
-  removed, and its copy can only give way to one with the same hash. That a ticket's links give the
-  right files is only tested.
-- Each page's file is stored. That proof starts from an empty store, or any of which it's true.
+- A book only uses tables that the printer supplied. Each change to its pages or sheets is a new
+  revision, and no book is removed.
+- No folding table is changed or removed, and no acknowledged plate is changed.
+- Each page's file is on record, in any store that began empty. No file is taken off the record, and
+  its copy can only be replaced by one with the same hash.
 
-The proofs about stored data take the word of Stet's library for what its store does. Like the
-others, they say nothing of a request that panics or runs out of time.
+The proofs about stored data trust Stet's library to store it. They don't show that a file on record
+is still on the disk, or undamaged. No proof covers a request that panics or runs out of time.
 
 **Checked on every edit, which saves nothing if a check fails**
 - The planner left room for exactly the book's pages.
-- No blank interrupts running text or covers a section, and each `recto` page is on a recto. The
-  check is proved to test just that, and no book can be made without it.
+- Each section begins at its cover, no blank interrupts running text, and each `recto` page is on a
+  recto. The check is proved to test just that, and no book can be made without it.
 - The book has no more spare slots than `spare_sheets` allows. That the check counts them rightly is
   only tested.
 
 **Only tested**
 - The planner always finds a layout that passes those checks.
-- The layout has the fewest misnumbered pages. After that it leaves the fewest plates to make, apart
-  from the exception in NOTES.md. It's compared with an exhaustive search on small books, including
-  ones whose pages have numbers or share files.
+- A new layout has the fewest misnumbered pages, and after that the fewest plates to make. The
+  exception is where pages share a file or the printer holds a blank plate, when it can need many
+  more plates (see NOTES.md). It's compared with an exhaustive search on small books, including ones
+  whose pages have numbers or share files. A correction makes no new layout, so it can leave a page
+  misnumbered that a blank would put right.
 - If no two pages share a file and the printer holds no blank plate, the layout is the cheapest in
   every respect. That's compared with a plain model on books of about 20 pages, for each value of
   `spare_sheets`, with and without numbers.
