@@ -1,7 +1,12 @@
 // Corrections that overlap other edits.
+import codec
+import json { Json }
+import sha256
 import tasks
 import server/scenarios { Reply, kill, start, wait }
-import ../scene { add_page, book_with, correct_page, editor, new_book, shown, with_server }
+import ../scene {
+  add_page, allow, book_with, correct_page, editor, make_plates, new_book, shown, with_server,
+}
 
 with scenarios
 
@@ -61,5 +66,92 @@ test "a slow correction outlasts edits to other pages, but not another page taki
     }))
 
     expect editor().get(link).body == "Arabic"
+  })
+}
+
+// There are so few files and numbers that a page is often changed back to what it was.
+type Few = Int where 1 <= it <= 2
+type Language = english | arabic
+
+// All but the last three are done to e1.
+type Step =
+  | correct(Few, Few?)
+  | set_number(Few?)
+  | remove
+  | add_again(Language, Few, Few?)
+  | move_and_open
+  | edit_another
+  | set_front_matter
+  | print
+
+type Steps = List<Step> where it.size <= 3
+
+fn number_query(number: Few?) -> Text { number.map(given => "&number={given}") else "" }
+
+fn Step.run(self, book: Str) {
+  link = "{book}/pages/e1"
+  reply = match self {
+    :correct(file, number) => editor().put("{link}?{number_query(number)}", "e1 v{file}", :text)
+    :set_number(number) => editor().patch(link, `{"number":` + json.encode(number) + "}")
+    :remove => editor().delete(link)
+    :add_again(language, file, number) => {
+      _ = editor().delete(link)
+      query = "name=e1&section={language.name}{number_query(number)}"
+      editor().post("{book}/pages?{query}", "e1 v{file}", :text)
+    }
+    :move_and_open => editor().patch(link, `{"before":null,"start":"recto"}`)
+    :edit_another => editor().put("{book}/pages/e2?number=2", "e2 v2", :text)
+    :set_front_matter => editor().put("{book}/front_matter", `{"english":2}`)
+    :print => {
+      make_plates(book)
+      allow(book, "1")
+    }
+  }
+
+  expect reply.status() < 300 or editor().get(link).status() == 404
+}
+
+data ShownPage { name: Text, section: Language, sha256: Text, number: Int? }
+data ShownBook is Json { english: List<ShownPage>, arabic: List<ShownPage> }
+
+fn e1_in(book: Reply) -> ShownPage? {
+  ShownBook { english, arabic } = json.decode<ShownBook>(book.body)
+  (english + arabic).first_where(page => page.name == "e1")
+}
+
+fn hash_of(file: Str) -> Text { codec.hex(sha256.sha256(file)) }
+
+test "a correction is saved just when its page ends up as it was when the request began" (
+  earlier: Step?,
+  meanwhile: Steps,
+  number: Few?,
+) {
+  set_time_limit(120s)
+  with_server(() => {
+    book = book_with("e1 e2")
+    if earlier is some(step) { step.run(book) }
+
+    began = e1_in(editor().get(book))
+    (reply, last_seen) = tasks.all(
+      () => editor()
+        .with_slow_body(40s)
+        .put("{book}/pages/e1?{number_query(number)}", "slow", :text),
+      () => {
+        wait(1s)
+        for step in meanwhile { step.run(book) }
+        editor().get(book)
+      },
+    )
+
+    ended = e1_in(last_seen)
+    if began is some(page) and ended == page {
+      expect reply.status() == 200
+      expect e1_in(editor().get(book))
+        == ShownPage { ..page, sha256: hash_of("slow"), number: number else page.number }
+    } else {
+      expect editor().get(book).body == last_seen.body
+      expect editor().get("{book}/files/{hash_of("slow")}").status() == 404
+      expect if ended is none { reply.status() == 404 } else { is_page_changed(reply) }
+    }
   })
 }
