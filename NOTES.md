@@ -27,6 +27,7 @@
 14. A book with no numbers is laid out and plated as it was before pages could have them.
 15. A file that's downloaded by a page's name is saved under that name.
 16. A download changes nothing in a book or its plates.
+17. A correction only replaces the file and number that its page had when it began.
 
 ## Other rules
 - Blanks go only between the two sections, and before a page that an editor has marked as an
@@ -70,7 +71,10 @@
   get `not_current`. Repeating an acknowledgement changes nothing, and its `replaced` is empty.
 - A folding table can't change. Its sides are grids of the same shape, and the two pages of a leaf
   are on opposite sides. Whether a real fold gives that order is up to the printer.
-- A page's name is unique in its book. If two editors correct the same page, the later one wins.
+- A page's name is unique in its book.
+- A correction only compares its page at the request's start and at the upload's end. So it's saved
+  if the page was changed and changed back, and gets `page_changed` if the page was only added
+  meanwhile.
 - A file may be of any type, but not empty. Books and files are never deleted.
 - A file that the disk has damaged gets 503, or its download is cut off at the damage. Uploading the
   same bytes to that book mends it, as a new page or as a correction. An upload that's refused mends

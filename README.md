@@ -76,6 +76,10 @@ never mixes two revisions. `curl -O` saves the file under the page's name. Give 
 `--content-disposition`, or it adds the query to the name. A page that the book doesn't have gets 404
 with `no_such_page`, unless the query names one of the book's files.
 
+A correction is refused if, when its upload ends, the page's file, number or section isn't what it
+was when the request began. It gets 409 with `page_changed`, and changes nothing. Other edits
+meanwhile don't stop it, and a page that's gone gets 404.
+
 A page's `start` says whether blanks may come before it. With `run_on`, the default, they may not.
 Mark each chapter's first page `any_side`, or `recto` if it has to be on the front of a leaf. The
 blank before a chapter can then take an added page, and a removed page can leave one there, so that
@@ -194,6 +198,8 @@ is still on the disk, or undamaged. No proof covers a request that panics or run
   to one that's alike.
 - A ticket's links give the bytes that were uploaded, even while corrections arrive or the same
   file is uploaded again, and after their pages are removed.
+- A correction is saved just when its page's file, number and section are as they were when it
+  began, whatever edits overlap it.
 - A download stores nothing. One that's resumed by a page's name alone starts over after a correction.
 - A link to a copy that was altered, cut short or lost fails, and uploading the file again mends it.
 - A book that's printed and folded from the downloads reads as the editors left it. That test draws

@@ -155,3 +155,30 @@ test "a correction is saved just when its page ends up as it was when the reques
     }
   })
 }
+
+test "of corrections that overlap, just one is saved" {
+  with_server(() => {
+    book = book_with("e1")
+    link = "{book}/pages/e1"
+    replies = simulate(only: [], () => tasks.map_index(3, i => {
+      editor().with_slow_body(40s).put("{link}?number={i + 1}", "prints {i + 1}", :text)
+    }))
+
+    expect replies.count(is_page_changed) == 2 and shown(book).0 == 3
+    saved = 1 + (replies.find_where(reply => reply.status() == 200) else panic("none was saved"))
+    expect editor().get(link).body == "prints {saved}"
+    expect editor().get(book).int_at("english.0.number") == saved
+  })
+}
+
+test "a repeat that overlaps its own correction gets the first reply" {
+  with_server(() => {
+    book = book_with("e1")
+    keyed = editor().with_header("idempotency-key", "key")
+    replies = tasks.map([20s, 40s], time => {
+      keyed.with_slow_body(time).put("{book}/pages/e1", "e1 v2", :text)
+    })
+
+    expect replies.all(reply => reply.status() == 200 and reply.int_at("revision") == 3)
+  })
+}

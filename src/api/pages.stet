@@ -61,7 +61,11 @@ fn correct(
   name: Name,
   given: Correction,
 ) {
+  // The upload may take an hour, and other editors don't wait for it.
+  began =
+    database.state().editions.read(id, edition => edition.book.manuscript.page(name)) else none
   upload(editor, edit out, request, id, :correction, (draft, sha256) => {
+    draft.check_unchanged(name, began)
     draft.correct(name, sha256)
     if given.number is some(number) { draft.set_number(name, number) }
   })
@@ -259,6 +263,7 @@ fn explained(refusal: Refusal) -> error.Error {
     :name_taken => error.conflict("The book already has a page with that name.", code: "{refusal}")
     :no_such_neighbor =>
       error.conflict("`before` isn't another page of this section.", code: "{refusal}")
+    :page_changed => error.conflict("The page has changed since you saw it.", code: "{refusal}")
     :too_many_pages => error.conflict("A book has at most {max_pages} pages.", code: "{refusal}")
   }
 }

@@ -56,6 +56,7 @@ pub type Refusal =
   | name_taken
   | no_such_neighbor  // `before` doesn't name another page of the same section.
   | too_many_pages
+  | page_changed  // It's no longer the page that the editor worked from.
 
 pub fn Manuscript.new() -> Manuscript { Manuscript {} }
 
@@ -73,6 +74,31 @@ pub fn Manuscript.file_of(self, name: Str) -> Text {
   }
 
   @pages[@index_of(name)].sha256
+}
+
+pub fn Manuscript.page(self, name: Str) -> Page? {
+  claim (result is not none) == has_page(@pages, name)
+  claim every page in @pages {
+    if page.name == name { result == page }
+  }
+
+  @pages.first_where(page => page.name == name)
+}
+
+// Fails unless the page has the file, number and section that it had `earlier`. That's none if the
+// book had no such page then.
+pub fn Manuscript.check_unchanged(self, name: Str, earlier: Page?) {
+  claim succeeds == any page in @pages {
+    page.name == name
+      and earlier is some(was)
+      and Page { ..was, name: page.name, start: page.start } == page
+  }
+
+  now = @pages[@index_of(name)]
+  was = earlier else fail Refusal.page_changed
+  if now.sha256 != was.sha256 or now.number != was.number or now.section != was.section {
+    fail Refusal.page_changed
+  }
 }
 
 // The pages from the English cover to the Arabic one, which passes the Arabic section backward.
