@@ -182,3 +182,33 @@ test "a hash that isn't one of the book's files never gives the page's current f
     expect is_missing(editor().get("{book}/pages/.e1?sha256={own}"), "no_such_page")
   })
 }
+
+fn needs_if_range(reply: Reply) -> Bool {
+  reply.status() == 428 and reply.text_at("error") == "needs_if_range"
+}
+
+test "a download can't be resumed by a page's name without saying which file it began with" {
+  with_server(() => {
+    book = book_with("e1")
+    add_file(book, "e2", "abcdefgh")
+    by_name = "{book}/pages/e2"
+    saved = printer().get(by_name)
+    expect editor().put(by_name, "IJKLMNOPQRST", :text).status() == 200
+
+    the_rest = printer().with_header("range", "bytes=8-")
+    for link in [by_name, tickets(book, "to_make")[1].text_at("rows.0.0.url")] {
+      expect needs_if_range(the_rest.get(link))
+      part = the_rest.with_header("if-range", printer().get(link).header("etag")).get(link)
+      expect part.status() == 206 and part.body == "QRST"
+      expect gives(
+        the_rest.with_header("if-range", saved.header("etag")).get(link),
+        "IJKLMNOPQRST",
+        "e2",
+      )
+      expect gives(printer().with_header("range", "bytes=0-").get(link), "IJKLMNOPQRST", "e2")
+    }
+
+    hash = editor().get(book).text_at("english.1.sha256")
+    expect gives(the_rest.get("{book}/files/{hash}"), "IJKLMNOPQRST", hash)
+  })
+}
