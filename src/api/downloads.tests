@@ -1,4 +1,6 @@
 // Downloading a page by its name, and by the link in a ticket.
+import codec
+import sha256
 import server/scenarios { Reply, anonymous, kill, start, stored_rows }
 import ../scene {
   add_page, book_with, correct_page, editor, make_plates, new_book, plate_ids, printer, shown,
@@ -210,5 +212,68 @@ test "a download can't be resumed by a page's name without saying which file it 
 
     hash = editor().get(book).text_at("english.1.sha256")
     expect gives(the_rest.get("{book}/files/{hash}"), "IJKLMNOPQRST", hash)
+  })
+}
+
+// What a tool ends up with if it has the first bytes of the reply `first`, and asks for the rest.
+// One that sends no If-Range takes it that the file is the same, as wget does. It's none if the
+// server refuses.
+fn resumed(link: Str, first: Reply, bytes: Int, sends_if_range: Bool) -> Text? {
+  var tool = printer().with_header("range", "bytes={bytes}-")
+  if sends_if_range { tool = tool.with_header("if-range", first.header("etag")) }
+
+  reply = tool.get(link)
+  match reply.status() {
+    206 => first.body[..bytes] + reply.body
+    200 if sends_if_range => reply.body
+    200 => first.body[..bytes] + reply.body[bytes..]
+    else => none
+  }
+}
+
+type Meanwhile = nothing | same_file | corrected | added_again
+
+test "a resumed download is the link's whole file, or is refused for want of If-Range" {
+  meanwhile = each(Meanwhile.all)
+  with_server(() => {
+    book = lettered_book()
+    by_name = "{book}/pages/e2"
+    old_link = tickets(book, "to_make")[1].text_at("rows.0.0.url")
+    first = printer().get(by_name)
+    match meanwhile {
+      :nothing => {}
+      :same_file => expect editor().put(by_name, "abcdefgh", :text).status() == 200
+      :corrected => expect editor().put(by_name, "IJKLMNOPQRST", :text).status() == 200
+      :added_again => {
+        expect editor().delete(by_name).status() == 200
+        add_file(book, "e2", "IJKLMNOP")
+      }
+    }
+
+    new_link = "{by_name}?sha256={codec.hex(sha256.sha256(printer().get(by_name).body))}"
+    for link in [by_name, old_link, new_link] {
+      whole = printer().get(link).body
+      for bytes in 0..first.body.size {
+        expect resumed(link, first, bytes, sends_if_range: true) == whole
+        expect resumed(link, first, bytes, sends_if_range: false)
+          == if bytes == 0 { some(whole) } else { none }
+      }
+    }
+  })
+}
+
+test "every other Range needs If-Range too, but a 404 comes first and a hash's link needs none" {
+  with_server(() => {
+    book = lettered_book()
+    hash = editor().get(book).text_at("english.1.sha256")
+    for range in "bytes=0-3 bytes=0-7 bytes=-4 bytes=0-,4- bytes=00- bytes=99- pages=0- x".words() {
+      tool = printer().with_header("range", range)
+      expect needs_if_range(tool.get("{book}/pages/e2"))
+      expect needs_if_range(tool.get("{book}/pages/e9?sha256={hash}"))
+      expect is_missing(tool.get("{book}/pages/e9"), "no_such_page")
+      expect is_missing(tool.get("{book}/pages/e2?sha256="), "not_found")
+      expect is_missing(tool.get("/books/missing/pages/e2"), "not_found")
+      expect gives(tool.get("{book}/files/{hash}"), "abcdefgh", hash)
+    }
   })
 }
