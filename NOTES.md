@@ -79,7 +79,7 @@
 - A file that the disk has damaged gets 503, or its download is cut off at the damage. Uploading the
   same bytes to that book mends it, as a new page or as a correction. An upload that's refused mends
   nothing, and nor does one that repeats an `idempotency-key`, which only gets its first reply.
-- Each upload gives its file a new ETag, so a download that's resumed after one starts over.
+- Each upload gives its file a new ETag, so an older one in `If-Range` gets the whole file.
 - A book has at most 2,000 pages, 4 folding tables, and 100,000 files or 1 TiB of them. A sheet has
   at most 64 pages, and a file 256 MiB. A name has 1 to 64 ASCII letters, digits, dots, hyphens or
   underscores, and doesn't begin with a dot. A title has 1 to 500 characters.

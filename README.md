@@ -72,9 +72,29 @@ missing token or the wrong role is refused before that. A GET ignores unknown pa
 
 A ticket's `url` is `/books/:id/pages/:name?sha256=…`. **Printers: use the whole link.** Its query
 keeps it to the ticket's file, even if the page is corrected or removed meanwhile, so that a plate
-never mixes two revisions. `curl -O` saves the file under the page's name. Give wget
-`--content-disposition`, or it adds the query to the name. A page that the book doesn't have gets 404
-with `no_such_page`, unless the query names one of the book's files.
+never mixes two revisions. A page that the book doesn't have gets 404 with `no_such_page`, unless the
+query names one of the book's files.
+
+**Printers: use `curl -fO` and an empty folder for each ticket, and check each file against the
+ticket's `sha256`.** `-O` saves the file under the page's name, and `-f` keeps an error's text from
+being saved as the page. In a folder that has an earlier download, a tool may keep the old file.
+
+```sh
+auth='Authorization: Bearer [REDACTED]'
+cd "$(mktemp -d)"
+curl -fO -H "$auth" --etag-save .etag "127.0.0.1:8080$url"
+
+# Only if that was cut off, resume it:
+curl -fO -H "$auth" -C - -H "If-Range: $(cat .etag)" "127.0.0.1:8080$url"
+
+echo "$sha256  $page" | sha256sum -c
+```
+
+To resume, send the first reply's `ETag` in `If-Range`, as above. If the link's file has been
+uploaded since, the reply is the whole file, and curl stops with error 33. Then delete the part that
+you have, and start again. A download by a page's name, with or without `?sha256=`, refuses a `Range`
+that has no `If-Range`, unless it's `bytes=0-`. That gets 428 with `needs_if_range`, so `wget -c`
+can't resume one.
 
 A correction is refused if, when its upload ends, the page's file, number or section isn't what it
 was when the request began. It gets 409 with `page_changed`, and changes nothing. Other edits
@@ -200,7 +220,8 @@ is still on the disk, or undamaged. No proof covers a request that panics or run
   file is uploaded again, and after their pages are removed.
 - A correction is saved just when its page's file, number and section are as they were when it
   began, whatever edits overlap it.
-- A download stores nothing. One that's resumed by a page's name alone starts over after a correction.
+- A download stores nothing. One that's resumed by a page's name is refused without `If-Range`. With
+  it, the reply is the rest of the same file, or else the whole of the new one.
 - A link to a copy that was altered, cut short or lost fails, and uploading the file again mends it.
 - A book that's printed and folded from the downloads reads as the editors left it. That test draws
   every kind of edit, changes of numbers, front matter, tables and spare sheets, acknowledgements,

@@ -139,7 +139,17 @@ fn download_page(
   }
 
   sha256 = file_for(database.state(), id, name, wanted.sha256)
+  check_range(request)
   send_file(edit out, request, id, sha256, name)
+}
+
+// What a caller has saved under a page's name may be another of its files. Sending the whole file
+// wouldn't help, since wget then skips as many bytes as it has.
+fn check_range(request: Request) {
+  if request.header_bytes("if-range") is not none { return }
+  if request.header_bytes("range") is some(range) and range != "bytes=0-".bytes {
+    fail error.new(428, "To resume, send the file's ETag in If-Range.", code: "needs_if_range")
+  }
 }
 
 fn file_for(state: State, id: Str, name: Str, wanted: Text?) -> Text {
