@@ -1,10 +1,7 @@
 # Notes
 
 ## Open questions
-- Should a ticket's link still work once its page has been removed? For now it does, as it always
-  has, so that a printer can finish a download. That's an exception to `no_such_page`. The service
-  keeps no record of a page's earlier names or files, so with `?sha256=`, any valid name gives any of
-  the book's files.
+None.
 
 ## Rules that must always hold
 1. Every page is printed exactly once, and each section reads in order from its own cover.
@@ -37,6 +34,8 @@
 - A plate's download is a ticket with links, and not one archive. Each link's path ends in its
   page's name, and its query has the file's hash. By the name alone, a correction during the download
   would mix two revisions, against rule 4.
+- A ticket's link works after its page is removed, and its `sha256` chooses the file, whatever valid
+  name it has.
 - A `?sha256=` that's empty, or isn't one of the book's files, gets 404, and never the page's
   current file. The code is `not_found` if the book has the page.
 - A misnumbered page can be downloaded like any other.
