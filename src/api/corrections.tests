@@ -5,7 +5,8 @@ import sha256
 import tasks
 import server/scenarios { Reply, kill, start, wait }
 import ../scene {
-  add_page, allow, book_with, correct_page, editor, make_plates, new_book, shown, with_server,
+  add_page, allow, book_with, correct_page, editor, make_plates, new_book, plate_ids, printer,
+  shown, with_server,
 }
 
 with scenarios
@@ -180,5 +181,31 @@ test "a repeat that overlaps its own correction gets the first reply" {
     })
 
     expect replies.all(reply => reply.status() == 200 and reply.int_at("revision") == 3)
+  })
+}
+
+test "If-Match is refused on an edit, and doesn't just seem to protect it" {
+  with_server(() => {
+    book = book_with("e1 e2")
+    link = "{book}/pages/e1"
+    tag = editor().get(link).header("etag")
+    expect editor().put(link, "newer", :text).status() == 200
+
+    (careful_editor, careful_printer) =
+      (editor().with_header("if-match", tag), printer().with_header("if-match", tag))
+    plate = plate_ids(book, "to_make")[0]
+    for reply in [
+      careful_editor.put(link, "older", :text),
+      careful_editor.patch(link, `{"number":1}`),
+      careful_editor.delete(link),
+      careful_printer.put("{book}/plates/{plate}/acknowledgement", ""),
+    ] {
+      expect reply.status() == 400 and reply.text_at("error") == "unsupported_condition"
+    }
+
+    expect plate_ids(book, "to_make").has(plate)
+    expect careful_printer.put(link, "older", :text).status() == 403
+    expect careful_editor.get(link).status() == 412
+    expect shown(book).0 == 4 and editor().get(link).body == "newer"
   })
 }
