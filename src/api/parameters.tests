@@ -1,4 +1,4 @@
-// Query parameters that a route doesn't take.
+// Query parameters and conditions that a route doesn't take.
 import server/scenarios { Reply, TestClient, anonymous, served_routes, stored_rows }
 import ../scene { add_page, book_with, editor, folio, plate_ids, printer, report_made, with_server }
 
@@ -112,9 +112,19 @@ fn check_refusals(method: Str, pattern: Str) {
 
   expect anonymous().call(method, with_query(path, "x=1"), body).status() == 401
   expect wrong.call(method, with_query(path, "x=1"), body).status() == 403
+
+  // Even the page's current tag is refused, so that nobody comes to rely on the header.
+  for tag in [editor().get("{book}/pages/e1").header("etag"), `"old"`, `W/"a", "b"`, "*", ""] {
+    reply = right.with_header("If-Match", tag).call(method, path, body)
+    expect reply.status() == 400 and reply.text_at("error") == "unsupported_condition"
+    expect anonymous().with_header("If-Match", tag).call(method, path, body).status() == 401
+    expect wrong.with_header("If-Match", tag).call(method, path, body).status() == 403
+  }
+
   expect stored_rows() == before
 
-  // The parameter was all that was wrong, and a query with nothing in it has none.
+  // The parameter or the header was all that was wrong. A query with nothing in it has no
+  // parameter.
   expect right.call(method, with_query(path, "&"), body).status() < 300
   expect stored_rows() != before
 }
