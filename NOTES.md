@@ -1,7 +1,8 @@
 # Notes
 
 ## Open questions
-None.
+- Should a request that repeats an `idempotency-key`, but adds `If-Match`, get its first reply? For
+  now it gets `unsupported_condition`, since the header is refused before the key is looked up.
 
 ## Rules that must always hold
 1. Every page is printed exactly once, and each section reads in order from its own cover.
@@ -17,7 +18,7 @@ None.
 8. Only the printer's withdrawal makes the service forget a plate.
 9. A file's link never gives other bytes than were uploaded, and a confirmed upload can be
    downloaded unless the disk damages it afterwards.
-10. A request that's refused for an unknown parameter changes nothing.
+10. A request that's refused for an unknown parameter or for `If-Match` changes nothing.
 11. A book's spare slots stay within what the printer has allowed.
 12. A side with a misnumbered page is never offered for plating, acknowledged, or reported as made.
 13. `misnumbered` has exactly the pages whose numbers are wrong where they lie.

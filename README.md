@@ -47,8 +47,9 @@ printer $book/plates
 Both roles may use every GET. An error is `{"error": code, "message": text}`.
 
 A route that changes something refuses a query parameter that it doesn't take, as it does an unknown
-field in JSON. The reply is 400, with the code `unknown_name` and the first such name in `field`. A
-missing token or the wrong role is refused before that. A GET ignores unknown parameters.
+field in JSON. The reply is 400, with the code `unknown_name` and the first such name in `field`. It
+also refuses an `If-Match` header, with 400 and `unsupported_condition`. A missing token or the wrong
+role is refused before either. A GET ignores unknown parameters.
 
 | Route | Who | What it does |
 |-|-|-|
@@ -226,7 +227,8 @@ is still on the disk, or undamaged. No proof covers a request that panics or run
 - A book that's printed and folded from the downloads reads as the editors left it. That test draws
   every kind of edit, changes of numbers, front matter, tables and spare sheets, acknowledgements,
   withdrawals and crashes, and checks the book, the lists and the tickets after each.
-- Every route that changes something refuses an unknown query parameter, and then stores nothing.
+- Every route that changes something refuses an unknown query parameter or `If-Match`, and then
+  stores nothing.
 - A good folding table is accepted, and one with both pages of a leaf on one side is refused.
 - Confirmed uploads, acknowledgements and withdrawals survive crashes, power failures and a full
   disk.

@@ -4,7 +4,7 @@ import server/auth
 import server/config
 import server/http { Request, SignedIn }
 import server/verbs
-import ./parameters { NoParameters, check_parameters }
+import ./parameters { NoParameters, check_no_if_match, check_parameters }
 
 // Neither role includes the other.
 pub const editor_role = 1
@@ -40,7 +40,7 @@ pub fn check_printer(role: Int) {
 pub data Asked { request: Request }
 
 // Every route that changes something takes an `Editor` or a `Printer`. Once the role is right, they
-// refuse any query parameter that isn't a field of `Q`.
+// refuse an If-Match header, and any query parameter that isn't a field of `Q`.
 pub check Editor<Q = NoParameters> { pub readonly caller: SignedIn<Text> }
 
 pub Editor<Q: http.Query> is verbs.Caller<Text> {
@@ -48,6 +48,7 @@ pub Editor<Q: http.Query> is verbs.Caller<Text> {
 
   fn admit(take by: SignedIn<Text>, given: Asked, edit _tx: verbs.NoDatabase) -> Editor<Q> {
     check_editor(by.role)
+    check_no_if_match(given.request)
     check_parameters<Q>(given.request)
     Editor { caller: by }
   }
@@ -60,6 +61,7 @@ pub Printer is verbs.Caller<Text> {
 
   fn admit(take by: SignedIn<Text>, given: Asked, edit _tx: verbs.NoDatabase) -> Printer {
     check_printer(by.role)
+    check_no_if_match(given.request)
     check_parameters<NoParameters>(given.request)
     Printer { caller: by }
   }

@@ -1,4 +1,4 @@
-// The library ignores a query parameter that a route doesn't read. This refuses one.
+// The library ignores a query parameter or a condition that a route doesn't read. These refuse one.
 import error
 import format
 import url
@@ -14,5 +14,11 @@ pub fn check_parameters<Q: http.Query>(request: http.Request) {
   if url.parse_query(query).first_where(given => not known.has(given.name)) is some(unknown) {
     refusal = error.bad_request("isn't a known parameter", code: "unknown_name")
     fail error.with_field(refusal, unknown.name)
+  }
+}
+
+pub fn check_no_if_match(request: http.Request) {
+  if request.header_bytes("if-match") is not none {
+    fail error.bad_request("A change can't depend on If-Match.", code: "unsupported_condition")
   }
 }

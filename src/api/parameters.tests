@@ -114,7 +114,7 @@ fn check_refusals(method: Str, pattern: Str) {
   expect wrong.call(method, with_query(path, "x=1"), body).status() == 403
 
   // Even the page's current tag is refused, so that nobody comes to rely on the header.
-  for tag in [editor().get("{book}/pages/e1").header("etag"), `"old"`, `W/"a", "b"`, "*", ""] {
+  for tag in [editor().get("{book}/pages/e1").header("etag"), `"old"`, `W/"a", "b"`, "*", " "] {
     reply = right.with_header("If-Match", tag).call(method, path, body)
     expect reply.status() == 400 and reply.text_at("error") == "unsupported_condition"
     expect anonymous().with_header("If-Match", tag).call(method, path, body).status() == 401
