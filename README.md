@@ -62,9 +62,9 @@ role is refused before either. A GET ignores unknown parameters.
 | `PUT /books/:id/front_matter` | editor | Sets how many slots have no number in `english`, `arabic` or both |
 | `POST /books/:id/pages?section=&name=` | editor | Adds the body as a page, at its section's end or `&before=` a page. It also takes `&start=` and `&number=` |
 | `GET /books/:id/pages/:name` | | Downloads a page's current file, under the page's name. A ticket's links add `?sha256=`, to keep to that file |
-| `PUT /books/:id/pages/:name` | editor | Corrects a page, with the body as its new file. It keeps its number, unless you give `?number=` |
+| `PUT /books/:id/pages/:name` | editor | Corrects a page, with the body as its new file. It keeps its number, unless you give `?number=`. It also takes `?if_sha256=` |
 | `PATCH /books/:id/pages/:name` | editor | Sets its `start` or its `number` (null for none), or moves it `before` a page (null for the end) |
-| `DELETE /books/:id/pages/:name` | editor | Removes a page |
+| `DELETE /books/:id/pages/:name` | editor | Removes a page. It takes `?if_sha256=` |
 | `GET /books/:id/plates` | | Lists the plates that are `to_make`, `made` and `obsolete`, and the sides that are `waiting` |
 | `GET /books/:id/plates/:plate` | | Gives a plate's ticket: its rows of positions, with each file's `url` |
 | `GET /books/:id/files/:sha256` | | Downloads a file, under its hash |
@@ -100,6 +100,10 @@ can't resume one.
 A correction is refused if, when its upload ends, the page's file, number or section isn't what it
 was when the request began. It gets 409 with `page_changed`, and changes nothing. Other edits
 meanwhile don't stop it, and a page that's gone gets 404.
+
+**Editors: give `?if_sha256=` when you correct or remove a page,** with the hash of the file that
+you worked from. Any value but the page's current `sha256`, even an empty one, gets the same 409. A
+repeat under an `idempotency-key` still gets its first reply.
 
 A page's `start` says whether blanks may come before it. With `run_on`, the default, they may not.
 Mark each chapter's first page `any_side`, or `recto` if it has to be on the front of a leaf. The
@@ -220,7 +224,8 @@ is still on the disk, or undamaged. No proof covers a request that panics or run
 - A ticket's links give the bytes that were uploaded, even while corrections arrive or the same
   file is uploaded again, and after their pages are removed.
 - A correction is saved just when its page's file, number and section are as they were when it
-  began, whatever edits overlap it.
+  began, whatever edits overlap it. A correction or a removal with the wrong `if_sha256` changes
+  nothing.
 - A download stores nothing. One that's resumed by a page's name is refused without `If-Range`. With
   it, the reply is the rest of the same file, or else the whole of the new one.
 - A link to a copy that was altered, cut short or lost fails, and uploading the file again mends it.

@@ -1,9 +1,9 @@
-// Corrections that overlap other edits.
+// Edits to a page that may have changed since its editor saw it.
 import codec
 import json { Json }
 import sha256
 import tasks
-import server/scenarios { Reply, kill, start, wait }
+import server/scenarios { Reply, kill, start, stored_rows, wait }
 import ../scene {
   add_page, allow, book_with, correct_page, editor, make_plates, new_book, plate_ids, printer,
   shown, with_server,
@@ -207,5 +207,77 @@ test "If-Match is refused on an edit, and doesn't just seem to protect it" {
     expect careful_printer.put(link, "older", :text).status() == 403
     expect careful_editor.get(link).status() == 412
     expect shown(book).0 == 4 and editor().get(link).body == "newer"
+  })
+}
+
+test "a correction or a removal can depend on the file that the editor worked from" {
+  with_server(() => {
+    book = new_book()
+    expect editor().post("{book}/pages?name=e1&section=english", "first", :text).status() == 201
+    expect add_page(book, "e2").status() == 201
+
+    link = "{book}/pages/e1?if_sha256="
+    corrected = editor().put("{link}{hash_of("first")}", "second", :text)
+    expect corrected.status() == 200 and corrected.int_at("revision") == 4
+
+    before = stored_rows()
+    current = hash_of("second")
+    others: List<Text> = [
+      hash_of("first"),
+      "",
+      hash_of("e2 v1"),
+      hash_of("third"),
+      current[..63],
+      "{current}0",
+      current.upper_ascii(),
+      "%22{current}%22",
+      "*",
+    ]
+    for other in others {
+      expect is_page_changed(editor().put("{link}{other}", "third", :text))
+      expect is_page_changed(editor().put("{link}{other}&number=1", "second", :text))
+      expect is_page_changed(editor().delete("{link}{other}"))
+    }
+
+    expect editor().delete("{link}%FF").status() == 400  // as for any query that can't be decoded
+    missing = "{book}/pages/e9?if_sha256={hash_of("first")}"
+    for reply in [editor().put(missing, "third", :text), editor().delete(missing)] {
+      expect reply.status() == 404 and reply.text_at("error") == "no_such_page"
+    }
+
+    expect stored_rows() == before
+    removed = editor().delete("{link}{current}")
+    expect removed.status() == 200 and removed.int_at("revision") == 5
+  })
+}
+
+test "a repeat gets its first reply, though its if_sha256 is now out of date" {
+  with_server(() => {
+    book = book_with("e1")
+    link = "{book}/pages/e1?if_sha256="
+    for _ in 0..2 {
+      corrector = editor().with_header("idempotency-key", "correct")
+      for _ in 0..2 {
+        expect corrector.put("{link}{hash_of("e1 v1")}", "e1 v2", :text).int_at("revision") == 3
+      }
+
+      remover = editor().with_header("idempotency-key", "remove")
+      expect remover.delete("{link}{hash_of("e1 v2")}").int_at("revision") == 4
+    }
+
+    expect shown(book) == (4, "")
+  })
+}
+
+test "of editors who worked from the same file, just one succeeds" {
+  with_server(() => {
+    book = book_with("e1")
+    link = "{book}/pages/e1?if_sha256={hash_of("e1 v1")}"
+    statuses = simulate(only: [], () => tasks.map_index(3, i => {
+      (if i == 0 { editor().delete(link) } else { editor().put(link, "by {i}", :text) }).status()
+    }))
+
+    expect statuses == [200, 404, 404] or statuses == [409, 200, 409] or statuses == [409, 409, 200]
+    expect shown(book).0 == 3
   })
 }

@@ -49,8 +49,9 @@ fn add(editor: Editor<NewPage>, edit out: Stream, request: Request, id: Str, new
   })
 }
 
-// Without a `number`, the page keeps the one that it has.
-data Correction { number: Number? }
+// Without a `number`, the page keeps the one that it has. `if_sha256` is the hash of the file that
+// the editor worked from.
+data Correction { number: Number?, if_sha256: Text? }
 Correction is http.Query { null_is_none = false }
 
 fn correct(
@@ -66,6 +67,7 @@ fn correct(
     database.state().editions.read(id, edition => edition.book.manuscript.page(name)) else none
   upload(editor, edit out, request, id, :correction, (draft, sha256) => {
     draft.check_unchanged(name, began)
+    if given.if_sha256 is some(expected) { draft.check_file(name, expected) }
     draft.correct(name, sha256)
     if given.number is some(number) { draft.set_number(name, number) }
   })
@@ -96,10 +98,22 @@ fn rearrange(
   })
 }
 
-fn remove(editor: Editor, request: Request, id: Str, name: Name) -> Response {
+data Removal { if_sha256: Text? }
+Removal is http.Query { null_is_none = false }
+
+fn remove(
+  editor: Editor<Removal>,
+  request: Request,
+  id: Str,
+  name: Name,
+  given: Removal,
+) -> Response {
   database.write(request, editor.caller, (state, tx) => {
     check_editor(tx.role)
-    http.json_of(200, revise(edit state, id, :other, draft => draft.remove(name)))
+    http.json_of(200, revise(edit state, id, :other, draft => {
+      if given.if_sha256 is some(expected) { draft.check_file(name, expected) }
+      draft.remove(name)
+    }))
   })
 }
 

@@ -54,14 +54,18 @@ fn sample(route: Str, book: Str, made: Str, to_make: Str) -> Sample {
       by_printer: false,
       path: "{book}/pages/e1",
       body: "e1 v2",
-      takes: ["number"],
+      takes: ["number", "if_sha256"],
     }
     "PATCH /books/:id/pages/:name" => Sample {
       by_printer: false,
       path: "{book}/pages/e1",
       body: `{"start":"recto"}`,
     }
-    "DELETE /books/:id/pages/:name" => Sample { by_printer: false, path: "{book}/pages/e1" }
+    "DELETE /books/:id/pages/:name" => Sample {
+      by_printer: false,
+      path: "{book}/pages/e1",
+      takes: ["if_sha256"],
+    }
     "PUT /books/:id/front_matter" => Sample {
       by_printer: false,
       path: "{book}/front_matter",
@@ -87,6 +91,7 @@ const strays: List<(Text, Text)> = [
   ("id=1", "id"),
   ("name=e3", "name"),
   ("number=1", "number"),
+  ("if_sha256=0", "if_sha256"),
   ("st%61rt=recto", "start"),
   ("Before=e1", "Before"),
   ("before+=e1", "before "),

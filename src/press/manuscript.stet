@@ -101,6 +101,13 @@ pub fn Manuscript.check_unchanged(self, name: Str, earlier: Page?) {
   }
 }
 
+// Fails unless the page has the file with this hash.
+pub fn Manuscript.check_file(self, name: Str, sha256: Str) {
+  claim succeeds == any page in @pages { page.name == name and page.sha256 == sha256 }
+
+  if @file_of(name) != sha256 { fail Refusal.page_changed }
+}
+
 // The pages from the English cover to the Arabic one, which passes the Arabic section backward.
 pub fn Manuscript.binding_order(self) -> List<Page> {
   @section(:english) + @section(:arabic).reversed()
