@@ -7,7 +7,7 @@ part of planner
 // may be out of date, which saves clearing it.
 data Pile { drafts: List<Draft> = [], group_start: Int = 0, last_with: List<Int> }
 
-fn Pile.new(index: PlateIndex) -> Pile { Pile { last_with: List.filled(index.node_count + 1, 0) } }
+fn Pile.new(index: PlateIndex) -> Pile { Pile { last_with: List.filled(index.node_count(), 0) } }
 
 fn Pile.offer(edit self, new: Draft) {
   if @drafts.last()?.placed != new.placed { @close_group() }

@@ -7,7 +7,7 @@
 // from those that still match one of the printer's plates.
 part pile, targets
 
-import ./folding { Folding, Side }
+import ./folding { Folding, Side, max_sheet_pages }
 import ./manuscript { Manuscript, Page, max_pages }
 import ./numbering { misnumbered }
 import ./plate { Forme, Plate, pages_on, plate_for }
@@ -187,25 +187,36 @@ fn Search.worth_extending(self, drafts: [Draft], edit fewest: Map<Int, Harm>) ->
   kept
 }
 
+// `counts` is five counts, as the digits of one number, which is much quicker to copy and compare.
 // `drift` adds up how far the pages are from their own covers, less a constant.
-data Cost {
-  misnumbered: Int = 0,
-  plates: Int = 0,
-  blank_plates_reused: Int = 0,
-  paper: Int = 0,
-  sheets: Int = 0,
-  drift: Int = 0,
-}
-
+data Cost { counts: Int = 0, drift: Int = 0 }
 Cost is Ordered
 
-// The parts of a cost that count for more than paper.
-type Harm = (Int, Int, Int)
+// No book has this many slots, so no count reaches it.
+const radix = 2 * max_pages + 3 * max_sheet_pages
 
-fn Cost.harm(self) -> Harm { (@misnumbered, @plates, @blank_plates_reused) }
+// What each thing adds to `counts`, from the least important to the most.
+const per_sheet = 1
+const per_slot = radix * per_sheet
+const per_blank_plate_reused = radix * per_slot
+const per_plate = radix * per_blank_plate_reused
+const per_misnumbered_page = radix * per_plate
+
+// The parts of a cost that count for more than paper.
+type Harm = Int
+
+fn Cost.harm(self) -> Harm { @counts / per_blank_plate_reused }
+
+fn Cost.misnumbered(self) -> Int { @counts / per_misnumbered_page }
+
+fn Cost.paper(self) -> Int { @counts / per_slot % radix }
 
 fn Cost.add_side(edit self, matches: Matches, is_blank: Bool) {
-  if matches == no_matches { @plates += 1 } else if is_blank { @blank_plates_reused += 1 }
+  if matches == no_matches {
+    @counts += per_plate
+  } else if is_blank {
+    @counts += per_blank_plate_reused
+  }
 }
 
 // A layout of the first `placed` pages. The fields after `cost` are about its last sheet.
@@ -346,8 +357,7 @@ fn Search.add_sheet(
   for edit draft in drafts {
     draft.cost.add_side(draft.front, is_blank: (draft.filled & ~table.back_slots) == 0)
     draft.cost.add_side(draft.back, is_blank: (draft.filled & table.back_slots) == 0)
-    draft.cost.paper += table.size
-    draft.cost.sheets += 1
+    draft.cost.counts += per_sheet + table.size * per_slot
     draft.front = no_matches
     draft.back = no_matches
   }
@@ -358,7 +368,7 @@ fn Search.add_sheet(
 inline fn Search.with_next_page(self, draft: Draft, side: Side, slot: Int, position: Int) -> Draft {
   var longer = @printed(draft, side, draft.placed)
   if @targets.by_page[draft.placed].is_missed_at(position) {
-    longer.cost.misnumbered += 1
+    longer.cost.counts += per_misnumbered_page
     if side is :front { longer.front = no_matches } else { longer.back = no_matches }
   }
 
@@ -415,7 +425,7 @@ fn Found.best_layout(self, foldings: [Folding], unused_sheets: Int) -> List<Shee
     placed -= is_filled.count(it => it)
 
     // Before the anchor, no slots have been skipped.
-    end = (if placed <= @targets.anchor { draft.cost.paper } else { end }) - is_filled.size
+    end = (if placed <= @targets.anchor { draft.cost.paper() } else { end }) - is_filled.size
     sheets.push(SheetPlan { folding, is_filled })
   }
 

@@ -23,8 +23,14 @@ pub type PlateIndex {
   by_name_and_file: Map<(Text, Text), PageNumber> = Map(),
   by_file: Map<Text, PageNumber> = Map(),
   children: Map<(Matches, PageNumber), Matches> = Map(),
-  pub readonly node_count: Int = 0,
+  nodes: List<Node> = [Node {}],  // by their `Matches`, starting with `no_matches`
 }
+
+// What may come next. `key_bits` has the bit for each of the node's keys in `children`. Several
+// keys share a bit, but it rules out most pages without a lookup.
+data Node { after_blank: Matches = no_matches, key_bits: u64 = 0 }
+
+fn bit_for(key: PageNumber) -> u64 { u64(1) << (key & 63) }
 
 pub fn PlateIndex.new(binding_order: [Page], matching: Matching) -> PlateIndex {
   var index = PlateIndex {}
@@ -43,16 +49,19 @@ pub fn PlateIndex.new(binding_order: [Page], matching: Matching) -> PlateIndex {
 
 // Adds the plates that could print this side, and returns them as the matches for an empty sheet.
 pub fn PlateIndex.add_side(edit self, folding: Folding, side: Side, made: [Forme]) -> Matches {
-  @node_count += 1
-  root = @node_count
+  root = @add_node()
   for forme in made {
     pages = @pages_by_slot(forme, folding, side) else continue
     var node = root
     for page in pages {
-      edge = (node, @key_of(page))
-      if not @children.has(edge) {
-        @node_count += 1
-        @children[edge] = @node_count
+      if @narrowed(node, page) == no_matches {
+        child = @add_node()
+        if page == blank {
+          @nodes[node].after_blank = child
+        } else {
+          @nodes[node].key_bits |= bit_for(@keys[page])
+          @children[(node, @keys[page])] = child
+        }
       }
 
       node = @narrowed(node, page)
@@ -62,14 +71,19 @@ pub fn PlateIndex.add_side(edit self, folding: Folding, side: Side, made: [Forme
   root
 }
 
-// The matches that are left once the side's next slot has this page.
-pub fn PlateIndex.narrowed(self, matches: Matches, page: PageNumber) -> Matches {
-  if matches == no_matches { return no_matches }
-  @children.get((matches, @key_of(page))) else no_matches
+pub fn PlateIndex.node_count(self) -> Int { @nodes.size }
+
+fn PlateIndex.add_node(edit self) -> Matches {
+  @nodes.push(Node {})
+  @nodes.size - 1
 }
 
-fn PlateIndex.key_of(self, page: PageNumber) -> PageNumber {
-  if page == blank { blank } else { @keys[page] }
+// The matches that are left once the side's next slot has this page.
+pub inline fn PlateIndex.narrowed(self, matches: Matches, page: PageNumber) -> Matches {
+  node = @nodes[matches]
+  if page == blank { return node.after_blank }
+  if (node.key_bits & bit_for(@keys[page])) == 0 { return no_matches }
+  @children.get((matches, @keys[page])) else no_matches
 }
 
 // Returns none if the plate doesn't fit this side, or has a file that's no longer in the book.

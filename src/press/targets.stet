@@ -121,5 +121,5 @@ fn Outlook.new(queue: Queue, targets: Targets, packed: [Int], latest: [Int]) -> 
 
 // Whether a draft whose next slot is `position` can be finished with the fewest misnumbered pages.
 fn Outlook.allows(self, draft: Draft, position: Int) -> Bool {
-  draft.cost.misnumbered + @rows[draft.placed].at(position) <= @fewest
+  draft.cost.misnumbered() + @rows[draft.placed].at(position) <= @fewest
 }
