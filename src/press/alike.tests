@@ -1,0 +1,93 @@
+// The planner can miscount where one plate fits several sides, so its layout isn't always the best.
+// These check the limits on that, in books with many blank sides and few files.
+import random
+import ./book { Book, Foldings }
+import ./manuscript { Manuscript, Number, Page, Start }
+import ./plate { Forme }
+import ./rack { Held, survey }
+import ./samples { Stock, folio, leaf, page_of, quarto, tables }
+import ./sheet { SpareSheets }
+
+// What an edit asks for.
+data Asked { draft: Manuscript, foldings: Foldings, spare_sheets: SpareSheets }
+
+fn Asked.of(book: Book) -> Asked {
+  Asked { draft: book.manuscript, foldings: book.foldings, spare_sheets: book.spare_sheets }
+}
+
+fn Asked.applied_to(self, book: Book, made: [Forme]) -> Book {
+  book.revised(@draft, @foldings, @spare_sheets, made)
+}
+
+fn one_of<T: Copy + Owned>(edit rng: random.Rng, choices: [T]) -> T {
+  choices[rng.below(choices.size)]
+}
+
+fn any_tables(edit rng: random.Rng) -> Foldings {
+  if rng.below(3) == 0 { [quarto(), folio(), leaf()] } else { tables(one_of(edit rng, Stock.all)) }
+}
+
+// An edit of any kind that keeps the same pages in the same order.
+fn any_setting(edit rng: random.Rng, book: Book, has_numbers: Bool) -> Asked {
+  var asked = Asked.of(book)
+  page = one_of(edit rng, book.manuscript.pages)
+  match rng.below(if has_numbers { 7 } else { 4 }) {
+    0 => asked.foldings = any_tables(edit rng)
+    1 => asked.spare_sheets = rng.below(3)
+    2 => asked.draft.front_matter.english = 2 * rng.below(2)
+    3 => asked.draft.set_start(page.name, one_of(edit rng, Start.all))
+    else => {
+      var slots = book.sheets.flat_map(sheet => copy sheet.slots)
+      if page.section is :arabic { slots.reverse() }
+      at = slots.find(page) else panic("each page has a slot")
+      asked.draft.set_number(page.name, Number.of(at + one_of(edit rng, [1, 1, 3, 8, -99])))
+    }
+  }
+
+  asked
+}
+
+// Makes 40 edits, and calls `check` with the book and the printer's plates before each. The printer
+// usually keeps up.
+fn play(seed: u64, check: fn(Book, Asked, [Forme])) {
+  var rng = random.new(seed)
+  (files, has_numbers) = (one_of(edit rng, [1, 2, 3, 100_000]), rng.below(2) == 0)
+  var book = Book(any_tables(edit rng)), made = List<Forme>()
+  for step in 0..40 {
+    var asked = Asked.of(book)
+    pages = book.manuscript.pages
+    if pages.size < 3 or rng.below(4) == 0 {
+      section = one_of(edit rng, ["e", "e", "a"])
+      page = page_of("{section}{step}{one_of(edit rng, ["", "?", "?", "!"])}")
+      next = book.manuscript.section(page.section).get(rng.below(pages.size + 1))
+      asked.draft.add(Page { ..page, sha256: "file {rng.below(files)}" }, before: next?.name)
+    } else if rng.below(8) == 0 {
+      asked.draft.remove(one_of(edit rng, pages).name)
+    } else {
+      asked = any_setting(edit rng, book, has_numbers)
+    }
+
+    check(book, asked, made)
+    book = asked.applied_to(book, made)
+    for need in survey(book, rack_of(made)).needed {
+      if need.status is :to_make and rng.below(8) > 0 { made.push(need.forme) }
+    }
+  }
+}
+
+fn rack_of(made: [Forme]) -> List<Held> { made.map(forme => Held { id: "", forme }) }
+
+// The misnumbered pages, and the sides that are waiting or to make, as the printer is told them.
+fn harm(book: Book, made: [Forme]) -> (Int, Int) {
+  needed = survey(book, rack_of(made)).needed
+  (book.misnumbered().size, needed.count(need => need.status is not :made))
+}
+
+test "holding blank plates never makes an edit cost more" (seed: u64) {
+  set_time_limit(120s)
+  play(seed, (book, asked, made) => {
+    printed = made.filter(forme => forme.pages.any(page => page is not none))
+    expect harm(asked.applied_to(book, made), made)
+      <= harm(asked.applied_to(book, printed), printed)
+  })
+}
