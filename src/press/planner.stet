@@ -24,8 +24,9 @@ const max_drafts_by_file = 256
 // the fewest sheets, and then the one whose pages are nearest to their covers. A side with a
 // misnumbered page counts as a plate to make.
 //
-// It doesn't track how often it uses one blank plate, though each blank side needs its own. So
-// among layouts with as many plates to make, it relies on as few blank plates as it can.
+// The search doesn't track how often it uses one plate, though each side needs its own. So among
+// layouts with as many plates to make, it relies on as few blank plates as it can. It can still
+// miscount, but the layout never needs more plates than if the printer had no blank ones.
 pub fn plan(
   manuscript: Manuscript,
   foldings: [Folding],
@@ -35,29 +36,72 @@ pub fn plan(
   require not foldings.is_empty()
   claim every planned in result { foldings.has(planned.folding) }
 
-  by_page = cheapest(manuscript, foldings, spare_sheets, made, :by_page)
-  files = Set.of(manuscript.pages.map(page => page.sha256))
-  by_file = if made.is_empty() or files.size == manuscript.pages.size {
-    []  // It would find the same.
-  } else {
-    cheapest(manuscript, foldings, spare_sheets, made, :by_file)
+  has_blank_plate = made.any(forme => forme.plate.is_blank())
+  if spare_sheets == 0 and not has_blank_plate and not needs_search_by_file(manuscript, made) {
+    return cheapest(manuscript, foldings, 0, made, :by_page)[0]
   }
 
-  if spare_sheets == 0 and by_file.is_empty() { return by_page[0] }
+  found = proposals(manuscript, foldings, spare_sheets, made)
+  without_blanks = if has_blank_plate and not found.are_best {
+    proposals(
+      manuscript,
+      foldings,
+      spare_sheets,
+      made.filter(forme => not forme.plate.is_blank()),
+    ).layouts
+  } else {
+    []
+  }
 
-  // A search by page overlooks a plate that would do for other pages. One by file doesn't, but it
-  // may count on one plate for two sides that are alike. So either layout may be the cheaper.
-  layouts = List.filled_by(by_page.size, spare => {
-    other = by_file.get(spare) else return by_page[spare]
-    is_cheaper = true_cost(manuscript, other, made) <= true_cost(manuscript, by_page[spare], made)
-    if is_cheaper { other } else { by_page[spare] }
-  })
+  // Going up a spare sheet at a time means that a higher allowance never does worse. A search that
+  // miscounts, or that avoids a blank plate, may take a sheet that saves no plate.
+  var best = copy found.layouts[0]
+  for spare, layout in found.layouts {
+    if (layout.outlay(), layout.paper) < (best.outlay(), best.paper) { best = layout }
+    if without_blanks.get(spare) is some(other) and other.outlay() < best.outlay() {
+      best = Priced(manuscript, other.sheets, made)
+    }
+  }
 
-  // A search that miscounts, or that avoids a blank plate, may take a sheet that saves no plate.
-  layouts.min_by(layout => {
-    (misnumbered_pages, plates, _, paper) = true_cost(manuscript, layout, made)
-    (misnumbered_pages, plates, paper)
-  }) else panic("there's a layout with no spare sheets")
+  best.sheets
+}
+
+// A layout for each number of spare sheets. If they `are_best`, no other has a lower outlay.
+data Proposals { layouts: List<Priced>, are_best: Bool }
+
+// A search by page overlooks a plate that would do for other pages. One by file doesn't, but it may
+// count on one plate for two sides that are alike. So either layout may be the cheaper.
+fn proposals(
+  manuscript: Manuscript,
+  foldings: [Folding],
+  spare_sheets: SpareSheets,
+  made: [Forme],
+) -> Proposals {
+  claim every layout in result.layouts {
+    every planned in layout.sheets { foldings.has(planned.folding) }
+  }
+
+  matching: Matching = if needs_search_by_file(manuscript, made) { :by_file } else { :by_page }
+  hopeful = cheapest(manuscript, foldings, spare_sheets, made, matching)
+    .map(sheets => Priced(manuscript, sheets, made))
+
+  // That search counted every plate that fits, so if it counted none twice, nothing can beat it.
+  are_best = hopeful.size > spare_sheets and not hopeful.any(layout => layout.runs_short)
+  if are_best or matching is :by_page { return Proposals { layouts: hopeful, are_best } }
+
+  var layouts = cheapest(manuscript, foldings, spare_sheets, made, :by_page)
+    .map(sheets => Priced(manuscript, sheets, made))
+  for spare, other in hopeful {
+    if other.rank() <= layouts[spare].rank() { layouts[spare] = other }
+  }
+
+  Proposals { layouts, are_best }
+}
+
+// Otherwise a search by page would find the same.
+fn needs_search_by_file(manuscript: Manuscript, made: [Forme]) -> Bool {
+  not made.is_empty()
+    and Set.of(manuscript.pages.map(page => page.sha256)).size < manuscript.pages.size
 }
 
 // Returns a layout for each number of spare sheets up to `spare_sheets`, but stops short of those
@@ -92,15 +136,26 @@ fn cheapest(
   []
 }
 
-// The misnumbered pages, the plates to make, the blank plates that are reused, and the paper, if no
-// plate serves twice.
-fn true_cost(manuscript: Manuscript, layout: [SheetPlan], made: [Forme]) -> (Int, Int, Int, Int) {
+// A layout, and what it costs if no plate serves twice. It `runs_short` if the printer has a plate
+// for only some of its sides that are alike.
+data Priced {
+  sheets: List<SheetPlan>,
+  misnumbered: Int,
+  plates: Int,
+  blank_plates_reused: Int,
+  paper: Int,
+  runs_short: Bool,
+}
+
+fn Priced.new(manuscript: Manuscript, layout: [SheetPlan], made: [Forme]) -> Priced {
+  claim result.sheets == layout
+
   sheets = bind(manuscript.binding_order(), layout)
   wrong = Set.of(misnumbered(sheets, manuscript.front_matter).map(entry => entry.page))
   var unused = Map<Plate, Int>()
   for forme in made { unused.increment(forme.plate) }
 
-  var plates = 0, blank_plates_reused = 0
+  var plates = 0, blank_plates_reused = 0, runs_short = false
   for sheet in sheets {
     for side in Side.all {
       plate = plate_for(sheet, side)
@@ -111,11 +166,26 @@ fn true_cost(manuscript: Manuscript, layout: [SheetPlan], made: [Forme]) -> (Int
         blank_plates_reused += Int(plate.is_blank())
       } else {
         plates += 1
+        if unused.has(plate) { runs_short = true }
       }
     }
   }
 
-  (wrong.size, plates, blank_plates_reused, layout.sum(planned => planned.folding.size()))
+  paper = layout.sum(planned => planned.folding.size())
+  Priced {
+    sheets: copy layout,
+    misnumbered: wrong.size,
+    plates,
+    blank_plates_reused,
+    paper,
+    runs_short,
+  }
+}
+
+fn Priced.outlay(self) -> (Int, Int) { (@misnumbered, @plates) }
+
+fn Priced.rank(self) -> (Int, Int, Int, Int) {
+  (@misnumbered, @plates, @blank_plates_reused, @paper)
 }
 
 // `ending_at[n]` has the best drafts whose sheets end at slot n.
