@@ -117,15 +117,23 @@ fn cheapest(
     every planned in layout { foldings.has(planned.folding) }
   }
 
-  // Where numbers can be right depends on the allowance, so each needs a search of its own.
+  // Where numbers can be right depends on the allowance, so each may need a search of its own. The
+  // lowest goes first, since it's the quickest to give up.
   if manuscript.has_numbers() {
+    tightest = search(manuscript, foldings, 0, made, matching) else return []
     var layouts = List<List<SheetPlan>>()
-    for spare in 0..spare_sheets + 1 {
-      found = search(manuscript, foldings, spare, made, matching) else break
-      layouts.push(found.best_layout(foldings, unused_sheets: 0))
+    for spare in reverse 1..spare_sheets + 1 {
+      if layouts.last() is some(higher) and will_do(higher, manuscript, foldings, spare) {
+        layouts.push(higher)
+      } else if search(manuscript, foldings, spare, made, matching) is some(found) {
+        layouts.push(found.best_layout(foldings, unused_sheets: 0))
+      } else {
+        layouts.clear()
+      }
     }
 
-    return layouts
+    layouts.push(tightest.best_layout(foldings, unused_sheets: 0))
+    return layouts.reversed()
   }
 
   for most in reverse 0..spare_sheets + 1 {
@@ -134,6 +142,19 @@ fn cheapest(
   }
 
   []
+}
+
+// Whether the layout for one more spare sheet can stand in for that of `spare`. It can if it
+// doesn't use that sheet, or if any layout without it would lose by misnumbering more pages.
+fn will_do(
+  higher: [SheetPlan],
+  manuscript: Manuscript,
+  foldings: [Folding],
+  spare: SpareSheets,
+) -> Bool {
+  Room(manuscript, foldings, spare).fits(higher)
+    or fewest_misnumbered(manuscript, foldings, spare)
+      > fewest_misnumbered(manuscript, foldings, spare + 1)
 }
 
 // A layout, and what it costs if no plate serves twice. It `runs_short` if the printer has a plate
@@ -171,7 +192,7 @@ fn Priced.new(manuscript: Manuscript, layout: [SheetPlan], made: [Forme]) -> Pri
     }
   }
 
-  paper = layout.sum(planned => planned.folding.size())
+  paper = paper_for(layout)
   Priced {
     sheets: copy layout,
     misnumbered: wrong.size,
@@ -188,6 +209,26 @@ fn Priced.rank(self) -> (Int, Int, Int, Int) {
   (@misnumbered, @plates, @blank_plates_reused, @paper)
 }
 
+// How far pages may stray from their `packed_positions`. `latest[n]` is the last slot at which a
+// draft that has placed n pages could still be finished.
+data Room { packed: List<Int>, latest: List<Int>, max_spare: Int, max_slots: Int }
+
+fn Room.new(manuscript: Manuscript, foldings: [Folding], spare_sheets: SpareSheets) -> Room {
+  max_spare = (1 + spare_sheets) * largest_sheet(foldings) - 1
+  packed = packed_positions(manuscript)
+  latest = packed.map(at => at + max_spare + 1)
+  max_slots = packed[packed.size - 1] + max_spare
+  Room { packed, latest, max_spare, max_slots }
+}
+
+fn Room.fits(self, layout: [SheetPlan]) -> Bool { paper_for(layout) <= @max_slots }
+
+fn paper_for(layout: [SheetPlan]) -> Int { layout.sum(planned => planned.folding.size()) }
+
+fn largest_sheet(foldings: [Folding]) -> Int {
+  foldings.map(folding => folding.size()).max() else panic("there's no table")
+}
+
 // `ending_at[n]` has the best drafts whose sheets end at slot n.
 data Found { ending_at: List<List<Draft>>, targets: Targets, largest_sheet: Int }
 
@@ -201,10 +242,7 @@ fn search(
 ) -> Found? {
   var index = PlateIndex(manuscript.binding_order(), matching)
   var tables = foldings.map(folding => Table(folding, made, edit index))
-  largest = foldings.map(folding => folding.size()).max() else panic("there's no table")
-  max_spare = (1 + spare_sheets) * largest - 1
-  packed = packed_positions(manuscript)
-  latest = packed.map(at => at + max_spare + 1)
+  Room { packed, latest, max_spare, max_slots } = Room(manuscript, foldings, spare_sheets)
   max_drafts = if matching is :by_file {
     some((1 + spare_sheets) * max_drafts_by_file)
   } else {
@@ -221,7 +259,6 @@ fn search(
 
   rules = Search { queue, targets, outlook, latest, index, max_drafts }
 
-  max_slots = packed[packed.size - 1] + max_spare
   var ending_at = List.filled(max_slots + 1, List<Draft>())
   ending_at[0].push(Draft {})
   var fewest = Map<Int, Harm>(), pile = Pile(rules.index)
@@ -237,7 +274,7 @@ fn search(
     }
   }
 
-  Found { ending_at, targets, largest_sheet: largest }
+  Found { ending_at, targets, largest_sheet: largest_sheet(foldings) }
 }
 
 // Whatever can follow a draft can also follow a shorter one with the same pages, on less paper. So
@@ -372,7 +409,7 @@ fn packed(section: [Page]) -> List<Bool> {
   is_filled
 }
 
-// `latest[n]` is the last slot at which a draft that has placed n pages could still be finished.
+// `latest` is as in `Room`.
 data Search {
   queue: Queue,
   targets: Targets,

@@ -123,3 +123,13 @@ fn Outlook.new(queue: Queue, targets: Targets, packed: [Int], latest: [Int]) -> 
 fn Outlook.allows(self, draft: Draft, position: Int) -> Bool {
   draft.cost.misnumbered() + @rows[draft.placed].at(position) <= @fewest
 }
+
+fn fewest_misnumbered(
+  manuscript: Manuscript,
+  foldings: [Folding],
+  spare_sheets: SpareSheets,
+) -> Int {
+  room = Room(manuscript, foldings, spare_sheets)
+  targets = Targets(manuscript, foldings, room.packed, room.max_spare)
+  Outlook(queue_of(manuscript), targets, room.packed, room.latest).fewest
+}
