@@ -2,11 +2,12 @@
 // These check the limits on that, in books with many blank sides and few files.
 import random
 import ./book { Book, Foldings }
-import ./manuscript { Manuscript, Number, Page, Start }
-import ./plate { Forme }
+import ./manuscript { Manuscript, Number, Page, Section, Start }
+import ./folding { Side }
+import ./plate { Forme, pages_on, plate_for }
 import ./rack { Held, survey }
-import ./samples { Stock, folio, leaf, page_of, quarto, tables }
-import ./sheet { SpareSheets }
+import ./samples { Stock, folio, leaf, page_of, quarto, slots_needed, tables, wrong_pages }
+import ./sheet { SpareSheets, bind, is_well_spaced }
 
 // What an edit asks for.
 data Asked { draft: Manuscript, foldings: Foldings, spare_sheets: SpareSheets }
@@ -89,5 +90,45 @@ test "holding blank plates never makes an edit cost more" (seed: u64) {
     printed = made.filter(forme => forme.pages.any(page => page is not none))
     expect harm(asked.applied_to(book, made), made)
       <= harm(asked.applied_to(book, printed), printed)
+  })
+}
+
+// What `harm` would be if every page stayed where it lies. It's none if the edit rules that out.
+fn harm_of_staying(book: Book, asked: Asked, made: [Forme]) -> (Int, Int)? {
+  pages = asked.draft.binding_order()
+  if pages.map(page => page.name) != book.manuscript.binding_order().map(page => page.name) {
+    return none
+  }
+
+  sheets = bind(pages, book.sheets.map(sheet => sheet.plan()))
+  slots = sheets.sum(sheet => sheet.slots.size)
+  spare = slots - Section.all.sum(section => slots_needed(asked.draft.section(section)))
+  if not is_well_spaced(sheets)
+      or not sheets.all(sheet => asked.foldings.has(sheet.folding))
+      or asked.foldings.all(folding => spare >= (1 + asked.spare_sheets) * folding.size()) {
+    return none
+  }
+
+  wrong = wrong_pages(sheets, slots, asked.draft.front_matter)
+  var unused = made.map(forme => forme.plate), plates = 0
+  for sheet in sheets {
+    for side in Side.all {
+      is_waiting = pages_on(sheet, side).any(slot => slot is some(page) and wrong.has(page.name))
+      if not is_waiting and unused.find(plate_for(sheet, side)) is some(at) {
+        _ = unused.swap_remove(at)
+      } else {
+        plates += 1
+      }
+    }
+  }
+
+  (wrong.size, plates)
+}
+
+test "an edit that could leave every page where it lies does no worse than that" (seed: u64) {
+  set_time_limit(120s)
+  play(seed, (book, asked, made) => {
+    staying = harm_of_staying(book, asked, made) else return
+    expect harm(asked.applied_to(book, made), made) <= staying
   })
 }
