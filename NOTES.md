@@ -23,11 +23,13 @@
 12. A side with a misnumbered page is never offered for plating, acknowledged, or reported as made.
 13. `misnumbered` has exactly the pages whose numbers are wrong where they lie.
 14. A book with no numbers is laid out and plated as it was before pages could have them, except
-    where that would break rule 18.
+    where that would break rule 18 or 19.
 15. A file that's downloaded by a page's name is saved under that name.
 16. A download changes nothing in a book or its plates.
 17. A correction only replaces the file and number that its page had when it began.
 18. Holding a blank plate never makes an edit cost more plates.
+19. An edit that could leave every page where it lies never does worse than that. That's one which
+    keeps the same pages in the same order, if the book's present sheets are still allowed.
 
 ## Other rules
 - Blanks go only between the two sections, and before a page that an editor has marked as an
@@ -51,7 +53,7 @@
   Otherwise a layout may need more plates than the best one, where one plate would fit two sides
   that are alike, or where repeated files let plates fit in too many ways to try, as when half of
   the pages have one placeholder. The lists of plates are still exact, the layout never has an
-  extra misnumbered page, and rule 18 still holds.
+  extra misnumbered page, and rules 18 and 19 still hold.
 - In every book, a layout that has as many misnumbered pages as it would with a lower `spare_sheets`
   needs no more plates than that one, and takes more paper only if it needs fewer. So a spare sheet
   isn't taken only to leave a blank plate unused. Where an exception to rule 14 changes the layout

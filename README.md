@@ -212,14 +212,15 @@ is still on the disk, or undamaged. No proof covers a request that panics or run
   whose pages have numbers or share files. A correction makes no new layout, so it can leave a page
   misnumbered that a blank would put right.
 - Even then, a new layout never needs more plates than if the printer had first withdrawn every
-  blank one.
+  blank one. And if an edit keeps the same pages in the same order, and the present sheets are still
+  allowed, it never does worse than they would. Both count each waiting side as a plate.
 - If no two pages share a file and the printer holds no blank plate, the layout is the cheapest in
   every respect. That's compared with a plain model on books of about 20 pages, for each value of
   `spare_sheets`, with and without numbers.
 - Unless it leaves fewer pages misnumbered, a higher `spare_sheets` never costs a plate, and takes
   more paper only to save one.
 - A book with no numbers gets the layouts and ids that it did before pages could have them, unless
-  a blank plate made those cost more.
+  those broke one of the two limits above.
 - In such a book, a correction costs at most one plate. Apart from that same exception, undoing the
   latest edit costs none, even if plates were made for it.
 - Numbers play no part in a plate's id, and an unmade side that begins to wait doesn't pass its id

@@ -56,7 +56,7 @@ pub fn Book.revised(
   same_paper = foldings == @foldings and spare_sheets == @spare_sheets
   if same_paper and draft.reads_the_same_as(@manuscript) { return self }
 
-  plan = planner.plan(draft, foldings, spare_sheets, made)
+  plan = planner.plan(draft, foldings, spare_sheets, made, @sheets)
   laid_out(@revision + 1, draft, foldings, spare_sheets, plan)
 }
 

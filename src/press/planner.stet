@@ -12,7 +12,7 @@ import ./manuscript { Manuscript, Page, max_pages }
 import ./numbering { misnumbered }
 import ./plate { Forme, Plate, pages_on, plate_for }
 import ./plate_index { Matches, Matching, PageNumber, PlateIndex, blank, no_matches }
-import ./sheet { SheetPlan, SpareSheets, bind }
+import ./sheet { Sheet, SheetPlan, SpareSheets, bind, is_well_spaced }
 
 // Plates whose files are all over the book, as a placeholder is, fit in too many ways to try. So a
 // search by file gives up if it has more drafts than this at one slot, for each sheet that pages
@@ -26,16 +26,19 @@ const max_drafts_by_file = 256
 //
 // The search doesn't track how often it uses one plate, though each side needs its own. So among
 // layouts with as many plates to make, it relies on as few blank plates as it can. It can still
-// miscount, but the layout never needs more plates than if the printer had no blank ones.
+// miscount, but the layout never needs more plates than if the printer had no blank ones, or than
+// the book's `present` sheets would, if those are still allowed.
 pub fn plan(
   manuscript: Manuscript,
   foldings: [Folding],
   spare_sheets: SpareSheets,
   made: [Forme],
+  present: [Sheet] = [],
 ) -> List<SheetPlan> {
   require not foldings.is_empty()
   claim every planned in result { foldings.has(planned.folding) }
 
+  // With no blank plate and no shared file, the search can't miscount.
   has_blank_plate = made.any(forme => forme.plate.is_blank())
   if spare_sheets == 0 and not has_blank_plate and not needs_search_by_file(manuscript, made) {
     return cheapest(manuscript, foldings, 0, made, :by_page)[0]
@@ -43,27 +46,49 @@ pub fn plan(
 
   found = proposals(manuscript, foldings, spare_sheets, made)
   without_blanks = if has_blank_plate and not found.are_best {
-    proposals(
-      manuscript,
-      foldings,
-      spare_sheets,
-      made.filter(forme => not forme.plate.is_blank()),
-    ).layouts
+    printed = made.filter(forme => not forme.plate.is_blank())
+    proposals(manuscript, foldings, spare_sheets, printed).layouts
   } else {
     []
   }
 
-  // Going up a spare sheet at a time means that a higher allowance never does worse. A search that
-  // miscounts, or that avoids a blank plate, may take a sheet that saves no plate.
+  staying =
+    staying_put(manuscript, foldings, present).map(sheets => Priced(manuscript, sheets, made))
+
+  // A search that miscounts, or that avoids a blank plate, may take a sheet that saves no plate, so
+  // each allowance has to beat the lower ones. The other layouts only win if they save a plate,
+  // since a book with no numbers is otherwise laid out as it always was.
   var best = copy found.layouts[0]
   for spare, layout in found.layouts {
     if (layout.outlay(), layout.paper) < (best.outlay(), best.paper) { best = layout }
+    if staying is some(other)
+        and other.outlay() < best.outlay()
+        and Room(manuscript, foldings, spare).fits(other.sheets) {
+      best = other
+    }
+
     if without_blanks.get(spare) is some(other) and other.outlay() < best.outlay() {
       best = Priced(manuscript, other.sheets, made)
     }
   }
 
   best.sheets
+}
+
+// The layout that leaves each page where it lies, unless the pages, their starts or the tables rule
+// that out. It may have too many spare slots.
+fn staying_put(manuscript: Manuscript, foldings: [Folding], present: [Sheet]) -> List<SheetPlan>? {
+  claim if result is some(layout) {
+    every planned in layout { foldings.has(planned.folding) }
+  }
+
+  pages = manuscript.binding_order()
+  names = present.flat_map(sheet => sheet.slots.filter_map(slot => slot?.name))
+  if names != pages.map(page => page.name) { return none }
+
+  layout = present.map(sheet => sheet.plan())
+  has_tables = layout.all(planned => foldings.has(planned.folding))
+  if has_tables and is_well_spaced(bind(pages, layout)) { layout } else { none }
 }
 
 // A layout for each number of spare sheets. If they `are_best`, no other has a lower outlay.
