@@ -58,7 +58,8 @@ fn plates_on(sheets: [Sheet]) -> List<Plate> {
   sheets.flat_map(sheet => Side.all.map(side => plate_for(sheet, side)))
 }
 
-// The plates to make, the blank plates that are reused, the paper, and the sheets.
+// The plates to make, the blank plates that are reused, the paper, and the sheets. A plate counts
+// for every side that it fits.
 fn cost_of(sheets: [Sheet], made: [Plate]) -> (Int, Int, Int, Int) {
   plates = plates_on(sheets)
   reused_blanks =
@@ -80,8 +81,39 @@ fn layouts(draft: Manuscript, foldings: Foldings) -> List<List<Sheet>> {
   found
 }
 
-fn lowest_cost(draft: Manuscript, foldings: Foldings, made: [Plate]) -> (Int, Int, Int, Int)? {
-  layouts(draft, foldings).map(sheets => cost_of(sheets, made)).min()
+// The sides that a plate would fit, if another side weren't using it.
+fn shortfall(sheets: [Sheet], made: [Plate]) -> Int {
+  plates = plates_on(sheets)
+  Set.of(made)
+    .keys()
+    .sum(plate => max(0, plates.count(it => it == plate) - made.count(it => it == plate)))
+}
+
+// The planner's layout has to be the cheapest. But if that one is so short of blank plates that it
+// needs more plates than the cheapest with no blank ones, it has to be the latter.
+fn check_plan(draft: Manuscript, foldings: Foldings, formes: [Forme]) {
+  sheets = bind(draft.binding_order(), planner.plan(draft, foldings, 0, formes))
+  expect is_well_spaced(sheets)
+
+  (all, front_matter, made) =
+    (layouts(draft, foldings), draft.front_matter, formes.map(forme => forme.plate))
+  lowest = all.map(layout => numbered_cost(layout, front_matter, made)).min()
+    else panic("there's no layout")
+  is_lowest = numbered_cost(sheets, front_matter, made) == lowest
+  if is_lowest and shortfall(sheets, made) == 0 { return }
+
+  printed = made.filter(plate => plate.prints.any(print => print is not none))
+  without_blanks = all.map(layout => numbered_cost(layout, front_matter, printed)).min()
+    else panic("there's no layout")
+  if is_lowest {
+    expect lowest.1 + shortfall(sheets, made) <= without_blanks.1
+  } else {
+    expect numbered_cost(sheets, front_matter, printed) == without_blanks
+    expect all.any(layout => {
+      numbered_cost(layout, front_matter, made) == lowest
+        and lowest.1 + shortfall(layout, made) > without_blanks.1
+    })
+  }
 }
 
 test "no layout is cheaper than the planner's" (stock: Stock, changes: Changes, unmade: u8) {
@@ -91,10 +123,7 @@ test "no layout is cheaper than the planner's" (stock: Stock, changes: Changes, 
   var made = plates_of(book).map(held => held.forme)
   if unmade < made.size { _ = made.remove(unmade) }
 
-  sheets = bind(after.binding_order(), planner.plan(after, tables(stock), 0, made))
-  expect is_well_spaced(sheets)
-  plates = made.map(forme => forme.plate)
-  expect some(cost_of(sheets, plates)) == lowest_cost(after, tables(stock), plates)
+  check_plan(after, tables(stock), made)
 }
 
 // How far each page's number is beyond its place in its section, if it has one.
@@ -143,12 +172,15 @@ test "no layout is cheaper when pages have numbers" (
     arabic: 2 * Int(has_front_matter.1),
   }
 
-  sheets = bind(draft.binding_order(), planner.plan(draft, tables(stock), 0, made))
-  expect is_well_spaced(sheets)
-  plates = made.map(forme => forme.plate)
-  costs =
-    layouts(draft, tables(stock)).map(layout => numbered_cost(layout, draft.front_matter, plates))
-  expect some(numbered_cost(sheets, draft.front_matter, plates)) == costs.min()
+  check_plan(draft, tables(stock), made)
+}
+
+test "one blank plate isn't counted on for four sides" {
+  foldings = tables(:folios_and_leaves)
+  var draft = manuscript_of("e1 e3!")
+  draft.set_number("e3", 5)
+  made = plates_of(book_of(manuscript_of("e2"), foldings)).map(held => held.forme)
+  check_plan(draft, foldings, made)
 }
 
 test "undoing an edit leaves nothing to remake" (stock: Stock, changes: Changes) {
@@ -179,12 +211,6 @@ fn Repeats.share_files(self, take draft: Manuscript) -> Manuscript {
   draft
 }
 
-// Whether the layout has sides that are alike, and the printer has a plate for only some of them.
-fn runs_short(sheets: [Sheet], made: [Plate]) -> Bool {
-  plates = plates_on(sheets)
-  made.any(plate => plates.count(it => it == plate) > made.count(it => it == plate))
-}
-
 test "no layout is cheaper when pages share files" (stock: Stock, repeats: Repeats) {
   set_time_limit(120s)
   (before, after) = repeats.before_and_after()
@@ -198,8 +224,11 @@ test "no layout is cheaper when pages share files" (stock: Stock, repeats: Repea
   lowest = all.map(layout => cost_of(layout, plates)).min()
 
   // This is the exception in NOTES.md.
-  if all.any(layout => cost_of(layout, plates) == lowest and runs_short(layout, plates)) { return }
-  expect cost_of(sheets, plates) == lowest and not runs_short(sheets, plates)
+  if all.any(layout => cost_of(layout, plates) == lowest and shortfall(layout, plates) > 0) {
+    return
+  }
+
+  expect cost_of(sheets, plates) == lowest and shortfall(sheets, plates) == 0
 }
 
 test "an undo remakes nothing when pages share files" (stock: Stock, repeats: Repeats) {
@@ -234,11 +263,7 @@ test "a layout counts the plates of every earlier revision" (stock: Stock, stori
     made += plates_of(book_of(draft_at(stories, revision), tables(stock))).map(held => held.forme)
   }
 
-  draft = draft_at(stories, 3)
-  sheets = bind(draft.binding_order(), planner.plan(draft, tables(stock), 0, made))
-  expect is_well_spaced(sheets)
-  plates = made.map(forme => forme.plate)
-  expect some(cost_of(sheets, plates)) == lowest_cost(draft, tables(stock), plates)
+  check_plan(draft_at(stories, 3), tables(stock), made)
 }
 
 fn after_remaking(book: Book, draft: Manuscript) -> Book {
