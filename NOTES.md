@@ -3,6 +3,10 @@
 ## Open questions
 - Should a request that repeats an `idempotency-key`, but adds `If-Match`, get its first reply? For
   now it gets `unsupported_condition`, since the header is refused before the key is looked up.
+- Which comes first, rule 14 or that a spare sheet is only taken to save plates? They can clash
+  where rule 18 or 19 improves the layout for a lower `spare_sheets`. For now the higher one gets
+  that layout too. But where repeated files let plates fit in too many ways to try, it may keep its
+  old one, and so do worse than the lower.
 
 ## Rules that must always hold
 1. Every page is printed exactly once, and each section reads in order from its own cover.
@@ -27,7 +31,7 @@
 15. A file that's downloaded by a page's name is saved under that name.
 16. A download changes nothing in a book or its plates.
 17. A correction only replaces the file and number that its page had when it began.
-18. Holding a blank plate never makes an edit cost more plates.
+18. Holding a blank plate never makes an edit cost more plates, counting each waiting side as one.
 19. An edit that could leave every page where it lies never does worse than that. That's one which
     keeps the same pages in the same order, if the book's present sheets are still allowed.
 
@@ -52,12 +56,11 @@
 - If no two pages share a file, and the printer holds no wholly blank plate, that's always so.
   Otherwise a layout may need more plates than the best one, where one plate would fit two sides
   that are alike, or where repeated files let plates fit in too many ways to try, as when half of
-  the pages have one placeholder. The lists of plates are still exact, the layout never has an
-  extra misnumbered page, and rules 18 and 19 still hold.
-- In every book, a layout that has as many misnumbered pages as it would with a lower `spare_sheets`
-  needs no more plates than that one, and takes more paper only if it needs fewer. So a spare sheet
-  isn't taken only to leave a blank plate unused. Where an exception to rule 14 changes the layout
-  for a lower `spare_sheets`, this can change it for a higher one too.
+  the pages have one placeholder. The lists of plates are still exact, the layout never has an extra
+  misnumbered page, and rules 18 and 19 still hold.
+- A layout that has as many misnumbered pages as it would with a lower `spare_sheets` needs no more
+  plates than that one, and takes more paper only if it needs fewer. So a spare sheet isn't taken
+  only to leave a blank plate unused. The second open question has an exception.
 - A new `spare_sheets` is a new revision, and lays the book out again, as a change of tables does. A
   request that changes both makes one revision. A null for either gets 400.
 - A new `front_matter` is a new revision, and lays the book out again. So does a new `number` in a

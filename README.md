@@ -143,6 +143,8 @@ fewest misnumbered pages that the blanks allow, even if that costs plates or a s
   Correcting a page, setting its start or its number, or removing it does just that. Each of these
   edits leaves the other pages as they were. It's refused only for a missing page, a name that's
   taken, a full book, or a `before` that isn't another page of the section.
+- A correction's check passes just when the page has the file, number and section that it had
+  before, and that of `if_sha256` just when the page has that file.
 - A book's sheets have each of its pages exactly once, in reading order from that section's cover,
   and each sheet uses one of the book's folding tables.
 - A new revision is made just when a section, the front matter, the tables or `spare_sheets` change.
@@ -218,7 +220,7 @@ is still on the disk, or undamaged. No proof covers a request that panics or run
   every respect. That's compared with a plain model on books of about 20 pages, for each value of
   `spare_sheets`, with and without numbers.
 - Unless it leaves fewer pages misnumbered, a higher `spare_sheets` never costs a plate, and takes
-  more paper only to save one.
+  more paper only to save one. NOTES.md has an exception, where many pages share a few files.
 - A book with no numbers gets the layouts and ids that it did before pages could have them, unless
   those broke one of the two limits above.
 - In such a book, a correction costs at most one plate. Apart from that same exception, undoing the
