@@ -35,8 +35,9 @@ fn main() {
   add_page(editor, id, "last", "english", file)
 
   // The same bytes again take the place of the stored copy, and make no revision.
+  hash = codec.hex(sha256.sha256(file))
   again = web.Request { method: "PUT", body: :bytes("application/pdf", file) }
-  _ = editor.request("/books/{id}/pages/last", again)
+  _ = editor.request("/books/{id}/pages/last?if_sha256={hash}", again)
 
   _ = exec.stop(server, :kill, 0s)
   server = start()
@@ -44,7 +45,6 @@ fn main() {
     panic("the last page should take the one blank")
   }
 
-  hash = codec.hex(sha256.sha256(file))
   printer.download("/books/{id}/files/{hash}", "downloaded", sha256: hash)
   printer.download("/books/{id}/pages/last", "by-name", sha256: hash)
   printer.download("/books/{id}/pages/last?sha256={hash}", "by-link", sha256: hash)

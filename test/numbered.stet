@@ -68,5 +68,17 @@ fn main() {
   }
 
   if not plate_ids(printer, id, "made").is_empty() { panic("every side should be waiting") }
+
+  // Once the book is plated, blank sides and all, a harmless edit costs nothing.
+  _ = send(editor, "PUT", "/books/{id}/front_matter", `{"english":0,"arabic":0}`)
+  _ = make_plates(printer, id)
+  made = json.parse(printer.get("/books/{id}/plates").body)
+  if not made.at("made").items().any(plate => not plate.at("pages").json().text().has('"')) {
+    panic("some sides should be blank")
+  }
+
+  _ = send(editor, "PATCH", "/books/{id}/pages/english-1", `{"start":"recto"}`)
+  if make_plates(printer, id) != 0 { panic("a page that's on a recto already should stay there") }
+
   if exec.stop(server, :term, 10s) is not :exited(0) { panic("the server didn't stop cleanly") }
 }
