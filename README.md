@@ -48,8 +48,8 @@ Both roles may use every GET. An error is `{"error": code, "message": text}`.
 
 A route that changes something refuses a query parameter that it doesn't take, as it does an unknown
 field in JSON. The reply is 400, with the code `unknown_name` and the first such name in `field`. It
-also refuses an `If-Match` header, with 400 and `unsupported_condition`. A missing token or the wrong
-role is refused before either. A GET ignores unknown parameters.
+also refuses an `If-Match` header, with 400 and `unsupported_condition`. A missing token or the
+wrong role is refused before either. A GET ignores unknown parameters.
 
 | Route | Who | What it does |
 |-|-|-|
@@ -73,8 +73,8 @@ role is refused before either. A GET ignores unknown parameters.
 
 A ticket's `url` is `/books/:id/pages/:name?sha256=…`. **Printers: use the whole link.** Its query
 keeps it to the ticket's file, even if the page is corrected or removed meanwhile, so that a plate
-never mixes two revisions. A page that the book doesn't have gets 404 with `no_such_page`, unless the
-query names one of the book's files.
+never mixes two revisions. A page that the book doesn't have gets 404 with `no_such_page`, unless
+the query names one of the book's files.
 
 **Printers: use `curl -fO` and an empty folder for each ticket, and check each file against the
 ticket's `sha256`.** `-O` saves the file under the page's name, and `-f` keeps an error's text from
@@ -93,9 +93,9 @@ echo "$sha256  $page" | sha256sum -c
 
 To resume, send the first reply's `ETag` in `If-Range`, as above. If the link's file has been
 uploaded since, the reply is the whole file, and curl stops with error 33. Then delete the part that
-you have, and start again. A download by a page's name, with or without `?sha256=`, refuses a `Range`
-that has no `If-Range`, unless it's `bytes=0-`. That gets 428 with `needs_if_range`, so `wget -c`
-can't resume one.
+you have, and start again. A download by a page's name, with or without `?sha256=`, refuses a
+`Range` that has no `If-Range`, unless it's `bytes=0-`. That gets 428 with `needs_if_range`, so
+`wget -c` can't resume one.
 
 A correction is refused if, when its upload ends, the page's file, number or section isn't what it
 was when the request began. It gets 409 with `page_changed`, and changes nothing. Other edits
@@ -143,8 +143,9 @@ fewest misnumbered pages that the blanks allow, even if that costs plates or a s
   Correcting a page, setting its start or its number, or removing it does just that. Each of these
   edits leaves the other pages as they were. It's refused only for a missing page, a name that's
   taken, a full book, or a `before` that isn't another page of the section.
-- A correction's check passes just when the page has the file, number and section that it had
-  before, and that of `if_sha256` just when the page has that file.
+- Two checks can also refuse an edit before it's made. One passes just when the page has the file,
+  number and section that it had earlier, and the other just when it has a given file. That
+  corrections and `if_sha256` go through them is only tested.
 - A book's sheets have each of its pages exactly once, in reading order from that section's cover,
   and each sheet uses one of the book's folding tables.
 - A new revision is made just when a section, the front matter, the tables or `spare_sheets` change.
@@ -213,7 +214,7 @@ is still on the disk, or undamaged. No proof covers a request that panics or run
   plates (see NOTES.md). It's compared with an exhaustive search on small books, including ones
   whose pages have numbers or share files. A correction makes no new layout, so it can leave a page
   misnumbered that a blank would put right.
-- Even then, a new layout never needs more plates than if the printer had first withdrawn every
+- In any book, a new layout never needs more plates than if the printer had first withdrawn every
   blank one. And if an edit keeps the same pages in the same order, and the present sheets are still
   allowed, it never does worse than they would. Both count each waiting side as a plate.
 - If no two pages share a file and the printer holds no blank plate, the layout is the cheapest in
