@@ -1,39 +1,28 @@
 # Notes
 
-## Open questions
-- Should a request that repeats an `idempotency-key`, but adds `If-Match`, get its first reply? For
-  now it gets `unsupported_condition`, since the header is refused before the key is looked up.
-- Which comes first, rule 14 or that a spare sheet is only taken to save plates? They can clash
-  where rule 18 or 19 improves the layout for a lower `spare_sheets`. For now the higher one gets
-  that layout too. But where repeated files let plates fit in too many ways to try, it may keep its
-  old one, and so do worse than the lower.
-
 ## Rules that must always hold
-1. Every page is printed exactly once, and each section reads in order from its own cover.
-2. The printer is never asked for a plate while one with the same files in the same positions,
-   acknowledged and not withdrawn, goes unused.
-3. A side is never reported as made unless it has an acknowledged plate of its own, with exactly its
-   files in exactly their positions.
-4. A plate's download never mixes two revisions of the book.
-5. A blank never interrupts running text, and a page that has to open on a recto does.
-6. An upload or an acknowledgement that was confirmed is never lost.
-7. Only editors change a book's pages and front matter, and only the printer says how sheets fold,
-   how many may be spare, and which plates exist.
-8. Only the printer's withdrawal makes the service forget a plate.
-9. A file's link never gives other bytes than were uploaded, and a confirmed upload can be
-   downloaded unless the disk damages it afterwards.
-10. A request that's refused for an unknown parameter or for `If-Match` changes nothing.
-11. A book's spare slots stay within what the printer has allowed.
-12. A side with a misnumbered page is never offered for plating, acknowledged, or reported as made.
-13. `misnumbered` has exactly the pages whose numbers are wrong where they lie.
-14. A book with no numbers is laid out and plated as it was before pages could have them, except
-    where that would break rule 18 or 19.
-15. A file that's downloaded by a page's name is saved under that name.
-16. A download changes nothing in a book or its plates.
-17. A correction only replaces the file and number that its page had when it began.
-18. Holding a blank plate never makes an edit cost more plates, counting each waiting side as one.
-19. An edit that could leave every page where it lies never does worse than that. That's one which
-    keeps the same pages in the same order, if the book's present sheets are still allowed.
+- Every page is printed exactly once, and each section reads in order from its own cover. A blank
+  never interrupts running text, and a page that has to open on a recto does.
+- A book's spare slots stay within what the printer has allowed.
+- `misnumbered` has exactly the pages whose numbers are wrong where they lie, and a side with one of
+  them is never offered for plating, acknowledged, or reported as made.
+- The printer is never asked for a plate while one with the same files in the same positions,
+  acknowledged and not withdrawn, goes unused.
+- A side is never reported as made unless it has an acknowledged plate of its own, with exactly its
+  files in exactly their positions.
+- Holding a blank plate never makes an edit cost more plates, counting each waiting side as one.
+- An edit that could leave every page where it lies never does worse than that. That's one which
+  keeps the same pages in the same order, if the book's present sheets are still allowed.
+- What was confirmed is never lost. An upload can be downloaded unless the disk damages it
+  afterwards, and an acknowledged plate counts until the printer withdraws it.
+- A plate's download never mixes two revisions of the book, and a file's link never gives other
+  bytes than were uploaded.
+- A file that's downloaded by a page's name is saved under that name.
+- A correction only replaces the file and number that its page had when it began.
+- Only editors change a book's pages and front matter, and only the printer says how sheets fold,
+  how many may be spare, and which plates exist.
+- A download changes nothing in a book or its plates. Nor does a request that's refused for an
+  unknown parameter or for `If-Match`.
 
 ## Other rules
 - Blanks go only between the two sections, and before a page that an editor has marked as an
@@ -42,7 +31,7 @@
   edit is refused for leaving a page misnumbered.
 - A plate's download is a ticket with links, and not one archive. Each link's path ends in its
   page's name, and its query has the file's hash. By the name alone, a correction during the download
-  would mix two revisions, against rule 4.
+  would mix two revisions.
 - A ticket's link works after its page is removed, and its `sha256` chooses the file, whatever valid
   name it has.
 - A `?sha256=` that's empty, or isn't one of the book's files, gets 404, and never the page's
@@ -57,10 +46,11 @@
   Otherwise a layout may need more plates than the best one, where one plate would fit two sides
   that are alike, or where repeated files let plates fit in too many ways to try, as when half of
   the pages have one placeholder. The lists of plates are still exact, the layout never has an extra
-  misnumbered page, and rules 18 and 19 still hold.
+  misnumbered page, and the rules that must always hold still do.
 - A layout that has as many misnumbered pages as it would with a lower `spare_sheets` needs no more
   plates than that one, and takes more paper only if it needs fewer. So a spare sheet isn't taken
-  only to leave a blank plate unused. The second open question has an exception.
+  only to leave a blank plate unused. The exception is a book that a few files fill, whose plates
+  fit in too many ways to try. There a higher `spare_sheets` may do worse than a lower one.
 - A new `spare_sheets` is a new revision, and lays the book out again, as a change of tables does. A
   request that changes both makes one revision. A null for either gets 400.
 - A new `front_matter` is a new revision, and lays the book out again. So does a new `number` in a
@@ -79,6 +69,7 @@
   get `not_current`. Repeating an acknowledgement changes nothing, and its `replaced` is empty.
 - A folding table can't change. Its sides are grids of the same shape, and the two pages of a leaf
   are on opposite sides. Whether a real fold gives that order is up to the printer.
+- `If-Match` is refused even on a request that repeats an `idempotency-key`.
 - A page's name is unique in its book.
 - A correction only compares its page at the request's start and at the upload's end. So it's saved
   if the page was changed and changed back, and gets `page_changed` if the page was only added
