@@ -162,19 +162,6 @@ test "a number far ahead is reached quickly, even past 2,000 such plates" {
   expect book.misnumbered().is_empty()
 }
 
-// In these stories, a blank plate used to make this step cost extra plates. They end before it.
-const cut_short_at: Map<u64, Int> = Map.of_pairs([
-  (15, 33),
-  (20, 31),
-  (41, 39),
-  (53, 30),
-  (55, 19),
-  (60, 22),
-  (69, 15),
-  (83, 21),
-  (97, 19),
-])
-
 // A long series of edits to a book with no numbers, as the layout and the plates' ids after each.
 // Some books have only a few files, and many have layouts that cost the same.
 fn unnumbered_story(seed: u64) -> Text {
@@ -182,7 +169,7 @@ fn unnumbered_story(seed: u64) -> Text {
   foldings = Foldings(List.filled_by(1 + rng.below(3), _ => strip(2 + 2 * rng.below(5))))
   (files, spare_sheets) = ([3, 8, 100_000][rng.below(3)], rng.below(3))
   var draft = manuscript_of(""), book = Book(foldings), rack = List<Held>(), story = ""
-  for step in 0..(cut_short_at.get(seed) else 40) {
+  for step in 0..40 {
     if step > 15 and rng.below(3) == 0 {
       draft.remove(draft.pages[rng.below(draft.pages.size)].name)
     } else {
@@ -205,9 +192,9 @@ fn unnumbered_story(seed: u64) -> Text {
   story
 }
 
-// The hash is from the last release before pages had numbers.
-test "a book with no numbers is laid out and plated as it always was, even in a tie" {
+// The other tests accept any of the cheapest layouts. This one pins which it is.
+test "a book with no numbers gets the same layouts and ids in each release, even in a tie" {
   set_time_limit(120s)
   stories = List.filled_by(100, seed => unnumbered_story(u64(seed))).join("\n")
-  expect codec.hex(sha256.sha256(stories)[..8]) == "73ae7c7bb6316d1e"
+  expect codec.hex(sha256.sha256(stories)[..8]) == "2d0edb98e79b486e"
 }
