@@ -1,4 +1,6 @@
 // Helpers for tests that run the real server on a simulated network, disk and clock.
+import codec
+import sha256
 import server/scenarios { Reply, TestClient, as_user }
 import ./main
 
@@ -17,6 +19,12 @@ fn signed_in(name: Str) -> TestClient {
 pub fn editor() -> TestClient { signed_in("mona") }
 
 pub fn printer() -> TestClient { signed_in("bulaq") }
+
+pub fn is_error(reply: Reply, status: Int, code: Str) -> Bool {
+  reply.status() == status and reply.text_at("error") == code
+}
+
+pub fn hash_of(file: Str) -> Text { codec.hex(sha256.sha256(file)) }
 
 pub const folio = `{"front":[[{"page":4},{"page":1}]],"back":[[{"page":2},{"page":3}]]}`
 

@@ -1,12 +1,10 @@
 // Edits to a page that may have changed since its editor saw it.
-import codec
 import json { Json }
-import sha256
 import tasks
 import server/scenarios { Reply, kill, start, stored_rows, wait }
 import ../scene {
-  add_page, allow, book_with, correct_page, editor, make_plates, new_book, plate_ids, printer,
-  shown, with_server,
+  add_page, allow, book_with, correct_page, editor, hash_of, is_error, make_plates, new_book,
+  plate_ids, printer, shown, with_server,
 }
 
 with scenarios
@@ -24,10 +22,6 @@ fn correct_slowly(path: Str, file: Str, meanwhile: concurrent fn()) -> Reply {
   reply
 }
 
-fn is_page_changed(reply: Reply) -> Bool {
-  reply.status() == 409 and reply.text_at("error") == "page_changed"
-}
-
 test "a slow correction doesn't overwrite a newer one, or take on its number" {
   with_server(() => {
     book = new_book()
@@ -38,9 +32,11 @@ test "a slow correction doesn't overwrite a newer one, or take on its number" {
     expect add_page(book, "x", "&before=e4").status() == 201
 
     link = "{book}/pages/e4"
-    expect is_page_changed(correct_slowly(link, "prints 4", () => {
+    slow = correct_slowly(link, "prints 4", () => {
       expect editor().put("{link}?number=5", "prints 5", :text).int_at("revision") == 7
-    }))
+    })
+
+    expect is_error(slow, 409, "page_changed")
 
     for _ in 0..2 {
       expect shown(book).0 == 7 and editor().get(link).body == "prints 5"
@@ -61,11 +57,12 @@ test "a slow correction outlasts edits to other pages, but not another page taki
 
     expect first.status() == 200 and first.int_at("revision") == 8
 
-    expect is_page_changed(correct_slowly(link, "e2 v3", () => {
+    second = correct_slowly(link, "e2 v3", () => {
       expect editor().delete(link).status() == 200
       expect editor().post("{book}/pages?name=e2&section=arabic", "Arabic", :text).status() == 201
-    }))
+    })
 
+    expect is_error(second, 409, "page_changed")
     expect editor().get(link).body == "Arabic"
   })
 }
@@ -120,8 +117,6 @@ fn e1_in(book: Reply) -> ShownPage? {
   (english + arabic).first_where(page => page.name == "e1")
 }
 
-fn hash_of(file: Str) -> Text { codec.hex(sha256.sha256(file)) }
-
 test "a correction is saved just when its page ends up as it was when the request began" (
   earlier: Step?,
   meanwhile: Steps,
@@ -152,7 +147,11 @@ test "a correction is saved just when its page ends up as it was when the reques
     } else {
       expect editor().get(book).body == last_seen.body
       expect editor().get("{book}/files/{hash_of("slow")}").status() == 404
-      expect if ended is none { reply.status() == 404 } else { is_page_changed(reply) }
+      expect if ended is none {
+        reply.status() == 404
+      } else {
+        is_error(reply, 409, "page_changed")
+      }
     }
   })
 }
@@ -165,7 +164,7 @@ test "of corrections that overlap, just one is saved" {
       editor().with_slow_body(40s).put("{link}?number={i + 1}", "prints {i + 1}", :text)
     }))
 
-    expect replies.count(is_page_changed) == 2 and shown(book).0 == 3
+    expect replies.count(reply => is_error(reply, 409, "page_changed")) == 2 and shown(book).0 == 3
     saved = 1 + (replies.find_where(reply => reply.status() == 200) else panic("none was saved"))
     expect editor().get(link).body == "prints {saved}"
     expect editor().get(book).int_at("english.0.number") == saved
@@ -200,7 +199,7 @@ test "If-Match is refused on an edit, and doesn't just seem to protect it" {
       careful_editor.delete(link),
       careful_printer.put("{book}/plates/{plate}/acknowledgement", ""),
     ] {
-      expect reply.status() == 400 and reply.text_at("error") == "unsupported_condition"
+      expect is_error(reply, 400, "unsupported_condition")
     }
 
     expect plate_ids(book, "to_make").has(plate)
@@ -234,15 +233,15 @@ test "a correction or a removal can depend on the file that the editor worked fr
       "*",
     ]
     for other in others {
-      expect is_page_changed(editor().put("{link}{other}", "third", :text))
-      expect is_page_changed(editor().put("{link}{other}&number=1", "second", :text))
-      expect is_page_changed(editor().delete("{link}{other}"))
+      expect is_error(editor().put("{link}{other}", "third", :text), 409, "page_changed")
+      expect is_error(editor().put("{link}{other}&number=1", "second", :text), 409, "page_changed")
+      expect is_error(editor().delete("{link}{other}"), 409, "page_changed")
     }
 
     expect editor().delete("{link}%FF").status() == 400  // as for any query that can't be decoded
     missing = "{book}/pages/e9?if_sha256={hash_of("first")}"
     for reply in [editor().put(missing, "third", :text), editor().delete(missing)] {
-      expect reply.status() == 404 and reply.text_at("error") == "no_such_page"
+      expect is_error(reply, 404, "no_such_page")
     }
 
     expect stored_rows() == before

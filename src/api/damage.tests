@@ -1,16 +1,14 @@
 // What a file's link gives after the disk has damaged the stored copy.
-import codec
 import json
-import sha256
 import tasks
 import server/scenarios {
   Reply, kill, power_loss, read_file_bytes, remove_file, start, stored_rows, write_file,
 }
-import ../scene { book_with, correct_page, editor, make_plates, plate_ids, printer, with_server }
+import ../scene {
+  book_with, correct_page, editor, hash_of, make_plates, plate_ids, printer, with_server,
+}
 
 with scenarios
-
-fn hash_of(file: Str) -> Text { codec.hex(sha256.sha256(file)) }
 
 fn download(book: Str, file: Str) -> Reply { printer().get("{book}/files/{hash_of(file)}") }
 

@@ -1,10 +1,8 @@
 // Downloading a page by its name, and by the link in a ticket.
-import codec
-import sha256
 import server/scenarios { Reply, anonymous, kill, start, stored_rows }
 import ../scene {
-  add_page, book_with, correct_page, editor, make_plates, new_book, plate_ids, printer, shown,
-  sides, with_server,
+  add_page, book_with, correct_page, editor, hash_of, is_error, make_plates, new_book, plate_ids,
+  printer, shown, sides, with_server,
 }
 
 with scenarios
@@ -15,10 +13,6 @@ fn gives(reply: Reply, file: Str, name: Str) -> Bool {
     and reply.body == file
     and reply.header("content-disposition")
       == "attachment; filename=\"{name}\"; filename*=UTF-8''{name}"
-}
-
-fn is_missing(reply: Reply, code: Str) -> Bool {
-  reply.status() == 404 and reply.text_at("error") == code
 }
 
 fn add_file(book: Str, name: Str, file: Str) {
@@ -100,10 +94,10 @@ test "a page that the book doesn't have gets no_such_page" {
     expect gives(editor().get("{other}/pages/e9"), "e9 v1", "e9")
     expect editor().delete("{book}/pages/e4").status() == 200
     for name in "e9 e4 E1 .e1 e%201 {"e".repeat(65)}".words() {
-      expect is_missing(editor().get("{book}/pages/{name}"), "no_such_page")
+      expect is_error(editor().get("{book}/pages/{name}"), 404, "no_such_page")
     }
 
-    expect is_missing(editor().get("/books/missing/pages/e1"), "not_found")
+    expect is_error(editor().get("/books/missing/pages/e1"), 404, "not_found")
   })
 }
 
@@ -177,16 +171,12 @@ test "a hash that isn't one of the book's files never gives the page's current f
     own = editor().get(book).text_at("english.0.sha256")
     foreign = editor().get(other).text_at("english.0.sha256")
     for query in ["sha256", "sha256=", "sha256={own[..63]}", "sha256={foreign}"] {
-      expect is_missing(editor().get("{book}/pages/e1?{query}"), "not_found")
-      expect is_missing(editor().get("{book}/pages/e9?{query}"), "no_such_page")
+      expect is_error(editor().get("{book}/pages/e1?{query}"), 404, "not_found")
+      expect is_error(editor().get("{book}/pages/e9?{query}"), 404, "no_such_page")
     }
 
-    expect is_missing(editor().get("{book}/pages/.e1?sha256={own}"), "no_such_page")
+    expect is_error(editor().get("{book}/pages/.e1?sha256={own}"), 404, "no_such_page")
   })
-}
-
-fn needs_if_range(reply: Reply) -> Bool {
-  reply.status() == 428 and reply.text_at("error") == "needs_if_range"
 }
 
 test "a download can't be resumed by a page's name without saying which file it began with" {
@@ -199,7 +189,7 @@ test "a download can't be resumed by a page's name without saying which file it 
 
     the_rest = printer().with_header("range", "bytes=8-")
     for link in [by_name, tickets(book, "to_make")[1].text_at("rows.0.0.url")] {
-      expect needs_if_range(the_rest.get(link))
+      expect is_error(the_rest.get(link), 428, "needs_if_range")
       part = the_rest.with_header("if-range", printer().get(link).header("etag")).get(link)
       expect part.status() == 206 and part.body == "QRST"
       expect gives(
@@ -250,7 +240,7 @@ test "a resumed download is the link's whole file, or is refused for want of If-
       }
     }
 
-    new_link = "{by_name}?sha256={codec.hex(sha256.sha256(printer().get(by_name).body))}"
+    new_link = "{by_name}?sha256={hash_of(printer().get(by_name).body)}"
     for link in [by_name, old_link, new_link] {
       whole = printer().get(link).body
       for bytes in 0..first.body.size {
@@ -268,11 +258,11 @@ test "every other Range needs If-Range too, but a 404 comes first and a hash's l
     hash = editor().get(book).text_at("english.1.sha256")
     for range in "bytes=0-3 bytes=0-7 bytes=-4 bytes=0-,4- bytes=00- bytes=99- pages=0- x".words() {
       tool = printer().with_header("range", range)
-      expect needs_if_range(tool.get("{book}/pages/e2"))
-      expect needs_if_range(tool.get("{book}/pages/e9?sha256={hash}"))
-      expect is_missing(tool.get("{book}/pages/e9"), "no_such_page")
-      expect is_missing(tool.get("{book}/pages/e2?sha256="), "not_found")
-      expect is_missing(tool.get("/books/missing/pages/e2"), "not_found")
+      expect is_error(tool.get("{book}/pages/e2"), 428, "needs_if_range")
+      expect is_error(tool.get("{book}/pages/e9?sha256={hash}"), 428, "needs_if_range")
+      expect is_error(tool.get("{book}/pages/e9"), 404, "no_such_page")
+      expect is_error(tool.get("{book}/pages/e2?sha256="), 404, "not_found")
+      expect is_error(tool.get("/books/missing/pages/e2"), 404, "not_found")
       expect gives(tool.get("{book}/files/{hash}"), "abcdefgh", hash)
     }
   })

@@ -2,8 +2,8 @@
 import tasks
 import server/scenarios { Reply, kill, start }
 import ../scene {
-  add_page, allow, book_with, correct_page, editor, make_plates, new_book, plate_ids, printer,
-  report_scrapped, report_made, shown, sides, with_server,
+  add_page, allow, book_with, correct_page, editor, is_error, make_plates, new_book, plate_ids,
+  printer, report_scrapped, report_made, shown, sides, with_server,
 }
 
 with scenarios
@@ -190,10 +190,6 @@ fn plated_book(words: Str) -> Text {
   book
 }
 
-fn is_not_current(reply: Reply, status: Int) -> Bool {
-  reply.status() == status and reply.text_at("error") == "not_current"
-}
-
 const eight_pages = "e1 e2 e3 e4 e5 e6 e7 e8"
 
 test "the sides of pages that have moved wait until their numbers are corrected" {
@@ -234,7 +230,7 @@ test "a plate that fits a waiting side is obsolete until the side stops waiting"
     expect needs(book) == "e5:9 e6:10 e7:11 e8:12"
     expect sides(book, "to_make") == "2-front 2-back" and sides(book, "waiting") == "3-front 3-back"
     for plate in first_ids[2..] {
-      expect is_not_current(printer().get("{book}/plates/{plate}"), 404)
+      expect is_error(printer().get("{book}/plates/{plate}"), 404, "not_current")
       expect report_made(book, plate).body == `{"replaced":[]}`
     }
 
@@ -250,8 +246,8 @@ test "an id isn't current while its side waits" {
     back = plate_ids(book, "to_make")[1]
     expect patch_number(book, "e2", "7").int_at("revision") == 6
     expect needs(book) == "e2:2" and sides(book, "waiting") == "1-back"
-    expect is_not_current(report_made(book, back), 409)
-    expect is_not_current(printer().get("{book}/plates/{back}"), 404)
+    expect is_error(report_made(book, back), 409, "not_current")
+    expect is_error(printer().get("{book}/plates/{back}"), 404, "not_current")
 
     expect patch_number(book, "e2", "null").int_at("revision") == 7
     expect plate_ids(book, "to_make")[1] == back and report_made(book, back).status() == 200
@@ -268,7 +264,8 @@ test "a side that's alike takes a waiting side's plate, but not the id of one th
 
     [front, back] = plate_ids(book, "to_make") else panic("a sheet has two sides")
     _ = patch_number(book, "e1", "2")
-    expect plate_ids(book, "to_make") == [back] and is_not_current(report_made(book, front), 409)
+    expect plate_ids(book, "to_make") == [back]
+      and is_error(report_made(book, front), 409, "not_current")
 
     _ = patch_number(book, "e1", "1")
     expect report_made(book, front).status() == 200 and sides(book, "made") == "1-front"

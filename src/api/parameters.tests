@@ -1,13 +1,13 @@
 // Query parameters and conditions that a route doesn't take.
 import server/scenarios { Reply, TestClient, anonymous, served_routes, stored_rows }
-import ../scene { add_page, book_with, editor, folio, plate_ids, printer, report_made, with_server }
+import ../scene {
+  add_page, book_with, editor, folio, is_error, plate_ids, printer, report_made, with_server,
+}
 
 with scenarios
 
 fn is_refused_for(reply: Reply, name: Str) -> Bool {
-  reply.status() == 400
-    and reply.text_at("error") == "unknown_name"
-    and reply.text_at("field") == name
+  is_error(reply, 400, "unknown_name") and reply.text_at("field") == name
 }
 
 test "a mistyped parameter is refused, and changes nothing" {
@@ -121,7 +121,7 @@ fn check_refusals(method: Str, pattern: Str) {
   // Even the page's current tag is refused, so that nobody comes to rely on the header.
   for tag in [editor().get("{book}/pages/e1").header("etag"), `"old"`, `W/"a", "b"`, "*", " "] {
     reply = right.with_header("If-Match", tag).call(method, path, body)
-    expect reply.status() == 400 and reply.text_at("error") == "unsupported_condition"
+    expect is_error(reply, 400, "unsupported_condition")
     expect anonymous().with_header("If-Match", tag).call(method, path, body).status() == 401
     expect wrong.with_header("If-Match", tag).call(method, path, body).status() == 403
   }
