@@ -2,7 +2,7 @@
 import tasks
 import server/access_test { Customer }
 import server/request_search
-import server/scenarios { Reply }
+import server/scenarios { Reply, anonymous }
 import ./scene {
   add_page, book_with, correct_page, editor, folio, make_plates, plate_ids, printer, report_made,
   report_scrapped, with_server,
@@ -47,6 +47,21 @@ test "each role keeps to its own routes, and a stranger sees nothing" {
 
 test "no sequence of requests breaks a rule" (seed: request_search.Seed) {
   request_search.run(with_server, seed, set_up_press)
+}
+
+test "the health check needs no token" {
+  with_server(() => { expect anonymous().get("/healthz").status() == 200 })
+}
+
+test "a token that's in both lists is an editor's" {
+  token = "both-0123456789abcdef"
+  settings: List<Text> = ["EDITOR_TOKENS=mona:{token}", "PRINTER_TOKENS=bulaq:{token}"]
+  scenarios.run(main, settings: settings, () => {
+    caller = anonymous().with_header("authorization", "Bearer {token}")
+    expect caller.put("/foldings/folio", folio).status() == 403
+    started = caller.post("/books", `{"title":"Papyri","foldings":["folio"]}`)
+    expect started.status() == 400 and started.text_at("field") == "foldings"
+  })
 }
 
 test "pages that are added at the same time are all kept, and a name goes to one of them" {

@@ -128,3 +128,25 @@ test "tables and spare sheets change in one revision, and either is kept when it
     expect shown(book) == (5, "[e1 - - -]") and editor().get(book).int_at("spare_sheets") == 1
   })
 }
+
+fn start_book(title: Str) -> Int {
+  editor().post("/books", `{"title":"` + title + `","foldings":["folio"]}`).status()
+}
+
+test "a title has 1 to 500 characters, and books are listed 50 at a time" {
+  with_server(() => {
+    _ = printer().put("/foldings/folio", folio)
+    expect start_book("") == 400 and start_book("ب".repeat(501)) == 400
+    expect start_book("ب".repeat(500)) == 201
+    for number in 1..=50 { expect start_book("Volume {number}") == 201 }
+
+    first = editor().get("/books")
+    rest = editor().get("/books?from={first.text_at("next")}")
+    expect first.int_at("books.size") == 50 and rest.int_at("books.size") == 1
+    expect not first.json_at("books").contains(rest.text_at("books.0.id"))
+    expect not rest.contains(`"next"`)
+
+    expect editor().get("/books?limit=200").int_at("books.size") == 51
+    for limit in [0, 201] { expect editor().get("/books?limit={limit}").status() == 400 }
+  })
+}

@@ -280,3 +280,22 @@ test "of editors who worked from the same file, just one succeeds" {
     expect shown(book).0 == 3
   })
 }
+
+test "If-Match is refused even on a repeat, and a change ignores the other conditions" {
+  with_server(() => {
+    link = "{book_with("e1")}/pages/e1"
+    keyed = editor().with_header("idempotency-key", "key")
+    first = keyed.put(link, "second", :text)
+    expect first.status() == 200 and first.int_at("revision") == 3
+
+    conditional = keyed.with_header("if-match", "*").put(link, "second", :text)
+    expect is_error(conditional, 400, "unsupported_condition")
+    repeat = keyed.put(link, "second", :text)
+    expect repeat.status() == 200 and repeat.body == first.body
+
+    if_absent = editor().with_header("if-none-match", "*")
+    expect if_absent.put(link, "third", :text).int_at("revision") == 4
+    if_old = editor().with_header("if-unmodified-since", "Sat, 01 Jan 2000 00:00:00 GMT")
+    expect if_old.put(link, "fourth", :text).int_at("revision") == 5
+  })
+}

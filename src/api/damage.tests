@@ -5,7 +5,7 @@ import server/scenarios {
   Reply, kill, power_loss, read_file_bytes, remove_file, start, stored_rows, write_file,
 }
 import ../scene {
-  book_with, correct_page, editor, hash_of, make_plates, plate_ids, printer, with_server,
+  book_with, correct_page, editor, hash_of, is_error, make_plates, plate_ids, printer, with_server,
 }
 
 with scenarios
@@ -153,5 +153,28 @@ test "a download gets its file while editors upload the same one again" {
     )
 
     expect downloads.all(bodies => bodies.all(body => body == "e1 v1"))
+  })
+}
+
+test "neither a repeat under a key nor a refused upload mends a file" {
+  with_server(() => {
+    book = book_with("e1")
+    link = "{book}/pages/e1"
+    keyed = editor().with_header("idempotency-key", "key")
+    first = keyed.put(link, "e1 v2", :text)
+    expect first.int_at("revision") == 3
+    damage(book, "e1 v2", :missing)
+    expect editor().get(link).status() == 503
+
+    repeat = keyed.put(link, "e1 v2", :text)
+    expect repeat.status() == 200 and repeat.body == first.body
+    expect editor().get(link).status() == 503
+
+    added = editor().post("{book}/pages?name=e1&section=english", "e1 v2", :text)
+    expect is_error(added, 409, "name_taken")
+    expect editor().get(link).status() == 503
+
+    expect correct_page(book, "e1", 2).int_at("revision") == 3
+    expect editor().get(link).body == "e1 v2"
   })
 }

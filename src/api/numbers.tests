@@ -342,3 +342,20 @@ test "an opening can take a recto's blank to put its number right, even in a ful
     expect shown(book).1 == sheets and needs(book) == ""
   })
 }
+
+test "a correction's new number can leave a side waiting until the next layout" {
+  with_server(() => {
+    book = book_with("e1")
+    expect add_page(book, "e2", "&start=any_side").status() == 201
+    expect correct_number(book, "e2", 2, "3").status() == 200
+    for _ in 0..2 {
+      expect shown(book) == (4, "[e1 e2 - -]")
+      expect needs(book) == "e2:2" and sides(book, "waiting") == "1-back"
+      expect patch_number(book, "e2", "3").status() == 200
+    }
+
+    expect patch_number(book, "e1", "1").status() == 200
+    expect shown(book) == (5, "[e1 - e2 -]")
+    expect needs(book) == "" and sides(book, "waiting") == ""
+  })
+}

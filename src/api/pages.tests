@@ -1,5 +1,5 @@
 import server/scenarios { power_loss, start }
-import ../scene { add_page, book_with, correct_page, editor, printer, with_server }
+import ../scene { add_page, book_with, correct_page, editor, is_error, printer, shown, with_server }
 
 with scenarios
 
@@ -72,5 +72,20 @@ test "moving a page to where it already is isn't a revision" {
       moved = editor().patch("{book}/pages/{name}", `{"before":` + before + "}")
       expect moved.int_at("revision") == 5
     }
+  })
+}
+
+test "a move, a start and a number are refused together, or make one revision" {
+  with_server(() => {
+    book = book_with("e1 e2 e3 a1")
+    refused = editor().patch("{book}/pages/e3", `{"before":"a1","start":"recto","number":3}`)
+    expect is_error(refused, 409, "no_such_neighbor")
+    unchanged = editor().get(book)
+    expect unchanged.int_at("revision") == 5 and unchanged.text_at("english.2.start") == "run_on"
+    expect unchanged.json_at("english.2.number") == "null"
+
+    saved = editor().patch("{book}/pages/e3", `{"before":"e2","start":"recto","number":3}`)
+    expect saved.body == `{"revision":6,"misnumbered_pages":0}`
+    expect shown(book) == (6, "[e1 - e3 e2] [- - - a1]")
   })
 }

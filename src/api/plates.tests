@@ -193,3 +193,20 @@ test "a new layout uses plates that were replaced" {
     expect plate_ids(book, "obsolete").sorted() == next_six.sorted()
   })
 }
+
+test "`replaced` goes by page names, so only `obsolete` has the plate of a renamed page" {
+  with_server(() => {
+    book = book_with("e1")
+    make_plates(book)
+    old_front = plate_ids(book, "made")[0]
+    expect editor().delete("{book}/pages/e1").status() == 200
+    expect editor().post("{book}/pages?name=title&section=english", "e1 v1", :text).status() == 201
+    expect sides(book, "made") == "1-front 1-back"
+    expect printer().get("{book}/plates").json_at("made.0.pages") == `[null,"title"]`
+
+    expect correct_page(book, "title", 2).status() == 200
+    expect report_made(book, plate_ids(book, "to_make")[0]).json_at("replaced") == "[]"
+    expect plate_ids(book, "obsolete") == [old_front]
+    expect printer().get("{book}/plates").json_at("obsolete.0.pages") == `[null,"e1"]`
+  })
+}
