@@ -7,7 +7,7 @@ import random
 import web
 import ../test/built_server {
   add_page, client, editor_token, make_plates, most_pages, plate_ids, printer_token, put_json,
-  start, strip,
+  start, supply_strips,
 }
 
 const obsolete_plates = 2_000
@@ -27,7 +27,7 @@ fn insert_page(editor: web.Client, id: Str, page: Int, before: Int) {
 fn main() {
   var server = start()
   (editor, printer) = (client(editor_token), client(printer_token))
-  for pages in [2, 60, 62, 64] { put_json(printer, "/foldings/f{pages}", strip(pages)) }
+  supply_strips(printer, [2, 60, 62, 64])
 
   created =
     editor.post("/books", :bytes("application/json", `{"title":"Papyri","foldings":["f64"]}`))

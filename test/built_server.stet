@@ -3,6 +3,7 @@ import exec
 import json
 import settings
 import web
+import ./strip
 
 pub const editor_token = "editor-0123456789abcdef"
 pub const printer_token = "printer-0123456789abcdef"
@@ -39,11 +40,11 @@ pub fn add_page(editor: web.Client, id: Str, name: Str, section: Str, file: [u8]
   _ = editor.post(path, :bytes("application/pdf", file))
 }
 
-// A table with the odd pages in a row on the front, and the even ones on the back.
-pub fn strip(pages: Int) -> Text {
-  rows =
-    [1, 2].map(first => List.filled_by(pages / 2, i => "\{\"page\":{2 * i + first}}").join(","))
-  "\{\"front\":[[{rows[0]}]],\"back\":[[{rows[1]}]]}"
+// Supplies a strip for each number of pages. The one for 64 is named f64.
+pub fn supply_strips(printer: web.Client, sizes: [Int]) {
+  for pages in sizes {
+    put_json(printer, "/foldings/f{pages}", strip.as_json(pages))
+  }
 }
 
 // `list` is "to_make", "made" or "obsolete".

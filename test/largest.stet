@@ -7,7 +7,7 @@ import sha256
 import web
 import ./built_server {
   add_page, client, editor_token, make_plates, most_pages, plate_ids, printer_token, put_json,
-  start, strip,
+  start, supply_strips,
 }
 
 const largest_file = 256 << 20
@@ -15,7 +15,7 @@ const largest_file = 256 << 20
 fn main() {
   var server = start()
   (editor, printer) = (client(editor_token), client(printer_token))
-  for pages in [2, 4, 60, 62, 64] { put_json(printer, "/foldings/f{pages}", strip(pages)) }
+  supply_strips(printer, [2, 4, 60, 62, 64])
 
   created =
     editor.post("/books", :bytes("application/json", `{"title":"Papyri","foldings":["f4"]}`))

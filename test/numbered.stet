@@ -4,7 +4,8 @@ import exec
 import json
 import web
 import ./built_server {
-  client, editor_token, make_plates, most_pages, plate_ids, printer_token, put_json, start, strip,
+  client, editor_token, make_plates, most_pages, plate_ids, printer_token, put_json, start,
+  supply_strips,
 }
 
 const per_section = most_pages / 2
@@ -26,7 +27,7 @@ fn misnumbered_pages(reply: [u8]) -> Int { json.parse(reply).at("misnumbered_pag
 fn main() {
   var server = start()
   (editor, printer) = (client(editor_token), client(printer_token))
-  for pages in [2, 60, 62, 64] { put_json(printer, "/foldings/f{pages}", strip(pages)) }
+  supply_strips(printer, [2, 60, 62, 64])
 
   created =
     editor.post("/books", :bytes("application/json", `{"title":"Papyri","foldings":["f64"]}`))

@@ -1,24 +1,17 @@
 // Layouts of books in which one plate would fit several sides.
 import server/scenarios
+import /test/strip
 import ../scene {
   add_page, allow, editor, make_plates, new_book, plate_ids, printer, shown, sides, with_server,
 }
 
 with scenarios
 
-// A table with the odd pages in a row on the front, and the even ones on the back.
-fn supply_strip(name: Str, pages: Int) {
-  rows =
-    [1, 2].map(first => List.filled_by(pages / 2, i => "\{\"page\":{2 * i + first}}").join(","))
-  table = "\{\"front\":[[{rows[0]}]],\"back\":[[{rows[1]}]]}"
-  expect printer().put("/foldings/{name}", table).status() == 201
-}
-
 test "one blank plate doesn't turn a large sheet into eight small ones" {
   set_time_limit(120s)
   with_server(() => {
-    supply_strip("large", 16)
-    supply_strip("small", 2)
+    expect printer().put("/foldings/large", strip.as_json(16)).status() == 201
+    expect printer().put("/foldings/small", strip.as_json(2)).status() == 201
     created = editor().post("/books", `{"title":"Papyri","foldings":["large","small"]}`)
     book = "/books/{created.text_at("id")}"
     for number in 1..=33 {

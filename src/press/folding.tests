@@ -1,3 +1,5 @@
+import /test/strip
+
 fn upright(rows: [List<Int>]) -> List<List<Cell>> {
   rows.map(row => row.map(page => Cell { page }))
 }
@@ -32,11 +34,7 @@ test "the two pages of a leaf have to be on opposite sides" {
   expect table_of([[1, 4, 5, 6]], [[2, 3, 7, 8]]) fails :leaf_on_one_side(5)
 }
 
-fn strip(leaves: Int) -> Folding {
-  table_of([List.filled_by(leaves, i => 2 * i + 1)], [List.filled_by(leaves, i => 2 * i + 2)])
-}
-
 test "a sheet has at most 64 pages" {
-  expect strip(32).size() == 64
-  expect strip(33) fails :too_many_pages
+  expect table_of(strip.front(64), strip.back(64)).size() == 64
+  expect table_of(strip.front(66), strip.back(66)) fails :too_many_pages
 }

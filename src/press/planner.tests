@@ -5,7 +5,8 @@ import ./book { Book, Foldings }
 import ./rack { Held, survey }
 import ./sheet { SpareSheets }
 import ./samples {
-  book_of, table_of, folio, manuscript_of, page_of, picture, plates_of, quarto, sharing, to_remake,
+  book_of, table_of, folio, manuscript_of, page_of, picture, plates_of, quarto, sharing, strip_of,
+  to_remake,
 }
 
 // The printer makes every plate of `before`, and then the book becomes `after`. Returns the new
@@ -112,18 +113,12 @@ test "a plate that was made for one page is used for another with the same file"
   expect picture(revised.sheets) == "e1 e2 e9 . | e3 e4 e5 e6"
 }
 
-// A table with the odd pages in a row on the front, and the even ones on the back.
-fn strip(pages: Int) -> Folding {
-  fronts = List.filled_by(pages / 2, i => 2 * i + 1)
-  table_of([fronts], [fronts.map(page => page + 1)])
-}
-
 test "a book in which every page has the same file is planned quickly" {
   words = List.filled_by(300, i => if i % 7 == 0 or i % 11 == 0 { "e{i}!" } else { "e{i}?" })
   var draft = manuscript_of(words.join(" "))
   for page in copy draft.pages { draft.correct(page.name, "placeholder") }
 
-  book = book_of(draft, [strip(64)])
+  book = book_of(draft, [strip_of(64)])
   draft.remove("e5")
   revised = book.revised(draft, book.foldings, 0, plates_of(book).map(held => held.forme))
   expect survey(revised, plates_of(book)).needed.count(need => need.status is not :made) == 1
@@ -135,7 +130,7 @@ fn plates_with_other_blanks(shared: Str) -> List<Held> {
   var rng = random.new(1), rack = List<Held>()
   while rack.size < 2_000 {
     words = List.filled_by(40, i => if rng.below(2) == 0 { "e{i}!" } else { "e{i}" })
-    rack += plates_of(book_of(sharing(manuscript_of(words.join(" ")), shared), [strip(64)]))
+    rack += plates_of(book_of(sharing(manuscript_of(words.join(" ")), shared), [strip_of(64)]))
   }
 
   rack
@@ -147,7 +142,7 @@ test "a book with 2,000 plates that differ only in their blanks is planned quick
 
   // With 40 more pages in front, those plates fit wherever a leaf could end.
   draft = sharing(manuscript_of(List.filled_by(80, i => "e{(i + 40) % 80}?").join(" ")), shared)
-  foldings: Foldings = [strip(64), strip(62), strip(60), strip(2)]
+  foldings: Foldings = [strip_of(64), strip_of(62), strip_of(60), strip_of(2)]
   book = Book(foldings).revised(draft, foldings, 0, rack.map(held => held.forme))
   expect to_remake(book, rack) == "1-front 1-back"
 }
@@ -157,7 +152,7 @@ test "a number far ahead is reached quickly, even past 2,000 such plates" {
   section = each("e", "a")
   var draft = manuscript_of(List.filled_by(80, i => "{section}{(i + 40) % 80}?").join(" "))
   draft.set_number("{section}39", 260)
-  foldings: Foldings = [strip(64), strip(62), strip(60), strip(2)]
+  foldings: Foldings = [strip_of(64), strip_of(62), strip_of(60), strip_of(2)]
   book = Book(foldings).revised(draft, foldings, 2, rack.map(held => held.forme))
   expect book.misnumbered().is_empty()
 }
@@ -166,7 +161,7 @@ test "a number far ahead is reached quickly, even past 2,000 such plates" {
 // Some books have only a few files, and many have layouts that cost the same.
 fn unnumbered_story(seed: u64) -> Text {
   var rng = random.new(seed)
-  foldings = Foldings(List.filled_by(1 + rng.below(3), _ => strip(2 + 2 * rng.below(5))))
+  foldings = Foldings(List.filled_by(1 + rng.below(3), _ => strip_of(2 + 2 * rng.below(5))))
   (files, spare_sheets) = ([3, 8, 100_000][rng.below(3)], rng.below(3))
   var draft = manuscript_of(""), book = Book(foldings), rack = List<Held>(), story = ""
   for step in 0..40 {

@@ -1,4 +1,5 @@
 // Sample values that several modules' tests use.
+import /test/strip
 import ./book { Book, Foldings }
 import ./folding { Cell, Folding }
 import ./manuscript { FrontMatter, Manuscript, Page }
@@ -18,6 +19,8 @@ fn cells(rows: [List<Int>]) -> List<List<Cell>> {
 pub fn folio() -> Folding { table_of([[4, 1]], [[2, 3]]) }
 
 pub fn quarto() -> Folding { table_of([[-5, -4], [8, 1]], [[-3, -6], [2, 7]]) }
+
+pub fn strip_of(pages: Int) -> Folding { table_of(strip.front(pages), strip.back(pages)) }
 
 pub type Stock = folios | sextos | folios_and_leaves | sextos_and_folios
 
