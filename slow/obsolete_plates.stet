@@ -2,26 +2,22 @@
 // pages and differ only in their blanks, which makes the planner work hardest. README.md says how
 // to run it.
 import exec
-import json
 import random
 import web
 import ../test/built_server {
-  add_page, client, editor_token, make_plates, most_pages, plate_ids, printer_token, put_json,
-  start, supply_strips,
+  add_page, client, editor_token, make_plates, most_pages, patch_page, plate_ids, printer_token,
+  refold, remove_page, start, start_book, stop, supply_strips,
 }
 
 const obsolete_plates = 2_000
 const varied_pages = 40
 
 fn set_start(editor: web.Client, id: Str, page: Int, opening: Str) {
-  body = "\{\"start\":\"{opening}\"}"
-  request = web.Request { method: "PATCH", body: :bytes("application/json", body) }
-  _ = editor.request("/books/{id}/pages/p{page}", request)
+  _ = patch_page(editor, id, "p{page}", "\{\"start\":\"{opening}\"}")
 }
 
 fn insert_page(editor: web.Client, id: Str, page: Int, before: Int) {
-  path: Url = "/books/{id}/pages?name=p{page}&section=english&start=any_side&before=p{before}"
-  _ = editor.post(path, :bytes("application/pdf", "page {page}"))
+  add_page(editor, id, "p{page}", "english", "page {page}", before: "p{before}")
 }
 
 fn main() {
@@ -29,9 +25,7 @@ fn main() {
   (editor, printer) = (client(editor_token), client(printer_token))
   supply_strips(printer, [2, 60, 62, 64])
 
-  created =
-    editor.post("/books", :bytes("application/json", `{"title":"Papyri","foldings":["f64"]}`))
-  id = json.parse(created.body).at("id").text()
+  id = start_book(editor, "f64")
   for page in 0..varied_pages {
     add_page(editor, id, "p{page}", "english", "page {page}")
     set_start(editor, id, page, "run_on")
@@ -47,11 +41,11 @@ fn main() {
 
   // The book grows in front of those pages, so that their plates fit in many places. They don't fit
   // this table, which makes the uploads quicker.
-  put_json(printer, "/books/{id}/foldings", `{"foldings":["f60"]}`)
+  refold(printer, id, `{"foldings":["f60"]}`)
   for page in 0..varied_pages { set_start(editor, id, page, "any_side") }
   for page in varied_pages..most_pages { insert_page(editor, id, page, before: 0) }
 
-  put_json(printer, "/books/{id}/foldings", `{"foldings":["f64","f62","f60","f2"]}`)
+  refold(printer, id, `{"foldings":["f64","f62","f60","f2"]}`)
   made += make_plates(printer, id)
   in_use = plate_ids(printer, id, "made")
   obsolete = plate_ids(printer, id, "obsolete")
@@ -62,11 +56,11 @@ fn main() {
   _ = exec.stop(server, :kill, 0s)
   server = start()
   for spare_sheets in 0..=2 {
-    put_json(printer, "/books/{id}/foldings", "\{\"spare_sheets\":{spare_sheets}}")
+    refold(printer, id, "\{\"spare_sheets\":{spare_sheets}}")
     _ = make_plates(printer, id)
 
     page = 1000 + 200 * spare_sheets
-    _ = editor.request("/books/{id}/pages/p{page}", web.Request { method: "DELETE" })
+    _ = remove_page(editor, id, "p{page}")
     if make_plates(printer, id) == 0 { panic("removing a page should need a plate") }
 
     insert_page(editor, id, page, before: page + 1)
@@ -74,11 +68,9 @@ fn main() {
   }
 
   // A number that's far ahead, on just the last page, leaves the most layouts to try.
-  last: Url = "/books/{id}/pages/p{varied_pages - 1}"
-  renumber = web.Request { method: "PATCH", body: :bytes("application/json", `{"number":2180}`) }
-  if json.parse(editor.request(last, renumber).body).at("misnumbered_pages").int() != 0 {
+  if patch_page(editor, id, "p{varied_pages - 1}", `{"number":2180}`) != 0 {
     panic("the spare sheets should put the number right")
   }
 
-  if exec.stop(server, :term, 10s) is not :exited(0) { panic("the server didn't stop cleanly") }
+  stop(server)
 }

@@ -26,30 +26,84 @@ pub fn start() -> exec.Child {
   server
 }
 
+pub fn stop(server: exec.Child) {
+  if exec.stop(server, :term, 10s) is not :exited(0) { panic("the server didn't stop cleanly") }
+}
+
 pub fn client(token: Str) -> web.Client {
   url = settings.url("URL") else panic("URL isn't set")
   web.Client { site: web.site(url), auth: web.bearer_from_secret(copy token, url), timeout: 2m }
 }
 
-pub fn put_json(api: web.Client, path: Url, body: Str) {
-  _ = api.request(path, web.Request { method: "PUT", body: :bytes("application/json", body) })
-}
-
-pub fn add_page(editor: web.Client, id: Str, name: Str, section: Str, file: [u8]) {
-  path: Url = "/books/{id}/pages?name={name}&section={section}&start=any_side"
-  _ = editor.post(path, :bytes("application/pdf", file))
+fn send_json(api: web.Client, method: Str, path: Url, body: Str) -> List<u8> {
+  api.request(path, web.Request { method, body: :bytes("application/json", body) }).body
 }
 
 // Supplies a strip for each number of pages. The one for 64 is named f64.
 pub fn supply_strips(printer: web.Client, sizes: [Int]) {
   for pages in sizes {
-    put_json(printer, "/foldings/f{pages}", strip.as_json(pages))
+    _ = send_json(printer, "PUT", "/foldings/f{pages}", strip.as_json(pages))
   }
+}
+
+// Returns the book's id.
+pub fn start_book(editor: web.Client, folding: Str) -> Text {
+  body = `{"title":"Papyri","foldings":["` + folding + `"]}`
+  json.parse(send_json(editor, "POST", "/books", body)).at("id").text()
+}
+
+pub fn show_book(editor: web.Client, id: Str) -> json.Doc {
+  json.parse(editor.get("/books/{id}").body)
+}
+
+// `body` has `foldings`, `spare_sheets` or both.
+pub fn refold(printer: web.Client, id: Str, body: Str) {
+  _ = send_json(printer, "PUT", "/books/{id}/foldings", body)
+}
+
+// Adds a page that may open on either side.
+pub fn add_page(
+  editor: web.Client,
+  id: Str,
+  name: Str,
+  section: Str,
+  file: [u8],
+  number: Int? = none,
+  before: Str? = none,
+) {
+  var path: Url = "/books/{id}/pages?name={name}&section={section}&start=any_side"
+  if number is some(given) { path = "{path}&number={given}" }
+  if before is some(next) { path = "{path}&before={next}" }
+  _ = editor.post(path, :bytes("application/pdf", file))
+}
+
+pub fn correct_page(editor: web.Client, id: Str, name: Str, file: [u8], if_sha256: Str) {
+  request = web.Request { method: "PUT", body: :bytes("application/pdf", file) }
+  _ = editor.request("/books/{id}/pages/{name}?if_sha256={if_sha256}", request)
+}
+
+// This and the next two return how many pages are misnumbered afterwards.
+pub fn patch_page(editor: web.Client, id: Str, name: Str, body: Str) -> Int {
+  misnumbered_pages(send_json(editor, "PATCH", "/books/{id}/pages/{name}", body))
+}
+
+pub fn remove_page(editor: web.Client, id: Str, name: Str) -> Int {
+  misnumbered_pages(send_json(editor, "DELETE", "/books/{id}/pages/{name}", ""))
+}
+
+pub fn set_front_matter(editor: web.Client, id: Str, body: Str) -> Int {
+  misnumbered_pages(send_json(editor, "PUT", "/books/{id}/front_matter", body))
+}
+
+fn misnumbered_pages(reply: [u8]) -> Int { json.parse(reply).at("misnumbered_pages").int() }
+
+pub fn list_plates(printer: web.Client, id: Str) -> json.Doc {
+  json.parse(printer.get("/books/{id}/plates").body)
 }
 
 // `list` is "to_make", "made" or "obsolete".
 pub fn plate_ids(printer: web.Client, id: Str, list: Str) -> List<Text> {
-  plates = json.parse(printer.get("/books/{id}/plates").body)
+  plates = list_plates(printer, id)
   var ids = List<Text>()
   for plate in plates.at(list).items() { ids.push(plate.at("id").text()) }
   ids
@@ -60,7 +114,7 @@ pub fn make_plates(printer: web.Client, id: Str) -> Int {
   plates = plate_ids(printer, id, "to_make")
   for plate in plates {
     _ = printer.get("/books/{id}/plates/{plate}")
-    put_json(printer, "/books/{id}/plates/{plate}/acknowledgement", "")
+    _ = send_json(printer, "PUT", "/books/{id}/plates/{plate}/acknowledgement", "")
   }
 
   plates.size
