@@ -4,9 +4,12 @@ import random
 import ./book { Book, Foldings }
 import ./manuscript { Manuscript, Number, Page, Section, Start }
 import ./folding { Side }
-import ./plate { Forme, pages_on, plate_for }
+import ./plate { pages_on, plate_for }
 import ./rack { Held, survey }
-import ./samples { Stock, folio, leaf, page_of, quarto, slots_needed, tables, wrong_pages }
+import ./samples {
+  Outlay, Stock, acknowledged, folio, formes_in, leaf, outlay, page_of, paper_in, quarto,
+  slots_needed, tables, wrong_pages,
+}
 import ./sheet { SpareSheets, bind, is_well_spaced }
 
 // What an edit asks for.
@@ -16,8 +19,8 @@ fn Asked.of(book: Book) -> Asked {
   Asked { draft: book.manuscript, foldings: book.foldings, spare_sheets: book.spare_sheets }
 }
 
-fn Asked.applied_to(self, book: Book, made: [Forme]) -> Book {
-  book.revised(@draft, @foldings, @spare_sheets, made)
+fn Asked.applied_to(self, book: Book, rack: [Held]) -> Book {
+  book.revised(@draft, @foldings, @spare_sheets, formes_in(rack))
 }
 
 fn one_of<T: Copy + Owned>(edit rng: random.Rng, choices: [T]) -> T {
@@ -50,10 +53,10 @@ fn any_setting(edit rng: random.Rng, book: Book, has_numbers: Bool) -> Asked {
 
 // Makes 40 edits, and calls `check` with the book and the printer's plates before each. The printer
 // usually keeps up.
-fn play(seed: u64, check: fn(Book, Asked, [Forme])) {
+fn play(seed: u64, check: fn(Book, Asked, [Held])) {
   var rng = random.new(seed)
   (files, has_numbers) = (one_of(edit rng, [1, 2, 3, 100_000]), rng.below(2) == 0)
-  var book = Book(any_tables(edit rng)), made = List<Forme>()
+  var book = Book(any_tables(edit rng)), rack = List<Held>()
   for step in 0..40 {
     var asked = Asked.of(book)
     pages = book.manuscript.pages
@@ -68,40 +71,32 @@ fn play(seed: u64, check: fn(Book, Asked, [Forme])) {
       asked = any_setting(edit rng, book, has_numbers)
     }
 
-    check(book, asked, made)
-    book = asked.applied_to(book, made)
-    for need in survey(book, rack_of(made)).needed {
-      if need.status is :to_make and rng.below(8) > 0 { made.push(need.forme) }
+    check(book, asked, rack)
+    book = asked.applied_to(book, rack)
+    for need in survey(book, rack).needed {
+      if need.status is :to_make and rng.below(8) > 0 { rack.push(acknowledged(need)) }
     }
   }
 }
 
-fn rack_of(made: [Forme]) -> List<Held> { made.map(forme => Held { id: "", forme }) }
-
-// The misnumbered pages, and the sides that are waiting or to make, as the printer is told them.
-fn harm(book: Book, made: [Forme]) -> (Int, Int) {
-  needed = survey(book, rack_of(made)).needed
-  (book.misnumbered().size, needed.count(need => need.status is not :made))
-}
-
 test "holding blank plates never makes an edit cost more" (seed: u64) {
   set_time_limit(120s)
-  play(seed, (book, asked, made) => {
-    printed = made.filter(forme => forme.pages.any(page => page is not none))
-    expect harm(asked.applied_to(book, made), made)
-      <= harm(asked.applied_to(book, printed), printed)
+  play(seed, (book, asked, rack) => {
+    printed = rack.filter(held => held.forme.pages.any(page => page is not none))
+    expect outlay(asked.applied_to(book, rack), rack)
+      <= outlay(asked.applied_to(book, printed), printed)
   })
 }
 
-// What `harm` would be if every page stayed where it lies. It's none if the edit rules that out.
-fn harm_of_staying(book: Book, asked: Asked, made: [Forme]) -> (Int, Int)? {
+// What `outlay` would be if every page stayed where it lies. It's none if the edit rules that out.
+fn outlay_of_staying(book: Book, asked: Asked, rack: [Held]) -> Outlay? {
   pages = asked.draft.binding_order()
   if pages.map(page => page.name) != book.manuscript.binding_order().map(page => page.name) {
     return none
   }
 
   sheets = bind(pages, book.sheets.map(sheet => sheet.plan()))
-  slots = sheets.sum(sheet => sheet.slots.size)
+  slots = paper_in(sheets)
   spare = slots - Section.all.sum(section => slots_needed(asked.draft.section(section)))
   if not is_well_spaced(sheets)
       or not sheets.all(sheet => asked.foldings.has(sheet.folding))
@@ -110,7 +105,7 @@ fn harm_of_staying(book: Book, asked: Asked, made: [Forme]) -> (Int, Int)? {
   }
 
   wrong = wrong_pages(sheets, slots, asked.draft.front_matter)
-  var unused = made.map(forme => forme.plate), plates = 0
+  var unused = rack.map(held => held.forme.plate), plates = 0
   for sheet in sheets {
     for side in Side.all {
       is_waiting = pages_on(sheet, side).any(slot => slot is some(page) and wrong.has(page.name))
@@ -122,13 +117,13 @@ fn harm_of_staying(book: Book, asked: Asked, made: [Forme]) -> (Int, Int)? {
     }
   }
 
-  (wrong.size, plates)
+  Outlay { misnumbered: wrong.size, plates }
 }
 
 test "an edit that could leave every page where it lies does no worse than that" (seed: u64) {
   set_time_limit(120s)
-  play(seed, (book, asked, made) => {
-    staying = harm_of_staying(book, asked, made) else return
-    expect harm(asked.applied_to(book, made), made) <= staying
+  play(seed, (book, asked, rack) => {
+    staying = outlay_of_staying(book, asked, rack) else return
+    expect outlay(asked.applied_to(book, rack), rack) <= staying
   })
 }

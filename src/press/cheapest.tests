@@ -4,9 +4,12 @@
 import ./book { Book, Foldings }
 import ./folding { Folding, Side }
 import ./manuscript { FrontMatter, Manuscript, Number, Page, Section, Start }
-import ./plate { Forme, Plate, pages_on, plate_for }
+import ./plate { Plate, pages_on, plate_for }
 import ./rack { Held, survey }
-import ./samples { Stock, book_of, page_of, sharing, slots_needed, tables, wrong_pages }
+import ./samples {
+  Stock, acknowledged, book_of, formes_in, outlay, page_of, paper_in, sharing, slots_needed, tables,
+  wrong_pages,
+}
 import ./sheet { Sheet, SpareSheets, is_well_spaced }
 
 // Each u8 chooses a page or a place. Removing several pages is what leaves sheets to spare.
@@ -80,7 +83,7 @@ fn History.play(
   self,
   spare_sheets: SpareSheets,
   keeps: fn(Plate) -> Bool,
-  check: fn(Book, [Forme]),
+  check: fn(Book, [Held]),
   shared: Str = "",
   numbering: Numbering = Numbering {},
 ) {
@@ -91,17 +94,17 @@ fn History.play(
   }
 
   draft = numbering.applied_to(sharing(draft, shared))
-  var book = book_of(draft, tables(@stock)), made = List<Forme>()
+  var book = book_of(draft, tables(@stock)), rack = List<Held>()
   for number, change in @edits {
-    for at, need in survey(book, made.map(forme => Held { id: "", forme })).needed {
+    for at, need in survey(book, rack).needed {
       if need.status is :to_make and at != @unmade and keeps(need.forme.plate) {
-        made.push(need.forme)
+        rack.push(acknowledged(need))
       }
     }
 
     draft = edited(book.manuscript, change, "new{number}")
-    next = book.revised(draft, book.foldings, spare_sheets, made)
-    if next.revision > book.revision { check(next, made) }
+    next = book.revised(draft, book.foldings, spare_sheets, formes_in(rack))
+    if next.revision > book.revision { check(next, rack) }
     book = if numbering.corrects[number] { with_numbers_corrected(next) } else { next }
   }
 }
@@ -114,12 +117,12 @@ type Cost = (Int, Int, Int, Int, Int)
 
 // These are the first sheets of a book of `total` slots. No plate may be blank, so none can fit two
 // sides.
-fn cost_of(sheets: [Sheet], total: Int, front_matter: FrontMatter, made: [Forme]) -> Cost {
+fn cost_of(sheets: [Sheet], total: Int, front_matter: FrontMatter, rack: [Held]) -> Cost {
   wrong = wrong_pages(sheets, total, front_matter)
   plates = sheets.sum(sheet => Side.all.count(side => {
     plate = plate_for(sheet, side)
     pages_on(sheet, side).any(slot => slot is some(page) and wrong.has(page.name))
-      or not made.any(it => it.plate == plate)
+      or not rack.any(held => held.forme.plate == plate)
   }))
 
   slots = sheets.flat_map(sheet => copy sheet.slots)
@@ -165,7 +168,7 @@ fn fill(folding: Folding, filled: Int, pages: [Page], placed: Int) -> (Sheet, In
 }
 
 // The cheapest layout that has exactly `total` slots.
-fn cheapest_of_size(book: Book, made: [Forme], total: Int) -> (Cost, List<Sheet>)? {
+fn cheapest_of_size(book: Book, rack: [Held], total: Int) -> (Cost, List<Sheet>)? {
   pages = book.manuscript.binding_order()
 
   // The cheapest sheets for each number of slots and of pages. What follows can't depend on more.
@@ -181,7 +184,7 @@ fn cheapest_of_size(book: Book, made: [Forme], total: Int) -> (Cost, List<Sheet>
           if total - key.0 < pages.size - next { continue }
 
           longer = sheets + [sheet]
-          cost = cost_of(longer, total, book.manuscript.front_matter, made)
+          cost = cost_of(longer, total, book.manuscript.front_matter, rack)
           if best.get(key) is some((rival, _)) and rival <= cost { continue }
           best[key] = (cost, longer)
         }
@@ -192,25 +195,25 @@ fn cheapest_of_size(book: Book, made: [Forme], total: Int) -> (Cost, List<Sheet>
   best.get((total, pages.size))
 }
 
-fn cheapest_layout(book: Book, made: [Forme]) -> (Cost, List<Sheet>) {
+fn cheapest_layout(book: Book, rack: [Held]) -> (Cost, List<Sheet>) {
   needed = Section.all.sum(section => slots_needed(book.manuscript.section(section)))
   largest = book.foldings.map(folding => folding.size()).max() else panic("there's no table")
   List
       .filled_by((1 + book.spare_sheets) * largest, spare => needed + spare)
       .filter(total => total % 2 == 0)
-      .filter_map(total => cheapest_of_size(book, made, total))
+      .filter_map(total => cheapest_of_size(book, rack, total))
       .min_by(((cost, _)) => cost)
     else panic("a tight layout always fits")
 }
 
-fn Book.cost(self, made: [Forme]) -> Cost {
-  cost_of(@sheets, @sheets.sum(sheet => sheet.slots.size), @manuscript.front_matter, made)
+fn Book.cost(self, rack: [Held]) -> Cost {
+  cost_of(@sheets, paper_in(@sheets), @manuscript.front_matter, rack)
 }
 
-fn check_cheapest(book: Book, made: [Forme]) {
-  (cost, sheets) = cheapest_layout(book, made)
+fn check_cheapest(book: Book, rack: [Held]) {
+  (cost, sheets) = cheapest_layout(book, rack)
   expect is_well_spaced(sheets)
-  expect book.cost(made) == cost
+  expect book.cost(rack) == cost
 }
 
 test "with no shared file and no blank plate, the layout is the cheapest" (history: History) {
@@ -227,20 +230,10 @@ test "so is the layout of a book with numbers" (history: History, numbering: Num
   }
 }
 
-// The misnumbered pages, the plates and the paper. Here each side needs a plate of its own, even a
-// blank one.
-fn outlay(book: Book, made: [Forme]) -> (Int, Int, Int) {
-  needed = survey(book, made.map(forme => Held { id: "", forme })).needed
-  (
-    book.misnumbered().size,
-    needed.count(need => need.status is not :made),
-    book.sheets.sum(sheet => sheet.slots.size),
-  )
-}
-
-fn check_against_less_paper(book: Book, made: [Forme]) {
-  tighter = book.revised(book.manuscript, book.foldings, book.spare_sheets - 1, made)
-  expect outlay(book, made) <= outlay(tighter, made)
+fn check_against_less_paper(book: Book, rack: [Held]) {
+  tighter = book.revised(book.manuscript, book.foldings, book.spare_sheets - 1, formes_in(rack))
+  expect (outlay(book, rack), paper_in(book.sheets))
+    <= (outlay(tighter, rack), paper_in(tighter.sheets))
 }
 
 test "a spare sheet never costs a plate or wastes paper, even if sides are alike" (
@@ -264,9 +257,9 @@ test "shared files and blank plates never cost a misnumbered page" (
       _ => true,
       shared: shared,
       numbering: numbering,
-      check: (book, made) => {
+      check: (book, rack) => {
         expect book.cost([]).0 == cheapest_layout(book, []).0.0
-        check_against_less_paper(book, made)
+        check_against_less_paper(book, rack)
       },
     )
   }

@@ -3,11 +3,11 @@ import ./book { Book, Foldings }
 import ./folding { Folding, Side }
 import ./manuscript { FrontMatter, Manuscript, Number, Page, Section, Start }
 import ./planner
-import ./plate { Forme, Plate, pages_on, plate_for }
-import ./rack { survey }
+import ./plate { Plate, pages_on, plate_for }
+import ./rack { Held, survey }
 import ./samples {
-  Stock, book_of, folio, leaf, manuscript_of, page_of, plates_of, slots_needed, tables, to_remake,
-  wrong_pages,
+  Stock, after_plating, book_of, folio, formes_in, leaf, manuscript_of, page_of, paper_in,
+  plates_of, slots_needed, tables, to_remake, wrong_pages,
 }
 import ./sheet { Sheet, bind, is_well_spaced }
 
@@ -64,7 +64,7 @@ fn cost_of(sheets: [Sheet], made: [Plate]) -> (Int, Int, Int, Int) {
   plates = plates_on(sheets)
   reused_blanks =
     plates.count(plate => made.has(plate) and plate.prints.all(print => print is none))
-  paper = sheets.sum(sheet => sheet.slots.size)
+  paper = paper_in(sheets)
   (plates.count(plate => not made.has(plate)), reused_blanks, paper, sheets.size)
 }
 
@@ -91,12 +91,12 @@ fn shortfall(sheets: [Sheet], made: [Plate]) -> Int {
 
 // The planner's layout has to be the cheapest. But if that one is so short of blank plates that it
 // needs more plates than the cheapest with no blank ones, it has to be the latter.
-fn check_plan(draft: Manuscript, foldings: Foldings, formes: [Forme]) {
-  sheets = bind(draft.binding_order(), planner.plan(draft, foldings, 0, formes))
+fn check_plan(draft: Manuscript, foldings: Foldings, rack: [Held]) {
+  sheets = bind(draft.binding_order(), planner.plan(draft, foldings, 0, formes_in(rack)))
   expect is_well_spaced(sheets)
 
   (all, front_matter, made) =
-    (layouts(draft, foldings), draft.front_matter, formes.map(forme => forme.plate))
+    (layouts(draft, foldings), draft.front_matter, rack.map(held => held.forme.plate))
   lowest = all.map(layout => numbered_cost(layout, front_matter, made)).min()
     else panic("there's no layout")
   is_lowest = numbered_cost(sheets, front_matter, made) == lowest
@@ -120,10 +120,10 @@ test "no layout is cheaper than the planner's" (stock: Stock, changes: Changes, 
   set_time_limit(120s)
   (before, after) = before_and_after(changes)
   book = book_of(before, tables(stock))
-  var made = plates_of(book).map(held => held.forme)
-  if unmade < made.size { _ = made.remove(unmade) }
+  var rack = plates_of(book)
+  if unmade < rack.size { _ = rack.remove(unmade) }
 
-  check_plan(after, tables(stock), made)
+  check_plan(after, tables(stock), rack)
 }
 
 // How far each page's number is beyond its place in its section, if it has one.
@@ -147,7 +147,7 @@ fn numbered_cost(
   front_matter: FrontMatter,
   made: [Plate],
 ) -> (Int, Int, Int, Int, Int) {
-  wrong = wrong_pages(sheets, sheets.sum(sheet => sheet.slots.size), front_matter)
+  wrong = wrong_pages(sheets, paper_in(sheets), front_matter)
   waiting_with_plate = sheets.sum(sheet => Side.all.count(side => {
     made.has(plate_for(sheet, side))
       and pages_on(sheet, side).any(slot => slot is some(page) and wrong.has(page.name))
@@ -165,30 +165,29 @@ test "no layout is cheaper when pages have numbers" (
 ) {
   set_time_limit(120s)
   (before, after) = before_and_after(changes)
-  made = plates_of(book_of(before, tables(stock))).map(held => held.forme)
+  rack = plates_of(book_of(before, tables(stock)))
   var draft = with_numbers(after, leads)
   draft.front_matter = FrontMatter {
     english: 2 * Int(has_front_matter.0),
     arabic: 2 * Int(has_front_matter.1),
   }
 
-  check_plan(draft, tables(stock), made)
+  check_plan(draft, tables(stock), rack)
 }
 
 test "one blank plate isn't counted on for four sides" {
   foldings = tables(:folios_and_leaves)
   var draft = manuscript_of("e1 e3!")
   draft.set_number("e3", 5)
-  made = plates_of(book_of(manuscript_of("e2"), foldings)).map(held => held.forme)
-  check_plan(draft, foldings, made)
+  rack = plates_of(book_of(manuscript_of("e2"), foldings))
+  check_plan(draft, foldings, rack)
 }
 
 test "undoing an edit leaves nothing to remake" (stock: Stock, changes: Changes) {
   (before, after) = before_and_after(changes)
   book = book_of(before, tables(stock))
   rack = plates_of(book)
-  made = rack.map(held => held.forme)
-  undone = book.revised(after, book.foldings, 0, made).revised(before, book.foldings, 0, made)
+  undone = after_plating(book, after).revised(before, book.foldings, 0, formes_in(rack))
   expect to_remake(undone, rack) == ""
 }
 
@@ -215,11 +214,11 @@ test "no layout is cheaper when pages share files" (stock: Stock, repeats: Repea
   set_time_limit(120s)
   (before, after) = repeats.before_and_after()
   book = book_of(before, tables(stock))
-  made = plates_of(book).map(held => held.forme)
-  sheets = bind(after.binding_order(), planner.plan(after, tables(stock), 0, made))
+  rack = plates_of(book)
+  sheets = bind(after.binding_order(), planner.plan(after, tables(stock), 0, formes_in(rack)))
   expect is_well_spaced(sheets)
 
-  plates = made.map(forme => forme.plate)
+  plates = rack.map(held => held.forme.plate)
   all = layouts(after, tables(stock))
   lowest = all.map(layout => cost_of(layout, plates)).min()
 
@@ -234,9 +233,9 @@ test "no layout is cheaper when pages share files" (stock: Stock, repeats: Repea
 test "an undo remakes nothing when pages share files" (stock: Stock, repeats: Repeats) {
   (before, after) = repeats.before_and_after()
   book = book_of(before, tables(stock))
-  made = plates_of(book).map(held => held.forme)
-  edited = book.revised(after, book.foldings, 0, made)
-  expect to_remake(edited.revised(before, book.foldings, 0, made), plates_of(book)) == ""
+  rack = plates_of(book)
+  undone = after_plating(book, after).revised(before, book.foldings, 0, formes_in(rack))
+  expect to_remake(undone, rack) == ""
 }
 
 // One revision's version of a page: left out, or with how it starts and which of two files it has.
@@ -258,16 +257,12 @@ fn draft_at(stories: Stories, revision: Int) -> Manuscript {
 
 test "a layout counts the plates of every earlier revision" (stock: Stock, stories: Stories) {
   set_time_limit(120s)
-  var made = List<Forme>()
+  var rack = List<Held>()
   for revision in 0..3 {
-    made += plates_of(book_of(draft_at(stories, revision), tables(stock))).map(held => held.forme)
+    rack += plates_of(book_of(draft_at(stories, revision), tables(stock)))
   }
 
-  check_plan(draft_at(stories, 3), tables(stock), made)
-}
-
-fn after_remaking(book: Book, draft: Manuscript) -> Book {
-  book.revised(draft, book.foldings, 0, plates_of(book).map(held => held.forme))
+  check_plan(draft_at(stories, 3), tables(stock), rack)
 }
 
 fn check_each_correction(book: Book) {
@@ -281,13 +276,13 @@ fn check_each_correction(book: Book) {
 
 test "a correction costs one plate, whatever came before" (stock: Stock, changes: Changes) {
   (before, after) = before_and_after(changes)
-  check_each_correction(after_remaking(book_of(before, tables(stock)), after))
+  check_each_correction(after_plating(book_of(before, tables(stock)), after))
 }
 
 test "a correction doesn't move pages to use one blank plate twice" {
   first = book_of(manuscript_of("a3? a6!"), [folio()])
-  check_each_correction(after_remaking(first, manuscript_of("a1! a2! a3? a4? a5! a6!")))
+  check_each_correction(after_plating(first, manuscript_of("a1! a2! a3? a4? a5! a6!")))
 
   second = book_of(manuscript_of("e1 e2! e3 e4 e5! e6!"), tables(:folios_and_leaves))
-  check_each_correction(after_remaking(second, manuscript_of("e1 e2! e3 e4 e6!")))
+  check_each_correction(after_plating(second, manuscript_of("e1 e2! e3 e4 e6!")))
 }

@@ -5,8 +5,8 @@ import ./book { Book, Foldings }
 import ./rack { Held, survey }
 import ./sheet { SpareSheets }
 import ./samples {
-  book_of, table_of, folio, manuscript_of, page_of, picture, plates_of, quarto, sharing, strip_of,
-  to_remake,
+  acknowledged, after_plating, book_of, folio, formes_in, manuscript_of, outlay, page_of, picture,
+  plates_of, quarto, sharing, strip_of, table_of, to_remake,
 }
 
 // The printer makes every plate of `before`, and then the book becomes `after`. Returns the new
@@ -18,9 +18,8 @@ fn revise(
   spare_sheets: SpareSheets = 0,
 ) -> (Text, Text) {
   book = book_of(manuscript_of(before), foldings)
-  rack = plates_of(book)
-  revised = book.revised(manuscript_of(after), foldings, spare_sheets, rack.map(held => held.forme))
-  (picture(revised.sheets), to_remake(revised, rack))
+  revised = after_plating(book, manuscript_of(after), spare_sheets)
+  (picture(revised.sheets), to_remake(revised, plates_of(book)))
 }
 
 test "an added page takes the blank before the next chapter" {
@@ -90,25 +89,25 @@ test "a renamed page keeps its plate" {
   book = book_of(manuscript_of("e1 e2 e3 e4 e5? e6"), [folio()])
   var draft = manuscript_of("e1 e2 e3 e7? e6")
   draft.correct("e7", "file of e5")
-  revised = book.revised(draft, book.foldings, 0, plates_of(book).map(held => held.forme))
+  revised = after_plating(book, draft)
   expect to_remake(revised, plates_of(book)) == "1-front"
 }
 
 test "a renamed page keeps its plate, even if another page has the same file" {
   first = book_of(sharing(manuscript_of("e1 e2 a1 a2? a3? a4"), "a1 a3"), [folio()])
   draft = sharing(manuscript_of("e1 e2 a1 a3? a4"), "a1 a3")
-  book = first.revised(draft, first.foldings, 0, plates_of(first).map(held => held.forme))
+  book = after_plating(first, draft)
   expect picture(book.sheets) == "e1 e2 . . | a4 a3 . a1"
 
   renamed = sharing(manuscript_of("e1 e2 a1 a9? a4"), "a1 a9")
-  revised = book.revised(renamed, book.foldings, 0, plates_of(book).map(held => held.forme))
+  revised = after_plating(book, renamed)
   expect to_remake(revised, plates_of(book)) == ""
 }
 
 test "a plate that was made for one page is used for another with the same file" {
   book = book_of(sharing(manuscript_of("e1 e2 e3? e4 e5 e6"), "e1 e5"), [folio()])
   draft = sharing(manuscript_of("e1 e2 e9 e3? e4 e5 e6"), "e1 e5")
-  revised = book.revised(draft, book.foldings, 0, plates_of(book).map(held => held.forme))
+  revised = after_plating(book, draft)
   expect to_remake(revised, plates_of(book)) == "1-back 2-front"
   expect picture(revised.sheets) == "e1 e2 e9 . | e3 e4 e5 e6"
 }
@@ -120,8 +119,8 @@ test "a book in which every page has the same file is planned quickly" {
 
   book = book_of(draft, [strip_of(64)])
   draft.remove("e5")
-  revised = book.revised(draft, book.foldings, 0, plates_of(book).map(held => held.forme))
-  expect survey(revised, plates_of(book)).needed.count(need => need.status is not :made) == 1
+  revised = after_plating(book, draft)
+  expect outlay(revised, plates_of(book)).plates == 1
 }
 
 // 2,000 plates for the same 40 pages, which differ only in their blanks. The pages that `shared`
@@ -143,7 +142,7 @@ test "a book with 2,000 plates that differ only in their blanks is planned quick
   // With 40 more pages in front, those plates fit wherever a leaf could end.
   draft = sharing(manuscript_of(List.filled_by(80, i => "e{(i + 40) % 80}?").join(" ")), shared)
   foldings: Foldings = [strip_of(64), strip_of(62), strip_of(60), strip_of(2)]
-  book = Book(foldings).revised(draft, foldings, 0, rack.map(held => held.forme))
+  book = Book(foldings).revised(draft, foldings, 0, formes_in(rack))
   expect to_remake(book, rack) == "1-front 1-back"
 }
 
@@ -153,7 +152,7 @@ test "a number far ahead is reached quickly, even past 2,000 such plates" {
   var draft = manuscript_of(List.filled_by(80, i => "{section}{(i + 40) % 80}?").join(" "))
   draft.set_number("{section}39", 260)
   foldings: Foldings = [strip_of(64), strip_of(62), strip_of(60), strip_of(2)]
-  book = Book(foldings).revised(draft, foldings, 2, rack.map(held => held.forme))
+  book = Book(foldings).revised(draft, foldings, 2, formes_in(rack))
   expect book.misnumbered().is_empty()
 }
 
@@ -174,12 +173,12 @@ fn unnumbered_story(seed: u64) -> Text {
       draft.correct(page.name, "file {rng.below(files)}")
     }
 
-    book = book.revised(draft, foldings, spare_sheets, rack.map(held => held.forme))
+    book = book.revised(draft, foldings, spare_sheets, formes_in(rack))
     story.add(picture(book.sheets))
     for need in survey(book, rack).needed {
       story.add(need.id)
       if step % 3 == 0 and not rack.any(held => held.id == need.id) {
-        rack.push(Held { id: need.id, forme: need.forme })
+        rack.push(acknowledged(need))
       }
     }
   }

@@ -4,8 +4,9 @@ import ./book { Book, Foldings }
 import ./folding { Cell, Folding }
 import ./manuscript { FrontMatter, Manuscript, Page }
 import ./name { Name }
-import ./rack { Held, survey }
-import ./sheet { Sheet }
+import ./plate { Forme }
+import ./rack { Held, Needed, survey }
+import ./sheet { Sheet, SpareSheets }
 
 // A negative number is a page that's upside down.
 pub fn table_of(front: [List<Int>], back: [List<Int>]) -> Folding {
@@ -118,10 +119,31 @@ pub fn picture(sheets: [Sheet]) -> Text {
   sheets.map(sheet => sheet.slots.map(slot => "{slot?.name else "."}").join(" ")).join(" | ")
 }
 
+// The plate that the printer holds after acknowledging this side.
+pub fn acknowledged(need: Needed) -> Held { Held { id: need.id, forme: need.forme } }
+
 // The rack of a printer who has made every plate of this revision.
-pub fn plates_of(book: Book) -> List<Held> {
-  survey(book, []).needed.map(need => Held { id: need.id, forme: need.forme })
+pub fn plates_of(book: Book) -> List<Held> { survey(book, []).needed.map(acknowledged) }
+
+// The planner is given a rack's plates without their ids.
+pub fn formes_in(rack: [Held]) -> List<Forme> { rack.map(held => held.forme) }
+
+// The revision that follows `book`, once the printer has made all of its plates.
+pub fn after_plating(book: Book, draft: Manuscript, spare_sheets: SpareSheets = 0) -> Book {
+  book.revised(draft, book.foldings, spare_sheets, formes_in(plates_of(book)))
 }
+
+// The misnumbered pages, and the sides that are waiting or to make, as the printer is told them. So
+// each side needs a plate of its own, even a blank one.
+pub data Outlay { misnumbered: Int, plates: Int }
+pub Outlay is Ordered
+
+pub fn outlay(book: Book, rack: [Held]) -> Outlay {
+  plates = survey(book, rack).needed.count(need => need.status is not :made)
+  Outlay { misnumbered: book.misnumbered().size, plates }
+}
+
+pub fn paper_in(sheets: [Sheet]) -> Int { sheets.sum(sheet => sheet.slots.size) }
 
 // Shows the sides that have no plate, as in "1-front 3-back".
 pub fn to_remake(book: Book, rack: [Held]) -> Text {
