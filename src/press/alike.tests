@@ -4,11 +4,11 @@ import random
 import ./book { Book, Foldings }
 import ./manuscript { Manuscript, Number, Page, Section, Start }
 import ./folding { Side }
-import ./plate { pages_on, plate_for }
+import ./plate { plate_for }
 import ./rack { Held, survey }
 import ./samples {
-  Outlay, Stock, acknowledged, folio, formes_in, leaf, outlay, page_of, paper_in, quarto,
-  slots_needed, tables, wrong_pages,
+  Outlay, Stock, acknowledged, folio, formes_in, is_waiting, leaf, outlay, page_of, paper_in,
+  quarto, slots_needed, tables, wrong_pages,
 }
 import ./sheet { SpareSheets, bind, is_well_spaced }
 
@@ -108,8 +108,7 @@ fn outlay_of_staying(book: Book, asked: Asked, rack: [Held]) -> Outlay? {
   var unused = rack.map(held => held.forme.plate), plates = 0
   for sheet in sheets {
     for side in Side.all {
-      is_waiting = pages_on(sheet, side).any(slot => slot is some(page) and wrong.has(page.name))
-      if not is_waiting and unused.find(plate_for(sheet, side)) is some(at) {
+      if not is_waiting(sheet, side, wrong) and unused.find(plate_for(sheet, side)) is some(at) {
         _ = unused.swap_remove(at)
       } else {
         plates += 1

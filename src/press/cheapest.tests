@@ -4,11 +4,11 @@
 import ./book { Book, Foldings }
 import ./folding { Folding, Side }
 import ./manuscript { FrontMatter, Manuscript, Number, Page, Section, Start }
-import ./plate { Plate, pages_on, plate_for }
+import ./plate { Plate, plate_for }
 import ./rack { Held, survey }
 import ./samples {
-  Stock, acknowledged, book_of, formes_in, outlay, page_of, paper_in, sharing, slots_needed, tables,
-  wrong_pages,
+  Stock, acknowledged, book_of, formes_in, is_blank, is_waiting, outlay, page_of, paper_in, sharing,
+  slots_needed, tables, wrong_pages,
 }
 import ./sheet { Sheet, SpareSheets, is_well_spaced }
 
@@ -109,11 +109,18 @@ fn History.play(
   }
 }
 
-fn is_blank(plate: Plate) -> Bool { plate.prints.all(print => print is none) }
+// From the most important to the least. `distance` is how far the pages are from their covers.
+data Cost {
+  misnumbered: Int = 0,
+  plates: Int = 0,
+  paper: Int = 0,
+  sheets: Int = 0,
+  distance: Int = 0,
+}
 
-// The misnumbered pages, the plates to make, the paper, the sheets, and how far the pages are from
-// their covers.
-type Cost = (Int, Int, Int, Int, Int)
+Cost is Ordered
+
+data Layout { cost: Cost = Cost {}, sheets: List<Sheet> = [] }
 
 // These are the first sheets of a book of `total` slots. No plate may be blank, so none can fit two
 // sides.
@@ -121,8 +128,7 @@ fn cost_of(sheets: [Sheet], total: Int, front_matter: FrontMatter, rack: [Held])
   wrong = wrong_pages(sheets, total, front_matter)
   plates = sheets.sum(sheet => Side.all.count(side => {
     plate = plate_for(sheet, side)
-    pages_on(sheet, side).any(slot => slot is some(page) and wrong.has(page.name))
-      or not rack.any(held => held.forme.plate == plate)
+    is_waiting(sheet, side, wrong) or not rack.any(held => held.forme.plate == plate)
   }))
 
   slots = sheets.flat_map(sheet => copy sheet.slots)
@@ -132,7 +138,7 @@ fn cost_of(sheets: [Sheet], total: Int, front_matter: FrontMatter, rack: [Held])
     distance += if page.section is :english { at } else { total - 1 - at }
   }
 
-  (wrong.size, plates, slots.size, sheets.size, distance)
+  Cost { misnumbered: wrong.size, plates, paper: slots.size, sheets: sheets.size, distance }
 }
 
 // Whether a blank may lie just after the first `placed` pages, in binding order.
@@ -168,25 +174,25 @@ fn fill(folding: Folding, filled: Int, pages: [Page], placed: Int) -> (Sheet, In
 }
 
 // The cheapest layout that has exactly `total` slots.
-fn cheapest_of_size(book: Book, rack: [Held], total: Int) -> (Cost, List<Sheet>)? {
+fn cheapest_of_size(book: Book, rack: [Held], total: Int) -> Layout? {
   pages = book.manuscript.binding_order()
 
   // The cheapest sheets for each number of slots and of pages. What follows can't depend on more.
-  var best = Map<(Int, Int), (Cost, List<Sheet>)>()
-  best[(0, 0)] = ((0, 0, 0, 0, 0), [])
+  var best = Map<(Int, Int), Layout>()
+  best[(0, 0)] = Layout {}
   for slots in 0..total by 2 {
     for placed in 0..=pages.size {
-      (_, sheets) = copy best.get((slots, placed)) else continue
+      sheets = copy best.get((slots, placed))?.sheets else continue
       for folding in book.foldings {
         for filled in 0..(1 << folding.size()) {
           (sheet, next) = fill(folding, filled, pages, placed) else continue
-          key = (slots + folding.size(), next)
-          if total - key.0 < pages.size - next { continue }
+          end = slots + folding.size()
+          if total - end < pages.size - next { continue }
 
           longer = sheets + [sheet]
           cost = cost_of(longer, total, book.manuscript.front_matter, rack)
-          if best.get(key) is some((rival, _)) and rival <= cost { continue }
-          best[key] = (cost, longer)
+          if best.get((end, next)) is some(rival) and rival.cost <= cost { continue }
+          best[(end, next)] = Layout { cost, sheets: longer }
         }
       }
     }
@@ -195,14 +201,14 @@ fn cheapest_of_size(book: Book, rack: [Held], total: Int) -> (Cost, List<Sheet>)
   best.get((total, pages.size))
 }
 
-fn cheapest_layout(book: Book, rack: [Held]) -> (Cost, List<Sheet>) {
+fn cheapest_layout(book: Book, rack: [Held]) -> Layout {
   needed = Section.all.sum(section => slots_needed(book.manuscript.section(section)))
   largest = book.foldings.map(folding => folding.size()).max() else panic("there's no table")
   List
       .filled_by((1 + book.spare_sheets) * largest, spare => needed + spare)
       .filter(total => total % 2 == 0)
       .filter_map(total => cheapest_of_size(book, rack, total))
-      .min_by(((cost, _)) => cost)
+      .min_by(layout => layout.cost)
     else panic("a tight layout always fits")
 }
 
@@ -211,9 +217,9 @@ fn Book.cost(self, rack: [Held]) -> Cost {
 }
 
 fn check_cheapest(book: Book, rack: [Held]) {
-  (cost, sheets) = cheapest_layout(book, rack)
-  expect is_well_spaced(sheets)
-  expect book.cost(rack) == cost
+  cheapest = cheapest_layout(book, rack)
+  expect is_well_spaced(cheapest.sheets)
+  expect book.cost(rack) == cheapest.cost
 }
 
 test "with no shared file and no blank plate, the layout is the cheapest" (history: History) {
@@ -258,7 +264,7 @@ test "shared files and blank plates never cost a misnumbered page" (
       shared: shared,
       numbering: numbering,
       check: (book, rack) => {
-        expect book.cost([]).0 == cheapest_layout(book, []).0.0
+        expect book.cost([]).misnumbered == cheapest_layout(book, []).cost.misnumbered
         check_against_less_paper(book, rack)
       },
     )

@@ -3,11 +3,11 @@ import ./book { Book, Foldings }
 import ./folding { Folding, Side }
 import ./manuscript { FrontMatter, Manuscript, Number, Page, Section, Start }
 import ./planner
-import ./plate { Plate, pages_on, plate_for }
+import ./plate { Plate, plate_for }
 import ./rack { Held, survey }
 import ./samples {
-  Stock, after_plating, book_of, folio, formes_in, leaf, manuscript_of, page_of, paper_in,
-  plates_of, slots_needed, tables, to_remake, wrong_pages,
+  Stock, after_plating, book_of, folio, formes_in, is_blank, is_waiting, leaf, manuscript_of,
+  page_of, paper_in, plates_of, slots_needed, tables, to_remake, wrong_pages,
 }
 import ./sheet { Sheet, bind, is_well_spaced }
 
@@ -58,14 +58,24 @@ fn plates_on(sheets: [Sheet]) -> List<Plate> {
   sheets.flat_map(sheet => Side.all.map(side => plate_for(sheet, side)))
 }
 
-// The plates to make, the blank plates that are reused, the paper, and the sheets. A plate counts
-// for every side that it fits.
-fn cost_of(sheets: [Sheet], made: [Plate]) -> (Int, Int, Int, Int) {
-  plates = plates_on(sheets)
-  reused_blanks =
-    plates.count(plate => made.has(plate) and plate.prints.all(print => print is none))
+// From the most important to the least. `plates` counts the sides that are waiting or to make.
+data Cost { misnumbered: Int, plates: Int, blank_plates_reused: Int, paper: Int, sheets: Int }
+Cost is Ordered
+
+// A plate counts for every side that it fits.
+fn cost_of(sheets: [Sheet], front_matter: FrontMatter, made: [Plate]) -> Cost {
   paper = paper_in(sheets)
-  (plates.count(plate => not made.has(plate)), reused_blanks, paper, sheets.size)
+  wrong = wrong_pages(sheets, paper, front_matter)
+  plates = sheets.sum(sheet => Side.all.count(side => {
+    is_waiting(sheet, side, wrong) or not made.has(plate_for(sheet, side))
+  }))
+
+  blank_plates_reused = plates_on(sheets).count(plate => made.has(plate) and is_blank(plate))
+  Cost { misnumbered: wrong.size, plates, blank_plates_reused, paper, sheets: sheets.size }
+}
+
+fn lowest_cost(all: [List<Sheet>], front_matter: FrontMatter, made: [Plate]) -> Cost {
+  all.map(layout => cost_of(layout, front_matter, made)).min() else panic("there's no layout")
 }
 
 fn layouts(draft: Manuscript, foldings: Foldings) -> List<List<Sheet>> {
@@ -89,30 +99,35 @@ fn shortfall(sheets: [Sheet], made: [Plate]) -> Int {
     .sum(plate => max(0, plates.count(it => it == plate) - made.count(it => it == plate)))
 }
 
+// The plates to make, given that each side needs its own.
+fn plates_needed(sheets: [Sheet], front_matter: FrontMatter, made: [Plate]) -> Int {
+  cost_of(sheets, front_matter, made).plates + shortfall(sheets, made)
+}
+
+fn planned(draft: Manuscript, foldings: Foldings, rack: [Held]) -> List<Sheet> {
+  sheets = bind(draft.binding_order(), planner.plan(draft, foldings, 0, formes_in(rack)))
+  expect is_well_spaced(sheets)
+  sheets
+}
+
 // The planner's layout has to be the cheapest. But if that one is so short of blank plates that it
 // needs more plates than the cheapest with no blank ones, it has to be the latter.
 fn check_plan(draft: Manuscript, foldings: Foldings, rack: [Held]) {
-  sheets = bind(draft.binding_order(), planner.plan(draft, foldings, 0, formes_in(rack)))
-  expect is_well_spaced(sheets)
+  sheets = planned(draft, foldings, rack)
+  (all, front_matter) = (layouts(draft, foldings), draft.front_matter)
+  made = rack.map(held => held.forme.plate)
+  lowest = lowest_cost(all, front_matter, made)
+  is_cheapest = cost_of(sheets, front_matter, made) == lowest
+  if is_cheapest and shortfall(sheets, made) == 0 { return }
 
-  (all, front_matter, made) =
-    (layouts(draft, foldings), draft.front_matter, rack.map(held => held.forme.plate))
-  lowest = all.map(layout => numbered_cost(layout, front_matter, made)).min()
-    else panic("there's no layout")
-  is_lowest = numbered_cost(sheets, front_matter, made) == lowest
-  if is_lowest and shortfall(sheets, made) == 0 { return }
-
-  printed = made.filter(plate => plate.prints.any(print => print is not none))
-  without_blanks = all.map(layout => numbered_cost(layout, front_matter, printed)).min()
-    else panic("there's no layout")
-  if is_lowest {
-    expect lowest.1 + shortfall(sheets, made) <= without_blanks.1
+  printed = made.filter(plate => not is_blank(plate))
+  without_blanks = lowest_cost(all, front_matter, printed)
+  if is_cheapest {
+    expect plates_needed(sheets, front_matter, made) <= without_blanks.plates
   } else {
-    expect numbered_cost(sheets, front_matter, printed) == without_blanks
-    expect all.any(layout => {
-      numbered_cost(layout, front_matter, made) == lowest
-        and lowest.1 + shortfall(layout, made) > without_blanks.1
-    })
+    expect cost_of(sheets, front_matter, printed) == without_blanks
+    cheapest = all.filter(layout => cost_of(layout, front_matter, made) == lowest)
+    expect cheapest.any(layout => plates_needed(layout, front_matter, made) > without_blanks.plates)
   }
 }
 
@@ -138,23 +153,6 @@ fn with_numbers(take draft: Manuscript, leads: [Lead?]) -> Manuscript {
   }
 
   draft
-}
-
-// The misnumbered pages, the sides that are waiting or to make, the blank plates that are reused,
-// the paper, and the sheets.
-fn numbered_cost(
-  sheets: [Sheet],
-  front_matter: FrontMatter,
-  made: [Plate],
-) -> (Int, Int, Int, Int, Int) {
-  wrong = wrong_pages(sheets, paper_in(sheets), front_matter)
-  waiting_with_plate = sheets.sum(sheet => Side.all.count(side => {
-    made.has(plate_for(sheet, side))
-      and pages_on(sheet, side).any(slot => slot is some(page) and wrong.has(page.name))
-  }))
-
-  (plates, reused_blanks, paper, count) = cost_of(sheets, made)
-  (wrong.size, plates + waiting_with_plate, reused_blanks, paper, count)
 }
 
 test "no layout is cheaper when pages have numbers" (
@@ -213,21 +211,17 @@ fn Repeats.share_files(self, take draft: Manuscript) -> Manuscript {
 test "no layout is cheaper when pages share files" (stock: Stock, repeats: Repeats) {
   set_time_limit(120s)
   (before, after) = repeats.before_and_after()
-  book = book_of(before, tables(stock))
-  rack = plates_of(book)
-  sheets = bind(after.binding_order(), planner.plan(after, tables(stock), 0, formes_in(rack)))
-  expect is_well_spaced(sheets)
+  rack = plates_of(book_of(before, tables(stock)))
+  sheets = planned(after, tables(stock), rack)
+  (all, front_matter) = (layouts(after, tables(stock)), after.front_matter)
+  made = rack.map(held => held.forme.plate)
+  lowest = lowest_cost(all, front_matter, made)
 
-  plates = rack.map(held => held.forme.plate)
-  all = layouts(after, tables(stock))
-  lowest = all.map(layout => cost_of(layout, plates)).min()
+  // NOTES.md makes an exception where one plate would fit two sides.
+  cheapest = all.filter(layout => cost_of(layout, front_matter, made) == lowest)
+  if cheapest.any(layout => shortfall(layout, made) > 0) { return }
 
-  // This is the exception in NOTES.md.
-  if all.any(layout => cost_of(layout, plates) == lowest and shortfall(layout, plates) > 0) {
-    return
-  }
-
-  expect cost_of(sheets, plates) == lowest and shortfall(sheets, plates) == 0
+  expect cost_of(sheets, front_matter, made) == lowest and shortfall(sheets, made) == 0
 }
 
 test "an undo remakes nothing when pages share files" (stock: Stock, repeats: Repeats) {

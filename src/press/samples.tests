@@ -1,10 +1,10 @@
 // Sample values that several modules' tests use.
 import /test/strip
 import ./book { Book, Foldings }
-import ./folding { Cell, Folding }
+import ./folding { Cell, Folding, Side }
 import ./manuscript { FrontMatter, Manuscript, Page }
 import ./name { Name }
-import ./plate { Forme }
+import ./plate { Forme, Plate, pages_on }
 import ./rack { Held, Needed, survey }
 import ./sheet { Sheet, SpareSheets }
 
@@ -109,6 +109,14 @@ pub fn wrong_pages(sheets: [Sheet], total: Int, front_matter: FrontMatter) -> Li
 
   names
 }
+
+// Whether the side has one of the `wrong` pages.
+pub fn is_waiting(sheet: Sheet, side: Side, wrong: [Name]) -> Bool {
+  pages_on(sheet, side).any(slot => slot is some(page) and wrong.has(page.name))
+}
+
+// The models don't use `Plate.is_blank`, since the planner does.
+pub fn is_blank(plate: Plate) -> Bool { plate.prints.all(print => print is none) }
 
 pub fn book_of(draft: Manuscript, foldings: Foldings) -> Book {
   Book(foldings).revised(draft, foldings, 0, made: [])
