@@ -1,16 +1,16 @@
-// Checks the layout after each of a series of edits, for each number of spare sheets. A spare sheet
-// seldom helps a book that's small enough for exhaustive.tests, so the model here works a sheet at
-// a time, and tries every way to fill each one.
-import ./book { Book, Foldings }
-import ./folding { Folding, Side }
-import ./manuscript { FrontMatter, Manuscript, Number, Page, Section, Start }
-import ./plate { Plate, plate_for }
-import ./rack { Held, survey }
-import ./samples {
+// For each number of spare sheets, the layout is the cheapest, and no worse than with one fewer. A
+// spare sheet seldom helps a book that's small enough for no_cheaper_layout.tests, so the model
+// here works a sheet at a time, and tries every way to fill each one.
+import ../book { Book, Foldings }
+import ../folding { Folding, Side }
+import ../manuscript { FrontMatter, Manuscript, Number, Page, Section, Start }
+import ../plate { Plate, plate_for }
+import ../rack { Held, survey }
+import ../samples {
   Stock, acknowledged, book_of, formes_in, is_blank, is_waiting, outlay, page_of, paper_in, sharing,
   slots_needed, tables, wrong_pages,
 }
-import ./sheet { Sheet, SpareSheets, is_well_spaced }
+import ../sheet { Sheet, SpareSheets, is_well_spaced }
 
 // Each u8 chooses a page or a place. Removing several pages is what leaves sheets to spare.
 type Edit = add(u8, Start) | set_start(u8, Start) | remove_one(u8) | remove_three(u8)

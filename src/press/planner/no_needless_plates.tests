@@ -1,16 +1,17 @@
-// The planner can miscount where one plate fits several sides, so its layout isn't always the best.
-// These check the limits on that, in books with many blank sides and few files.
+// An edit never costs more because the printer holds a blank plate, or more than leaving every page
+// where it lies. The planner can miscount where one plate fits several sides, so these books have
+// many blank sides and few files.
 import random
-import ./book { Book, Foldings }
-import ./manuscript { Manuscript, Number, Page, Section, Start }
-import ./folding { Side }
-import ./plate { plate_for }
-import ./rack { Held, survey }
-import ./samples {
+import ../book { Book, Foldings }
+import ../manuscript { Manuscript, Number, Page, Section, Start }
+import ../folding { Side }
+import ../plate { plate_for }
+import ../rack { Held, survey }
+import ../samples {
   Outlay, Stock, acknowledged, folio, formes_in, is_waiting, leaf, outlay, page_of, paper_in,
   quarto, slots_needed, tables, wrong_pages,
 }
-import ./sheet { SpareSheets, bind, is_well_spaced }
+import ../sheet { SpareSheets, bind, is_well_spaced }
 
 // What an edit asks for.
 data Asked { draft: Manuscript, foldings: Foldings, spare_sheets: SpareSheets }

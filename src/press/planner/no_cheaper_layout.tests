@@ -1,32 +1,16 @@
-// Compares the planner with a slow search that tries every layout of a small book.
-import ./book { Book, Foldings }
-import ./folding { Folding, Side }
-import ./manuscript { FrontMatter, Manuscript, Number, Page, Section, Start }
-import ./planner
-import ./plate { Plate, plate_for }
-import ./rack { Held, survey }
-import ./samples {
-  Stock, after_plating, book_of, folio, formes_in, is_blank, is_waiting, leaf, manuscript_of,
-  page_of, paper_in, plates_of, slots_needed, tables, to_remake, wrong_pages,
+// No layout of a small book is cheaper than the planner's. A slow search here tries every one.
+import ../book { Book, Foldings }
+import ../folding { Folding, Side }
+import ../manuscript { FrontMatter, Manuscript, Number, Page, Section, Start }
+import ../planner
+import ../plate { Plate, plate_for }
+import ../rack { Held }
+import ../samples {
+  Stock, book_of, formes_in, is_blank, is_waiting, leaf, manuscript_of, page_of, paper_in,
+  plates_of, slots_needed, tables, wrong_pages,
 }
-import ./sheet { Sheet, bind, is_well_spaced }
-
-// A page of the first revision, of the second, or of both.
-type Fate = kept | corrected | added | removed
-data Change { section: Section, start: Start, fate: Fate }
-type Changes = List<Change> where it.size <= 7
-
-fn before_and_after(changes: Changes) -> (Manuscript, Manuscript) {
-  var before = Manuscript(), after = Manuscript()
-  for at, change in changes {
-    page = Page { ..page_of("p{at}"), section: change.section, start: change.start }
-    if change.fate is not :added { before.add(page, none) }
-    if change.fate is not :removed { after.add(page, none) }
-    if change.fate is :corrected { after.correct(page.name, "corrected {at}") }
-  }
-
-  (before, after)
-}
+import ../sheet { Sheet, bind, is_well_spaced }
+import ./small_books { Changes, Repeats, before_and_after }
 
 // Every way to mix that many blanks with the pages.
 fn spacings(pages: [Page], blanks: Int) -> List<List<Page?>> {
@@ -181,33 +165,6 @@ test "one blank plate isn't counted on for four sides" {
   check_plan(draft, foldings, rack)
 }
 
-test "undoing an edit leaves nothing to remake" (stock: Stock, changes: Changes) {
-  (before, after) = before_and_after(changes)
-  book = book_of(before, tables(stock))
-  rack = plates_of(book)
-  undone = after_plating(book, after).revised(before, book.foldings, 0, formes_in(rack))
-  expect to_remake(undone, rack) == ""
-}
-
-// Seven pages have only three files between them, until they're corrected.
-type FileNumber = Int where 0 <= it < 3
-data Repeats { changes: [Change; 7], files: [FileNumber; 7] }
-
-fn Repeats.before_and_after(self) -> (Manuscript, Manuscript) {
-  (before, after) = before_and_after(copy @changes[..])
-  (@share_files(before), @share_files(after))
-}
-
-fn Repeats.share_files(self, take draft: Manuscript) -> Manuscript {
-  for at, number in @files {
-    if draft.pages.any(page => page.sha256 == "file of p{at}") {
-      draft.correct("p{at}", "file {number}")
-    }
-  }
-
-  draft
-}
-
 test "no layout is cheaper when pages share files" (stock: Stock, repeats: Repeats) {
   set_time_limit(120s)
   (before, after) = repeats.before_and_after()
@@ -222,14 +179,6 @@ test "no layout is cheaper when pages share files" (stock: Stock, repeats: Repea
   if cheapest.any(layout => shortfall(layout, made) > 0) { return }
 
   expect cost_of(sheets, front_matter, made) == lowest and shortfall(sheets, made) == 0
-}
-
-test "an undo remakes nothing when pages share files" (stock: Stock, repeats: Repeats) {
-  (before, after) = repeats.before_and_after()
-  book = book_of(before, tables(stock))
-  rack = plates_of(book)
-  undone = after_plating(book, after).revised(before, book.foldings, 0, formes_in(rack))
-  expect to_remake(undone, rack) == ""
 }
 
 // One revision's version of a page: left out, or with how it starts and which of two files it has.
@@ -257,26 +206,4 @@ test "a layout counts the plates of every earlier revision" (stock: Stock, stori
   }
 
   check_plan(draft_at(stories, 3), tables(stock), rack)
-}
-
-fn check_each_correction(book: Book) {
-  for page in book.manuscript.pages {
-    var draft = copy book.manuscript
-    draft.correct(page.name, "late")
-    found = survey(book.corrected(draft), plates_of(book))
-    expect found.needed.count(need => need.status is not :made) == 1 and found.obsolete.size == 1
-  }
-}
-
-test "a correction costs one plate, whatever came before" (stock: Stock, changes: Changes) {
-  (before, after) = before_and_after(changes)
-  check_each_correction(after_plating(book_of(before, tables(stock)), after))
-}
-
-test "a correction doesn't move pages to use one blank plate twice" {
-  first = book_of(manuscript_of("a3? a6!"), [folio()])
-  check_each_correction(after_plating(first, manuscript_of("a1! a2! a3? a4? a5! a6!")))
-
-  second = book_of(manuscript_of("e1 e2! e3 e4 e5! e6!"), tables(:folios_and_leaves))
-  check_each_correction(after_plating(second, manuscript_of("e1 e2! e3 e4 e6!")))
 }

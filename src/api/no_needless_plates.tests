@@ -1,4 +1,5 @@
-// Layouts of books in which one plate would fit several sides.
+// An edit never costs more because the printer holds a blank plate, or more than leaving every page
+// where it lies. In these books, one plate would fit several sides.
 import server/scenarios
 import /test/strip
 import ../scene {
