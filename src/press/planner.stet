@@ -7,12 +7,13 @@
 // from those that still match one of the printer's plates.
 part pile, targets
 
-import ./folding { Folding, Side, max_sheet_pages }
+import ./folding { Folding, Side }
 import ./manuscript { Manuscript, Page, max_pages }
-import ./numbering { misnumbered }
-import ./plate { Forme, Plate, pages_on, plate_for }
+import ./planner/cost { Cost }
+import ./planner/price { Priced }
+import ./plate { Forme }
 import ./plate_index { Matches, Matching, PageNumber, PlateIndex, blank, no_matches }
-import ./sheet { Sheet, SheetPlan, SpareSheets, bind, is_well_spaced }
+import ./sheet { Sheet, SheetPlan, SpareSheets, bind, is_well_spaced, paper_for }
 
 // Plates whose files are all over the book, as a placeholder is, fit in too many ways to try. So a
 // search by file gives up if it has more drafts than this at one slot, for each sheet that pages
@@ -60,14 +61,19 @@ pub fn plan(
   // since a book with no numbers is otherwise laid out as it always was.
   var best = copy found.layouts[0]
   for spare, layout in found.layouts {
-    if (layout.outlay(), layout.paper) < (best.outlay(), best.paper) { best = layout }
+    if (layout.cost.down_to(:plates), layout.cost.count(:paper))
+        < (best.cost.down_to(:plates), best.cost.count(:paper)) {
+      best = layout
+    }
+
     if staying is some(other)
-        and other.outlay() < best.outlay()
+        and other.cost.down_to(:plates) < best.cost.down_to(:plates)
         and Room(manuscript, foldings, spare).fits(other.sheets) {
       best = other
     }
 
-    if without_blanks.get(spare) is some(other) and other.outlay() < best.outlay() {
+    if without_blanks.get(spare) is some(other)
+        and other.cost.down_to(:plates) < best.cost.down_to(:plates) {
       best = Priced(manuscript, other.sheets, made)
     }
   }
@@ -91,7 +97,8 @@ fn staying_put(manuscript: Manuscript, foldings: [Folding], present: [Sheet]) ->
   if has_tables and is_well_spaced(bind(pages, layout)) { layout } else { none }
 }
 
-// A layout for each number of spare sheets. If they `are_best`, no other has a lower outlay.
+// A layout for each number of spare sheets. If they `are_best`, no other is cheaper down to
+// the plates.
 data Proposals { layouts: List<Priced>, are_best: Bool }
 
 // A search by page overlooks a plate that would do for other pages. One by file doesn't, but it may
@@ -117,7 +124,7 @@ fn proposals(
   var layouts = cheapest(manuscript, foldings, spare_sheets, made, :by_page)
     .map(sheets => Priced(manuscript, sheets, made))
   for spare, other in hopeful {
-    if other.rank() <= layouts[spare].rank() { layouts[spare] = other }
+    if other.cost.down_to(:paper) <= layouts[spare].cost.down_to(:paper) { layouts[spare] = other }
   }
 
   Proposals { layouts, are_best }
@@ -182,58 +189,6 @@ fn will_do(
       > fewest_misnumbered(manuscript, foldings, spare + 1)
 }
 
-// A layout, and what it costs if no plate serves twice. It `runs_short` if the printer has a plate
-// for only some of its sides that are alike.
-data Priced {
-  sheets: List<SheetPlan>,
-  misnumbered: Int,
-  plates: Int,
-  blank_plates_reused: Int,
-  paper: Int,
-  runs_short: Bool,
-}
-
-fn Priced.new(manuscript: Manuscript, layout: [SheetPlan], made: [Forme]) -> Priced {
-  claim result.sheets == layout
-
-  sheets = bind(manuscript.binding_order(), layout)
-  wrong = Set.of(misnumbered(sheets, manuscript.front_matter).map(entry => entry.page))
-  var unused = Map<Plate, Int>()
-  for forme in made { unused.increment(forme.plate) }
-
-  var plates = 0, blank_plates_reused = 0, runs_short = false
-  for sheet in sheets {
-    for side in Side.all {
-      plate = plate_for(sheet, side)
-      if pages_on(sheet, side).any(slot => slot is some(page) and wrong.has(page.name)) {
-        plates += 1
-      } else if edit unused.get(plate) is some(count) and count > 0 {
-        count -= 1
-        blank_plates_reused += Int(plate.is_blank())
-      } else {
-        plates += 1
-        if unused.has(plate) { runs_short = true }
-      }
-    }
-  }
-
-  paper = paper_for(layout)
-  Priced {
-    sheets: copy layout,
-    misnumbered: wrong.size,
-    plates,
-    blank_plates_reused,
-    paper,
-    runs_short,
-  }
-}
-
-fn Priced.outlay(self) -> (Int, Int) { (@misnumbered, @plates) }
-
-fn Priced.rank(self) -> (Int, Int, Int, Int) {
-  (@misnumbered, @plates, @blank_plates_reused, @paper)
-}
-
 // How far pages may stray from their `packed_positions`. `latest[n]` is the last slot at which a
 // draft that has placed n pages could still be finished.
 data Room { packed: List<Int>, latest: List<Int>, max_spare: Int, max_slots: Int }
@@ -247,8 +202,6 @@ fn Room.new(manuscript: Manuscript, foldings: [Folding], spare_sheets: SpareShee
 }
 
 fn Room.fits(self, layout: [SheetPlan]) -> Bool { paper_for(layout) <= @max_slots }
-
-fn paper_for(layout: [SheetPlan]) -> Int { layout.sum(planned => planned.folding.size()) }
 
 fn largest_sheet(foldings: [Folding]) -> Int {
   foldings.map(folding => folding.size()).max() else panic("there's no table")
@@ -286,9 +239,9 @@ fn search(
 
   var ending_at = List.filled(max_slots + 1, List<Draft>())
   ending_at[0].push(Draft {})
-  var fewest = Map<Int, Harm>(), pile = Pile(rules.index)
+  var shorter = Map<Int, Int>(), pile = Pile(rules.index)
   for start in 0..max_slots by 2 {
-    ended = rules.worth_extending(ending_at[start], edit fewest)
+    ended = rules.worth_extending(ending_at[start], edit shorter)
     if ended.is_empty() and not targets.has_anchor() { continue }
     for number in 0..tables.size {
       end = start + tables[number].size
@@ -303,14 +256,16 @@ fn search(
 }
 
 // Whatever can follow a draft can also follow a shorter one with the same pages, on less paper. So
-// unless that could misnumber a page, the longer one is only worth extending if it does less harm.
-// `fewest` has the harm of the shorter drafts, by how many pages they've placed.
-fn Search.worth_extending(self, drafts: [Draft], edit fewest: Map<Int, Harm>) -> List<Draft> {
+// unless that could misnumber a page, the longer one is only worth extending if it's cheaper in
+// what counts for more than paper. `shorter` has that cost for the shorter drafts, by how many
+// pages they've placed.
+fn Search.worth_extending(self, drafts: [Draft], edit shorter: Map<Int, Int>) -> List<Draft> {
   var kept = List<Draft>()
   for draft in drafts {
     if @targets.is_free(draft.placed) {
-      if fewest.get(draft.placed) is some(shorter) and shorter <= draft.cost.harm() { continue }
-      fewest[draft.placed] = draft.cost.harm()
+      cost = draft.cost.down_to(:blank_plates_reused)
+      if shorter.get(draft.placed) is some(lowest) and lowest <= cost { continue }
+      shorter[draft.placed] = cost
     }
 
     kept.push(draft)
@@ -319,42 +274,15 @@ fn Search.worth_extending(self, drafts: [Draft], edit fewest: Map<Int, Harm>) ->
   kept
 }
 
-// `counts` is five counts, as the digits of one number, which is much quicker to copy and compare.
-// `drift` adds up how far the pages are from their own covers, less a constant.
-data Cost { counts: Int = 0, drift: Int = 0 }
-Cost is Ordered
-
-// No book has this many slots, so no count reaches it.
-const radix = 2 * max_pages + 3 * max_sheet_pages
-
-// What each thing adds to `counts`, from the least important to the most.
-const per_sheet = 1
-const per_slot = radix * per_sheet
-const per_blank_plate_reused = radix * per_slot
-const per_plate = radix * per_blank_plate_reused
-const per_misnumbered_page = radix * per_plate
-
-// The parts of a cost that count for more than paper.
-type Harm = Int
-
-fn Cost.harm(self) -> Harm { @counts / per_blank_plate_reused }
-
-fn Cost.misnumbered(self) -> Int { @counts / per_misnumbered_page }
-
-fn Cost.paper(self) -> Int { @counts / per_slot % radix }
-
-fn Cost.add_side(edit self, matches: Matches, is_blank: Bool) {
-  if matches == no_matches {
-    @counts += per_plate
-  } else if is_blank {
-    @counts += per_blank_plate_reused
-  }
+// `matches` are the plates that fit the whole side.
+fn pay_for_side(edit cost: Cost, matches: Matches, is_blank: Bool) {
+  if matches == no_matches { cost.add(:plates) } else if is_blank { cost.add(:blank_plates_reused) }
 }
 
 // A layout of the first `placed` pages. The fields after `cost` are about its last sheet.
 data Draft {
   placed: Int = 0,
-  cost: Cost = Cost {},
+  cost: Cost = Cost(),
   table: Int = 0,
   filled: u64 = 0,  // a bit for each slot that has a page
   front: Matches = no_matches,
@@ -487,9 +415,10 @@ fn Search.add_sheet(
   }
 
   for edit draft in drafts {
-    draft.cost.add_side(draft.front, is_blank: (draft.filled & ~table.back_slots) == 0)
-    draft.cost.add_side(draft.back, is_blank: (draft.filled & table.back_slots) == 0)
-    draft.cost.counts += per_sheet + table.size * per_slot
+    pay_for_side(edit draft.cost, draft.front, is_blank: (draft.filled & ~table.back_slots) == 0)
+    pay_for_side(edit draft.cost, draft.back, is_blank: (draft.filled & table.back_slots) == 0)
+    draft.cost.add(:paper, table.size)
+    draft.cost.add(:sheets)
     draft.front = no_matches
     draft.back = no_matches
   }
@@ -500,7 +429,7 @@ fn Search.add_sheet(
 inline fn Search.with_next_page(self, draft: Draft, side: Side, slot: Int, position: Int) -> Draft {
   var longer = @printed(draft, side, draft.placed)
   if @targets.by_page[draft.placed].is_missed_at(position) {
-    longer.cost.counts += per_misnumbered_page
+    longer.cost.add(:misnumbered_pages)
     if side is :front { longer.front = no_matches } else { longer.back = no_matches }
   }
 
@@ -540,15 +469,15 @@ fn Found.best_layout(self, foldings: [Folding], unused_sheets: Int) -> List<Shee
   claim every planned in result { foldings.has(planned.folding) }
 
   page_count = @targets.by_page.size
-  var finished = List<(Harm, Int)>()
+  var finished = List<(Int, Int)>()
   for end, drafts in @ending_at[..@ending_at.size - unused_sheets * @largest_sheet] {
     if drafts.last() is some(draft) and draft.placed == page_count and @targets.may_end_at(end) {
-      finished.push((draft.cost.harm(), end))
+      finished.push((draft.cost.down_to(:blank_plates_reused), end))
     }
   }
 
-  best = finished.min() else panic("the tightly packed layout always fits")
-  var sheets = List<SheetPlan>(), end = best.1, placed = page_count
+  (_, best_end) = finished.min() else panic("the tightly packed layout always fits")
+  var sheets = List<SheetPlan>(), end = best_end, placed = page_count
   while end > 0 {
     draft = @ending_at[end].first_where(other => other.placed == placed)
       else panic("each draft extends an earlier one")
@@ -557,7 +486,7 @@ fn Found.best_layout(self, foldings: [Folding], unused_sheets: Int) -> List<Shee
     placed -= is_filled.count(it => it)
 
     // Before the anchor, no slots have been skipped.
-    end = (if placed <= @targets.anchor { draft.cost.paper() } else { end }) - is_filled.size
+    end = (if placed <= @targets.anchor { draft.cost.count(:paper) } else { end }) - is_filled.size
     sheets.push(SheetPlan { folding, is_filled })
   }
 

@@ -16,6 +16,9 @@ pub fn Sheet.plan(self) -> SheetPlan {
   SheetPlan { folding: @folding, is_filled: @slots.map(slot => slot is not none) }
 }
 
+// The number of slots on all of the sheets.
+pub fn paper_for(plan: [SheetPlan]) -> Int { plan.sum(planned => planned.folding.size()) }
+
 // Deals the pages, in order, into the slots that the plan fills.
 pub fn bind(pages: [Page], plan: [SheetPlan]) -> List<Sheet> {
   claim pages_in(result) == pages

@@ -121,7 +121,7 @@ fn Outlook.new(queue: Queue, targets: Targets, packed: [Int], latest: [Int]) -> 
 
 // Whether a draft whose next slot is `position` can be finished with the fewest misnumbered pages.
 fn Outlook.allows(self, draft: Draft, position: Int) -> Bool {
-  draft.cost.misnumbered() + @rows[draft.placed].at(position) <= @fewest
+  draft.cost.count(:misnumbered_pages) + @rows[draft.placed].at(position) <= @fewest
 }
 
 fn fewest_misnumbered(
