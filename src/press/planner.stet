@@ -11,9 +11,10 @@ import ./folding { Folding, Side }
 import ./manuscript { Manuscript, Page, max_pages }
 import ./planner/cost { Cost }
 import ./planner/price { Priced }
+import ./planner/room { Room, rooms_for }
 import ./plate { Forme }
 import ./plate_index { Matches, Matching, PageNumber, PlateIndex, blank, no_matches }
-import ./sheet { Sheet, SheetPlan, SpareSheets, bind, is_well_spaced, paper_for }
+import ./sheet { Sheet, SheetPlan, SpareSheets, bind, is_well_spaced }
 
 // Plates whose files are all over the book, as a placeholder is, fit in too many ways to try. So a
 // search by file gives up if it has more drafts than this at one slot, for each sheet that pages
@@ -39,16 +40,18 @@ pub fn plan(
   require not foldings.is_empty()
   claim every planned in result { foldings.has(planned.folding) }
 
+  rooms = rooms_for(manuscript, foldings, spare_sheets)
+
   // With no blank plate and no shared file, the search can't miscount.
   has_blank_plate = made.any(forme => forme.plate.is_blank())
   if spare_sheets == 0 and not has_blank_plate and not needs_search_by_file(manuscript, made) {
-    return cheapest(manuscript, foldings, 0, made, :by_page)[0]
+    return cheapest(manuscript, foldings, rooms, made, :by_page)[0]
   }
 
-  found = proposals(manuscript, foldings, spare_sheets, made)
+  found = proposals(manuscript, foldings, rooms, made)
   without_blanks = if has_blank_plate and not found.are_best {
     printed = made.filter(forme => not forme.plate.is_blank())
-    proposals(manuscript, foldings, spare_sheets, printed).layouts
+    proposals(manuscript, foldings, rooms, printed).layouts
   } else {
     []
   }
@@ -68,7 +71,7 @@ pub fn plan(
 
     if staying is some(other)
         and other.cost.down_to(:plates) < best.cost.down_to(:plates)
-        and Room(manuscript, foldings, spare).fits(other.sheets) {
+        and rooms[spare].fits(other.sheets) {
       best = other
     }
 
@@ -106,7 +109,7 @@ data Proposals { layouts: List<Priced>, are_best: Bool }
 fn proposals(
   manuscript: Manuscript,
   foldings: [Folding],
-  spare_sheets: SpareSheets,
+  rooms: [Room],
   made: [Forme],
 ) -> Proposals {
   claim every layout in result.layouts {
@@ -114,14 +117,14 @@ fn proposals(
   }
 
   matching: Matching = if needs_search_by_file(manuscript, made) { :by_file } else { :by_page }
-  hopeful = cheapest(manuscript, foldings, spare_sheets, made, matching)
+  hopeful = cheapest(manuscript, foldings, rooms, made, matching)
     .map(sheets => Priced(manuscript, sheets, made))
 
   // That search counted every plate that fits, so if it counted none twice, nothing can beat it.
-  are_best = hopeful.size > spare_sheets and not hopeful.any(layout => layout.runs_short)
+  are_best = hopeful.size == rooms.size and not hopeful.any(layout => layout.runs_short)
   if are_best or matching is :by_page { return Proposals { layouts: hopeful, are_best } }
 
-  var layouts = cheapest(manuscript, foldings, spare_sheets, made, :by_page)
+  var layouts = cheapest(manuscript, foldings, rooms, made, :by_page)
     .map(sheets => Priced(manuscript, sheets, made))
   for spare, other in hopeful {
     if other.cost.down_to(:paper) <= layouts[spare].cost.down_to(:paper) { layouts[spare] = other }
@@ -136,12 +139,12 @@ fn needs_search_by_file(manuscript: Manuscript, made: [Forme]) -> Bool {
     and Set.of(manuscript.pages.map(page => page.sha256)).size < manuscript.pages.size
 }
 
-// Returns a layout for each number of spare sheets up to `spare_sheets`, but stops short of those
+// Returns a layout for each of the rooms, but stops short of those
 // for which the search gives up. Only one by file does.
 fn cheapest(
   manuscript: Manuscript,
   foldings: [Folding],
-  spare_sheets: SpareSheets,
+  rooms: [Room],
   made: [Forme],
   matching: Matching,
 ) -> List<List<SheetPlan>> {
@@ -152,25 +155,25 @@ fn cheapest(
   // Where numbers can be right depends on the allowance, so each may need a search of its own. The
   // lowest goes first, since it's the quickest to give up.
   if manuscript.has_numbers() {
-    tightest = search(manuscript, foldings, 0, made, matching) else return []
+    tightest = search(manuscript, foldings, rooms[0], made, matching) else return []
     var layouts = List<List<SheetPlan>>()
-    for spare in reverse 1..spare_sheets + 1 {
-      if layouts.last() is some(higher) and will_do(higher, manuscript, foldings, spare) {
+    for spare in reverse 1..rooms.size {
+      if layouts.last() is some(higher) and will_do(higher, manuscript, foldings, rooms, spare) {
         layouts.push(higher)
-      } else if search(manuscript, foldings, spare, made, matching) is some(found) {
-        layouts.push(found.best_layout(foldings, unused_sheets: 0))
+      } else if search(manuscript, foldings, rooms[spare], made, matching) is some(found) {
+        layouts.push(found.best_layout(foldings, rooms[spare]))
       } else {
         layouts.clear()
       }
     }
 
-    layouts.push(tightest.best_layout(foldings, unused_sheets: 0))
+    layouts.push(tightest.best_layout(foldings, rooms[0]))
     return layouts.reversed()
   }
 
-  for most in reverse 0..spare_sheets + 1 {
-    found = search(manuscript, foldings, most, made, matching) else continue
-    return List.filled_by(most + 1, spare => found.best_layout(foldings, most - spare))
+  for most in reverse 0..rooms.size {
+    found = search(manuscript, foldings, rooms[most], made, matching) else continue
+    return List.filled_by(most + 1, spare => found.best_layout(foldings, rooms[spare]))
   }
 
   []
@@ -182,77 +185,55 @@ fn will_do(
   higher: [SheetPlan],
   manuscript: Manuscript,
   foldings: [Folding],
-  spare: SpareSheets,
+  rooms: [Room],
+  spare: Int,
 ) -> Bool {
-  Room(manuscript, foldings, spare).fits(higher)
-    or fewest_misnumbered(manuscript, foldings, spare)
-      > fewest_misnumbered(manuscript, foldings, spare + 1)
-}
-
-// How far pages may stray from their `packed_positions`. `latest[n]` is the last slot at which a
-// draft that has placed n pages could still be finished.
-data Room { packed: List<Int>, latest: List<Int>, max_spare: Int, max_slots: Int }
-
-fn Room.new(manuscript: Manuscript, foldings: [Folding], spare_sheets: SpareSheets) -> Room {
-  max_spare = (1 + spare_sheets) * largest_sheet(foldings) - 1
-  packed = packed_positions(manuscript)
-  latest = packed.map(at => at + max_spare + 1)
-  max_slots = packed[packed.size - 1] + max_spare
-  Room { packed, latest, max_spare, max_slots }
-}
-
-fn Room.fits(self, layout: [SheetPlan]) -> Bool { paper_for(layout) <= @max_slots }
-
-fn largest_sheet(foldings: [Folding]) -> Int {
-  foldings.map(folding => folding.size()).max() else panic("there's no table")
+  rooms[spare].fits(higher)
+    or fewest_misnumbered(manuscript, foldings, rooms[spare])
+      > fewest_misnumbered(manuscript, foldings, rooms[spare + 1])
 }
 
 // `ending_at[n]` has the best drafts whose sheets end at slot n.
-data Found { ending_at: List<List<Draft>>, targets: Targets, largest_sheet: Int }
+data Found { ending_at: List<List<Draft>>, targets: Targets }
 
 // Returns none if it gives up.
 fn search(
   manuscript: Manuscript,
   foldings: [Folding],
-  spare_sheets: SpareSheets,
+  room: Room,
   made: [Forme],
   matching: Matching,
 ) -> Found? {
   var index = PlateIndex(manuscript.binding_order(), matching)
   var tables = foldings.map(folding => Table(folding, made, edit index))
-  Room { packed, latest, max_spare, max_slots } = Room(manuscript, foldings, spare_sheets)
   max_drafts = if matching is :by_file {
-    some((1 + spare_sheets) * max_drafts_by_file)
+    some((1 + room.spare_sheets) * max_drafts_by_file)
   } else {
     none
   }
 
-  targets = Targets(manuscript, foldings, packed, max_spare)
+  targets = Targets(manuscript, foldings, room)
   queue = queue_of(manuscript)
-  outlook = if manuscript.has_numbers() {
-    some(Outlook(queue, targets, packed, latest))
-  } else {
-    none
-  }
+  outlook = if manuscript.has_numbers() { some(Outlook(queue, targets, room)) } else { none }
 
-  rules = Search { queue, targets, outlook, latest, index, max_drafts }
+  rules = Search { queue, targets, outlook, room, index, max_drafts }
 
-  var ending_at = List.filled(max_slots + 1, List<Draft>())
+  var ending_at = List.filled(room.max_slots() + 1, List<Draft>())
   ending_at[0].push(Draft {})
   var shorter = Map<Int, Int>(), pile = Pile(rules.index)
-  for start in 0..max_slots by 2 {
+  for start in 0..room.max_slots() by 2 {
     ended = rules.worth_extending(ending_at[start], edit shorter)
     if ended.is_empty() and not targets.has_anchor() { continue }
     for number in 0..tables.size {
       end = start + tables[number].size
-      if end > max_slots { continue }
+      if end > room.max_slots() { continue }
       for draft in try rules.add_sheet(ended, start, edit tables[number], edit pile) {
         offer(edit ending_at[end], Draft { ..draft, table: number })
       }
     }
   }
 
-  Found { ending_at, targets, largest_sheet: largest_sheet(foldings) }
+  Found { ending_at, targets }
 }
 
 // Whatever can follow a draft can also follow a shorter one with the same pages, on less paper. So
@@ -339,35 +320,11 @@ fn openings(section: [Page]) -> List<Bool> {
   List.filled_by(section.size, at => at > 0 and section[at].start is not :run_on)
 }
 
-// Each page's slot if the book had no more blanks than it needs, and then that book's size.
-fn packed_positions(manuscript: Manuscript) -> List<Int> {
-  slots = packed(manuscript.section(:english)) + packed(manuscript.section(:arabic)).reversed()
-  var positions = List<Int>()
-  for at, is_filled in slots {
-    if is_filled { positions.push(at) }
-  }
-
-  positions.push(slots.size)
-  positions
-}
-
-// Which slots a tightly packed section fills, counting from its cover.
-fn packed(section: [Page]) -> List<Bool> {
-  var is_filled = List<Bool>()
-  for page in section {
-    if page.start is :recto and is_filled.size % 2 == 1 { is_filled.push(false) }
-    is_filled.push(true)
-  }
-
-  is_filled
-}
-
-// `latest` is as in `Room`.
 data Search {
   queue: Queue,
   targets: Targets,
   outlook: Outlook?,
-  latest: List<Int>,
+  room: Room,
   index: PlateIndex,
   max_drafts: Int?,
 }
@@ -387,7 +344,7 @@ fn Search.add_sheet(
     position = start + slot
     for group in drafts.chunks_by(draft => draft.placed) {
       placed = group[0].placed
-      if @queue.allows_blank[placed] and position < @latest[placed] {
+      if @queue.allows_blank[placed] and position < @room.latest_slot(placed) {
         for draft in group { pile.offer(@printed(draft, side, blank)) }
       }
 
@@ -403,7 +360,8 @@ fn Search.add_sheet(
 
     // Those from an earlier sheet skip ahead to this one.
     for draft in table.at_anchor[slot] {
-      if position >= @latest[draft.placed] or not @queue.pages[draft.placed].may_lie_at(position) {
+      if position >= @room.latest_slot(draft.placed)
+          or not @queue.pages[draft.placed].may_lie_at(position) {
         break
       }
 
@@ -464,13 +422,14 @@ fn offer(edit drafts: List<Draft>, new: Draft) {
   drafts.insert(at, new)
 }
 
-// Picks the best finished draft, and follows its sheets back to the English cover.
-fn Found.best_layout(self, foldings: [Folding], unused_sheets: Int) -> List<SheetPlan> {
+// Picks the best finished draft that fits the room, and follows its sheets back to the English
+// cover. In a book with no numbers, that room may be smaller than the one that was searched.
+fn Found.best_layout(self, foldings: [Folding], room: Room) -> List<SheetPlan> {
   claim every planned in result { foldings.has(planned.folding) }
 
   page_count = @targets.by_page.size
   var finished = List<(Int, Int)>()
-  for end, drafts in @ending_at[..@ending_at.size - unused_sheets * @largest_sheet] {
+  for end, drafts in @ending_at[..room.max_slots() + 1] {
     if drafts.last() is some(draft) and draft.placed == page_count and @targets.may_end_at(end) {
       finished.push((draft.cost.down_to(:blank_plates_reused), end))
     }

@@ -22,26 +22,20 @@ fn Target.is_missed_at(self, position: Int) -> Bool {
 // for. If no page is the anchor, it's the number of pages.
 data Targets { by_page: List<Target>, first_free: Int, anchor: Int, longest: Int }
 
-fn Targets.new(
-  manuscript: Manuscript,
-  foldings: [Folding],
-  packed: [Int],
-  max_spare: Int,
-) -> Targets {
+fn Targets.new(manuscript: Manuscript, foldings: [Folding], room: Room) -> Targets {
   pages = manuscript.binding_order()
-  packed_size = packed[pages.size]
-  longest = longest_book(foldings, packed_size + max_spare)
-  spare = longest - packed_size
+  longest = longest_book(foldings, room.max_slots())
+  spare = longest - room.packed_size()
   by_page: List<Target> = List.filled_by(pages.size, at => {
     number = pages[at].number else return :anywhere
     (slot, stray) = match pages[at].section {
       :english => {
         slot = manuscript.front_matter.english + number - 1
-        (slot, slot - packed[at])
+        (slot, slot - room.packed_slot(at))
       }
       :arabic => {
         slot = longest - manuscript.front_matter.arabic - number
-        (slot, packed[at] + spare - slot)
+        (slot, room.packed_slot(at) + spare - slot)
       }
     }
 
@@ -91,16 +85,12 @@ const hopeless = max_pages + 1
 
 fn OutlookRow.at(self, position: Int) -> Int { @counts.get(position - @first_slot) else hopeless }
 
-fn Outlook.new(queue: Queue, targets: Targets, packed: [Int], latest: [Int]) -> Outlook {
+fn Outlook.new(queue: Queue, targets: Targets, room: Room) -> Outlook {
   var rows = List<OutlookRow>()
   for placed in reverse 0..queue.pages.size + 1 {
-    first_slot = packed[placed] - 1
-    var row = OutlookRow {
-      first_slot,
-      counts: List.filled(latest[placed] - first_slot + 1, hopeless),
-    }
-
-    for position in reverse first_slot..latest[placed] + 1 {
+    (first_slot, last_slot) = (room.packed_slot(placed) - 1, room.latest_slot(placed))
+    var row = OutlookRow { first_slot, counts: List.filled(last_slot - first_slot + 1, hopeless) }
+    for position in reverse first_slot..last_slot + 1 {
       var count = if rows.last() is none and position == targets.longest { 0 } else { hopeless }
       if rows.last() is some(after) and queue.pages[placed].may_lie_at(position) {
         count = after.at(position + 1) + Int(targets.by_page[placed].is_missed_at(position))
@@ -124,12 +114,6 @@ fn Outlook.allows(self, draft: Draft, position: Int) -> Bool {
   draft.cost.count(:misnumbered_pages) + @rows[draft.placed].at(position) <= @fewest
 }
 
-fn fewest_misnumbered(
-  manuscript: Manuscript,
-  foldings: [Folding],
-  spare_sheets: SpareSheets,
-) -> Int {
-  room = Room(manuscript, foldings, spare_sheets)
-  targets = Targets(manuscript, foldings, room.packed, room.max_spare)
-  Outlook(queue_of(manuscript), targets, room.packed, room.latest).fewest
+fn fewest_misnumbered(manuscript: Manuscript, foldings: [Folding], room: Room) -> Int {
+  Outlook(queue_of(manuscript), Targets(manuscript, foldings, room), room).fewest
 }
