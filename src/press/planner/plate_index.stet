@@ -1,8 +1,8 @@
 // Tells the planner, as it fills a sheet slot by slot, whether each side can still come out as a
 // plate that the printer has. It's a trie of each plate's pages, in the order of their slots.
-import ./folding { Folding, Side }
-import ./manuscript { Page }
-import ./plate { Forme }
+import ../folding { Folding, Side }
+import ../manuscript { Page }
+import ../plate { Forme }
 
 // A page's place in binding order, counting from 0 and leaving out blanks.
 pub type PageNumber = Int

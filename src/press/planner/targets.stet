@@ -5,7 +5,7 @@
 // anchor, it counts slots as if the book were the longest that's allowed. A draft skips ahead as it
 // places the anchor, by the slots that its own book does without, and then has to end at that far
 // cover.
-part of planner
+part of search
 
 // The slots at which a page isn't misnumbered.
 type Target = anywhere | nowhere | only(Int)
@@ -114,6 +114,7 @@ fn Outlook.allows(self, draft: Draft, position: Int) -> Bool {
   draft.cost.count(:misnumbered_pages) + @rows[draft.placed].at(position) <= @fewest
 }
 
-fn fewest_misnumbered(manuscript: Manuscript, foldings: [Folding], room: Room) -> Int {
+// The fewest pages that any layout in this room misnumbers.
+pub fn fewest_misnumbered(manuscript: Manuscript, foldings: [Folding], room: Room) -> Int {
   Outlook(queue_of(manuscript), Targets(manuscript, foldings, room), room).fewest
 }

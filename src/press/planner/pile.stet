@@ -1,6 +1,6 @@
 // Gathers the drafts for one slot. The list comes out as it would from `offer`, but each draft
 // takes the same short time, even if thousands of them match the printer's plates.
-part of planner
+part of search
 
 // Drafts have to arrive in order of `placed`, and the last group that shares one begins at
 // `group_start`. `last_with[m]` is where the latest draft went that had only the matches m. That
