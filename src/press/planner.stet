@@ -2,10 +2,8 @@
 // and then so that the printer makes the fewest plates.
 import ./folding { Folding }
 import ./manuscript { Manuscript }
-import ./planner/plate_index { Matching }
-import ./planner/price { Priced }
-import ./planner/room { Room, rooms_for }
-import ./planner/search { fewest_misnumbered, search }
+import ./planner/proposals { Job }
+import ./planner/room { rooms_for }
 import ./plate { Forme }
 import ./sheet { Sheet, SheetPlan, SpareSheets, bind, is_well_spaced }
 
@@ -29,23 +27,22 @@ pub fn plan(
   claim every planned in result { foldings.has(planned.folding) }
 
   rooms = rooms_for(manuscript, foldings, spare_sheets)
+  job = Job { manuscript, foldings, rooms, made }
 
   // With no blank plate and no shared file, the search can't miscount.
-  has_blank_plate = made.any(forme => forme.plate.is_blank())
-  if spare_sheets == 0 and not has_blank_plate and not needs_search_by_file(manuscript, made) {
-    return cheapest(manuscript, foldings, rooms, made, :by_page)[0]
+  if spare_sheets == 0 and not job.has_blank_plate() and not job.needs_search_by_file() {
+    return job.search_rooms(:by_page)[0]
   }
 
-  found = proposals(manuscript, foldings, rooms, made)
-  without_blanks = if has_blank_plate and not found.are_best {
+  found = job.proposals()
+  without_blanks = if job.has_blank_plate() and not found.are_best {
     printed = made.filter(forme => not forme.plate.is_blank())
-    proposals(manuscript, foldings, rooms, printed).layouts
+    Job { ..job, made: printed }.proposals().layouts
   } else {
     []
   }
 
-  staying =
-    staying_put(manuscript, foldings, present).map(sheets => Priced(manuscript, sheets, made))
+  staying = staying_put(manuscript, foldings, present).map(sheets => job.priced(sheets))
 
   // A search that miscounts, or that avoids a blank plate, may take a sheet that saves no plate, so
   // each allowance has to beat the lower ones. The other layouts only win if they save a plate,
@@ -65,7 +62,7 @@ pub fn plan(
 
     if without_blanks.get(spare) is some(other)
         and other.cost.down_to(:plates) < best.cost.down_to(:plates) {
-      best = Priced(manuscript, other.sheets, made)
+      best = job.priced(other.sheets)
     }
   }
 
@@ -86,97 +83,4 @@ fn staying_put(manuscript: Manuscript, foldings: [Folding], present: [Sheet]) ->
   layout = present.map(sheet => sheet.plan())
   has_tables = layout.all(planned => foldings.has(planned.folding))
   if has_tables and is_well_spaced(bind(pages, layout)) { layout } else { none }
-}
-
-// A layout for each number of spare sheets. If they `are_best`, no other is cheaper down to
-// the plates.
-data Proposals { layouts: List<Priced>, are_best: Bool }
-
-// A search by page overlooks a plate that would do for other pages. One by file doesn't, but it may
-// count on one plate for two sides that are alike. So either layout may be the cheaper.
-fn proposals(
-  manuscript: Manuscript,
-  foldings: [Folding],
-  rooms: [Room],
-  made: [Forme],
-) -> Proposals {
-  claim every layout in result.layouts {
-    every planned in layout.sheets { foldings.has(planned.folding) }
-  }
-
-  matching: Matching = if needs_search_by_file(manuscript, made) { :by_file } else { :by_page }
-  hopeful = cheapest(manuscript, foldings, rooms, made, matching)
-    .map(sheets => Priced(manuscript, sheets, made))
-
-  // That search counted every plate that fits, so if it counted none twice, nothing can beat it.
-  are_best = hopeful.size == rooms.size and not hopeful.any(layout => layout.runs_short)
-  if are_best or matching is :by_page { return Proposals { layouts: hopeful, are_best } }
-
-  var layouts = cheapest(manuscript, foldings, rooms, made, :by_page)
-    .map(sheets => Priced(manuscript, sheets, made))
-  for spare, other in hopeful {
-    if other.cost.down_to(:paper) <= layouts[spare].cost.down_to(:paper) { layouts[spare] = other }
-  }
-
-  Proposals { layouts, are_best }
-}
-
-// Otherwise a search by page would find the same.
-fn needs_search_by_file(manuscript: Manuscript, made: [Forme]) -> Bool {
-  not made.is_empty()
-    and Set.of(manuscript.pages.map(page => page.sha256)).size < manuscript.pages.size
-}
-
-// Returns a layout for each of the rooms, but stops short of those
-// for which the search gives up. Only one by file does.
-fn cheapest(
-  manuscript: Manuscript,
-  foldings: [Folding],
-  rooms: [Room],
-  made: [Forme],
-  matching: Matching,
-) -> List<List<SheetPlan>> {
-  claim every layout in result {
-    every planned in layout { foldings.has(planned.folding) }
-  }
-
-  // Where numbers can be right depends on the allowance, so each may need a search of its own. The
-  // lowest goes first, since it's the quickest to give up.
-  if manuscript.has_numbers() {
-    tightest = search(manuscript, foldings, rooms[0], made, matching) else return []
-    var layouts = List<List<SheetPlan>>()
-    for spare in reverse 1..rooms.size {
-      if layouts.last() is some(higher) and will_do(higher, manuscript, foldings, rooms, spare) {
-        layouts.push(higher)
-      } else if search(manuscript, foldings, rooms[spare], made, matching) is some(found) {
-        layouts.push(found.best_layout(foldings, rooms[spare]))
-      } else {
-        layouts.clear()
-      }
-    }
-
-    layouts.push(tightest.best_layout(foldings, rooms[0]))
-    return layouts.reversed()
-  }
-
-  for most in reverse 0..rooms.size {
-    found = search(manuscript, foldings, rooms[most], made, matching) else continue
-    return List.filled_by(most + 1, spare => found.best_layout(foldings, rooms[spare]))
-  }
-
-  []
-}
-
-// Whether the layout for one more spare sheet can stand in for that of `spare`. It can if it
-// doesn't use that sheet, or if any layout without it would lose by misnumbering more pages.
-fn will_do(
-  higher: [SheetPlan],
-  manuscript: Manuscript,
-  foldings: [Folding],
-  rooms: [Room],
-  spare: Int,
-) -> Bool {
-  rooms[spare].fits(higher)
-    or fewest_misnumbered(manuscript, foldings, rooms[spare])
-      > fewest_misnumbered(manuscript, foldings, rooms[spare + 1])
 }
