@@ -1,21 +1,17 @@
-// Chooses a book's sheets, and where its blanks go, so that the fewest pages are misnumbered,
-// and then so that the printer makes the fewest plates.
+// Chooses a book's sheets, and where its blanks go.
+//
+// This module only chooses among layouts. In planner/, cost.stet has the order of preference,
+// proposals.stet runs the searches that find layouts, and price.stet says what each really costs.
 import ./folding { Folding }
 import ./manuscript { Manuscript }
+import ./planner/price { Priced }
 import ./planner/proposals { Job }
 import ./planner/room { rooms_for }
 import ./plate { Forme }
 import ./sheet { Sheet, SheetPlan, SpareSheets, bind, is_well_spaced }
 
-// Of the layouts that have less than 1 + `spare_sheets` largest sheets to spare, this prefers the
-// one with the fewest misnumbered pages, then the fewest plates to make, then the least paper, then
-// the fewest sheets, and then the one whose pages are nearest to their covers. A side with a
-// misnumbered page counts as a plate to make.
-//
-// The search doesn't track how often it uses one plate, though each side needs its own. So among
-// layouts with as many plates to make, it relies on as few blank plates as it can. It can still
-// miscount, but the layout never needs more plates than if the printer had no blank ones, or than
-// the book's `present` sheets would, if those are still allowed.
+// Looks for the cheapest layout that has less than 1 + `spare_sheets` largest sheets to spare.
+// `made` has the printer's plates, and `present` the sheets that the book has now.
 pub fn plan(
   manuscript: Manuscript,
   foldings: [Folding],
@@ -29,58 +25,79 @@ pub fn plan(
   rooms = rooms_for(manuscript, foldings, spare_sheets)
   job = Job { manuscript, foldings, rooms, made }
 
-  // With no blank plate and no shared file, the search can't miscount.
-  if spare_sheets == 0 and not job.has_blank_plate() and not job.needs_search_by_file() {
-    return job.search_rooms(:by_page)[0]
-  }
+  // Nothing can beat the only proposal, so this saves pricing it.
+  if spare_sheets == 0 and not job.may_miscount() { return job.search_rooms(:by_page)[0] }
 
-  found = job.proposals()
-  without_blanks = if job.has_blank_plate() and not found.are_best {
-    printed = made.filter(forme => not forme.plate.is_blank())
-    Job { ..job, made: printed }.proposals().layouts
-  } else {
-    []
-  }
+  choose(job, present).sheets
+}
 
-  staying = staying_put(manuscript, foldings, present).map(sheets => job.priced(sheets))
+// A search can miscount where one plate fits several sides, so its layout isn't always the best.
+// Each of the three steps here keeps a promise that limits the harm. They're taken for each number
+// of spare sheets in turn, so a higher one starts from the choice for the one below.
+fn choose(job: Job, present: [Sheet]) -> Priced {
+  claim every planned in result.sheets { job.foldings.has(planned.folding) }
 
-  // A search that miscounts, or that avoids a blank plate, may take a sheet that saves no plate, so
-  // each allowance has to beat the lower ones. The other layouts only win if they save a plate,
-  // since a book with no numbers is otherwise laid out as it always was.
-  var best = copy found.layouts[0]
-  for spare, layout in found.layouts {
-    if (layout.cost.down_to(:plates), layout.cost.count(:paper))
-        < (best.cost.down_to(:plates), best.cost.count(:paper)) {
-      best = layout
-    }
+  searched = job.proposals()
+  staying = staying_put(job, present)
+  without_blanks = if searched.are_best { [] } else { ignoring_blank_plates(job) }
 
-    if staying is some(other)
-        and other.cost.down_to(:plates) < best.cost.down_to(:plates)
-        and rooms[spare].fits(other.sheets) {
+  var best = copy searched.layouts[0]
+  for spare, layout in searched.layouts {
+    // A spare sheet is only taken to put a number right or to save a plate.
+    if is_worth_its_paper(layout, best) { best = layout }
+
+    // An edit that could leave every page where it lies never does worse than that.
+    if staying is some(other) and job.rooms[spare].fits(other.sheets) and beats(other, best) {
       best = other
     }
 
-    if without_blanks.get(spare) is some(other)
-        and other.cost.down_to(:plates) < best.cost.down_to(:plates) {
+    // Holding a blank plate never makes an edit cost more plates. This layout was priced without
+    // the blank ones, and may cost less with them.
+    if without_blanks.get(spare) is some(other) and beats(other, best) {
       best = job.priced(other.sheets)
     }
   }
 
-  best.sheets
+  best
+}
+
+// Whether the layout misnumbers fewer pages, or as many and needs fewer plates. A tie doesn't
+// count, so that the search's own layout settles it.
+fn beats(layout: Priced, best: Priced) -> Bool {
+  layout.cost.down_to(:plates) < best.cost.down_to(:plates)
+}
+
+// This skips `blank_plates_reused`, since leaving a blank plate unused isn't worth a sheet.
+fn is_worth_its_paper(layout: Priced, best: Priced) -> Bool {
+  (layout.cost.down_to(:plates), layout.cost.count(:paper))
+    < (best.cost.down_to(:plates), best.cost.count(:paper))
 }
 
 // The layout that leaves each page where it lies, unless the pages, their starts or the tables rule
 // that out. It may have too many spare slots.
-fn staying_put(manuscript: Manuscript, foldings: [Folding], present: [Sheet]) -> List<SheetPlan>? {
+fn staying_put(job: Job, present: [Sheet]) -> Priced? {
   claim if result is some(layout) {
-    every planned in layout { foldings.has(planned.folding) }
+    every planned in layout.sheets { job.foldings.has(planned.folding) }
   }
 
-  pages = manuscript.binding_order()
+  pages = job.manuscript.binding_order()
   names = present.flat_map(sheet => sheet.slots.filter_map(slot => slot?.name))
   if names != pages.map(page => page.name) { return none }
 
   layout = present.map(sheet => sheet.plan())
-  has_tables = layout.all(planned => foldings.has(planned.folding))
-  if has_tables and is_well_spaced(bind(pages, layout)) { layout } else { none }
+  has_tables = layout.all(planned => job.foldings.has(planned.folding))
+  if has_tables and is_well_spaced(bind(pages, layout)) { job.priced(layout) } else { none }
+}
+
+// The layout for each room that would be proposed if the printer withdrew every blank plate. There
+// are none if the printer has no such plate.
+fn ignoring_blank_plates(job: Job) -> List<Priced> {
+  claim every layout in result {
+    every planned in layout.sheets { job.foldings.has(planned.folding) }
+  }
+
+  if not job.has_blank_plate() { return [] }
+
+  printed = job.made.filter(forme => not forme.plate.is_blank())
+  Job { ..job, made: printed }.proposals().layouts
 }

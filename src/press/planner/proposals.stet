@@ -20,10 +20,13 @@ pub fn Job.priced(self, layout: [SheetPlan]) -> Priced {
 pub fn Job.has_blank_plate(self) -> Bool { @made.any(forme => forme.plate.is_blank()) }
 
 // Otherwise a search by page would find the same.
-pub fn Job.needs_search_by_file(self) -> Bool {
+fn Job.needs_search_by_file(self) -> Bool {
   not @made.is_empty()
     and Set.of(@manuscript.pages.map(page => page.sha256)).size < @manuscript.pages.size
 }
+
+// Whether a search could count one plate for two sides, or overlook one that fits.
+pub fn Job.may_miscount(self) -> Bool { @has_blank_plate() or @needs_search_by_file() }
 
 // A layout for each room. If they `are_best`, no other has fewer misnumbered pages or plates.
 pub data Proposals { layouts: List<Priced>, are_best: Bool }
