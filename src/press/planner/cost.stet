@@ -29,7 +29,10 @@ pub inline fn Cost.add(edit self, measure: Measure, count: Int = 1) {
   @counts += count * measure.weight
 }
 
-pub inline fn Cost.count(self, measure: Measure) -> Int { @counts / measure.weight % radix }
+pub inline fn Cost.count(self, measure: Measure) -> Int {
+  digits = @down_to(measure)
+  if measure is :misnumbered_pages { digits } else { digits % radix }
+}
 
 // A number that orders costs by the measures from the first down to `last`, and by no others.
 pub inline fn Cost.down_to(self, last: Measure) -> Int { @counts / last.weight }

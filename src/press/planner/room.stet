@@ -3,29 +3,29 @@ import ../folding { Folding }
 import ../manuscript { Manuscript, Page }
 import ../sheet { SheetPlan, SpareSheets, paper_for }
 
-// The slots that one number of spare sheets allows. `packed` is the book's `packed_positions`.
-pub type Room { pub readonly spare_sheets: Int, packed: List<Int>, max_spare_slots: Int }
+// The slots that one number of spare sheets allows. `packed` is the book's `packed_positions`, and
+// `latest[n]` is the last slot at which a draft that has placed n pages could still be finished.
+pub type Room {
+  pub readonly spare_sheets: Int,
+  pub readonly packed: List<Int>,
+  pub readonly latest: List<Int>,
+  pub readonly max_slots: Int,
+}
 
 // A room for each number of spare sheets, from 0 up to the book's.
 pub fn rooms_for(manuscript: Manuscript, foldings: [Folding], most: SpareSheets) -> List<Room> {
   packed = packed_positions(manuscript)
   largest_sheet = foldings.map(folding => folding.size()).max() else panic("there's no table")
   List.filled_by(most + 1, spare_sheets => {
-    Room { spare_sheets, packed, max_spare_slots: (1 + spare_sheets) * largest_sheet - 1 }
+    max_spare = (1 + spare_sheets) * largest_sheet - 1
+    latest = packed.map(at => at + max_spare + 1)
+    Room { spare_sheets, packed, latest, max_slots: packed[packed.size - 1] + max_spare }
   })
 }
 
-// The slot that tight packing gives the page after the first `placed`, in binding order.
-pub fn Room.packed_slot(self, placed: Int) -> Int { @packed[placed] }
-
 pub fn Room.packed_size(self) -> Int { @packed[@packed.size - 1] }
 
-pub fn Room.max_slots(self) -> Int { @packed_size() + @max_spare_slots }
-
-// The last slot at which a draft that has placed this many pages could still be finished.
-pub inline fn Room.latest_slot(self, placed: Int) -> Int { @packed[placed] + @max_spare_slots + 1 }
-
-pub fn Room.fits(self, layout: [SheetPlan]) -> Bool { paper_for(layout) <= @max_slots() }
+pub fn Room.fits(self, layout: [SheetPlan]) -> Bool { paper_for(layout) <= @max_slots }
 
 // Each page's slot if the book had no more blanks than it needs, and then that book's size.
 fn packed_positions(manuscript: Manuscript) -> List<Int> {

@@ -42,15 +42,15 @@ pub fn search(
 
   rules = Search { queue, targets, outlook, room, index, max_drafts }
 
-  var ending_at = List.filled(room.max_slots() + 1, List<Draft>())
+  var ending_at = List.filled(room.max_slots + 1, List<Draft>())
   ending_at[0].push(Draft {})
   var shorter = Map<Int, Int>(), pile = Pile(rules.index)
-  for start in 0..room.max_slots() by 2 {
+  for start in 0..room.max_slots by 2 {
     ended = rules.worth_extending(ending_at[start], edit shorter)
     if ended.is_empty() and not targets.has_anchor() { continue }
     for number in 0..tables.size {
       end = start + tables[number].size
-      if end > room.max_slots() { continue }
+      if end > room.max_slots { continue }
       for draft in try rules.add_sheet(ended, start, edit tables[number], edit pile) {
         offer(edit ending_at[end], Draft { ..draft, table: number })
       }
@@ -136,6 +136,9 @@ fn Search.add_sheet(
   edit table: Table,
   edit pile: Pile,
 ) -> List<Draft>? {
+  // The planner spends its time in the loop below, which is faster if these are only looked up
+  // once.
+  (latest, pages, allows_blank) = (@room.latest[..], @queue.pages[..], @queue.allows_blank[..])
   var drafts =
     ended.map(draft => Draft { ..draft, filled: 0, front: table.front, back: table.back })
   for slot in 0..table.size {
@@ -143,14 +146,14 @@ fn Search.add_sheet(
     position = start + slot
     for group in drafts.chunks_by(draft => draft.placed) {
       placed = group[0].placed
-      if @queue.allows_blank[placed] and position < @room.latest_slot(placed) {
+      if allows_blank[placed] and position < latest[placed] {
         for draft in group { pile.offer(@printed(draft, side, blank)) }
       }
 
-      if placed == @queue.pages.size { continue }
+      if placed == pages.size { continue }
       if placed == @targets.anchor {
         for draft in group { offer(edit table.at_anchor[slot], draft) }
-      } else if @queue.pages[placed].may_lie_at(position) {
+      } else if pages[placed].may_lie_at(position) {
         for draft in group { pile.offer(@with_next_page(draft, side, slot, position)) }
       }
     }
@@ -159,10 +162,7 @@ fn Search.add_sheet(
 
     // Those from an earlier sheet skip ahead to this one.
     for draft in table.at_anchor[slot] {
-      if position >= @room.latest_slot(draft.placed)
-          or not @queue.pages[draft.placed].may_lie_at(position) {
-        break
-      }
+      if position >= latest[draft.placed] or not pages[draft.placed].may_lie_at(position) { break }
 
       offer(edit drafts, @with_next_page(draft, side, slot, position))
     }
@@ -228,7 +228,7 @@ pub fn Found.best_layout(self, foldings: [Folding], room: Room) -> List<SheetPla
 
   page_count = @targets.by_page.size
   var finished = List<(Int, Int)>()
-  for end, drafts in @ending_at[..room.max_slots() + 1] {
+  for end, drafts in @ending_at[..room.max_slots + 1] {
     if drafts.last() is some(draft) and draft.placed == page_count and @targets.may_end_at(end) {
       finished.push((draft.cost.down_to(:blank_plates_reused), end))
     }

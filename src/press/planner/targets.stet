@@ -24,18 +24,18 @@ data Targets { by_page: List<Target>, first_free: Int, anchor: Int, longest: Int
 
 fn Targets.new(manuscript: Manuscript, foldings: [Folding], room: Room) -> Targets {
   pages = manuscript.binding_order()
-  longest = longest_book(foldings, room.max_slots())
+  longest = longest_book(foldings, room.max_slots)
   spare = longest - room.packed_size()
   by_page: List<Target> = List.filled_by(pages.size, at => {
     number = pages[at].number else return :anywhere
     (slot, stray) = match pages[at].section {
       :english => {
         slot = manuscript.front_matter.english + number - 1
-        (slot, slot - room.packed_slot(at))
+        (slot, slot - room.packed[at])
       }
       :arabic => {
         slot = longest - manuscript.front_matter.arabic - number
-        (slot, room.packed_slot(at) + spare - slot)
+        (slot, room.packed[at] + spare - slot)
       }
     }
 
@@ -88,7 +88,7 @@ fn OutlookRow.at(self, position: Int) -> Int { @counts.get(position - @first_slo
 fn Outlook.new(queue: Queue, targets: Targets, room: Room) -> Outlook {
   var rows = List<OutlookRow>()
   for placed in reverse 0..queue.pages.size + 1 {
-    (first_slot, last_slot) = (room.packed_slot(placed) - 1, room.latest_slot(placed))
+    (first_slot, last_slot) = (room.packed[placed] - 1, room.latest[placed])
     var row = OutlookRow { first_slot, counts: List.filled(last_slot - first_slot + 1, hopeless) }
     for position in reverse first_slot..last_slot + 1 {
       var count = if rows.last() is none and position == targets.longest { 0 } else { hopeless }
