@@ -10,6 +10,7 @@ import server/http
 import server/saved_state
 import ./access
 import ./api/books
+import ./api/downloads
 import ./api/foldings
 import ./api/pages
 import ./api/plates
@@ -29,6 +30,7 @@ fn add_routes(edit router: http.Router<Text>) {
   foldings.add_routes(edit router)
   books.add_routes(edit router)
   pages.add_routes(edit router)
+  downloads.add_routes(edit router)
   plates.add_routes(edit router)
   router.health("/healthz", () => true)
 }

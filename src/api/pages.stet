@@ -1,17 +1,16 @@
-// The routes for a book's pages and their files. Each edit makes the book's next revision.
+// The routes that edit a book's pages. Each edit makes the book's next revision.
 import error
 import json { Json }
 import server/attachments { File }
-import server/http { Request, Response, SignedIn, Stream }
+import server/http { Request, Response, Stream }
 import server/rules
 import server/verbs { Verbs }
 import ../access { Editor, check_editor }
-import ../press/manuscript {
-  FrontSlots, Manuscript, Number, Page, Refusal, Section, Start, max_pages,
-}
+import ../press/manuscript { FrontSlots, Manuscript, Number, Page, Refusal, Section, Start }
 import ../press/name { Name }
 import ../state { State, database }
 import ./books { planning }
+import ./refusals { explained }
 
 const max_file_bytes = 256 << 20
 
@@ -27,9 +26,6 @@ pub fn add_routes(edit router: http.Router<Text>) {
     group.write("DELETE /books/:id/pages/:name", remove)
     group.write("PUT /books/:id/front_matter", set_front_matter)
   })
-
-  router.stream("GET /books/:id/pages/:name", download_page)
-  router.stream("GET /books/:id/files/:sha256", download_file)
 }
 
 data NewPage {
@@ -135,81 +131,6 @@ fn set_front_matter(editor: Editor, request: Request, id: Str, new: NewFrontMatt
   })
 }
 
-// A ticket's links have a `sha256`. Without one, it's the file that the page has now.
-data WantedFile { sha256: Text? }
-WantedFile is http.Query { null_is_none = false }
-
-// `name` isn't a `Name`, so that one which no page could have gets `no_such_page` too.
-fn download_page(
-  _: SignedIn<Text>,
-  edit out: Stream,
-  request: Request,
-  id: Str,
-  name: Str,
-  wanted: WantedFile,
-) {
-  claim before send_file(_, _, book_id, sent, save_as) {
-    book_id == id and save_as == name and (wanted.sha256 is none or wanted.sha256 == sent)
-  }
-
-  sha256 = file_for(database.state(), id, name, wanted.sha256)
-  check_range(request)
-  send_file(edit out, request, id, sha256, name)
-}
-
-// What a caller has saved under a page's name may be another of its files. Sending the whole file
-// wouldn't help, since wget then skips as many bytes as it has.
-fn check_range(request: Request) {
-  if request.header_bytes("if-range") is not none { return }
-  if request.header_bytes("range") is some(range) and range != "bytes=0-".bytes {
-    fail error.new(428, "To resume, send the file's ETag in If-Range.", code: "needs_if_range")
-  }
-}
-
-fn file_for(state: State, id: Str, name: Str, wanted: Text?) -> Text {
-  // Whatever has become of the page, a ticket's link leads to its own file, and never to another.
-  claim if wanted is some(sha256) {
-    succeeds == (Name.of(name) is not none and state.files.row((id, sha256)) is not none)
-      and if succeeds { result == sha256 }
-  }
-
-  if wanted is some(sha256) and Name.of(name) is not none and state.files.has((id, sha256)) {
-    return sha256
-  }
-
-  current = error.found(state.editions.read(id, edition => {
-    edition.book.manuscript.file_of(name) catch refusal { fail explained(refusal) }
-  }))
-
-  if wanted is not none { fail error.not_found() }
-
-  current
-}
-
-fn download_file(_: SignedIn<Text>, edit out: Stream, request: Request, id: Str, sha256: Str) {
-  send_file(edit out, request, id, sha256, sha256)
-}
-
-fn send_file(edit out: Stream, request: Request, id: Str, sha256: Str, save_as: Str) {
-  claim before attachments.send(_, _, _, _, name, _) { name == save_as }
-
-  folder = database.upload_folder()
-  loop {
-    file = stored_copy(id, sha256)
-    attachments.send(request, folder, file, "application/octet-stream", save_as, edit out) catch e {
-      // An upload of the same bytes may have freed this copy before it could be opened.
-      if out.status() == 0 and stored_copy(id, sha256).blob != file.blob { continue }
-      fail e
-    }
-
-    return
-  }
-}
-
-fn stored_copy(id: Str, sha256: Str) -> File {
-  error.found(database.state().files.get((id, sha256)))
-}
-
 // Stores the request's body, and saves the revision that uses it in the same change.
 fn upload<Q>(
   editor: Editor<Q>,
@@ -279,15 +200,4 @@ fn revise(
 
   state.editions.put(id, edition)
   revised
-}
-
-fn explained(refusal: Refusal) -> error.Error {
-  match refusal {
-    :no_such_page => error.new(404, "The book has no such page.", code: "{refusal}")
-    :name_taken => error.conflict("The book already has a page with that name.", code: "{refusal}")
-    :no_such_neighbor =>
-      error.conflict("`before` isn't another page of this section.", code: "{refusal}")
-    :page_changed => error.conflict("The page has changed since you saw it.", code: "{refusal}")
-    :too_many_pages => error.conflict("A book has at most {max_pages} pages.", code: "{refusal}")
-  }
 }
