@@ -10,7 +10,7 @@ import ../press/manuscript { FrontSlots, Manuscript, Number, Page, Refusal, Sect
 import ../press/name { Name }
 import ../state { State, database }
 import ./books { planning }
-import ./refusals { explained }
+import ./revisions { Layout, revise, save_edit }
 
 const max_file_bytes = 256 << 20
 
@@ -39,7 +39,7 @@ data NewPage {
 NewPage is http.Query { null_is_none = false }
 
 fn add(editor: Editor<NewPage>, edit out: Stream, request: Request, id: Str, new: NewPage) {
-  upload(editor, edit out, request, id, :addition, (draft, sha256) => {
+  upload(editor, edit out, request, id, 201, :lay_out_again, (draft, sha256) => {
     NewPage { name, section, before, start, number } = new
     draft.add(Page { name, section, sha256, start, number }, before)
   })
@@ -61,7 +61,7 @@ fn correct(
   // The upload may take an hour, and other editors don't wait for it.
   began =
     database.state().editions.read(id, edition => edition.book.manuscript.page(name)) else none
-  upload(editor, edit out, request, id, :correction, (draft, sha256) => {
+  upload(editor, edit out, request, id, 200, :keep_layout, (draft, sha256) => {
     draft.check_unchanged(name, began)
     if given.if_sha256 is some(expected) { draft.check_file(name, expected) }
     draft.correct(name, sha256)
@@ -84,13 +84,10 @@ fn rearrange(
     fail error.bad_request("Give at least one of `before`, `start` and `number`.")
   }
 
-  database.write(request, editor.caller, (state, tx) => {
-    check_editor(tx.role)
-    http.json_of(200, revise(edit state, id, :other, draft => {
-      if change.before is some(before) { draft.move(name, before) }
-      if change.start is some(start) { draft.set_start(name, start) }
-      if change.number is some(number) { draft.set_number(name, number) }
-    }))
+  save_edit(editor, request, id, draft => {
+    if change.before is some(before) { draft.move(name, before) }
+    if change.start is some(start) { draft.set_start(name, start) }
+    if change.number is some(number) { draft.set_number(name, number) }
   })
 }
 
@@ -104,12 +101,9 @@ fn remove(
   name: Name,
   given: Removal,
 ) -> Response {
-  database.write(request, editor.caller, (state, tx) => {
-    check_editor(tx.role)
-    http.json_of(200, revise(edit state, id, :other, draft => {
-      if given.if_sha256 is some(expected) { draft.check_file(name, expected) }
-      draft.remove(name)
-    }))
+  save_edit(editor, request, id, draft => {
+    if given.if_sha256 is some(expected) { draft.check_file(name, expected) }
+    draft.remove(name)
   })
 }
 
@@ -122,22 +116,21 @@ fn set_front_matter(editor: Editor, request: Request, id: Str, new: NewFrontMatt
     fail error.bad_request("Give `english`, `arabic` or both.")
   }
 
-  database.write(request, editor.caller, (state, tx) => {
-    check_editor(tx.role)
-    http.json_of(200, revise(edit state, id, :other, draft => {
-      if new.english is some(slots) { draft.front_matter.english = slots }
-      if new.arabic is some(slots) { draft.front_matter.arabic = slots }
-    }))
+  save_edit(editor, request, id, draft => {
+    if new.english is some(slots) { draft.front_matter.english = slots }
+    if new.arabic is some(slots) { draft.front_matter.arabic = slots }
   })
 }
 
-// Stores the request's body, and saves the revision that uses it in the same change.
+// Stores the request's body, and saves the revision that uses it in the same change. `status`
+// is that of the reply.
 fn upload<Q>(
   editor: Editor<Q>,
   edit out: Stream,
   request: Request,
   id: Str,
-  kind: Edit,
+  status: u16,
+  layout: Layout,
   use_file: pure fn(edit Manuscript, Str) fails Refusal,
 ) {
   attachments.receive(
@@ -156,8 +149,8 @@ fn upload<Q>(
 
       check_editor(tx.role)
       keep_file(edit state, id, file)
-      revised = revise(edit state, id, kind, draft => use_file(edit draft, file.sha256))
-      http.json_of(if kind is :addition { 201 } else { 200 }, revised)
+      revised = revise(edit state, id, layout, draft => use_file(edit draft, file.sha256))
+      http.json_of(status, revised)
     },
   )
 }
@@ -169,35 +162,4 @@ fn keep_file(edit state: State, id: Str, file: File) {
 
   // This takes the place of any earlier copy, which the disk may have damaged.
   state.files.put((id, file.sha256), file)
-}
-
-// Every edit but a correction lays the book out again.
-type Edit = addition | correction | other
-
-data Revised is Json { revision: Int, misnumbered_pages: Int }
-
-fn revise(
-  edit state: State,
-  id: Str,
-  kind: Edit,
-  change: fn(edit Manuscript) fails Refusal,
-) -> Revised {
-  var edition = error.found(state.editions.get(id))
-  var draft = copy edition.book.manuscript
-  change(edit draft) catch refusal { fail explained(refusal) }
-
-  book = edition.book
-  edition.book = if kind is :correction {
-    book.corrected(draft)
-  } else {
-    book.revised(draft, book.foldings, book.spare_sheets, state.plates_made(id))
-  }
-
-  revised = Revised {
-    revision: edition.book.revision,
-    misnumbered_pages: edition.book.misnumbered().size,
-  }
-
-  state.editions.put(id, edition)
-  revised
 }
