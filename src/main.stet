@@ -12,6 +12,7 @@ import ./access
 import ./api/books
 import ./api/downloads
 import ./api/foldings
+import ./api/front_matter
 import ./api/pages
 import ./api/plates
 import ./state { State, database }
@@ -30,6 +31,7 @@ fn add_routes(edit router: http.Router<Text>) {
   foldings.add_routes(edit router)
   books.add_routes(edit router)
   pages.add_routes(edit router)
+  front_matter.add_routes(edit router)
   downloads.add_routes(edit router)
   plates.add_routes(edit router)
   router.health("/healthz", () => true)

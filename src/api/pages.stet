@@ -1,22 +1,18 @@
 // The routes that edit a book's pages. Each edit makes the book's next revision.
 import error
 import json { Json }
-import server/attachments { File }
 import server/http { Request, Response, Stream }
-import server/rules
 import server/verbs { Verbs }
-import ../access { Editor, check_editor }
-import ../press/manuscript { FrontSlots, Manuscript, Number, Page, Refusal, Section, Start }
+import ../access { Editor }
+import ../press/manuscript { Number, Page, Section, Start }
 import ../press/name { Name }
-import ../state { State, database }
+import ../state { database }
 import ./books { planning }
-import ./revisions { Layout, revise, save_edit }
-
-const max_file_bytes = 256 << 20
+import ./revisions { save_edit }
+import ./uploads { upload, uploading }
 
 pub fn add_routes(edit router: http.Router<Text>) {
-  uploads = http.Options { ..planning, max_body: max_file_bytes, stream_body: true, time_limit: 1h }
-  router.with(uploads, group => {
+  router.with(uploading, group => {
     group.write_stream("POST /books/:id/pages", add)
     group.write_stream("PUT /books/:id/pages/:name", correct)
   })
@@ -24,7 +20,6 @@ pub fn add_routes(edit router: http.Router<Text>) {
   router.with(planning, group => {
     group.write("PATCH /books/:id/pages/:name", rearrange)
     group.write("DELETE /books/:id/pages/:name", remove)
-    group.write("PUT /books/:id/front_matter", set_front_matter)
   })
 }
 
@@ -105,61 +100,4 @@ fn remove(
     if given.if_sha256 is some(expected) { draft.check_file(name, expected) }
     draft.remove(name)
   })
-}
-
-// A section that's left out stays as it is.
-data NewFrontMatter { english: FrontSlots?, arabic: FrontSlots? }
-NewFrontMatter is Json { null_is_none = false }
-
-fn set_front_matter(editor: Editor, request: Request, id: Str, new: NewFrontMatter) -> Response {
-  if new.english is none and new.arabic is none {
-    fail error.bad_request("Give `english`, `arabic` or both.")
-  }
-
-  save_edit(editor, request, id, draft => {
-    if new.english is some(slots) { draft.front_matter.english = slots }
-    if new.arabic is some(slots) { draft.front_matter.arabic = slots }
-  })
-}
-
-// Stores the request's body, and saves the revision that uses it in the same change. `status`
-// is that of the reply.
-fn upload<Q>(
-  editor: Editor<Q>,
-  edit out: Stream,
-  request: Request,
-  id: Str,
-  status: u16,
-  layout: Layout,
-  use_file: pure fn(edit Manuscript, Str) fails Refusal,
-) {
-  attachments.receive(
-    request,
-    rules.caller(editor.caller),
-    database.upload_folder(),
-    max_file_bytes,
-    edit out,
-    database,
-    (state, _) => if state.editions.has(id) { copy id } else { fail error.not_found() },
-    (state, tx, file) => {
-      // Once an upload is confirmed, its link reads the very copy that has just arrived.
-      claim if succeeds {
-        state.files.row((id, file.sha256)) is some(kept) and identical(kept, file)
-      }
-
-      check_editor(tx.role)
-      keep_file(edit state, id, file)
-      revised = revise(edit state, id, layout, draft => use_file(edit draft, file.sha256))
-      http.json_of(status, revised)
-    },
-  )
-}
-
-fn keep_file(edit state: State, id: Str, file: File) {
-  if file.blob.size == 0 {
-    fail error.bad_request("The file is empty.", code: "empty_file")
-  }
-
-  // This takes the place of any earlier copy, which the disk may have damaged.
-  state.files.put((id, file.sha256), file)
 }
