@@ -4,7 +4,7 @@ import server/auth
 import server/config
 import server/http { Request, SignedIn }
 import server/verbs
-import ./parameters { NoParameters, check_no_if_match, check_parameters }
+import ./request_checks { NoParameters, check_no_if_match, check_parameters }
 
 // Neither role includes the other.
 pub const editor_role = 1

@@ -104,13 +104,14 @@ pub State is saved_state.Stored {
       tx.keeps_rule("editors change a book's pages, and the printer its tables", by_right_role)
     proved require kept_by_right_role
 
-    allowed = editions.all_changes(before.editions, (_, was, now) => {
+    spares_by_printer = editions.all_changes(before.editions, (_, was, now) => {
       later = now else return true
       is_printer or later.book.spare_sheets == (was?.book.spare_sheets else 0)
     })
 
-    kept_allowed = tx.keeps_rule("only the printer sets a book's spare sheets", allowed)
-    proved require kept_allowed
+    kept_spares_by_printer =
+      tx.keeps_rule("only the printer sets a book's spare sheets", spares_by_printer)
+    proved require kept_spares_by_printer
 
     // The tables never change, so a book that keeps its own has no need to be checked again.
     supplied = editions.all_changes(before.editions, (_, was, now) => {
@@ -128,14 +129,14 @@ pub State is saved_state.Stored {
     kept_supplied = tx.keeps_rule("a book's tables are the printer's, under their names", supplied)
     proved require kept_supplied
 
-    numbered = editions.all_changes(before.editions, (_, was, now) => match (was, now) {
+    new_revision = editions.all_changes(before.editions, (_, was, now) => match (was, now) {
       (some(earlier), some(later)) =>
         later.book == earlier.book or later.book.revision > earlier.book.revision
       else => true
     })
 
-    kept_numbered = tx.keeps_rule("each change to a book is a new revision", numbered)
-    proved require kept_numbered
+    kept_new_revision = tx.keeps_rule("each change to a book is a new revision", new_revision)
+    proved require kept_new_revision
 
     // These two keep a download whole, even if the book is corrected halfway through it. A file's
     // copy can only give way to another of the same bytes.

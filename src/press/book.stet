@@ -33,8 +33,8 @@ pub Book is Equal
 
 pub fn Book.new(foldings: Foldings) -> Book { laid_out(1, Manuscript(), foldings, 0, plan: []) }
 
-// Returns the next revision, or this one if nothing has changed. The book is laid out again, and
-// keeps as many of the plates in `made` as it can.
+// Returns the next revision, or this one if nothing has changed. The book is laid out again, to
+// misnumber the fewest pages, and then to keep as many of the plates in `made` as it can.
 pub fn Book.revised(
   self,
   take draft: Manuscript,

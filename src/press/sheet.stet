@@ -2,7 +2,8 @@
 import ./folding { Folding }
 import ./manuscript { Page, Section }
 
-// How many more sheets' worth of blanks the printer allows a book, if they save plates.
+// How many more sheets' worth of blanks the printer allows a book, if they put page numbers right
+// or save plates.
 pub type SpareSheets = Int where 0 <= it <= 2, "must be 0, 1 or 2"
 
 // `slots` are the pages of the folded sheet in binding order, where none is a blank.

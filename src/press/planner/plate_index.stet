@@ -5,8 +5,8 @@ import ../manuscript { Page }
 import ../plate { Forme }
 
 // A page's place in binding order, counting from 0 and leaving out blanks.
-pub type PageNumber = Int
-pub const blank: PageNumber = -1
+pub type Place = Int
+pub const blank: Place = -1
 
 // The plates that agree with the slots that have been filled so far.
 pub type Matches = Int
@@ -19,10 +19,10 @@ pub type Matching =
 
 // `keys` has each page's key in the trie. Pages that can stand for each other have the same one.
 pub type PlateIndex {
-  keys: List<PageNumber> = [],
-  by_name_and_file: Map<(Text, Text), PageNumber> = Map(),
-  by_file: Map<Text, PageNumber> = Map(),
-  children: Map<(Matches, PageNumber), Matches> = Map(),
+  keys: List<Place> = [],
+  by_name_and_file: Map<(Text, Text), Place> = Map(),
+  by_file: Map<Text, Place> = Map(),
+  children: Map<(Matches, Place), Matches> = Map(),
   nodes: List<Node> = [Node {}],  // by their `Matches`, starting with `no_matches`
 }
 
@@ -30,18 +30,18 @@ pub type PlateIndex {
 // keys share a bit, but it rules out most pages without a lookup.
 data Node { after_blank: Matches = no_matches, key_bits: u64 = 0 }
 
-fn bit_for(key: PageNumber) -> u64 { u64(1) << (key & 63) }
+fn bit_for(key: Place) -> u64 { u64(1) << (key & 63) }
 
 pub fn PlateIndex.new(binding_order: [Page], matching: Matching) -> PlateIndex {
   var index = PlateIndex {}
-  for number, page in binding_order {
-    index.by_name_and_file[(page.name, page.sha256)] = number
-    index.by_file[page.sha256] = number
+  for place, page in binding_order {
+    index.by_name_and_file[(page.name, page.sha256)] = place
+    index.by_file[page.sha256] = place
   }
 
-  index.keys = List.filled_by(binding_order.size, number => match matching {
-    :by_page => number
-    :by_file => index.by_file[binding_order[number].sha256]
+  index.keys = List.filled_by(binding_order.size, place => match matching {
+    :by_page => place
+    :by_file => index.by_file[binding_order[place].sha256]
   })
 
   index
@@ -79,7 +79,7 @@ fn PlateIndex.add_node(edit self) -> Matches {
 }
 
 // The matches that are left once the side's next slot has this page.
-pub inline fn PlateIndex.narrowed(self, matches: Matches, page: PageNumber) -> Matches {
+pub inline fn PlateIndex.narrowed(self, matches: Matches, page: Place) -> Matches {
   node = @nodes[matches]
   if page == blank { return node.after_blank }
   if (node.key_bits & bit_for(@keys[page])) == 0 { return no_matches }
@@ -87,24 +87,24 @@ pub inline fn PlateIndex.narrowed(self, matches: Matches, page: PageNumber) -> M
 }
 
 // Returns none if the plate doesn't fit this side, or has a file that's no longer in the book.
-fn PlateIndex.pages_by_slot(self, forme: Forme, folding: Folding, side: Side) -> List<PageNumber>? {
+fn PlateIndex.pages_by_slot(self, forme: Forme, folding: Folding, side: Side) -> List<Place>? {
   cells = folding.cells(side)
   if forme.plate.columns != folding.columns or forme.plate.prints.size != cells.size { return none }
 
-  var numbered = List<(Int, PageNumber)>()
+  var by_slot = List<(Int, Place)>()
   for at, cell in cells {
     if forme.plate.prints[at] is some(print) {
       if print.rotation != cell.rotation { return none }
-      numbered.push((cell.page, try @page_with(print.sha256, forme.name_at(at))))
+      by_slot.push((cell.page, try @page_with(print.sha256, forme.name_at(at))))
     } else {
-      numbered.push((cell.page, blank))
+      by_slot.push((cell.page, blank))
     }
   }
 
-  numbered.sorted().map(((_, page)) => page)
+  by_slot.sorted().map(((_, page)) => page)
 }
 
 // The page that a file was printed for, or else another that has the file now.
-fn PlateIndex.page_with(self, sha256: Str, name: Str) -> PageNumber? {
+fn PlateIndex.page_with(self, sha256: Str, name: Str) -> Place? {
   @by_name_and_file.get((name, sha256)) else @by_file.get(sha256)
 }

@@ -9,7 +9,7 @@ import ../manuscript { Manuscript, Page, max_pages }
 import ../plate { Forme }
 import ../sheet { SheetPlan }
 import ./cost { Cost }
-import ./plate_index { Matches, Matching, PageNumber, PlateIndex, blank, no_matches }
+import ./plate_index { Matches, Matching, Place, PlateIndex, blank, no_matches }
 import ./room { Room }
 
 // Plates whose files are all over the book, as a placeholder is, fit in too many ways to try. So a
@@ -40,19 +40,19 @@ pub fn search(
   queue = queue_of(manuscript)
   outlook = if manuscript.has_numbers() { some(Outlook(queue, targets, room)) } else { none }
 
-  rules = Search { queue, targets, outlook, room, index, max_drafts }
+  searcher = Searcher { queue, targets, outlook, room, index, max_drafts }
 
   var ending_at = List.filled(room.max_slots + 1, List<Draft>())
   ending_at[0].push(Draft {})
-  var shorter = Map<Int, Int>(), pile = Pile(rules.index)
+  var shorter = Map<Int, Int>(), pile = Pile(searcher.index)
   for start in 0..room.max_slots by 2 {
-    ended = rules.worth_extending(ending_at[start], edit shorter)
+    ended = searcher.worth_extending(ending_at[start], edit shorter)
     if ended.is_empty() and not targets.has_anchor() { continue }
-    for number in 0..tables.size {
-      end = start + tables[number].size
+    for choice in 0..tables.size {
+      end = start + tables[choice].size
       if end > room.max_slots { continue }
-      for draft in try rules.add_sheet(ended, start, edit tables[number], edit pile) {
-        offer(edit ending_at[end], Draft { ..draft, table: number })
+      for draft in try searcher.add_sheet(ended, start, edit tables[choice], edit pile) {
+        offer(edit ending_at[end], Draft { ..draft, table: choice })
       }
     }
   }
@@ -64,7 +64,7 @@ pub fn search(
 // unless that could misnumber a page, the longer one is only worth extending if it's cheaper in
 // what counts for more than paper. `shorter` has that cost for the shorter drafts, by how many
 // pages they've placed.
-fn Search.worth_extending(self, drafts: [Draft], edit shorter: Map<Int, Int>) -> List<Draft> {
+fn Searcher.worth_extending(self, drafts: [Draft], edit shorter: Map<Int, Int>) -> List<Draft> {
   var kept = List<Draft>()
   for draft in drafts {
     if @targets.is_free(draft.placed) {
@@ -119,7 +119,8 @@ fn Table.new(folding: Folding, made: [Forme], edit index: PlateIndex) -> Table {
   Table { size: folding.size(), back_slots, front, back, at_anchor }
 }
 
-data Search {
+// What stays the same throughout one search.
+data Searcher {
   queue: Queue,
   targets: Targets,
   outlook: Outlook?,
@@ -129,15 +130,14 @@ data Search {
 }
 
 // Extends the drafts that end at the slot `start` by one sheet, in each way that's worth keeping.
-fn Search.add_sheet(
+fn Searcher.add_sheet(
   self,
   ended: [Draft],
   start: Int,
   edit table: Table,
   edit pile: Pile,
 ) -> List<Draft>? {
-  // The planner spends its time in the loop below, which is faster if these are only looked up
-  // once.
+  // The planner spends its time in the loop below, which is faster if these are looked up once.
   (latest, pages, allows_blank) = (@room.latest[..], @queue.pages[..], @queue.allows_blank[..])
   var drafts =
     ended.map(draft => Draft { ..draft, filled: 0, front: table.front, back: table.back })
@@ -183,7 +183,13 @@ fn Search.add_sheet(
   drafts
 }
 
-inline fn Search.with_next_page(self, draft: Draft, side: Side, slot: Int, position: Int) -> Draft {
+inline fn Searcher.with_next_page(
+  self,
+  draft: Draft,
+  side: Side,
+  slot: Int,
+  position: Int,
+) -> Draft {
   var longer = @printed(draft, side, draft.placed)
   if @targets.by_page[draft.placed].is_missed_at(position) {
     longer.cost.add(:misnumbered_pages)
@@ -198,7 +204,7 @@ inline fn Search.with_next_page(self, draft: Draft, side: Side, slot: Int, posit
 
 fn has_slot(slots: u64, slot: Int) -> Bool { ((slots >> slot) & 1) == 1 }
 
-inline fn Search.printed(self, draft: Draft, side: Side, page: PageNumber) -> Draft {
+inline fn Searcher.printed(self, draft: Draft, side: Side, page: Place) -> Draft {
   match side {
     :front => Draft { ..draft, front: @index.narrowed(draft.front, page) }
     :back => Draft { ..draft, back: @index.narrowed(draft.back, page) }

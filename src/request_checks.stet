@@ -1,4 +1,5 @@
-// The library ignores a query parameter or a condition that a route doesn't read. These refuse one.
+// The library ignores a query parameter or an If-Match header that a route doesn't read. These
+// checks refuse one.
 import error
 import format
 import url

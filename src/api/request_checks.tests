@@ -1,4 +1,4 @@
-// Query parameters and conditions that a route doesn't take.
+// A change refuses If-Match, and any query parameter that its route doesn't take.
 import server/scenarios { Reply, TestClient, anonymous, served_routes, stored_rows }
 import ../scene {
   add_page, book_with, editor, folio, is_error, plate_ids, printer, report_made, with_server,
