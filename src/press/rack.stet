@@ -68,10 +68,6 @@ pub fn survey(book: Book, rack: [Held]) -> Survey {
 
   // No side is remade while a plate that would do goes unused.
   claim every need in result.needed {
-    need.status is not :to_make or count_held(result.obsolete, need.forme.plate) == 0
-  }
-
-  claim every need in result.needed {
     every held in result.obsolete {
       need.status is not :to_make or held.forme.plate != need.forme.plate
     }
@@ -190,7 +186,6 @@ pub fn Survey.side_with(self, id: Str) -> Needed? {
 
 // The obsolete plates that a new one takes the place of: those that carried any of its pages.
 pub fn Survey.replaced_by(self, new: Forme) -> List<Held> {
-  claim every held in result { @obsolete.has(held) }
   claim result == @obsolete.filter(held => share_a_page(held.forme.pages, new.pages))
 
   @obsolete.filter(held => held.forme.pages.any(page => page is not none and new.pages.has(page)))
