@@ -29,6 +29,7 @@ pub inline fn Cost.add(edit self, measure: Measure, count: Int = 1) {
   @counts += count * measure.weight
 }
 
+// The first measure has no digits above it. Not dividing again speeds up the search's inner loop.
 pub inline fn Cost.count(self, measure: Measure) -> Int {
   digits = @down_to(measure)
   if measure is :misnumbered_pages { digits } else { digits % radix }
